@@ -1,0 +1,23 @@
+type Tick = Int where 0 <= it <= 12
+type Length = Int where 1 <= it <= 5
+
+fn span(from: Time, until: Time) -> Span { Span { from, until } }
+
+test "a handover leaves no gap, but a break does" {
+  coverage = Coverage([span(20, 30), span(0, 10), span(10, 19), span(2, 4)])
+  expect coverage.spans == [span(0, 19), span(20, 30)]
+  expect coverage.covers(span(0, 19)) and not coverage.covers(span(15, 25))
+}
+
+test "a window is covered exactly when each of its seconds is" (
+  shifts: List<(Tick, Length)>,
+  from: Tick,
+  length: Length,
+) {
+  coverage = Coverage(shifts.map(((start, size)) => span(start, start + size)))
+  expected = every at in from..from + length {
+    shifts.any(((start, size)) => start <= at < start + size)
+  }
+
+  expect coverage.covers(span(from, from + length)) == expected
+}
