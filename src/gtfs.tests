@@ -1,0 +1,64 @@
+const friday = 20_826  // 2027-01-08
+
+fn sheet_of(name: Str, text: Str) -> Sheet { Sheet { name, text } }
+
+// Trips t and u run on that Friday alone, and so does a tram.
+fn files_with(stop_times: Str) -> Files {
+  header = "trip_id,stop_sequence,stop_id,arrival_time,departure_time"
+  Files {
+    stops: sheet_of("stops.txt", "stop_id\nA\nB\nC\nD"),
+    routes: sheet_of("routes.txt", "route_id,route_short_name,route_type\nr,7,3\nrails,T,0"),
+    trips: sheet_of("trips.txt", "route_id,service_id,trip_id\nr,s,t\nr,s,u\nrails,s,tram"),
+    stop_times: sheet_of("stop_times.txt", "{header}\n{stop_times}"),
+    calendar_dates: sheet_of("calendar_dates.txt", "service_id,date,exception_type\ns,20270108,1"),
+  }
+}
+
+fn listed(files: Files, day: Int = friday, surveyed: [StopId] = [0, 1, 2, 3]) -> Text {
+  feed = parse(files) catch e { return e.message() }
+  feed.trips_on(Set.of([day]), Set.of(surveyed), Allowance {})
+    .map(trip => {
+      calls = trip.calls.map(call => "{feed.stops.all[call.stop].name} {clock.time_text(call.due)}")
+      "{trip.line.route} {trip.id}: {calls.join(", ")}"
+    })
+    .join("; ")
+}
+
+test "stops are put in sequence, and those with no time are spaced evenly" {
+  files = files_with("t,40,D,8:30,8:40\nt,1,A,7:55,8:00\nt,5,B,,\nt,6,C,,")
+  expect listed(files) == "7 t: A 08:00, B 08:10, C 08:20, D 08:30"
+  expect listed(files, surveyed: [2]) == "7 t: C 08:20"
+  expect listed(files, day: friday + each(-1, 1)) == ""
+}
+
+test "trams and trips that are booked on demand are left out" {
+  expect listed(files_with("tram,1,A,8:00,\ntram,2,B,8:10,\nt,1,A,,\nt,2,,,")) == ""
+}
+
+test "a trip is listed on each day that its windows reach" {
+  files = files_with("t,1,A,0:02,\nt,2,B,0:10,\nu,1,A,24:20,\nu,2,B,24:30,")
+  expect listed(files, day: friday - 1) == "7 t: A 00:02, B 00:10"
+  expect listed(files, day: friday + 1) == "7 u: A 00:20, B 00:30"
+}
+
+test "an arrival isn't expected at a stop where trips start" {
+  expect listed(files_with("t,1,A,8:00,\nt,2,B,8:10,\nu,1,B,8:15,\nu,2,C,8:25,"))
+    == "7 t: A 08:00; 7 u: B 08:15, C 08:25"
+}
+
+test "frequencies repeat a trip" {
+  text = "trip_id,start_time,end_time,headway_secs\nt,8:00,8:20,600\nt,8:20,8:21,900"
+  files = Files { ..files_with("t,1,A,0:00,\nt,2,B,0:07,"), frequencies: sheet_of("f", text) }
+  expect listed(files, surveyed: [1]) == "7 t: B 08:07; 7 t: B 08:17; 7 t: B 08:27"
+}
+
+test "a damaged feed is refused" {
+  expect listed(files_with("t,1,A,8:00,\nt,2,B,7:59,"))
+    == "stop_times.txt: the times of trip t go backward"
+  expect listed(files_with("t,1,A,8:00,\nt,2,B,,"))
+    == "stop_times.txt: trip t has no time at its last stop"
+  expect listed(files_with("x,1,A,8:00,"))
+    == `stop_times.txt, line 2: trip_id is "x", which isn't in trips.txt`
+  expect listed(files_with("t,1,Z,8:00,"))
+    == `stop_times.txt, line 2: stop_id is "Z", which isn't a stop_id in the timetable`
+}

@@ -1,0 +1,26 @@
+// What the timetable promises, and how far a bus may stray from it.
+import ./clock { Seconds, Span, Time }
+import ./stops { StopId }
+
+pub data Call { stop: StopId, due: Time, can_board: Bool = true }
+
+// A route in one direction. Buses on the same line will do equally well for a rider.
+pub data Line { route: Text, direction: Text }
+
+// `starts` and `ends` are for the whole trip, even where `calls` has only the surveyed stops.
+pub data Trip { id: Text, line: Line, starts: Time, ends: Time, calls: List<Call> }
+
+pub fn Trip.shifted(self, shift: Seconds) -> Trip {
+  calls = @calls.map(call => Call { ..call, due: call.due + shift })
+  Trip { id: @id, line: @line, starts: @starts + shift, ends: @ends + shift, calls }
+}
+
+// Past half a day, a window would reach the same trip on another date.
+pub type Minutes = Int where 0 <= it <= 720
+
+pub data Allowance { early: Minutes = 5, late: Minutes = 30 }
+
+// A trip's allowed window at a stop: when a bus has to pass to count as that trip.
+pub fn Allowance.window(self, due: Time) -> Span {
+  Span { from: due - @early * clock.minute, until: due + @late * clock.minute }
+}
