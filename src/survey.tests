@@ -1,0 +1,33 @@
+fn survey_of(watches: Str = "", sightings: Str = "") -> Survey {
+  parse(
+    Sheet { name: "w", text: "date,stop,from,until\n{watches}" },
+    Sheet { name: "s", text: "date,stop,time,fleet,route\n{sightings}" },
+    stops.parse(Sheet { name: "stops.txt", text: "stop_id\nA\nB\nC" }),
+    Set.of(["7"]),
+  )
+}
+
+test "watches are joined across midnight, and only at the same stop" {
+  survey = survey_of(
+    watches: "1970-01-01,A,23:00,24:30\n1970-01-02,A,0:30,1:00\n1970-01-02,B,1:00,2:00",
+    sightings: "1970-01-05,C,8:00,1,",
+  )
+
+  expect survey.coverage[0].spans == [Span { from: 23 * clock.hour, until: 25 * clock.hour }]
+  expect survey.days() == Set.of([0, 1, 4]) and survey.stops() == Set.of([0, 1, 2])
+}
+
+test "fleet numbers are compared without case or leading zeros, and may be unread" {
+  rows = ["0412", "e12", "00", "", "41?"].map(fleet => "2027-01-08,A,8:00,{fleet},")
+  expect survey_of(sightings: rows.join("\n")).sightings.map(sighting => sighting.fleet else "-")
+    == ["412", "E12", "0", "-", "-"]
+}
+
+test "a backward watch, an unknown stop and an unknown route are refused" {
+  expect survey_of(
+    watches: "2027-01-08,{each("A,9:00,8:00", "A,9:00,9:00", "Z,8:00,9:00")}"
+  ) fails sheet.InvalidInput { file: "w", line: 2, .. }
+  expect survey_of(
+    sightings: "2027-01-08,{each("Z,8:00,1,7", "A,8:00,1,77")}"
+  ) fails sheet.InvalidInput { file: "s", line: 2, .. }
+}
