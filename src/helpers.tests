@@ -1,0 +1,27 @@
+// A small town for tests. Its stops are A to H, and times are minutes after midnight.
+import ./clock
+import ./sheet { Sheet }
+import ./stops { StopId, Stops }
+import ./survey { Sighting }
+
+// H is 22 km from A, and the others' positions aren't known.
+pub fn town() -> Stops {
+  text = "stop_id,stop_lat,stop_lon\nA,50,0\nB,,\nC,,\nD,,\nE,,\nF,,\nG,,\nH,50.2,0"
+  stops.parse(Sheet { name: "stops.txt", text }) catch e { panic("{e.message()}") }
+}
+
+// Reads a list such as "A10 B25", which is stop A at minute 10 and then stop B at minute 25.
+pub fn visits(text: Str) -> List<(StopId, clock.Time)> {
+  text.words().map(word => {
+    minutes = word[1..].to_int() else panic("a stop's letter is followed by a number")
+    (Int(word[0] - 'A'), minutes * clock.minute)
+  })
+}
+
+pub fn bus(fleet: Str?, seen: Str, route: Str? = none) -> List<Sighting> {
+  visits(seen).map(((stop, time)) => Sighting { row: 0, stop, time, fleet, route })
+}
+
+pub fn written(sightings: [Sighting]) -> Text {
+  sightings.map(seen => "{Char(u8('A' + seen.stop))}{seen.time / clock.minute}").join(" ")
+}

@@ -1,0 +1,27 @@
+import ./helpers { bus, town, written }
+
+// Returns each bus's track, and then the unidentified sightings.
+fn tracked(sightings: [Sighting]) -> List<Text> {
+  sorted = sort_by_bus(sightings, town())
+  sorted.tracks.map(track => written(track.sightings)) + [written(sorted.unidentified())]
+}
+
+test "sightings are sorted by bus and time" {
+  expect tracked(bus("2", "B20 A5") + bus(none, "A7") + bus("1", "A5 C30"))
+    == ["A5 C30", "A5 B20", "A7"]
+}
+
+test "a bus that two volunteers noted counts once, with the route that either gave" {
+  sightings = bus("1", "A5 B6") + bus("1", "A7 A40", route: "7")
+  expect tracked(sightings) == ["A5 B6 A40", ""]
+  expect sort_by_bus(sightings, town()).tracks[0].sightings[0].route == "7"
+}
+
+test "neither of two places at once is believed" {
+  expect tracked(bus("1", "A5 B10 E10 C20")) == ["A5 C20", "B10 E10"]
+}
+
+test "a bus can't cover 22 km in 8 minutes" {
+  expect tracked(bus("1", "A0 H8")) == ["", "A0 H8"]
+  expect tracked(bus("1", "A0 H9")) == ["A0 H9", ""]
+}
