@@ -3,6 +3,7 @@ import ./clock
 import ./sheet { Sheet }
 import ./stops { StopId, Stops }
 import ./survey { Sighting }
+import ./trips { Call, Line, Trip }
 
 // H is 22 km from A, and the others' positions aren't known.
 pub fn town() -> Stops {
@@ -24,4 +25,16 @@ pub fn bus(fleet: Str?, seen: Str, route: Str? = none) -> List<Sighting> {
 
 pub fn written(sightings: [Sighting]) -> Text {
   sightings.map(seen => "{Char(u8('A' + seen.stop))}{seen.time / clock.minute}").join(" ")
+}
+
+// A trip that starts and ends at the first and last of `calls`.
+pub fn trip(calls: Str, route: Str = "7", direction: Str = "out") -> Trip {
+  listed = visits(calls).map(((stop, due)) => Call { stop, due })
+  Trip {
+    id: calls,
+    line: Line { route, direction },
+    starts: listed[0].due,
+    ends: listed[listed.size - 1].due,
+    calls: listed,
+  }
 }

@@ -1,0 +1,89 @@
+// Chains each bus's sightings into journeys: runs along one route, in one direction.
+import ./clock { Seconds }
+import ./stops { StopId }
+import ./survey { Sighting }
+import ./tracks { Track }
+import ./trips { Allowance, Trip }
+
+pub data Journey {
+  fleet: Text,
+  sightings: List<Sighting>,
+  seen_next: Sighting? = none,  // where the same bus began its next journey
+}
+
+// One trip for each different set of stops and running times, listed under each of its stops.
+pub type Courses { by_stop: Map<StopId, List<Trip>> }
+
+pub fn Courses.new(trips: [Trip]) -> Courses {
+  var by_stop = Map<StopId, List<Trip>>(), known = Set<(Text, List<(StopId, Seconds)>)>()
+  for trip in trips {
+    shape = (trip.line.route, trip.calls.map(call => (call.stop, call.due - trip.calls[0].due)))
+    if known.has(shape) { continue }
+    known.add(shape)
+    for call in trip.calls { by_stop.get_or_insert(call.stop, []).push(trip) }
+  }
+
+  Courses { by_stop }
+}
+
+// Whether one run along some route, at any time of day, could explain all of the sightings.
+fn Courses.allow(self, sightings: [Sighting], allowance: Allowance) -> Bool {
+  trips = @by_stop.get(sightings[0].stop) else return false
+  trips.any(trip => {
+    any first in 0..trip.calls.size { calls_met(sightings, trip, first, allowance) is not none }
+  })
+}
+
+// Lays sightings along a trip, starting at its call number `first`, and returns the call for each.
+// Calls may be skipped, since nobody may have been watching there.
+pub fn calls_met(
+  sightings: [Sighting],
+  trip: Trip,
+  first: Size,
+  allowance: Allowance,
+) -> List<Size>? {
+  if trip.calls[first].stop != sightings[0].stop { return none }
+  if not sightings.all(sighting => sighting.could_be_on(trip.line.route)) { return none }
+
+  // A bus that loses more than a window's width between two stops has probably been round again.
+  most_lost = (allowance.early + allowance.late) * clock.minute
+  var met: List<Size> = [first]
+  for index in 1..sightings.size {
+    elapsed = sightings[index].time - sightings[index - 1].time
+    previous = met[index - 1]
+    skipped = try trip.calls[previous + 1..].find_where(call => {
+      call.stop == sightings[index].stop
+        and elapsed <= call.due - trip.calls[previous].due + most_lost
+    })
+
+    met.push(previous + 1 + skipped)
+  }
+
+  met
+}
+
+// Cuts a track into journeys, making each as long as it can be.
+pub fn chain(track: Track, courses: Courses, allowance: Allowance) -> List<Journey> {
+  // Each sighting is in exactly one journey, and one journey ends before the next begins.
+  claim result.flat_map(journey => journey.sightings) == track.sightings
+  claim tracks.is_in_strict_order(result.flat_map(journey => journey.sightings))
+
+  seen = track.sightings
+  var journeys = List<Journey>(), start = 0
+  while start < seen.size {
+    invariant 0 <= start <= seen.size
+    invariant journeys.flat_map(journey => journey.sightings) == seen[..start]
+
+    var end = start + 1
+    while end < seen.size and courses.allow(seen[start..end + 1], allowance) { end += 1 }
+    journeys.push(Journey {
+      fleet: track.fleet,
+      sightings: seen[start..end],
+      seen_next: seen.get(end),
+    })
+
+    start = end
+  }
+
+  journeys
+}
