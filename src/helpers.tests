@@ -1,5 +1,6 @@
 // A small town for tests. Its stops are A to H, and times are minutes after midnight.
-import ./clock
+import ./clock { Span }
+import ./coverage { Coverage }
 import ./sheet { Sheet }
 import ./stops { StopId, Stops }
 import ./survey { Sighting }
@@ -37,4 +38,13 @@ pub fn trip(calls: Str, route: Str = "7", direction: Str = "out") -> Trip {
     ends: listed[listed.size - 1].due,
     calls: listed,
   }
+}
+
+// Reads shifts such as "A0 A60 B10 B30", where each two visits are a start and an end.
+pub fn watching(shifts: Str) -> List<Coverage> {
+  ends =
+    visits(shifts).chunks(2).map(pair => (pair[0].0, Span { from: pair[0].1, until: pair[1].1 }))
+  List.filled_by(town().all.size, stop => {
+    Coverage(ends.filter(((at, _)) => at == stop).map(((_, shift)) => shift))
+  })
 }

@@ -1,0 +1,134 @@
+// Decides which scheduled trip each journey was. Whole journeys are compared with whole trips, and
+// never by their order at a stop, so buses are free to overtake each other.
+import ./clock { Seconds, Time }
+import ./coverage { Coverage }
+import ./journeys { Journey }
+import ./matching { Choices, Offer }
+import ./stops { StopId }
+import ./trips { Allowance, Trip }
+
+// A pairing's cost is in seconds of lateness. Drivers wait rather than run early, so that's less
+// likely than running late, and volunteers seldom overlook a bus.
+const weight_of_running_early = 3
+const cost_of_passing_unseen = 5 * clock.minute
+
+// A bus at one of its trip's calls. The delay is negative if it was early.
+pub data Pass { call: Size, stop: StopId, time: Time, delay: Seconds }
+
+// How a trip was run. `journey` is a position in the list of journeys.
+pub data Run { journey: Size, passes: List<Pass> }
+
+pub type Pairing {
+  pub readonly runs: List<Run?>,      // one for each trip
+  pub readonly trip_of: List<Size?>,  // one for each journey
+}
+  // A journey fills at most one trip: the one that `trip_of` gives.
+  claim every trip in 0..@runs.size {
+    if @runs[trip] is some(run) {
+      run.journey < @trip_of.size and @trip_of[run.journey] == trip
+    }
+  }
+
+data Fit { passes: List<Pass>, cost: Int }
+data Due { time: Time, trip: Size }
+
+pub fn pair(
+  all_journeys: [Journey],
+  trips: [Trip],
+  coverage: [Coverage],
+  allowance: Allowance,
+) -> Pairing {
+  due_at = due_by_stop(trips, coverage.size)
+  choices = all_journeys.map(journey => {
+    offers = candidates(journey, due_at, allowance).filter_map(trip => {
+      fit = try best_fit(journey, trips[trip], coverage, allowance)
+      Offer { trip, cost: fit.cost }
+    })
+
+    Choices { offers, cost_of_none: cost_of_none(journey, offers, allowance) }
+  })
+
+  chosen = matching.cheapest(choices, trips.size)
+  var runs = List<Run?>.filled(trips.size, none)
+  for journey, choice in chosen.trip_of {
+    trip = choice else continue
+    fit = best_fit(all_journeys[journey], trips[trip], coverage, allowance)
+      else panic("only a trip that fits is offered")
+    runs[trip] = Run { journey, passes: fit.passes }
+  }
+
+  Pairing { runs, trip_of: chosen.trip_of }
+}
+
+fn due_by_stop(trips: [Trip], stop_count: Size) -> List<List<Due>> {
+  var due_at = List.filled(stop_count, List<Due>())
+  for index, trip in trips {
+    for call in trip.calls { due_at[call.stop].push(Due { time: call.due, trip: index }) }
+  }
+
+  for edit at_stop in due_at { at_stop.sort_by_int(due => due.time) }
+  due_at
+}
+
+// The trips that have one of the journey's sightings in their window.
+fn candidates(journey: Journey, due_at: [List<Due>], allowance: Allowance) -> Set<Size> {
+  var found = Set<Size>()
+  for sighting in journey.sightings {
+    at_stop = due_at[sighting.stop]
+    first = at_stop.partition_point(due => allowance.window(due.time).until < sighting.time)
+    end = at_stop.partition_point(due => allowance.window(due.time).from <= sighting.time)
+    for due in at_stop[first..end] { found.add(due.trip) }
+  }
+
+  found
+}
+
+// One sighting in its window is enough: a bus that sets out on time is still on its trip when
+// traffic has made it very late.
+fn best_fit(journey: Journey, trip: Trip, coverage: [Coverage], allowance: Allowance) -> Fit? {
+  var best: Fit? = none
+  for first in 0..trip.calls.size {
+    met = journeys.calls_met(journey.sightings, trip, first, allowance) else continue
+    passes = List.filled_by(met.size, index => {
+      (call, time) = (met[index], journey.sightings[index].time)
+      Pass { call, stop: trip.calls[call].stop, time, delay: time - trip.calls[call].due }
+    })
+
+    if not passes.any(pass => allowance.window(trip.calls[pass.call].due).has(pass.time)) {
+      continue
+    }
+
+    cost = cost_of(passes, trip, coverage)
+    if not (best is some(earlier) and earlier.cost <= cost) { best = Fit { passes, cost } }
+  }
+
+  best
+}
+
+fn cost_of(passes: [Pass], trip: Trip, coverage: [Coverage]) -> Int {
+  var cost = passes.sum(pass => max(pass.delay, -pass.delay * weight_of_running_early))
+
+  // Two late buses have the same total delay either way round. This gives the earlier trip to the
+  // one that was seen first.
+  first_delay = passes[0].delay
+  cost += first_delay * first_delay / clock.hour
+
+  // Where routes share a street, the stops that a bus wasn't seen at tell which route it wasn't on.
+  for index, call in trip.calls {
+    was_seen = passes.any(pass => pass.call == index)
+    if not was_seen and coverage[call.stop].has(call.due + first_delay) {
+      cost += cost_of_passing_unseen
+    }
+  }
+
+  cost
+}
+
+// This is above every offer, so no journey is left over while a trip that it fits is empty. It
+// isn't far above, or hours of punctual buses would each be moved along one trip so that an extra
+// bus in the evening could hide a cancellation in the morning.
+fn cost_of_none(journey: Journey, offers: [Offer], allowance: Allowance) -> Int {
+  var cost = journey.sightings.size * (allowance.early + allowance.late) * clock.minute
+  for offer in offers { cost = max(cost, offer.cost + 1) }
+  cost
+}
