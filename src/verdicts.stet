@@ -1,0 +1,129 @@
+// Decides what became of a trip. A bus that wasn't seen counts against the operator only where
+// somebody would have seen it.
+import ./clock { Seconds, Span }
+import ./coverage { Coverage, is_watched_throughout }
+import ./pairing { Pass }
+import ./survey { Sighting }
+import ./tracks
+import ./trips { Allowance, Call, Minutes, Trip }
+
+const early_after = clock.minute
+
+pub type Verdict =
+  | on_time
+  | early
+  | late
+  | turned_back(Turn)
+  | missing(Call)          // The call is one whose whole window was watched.
+  | unconfirmed(Sighting)  // It would be missing, but this bus could have been it.
+  | unwatched
+
+pub type Turn =
+  | never_reached(Call)
+  | came_back(Sighting)  // The bus was on its next trip too soon to have finished this one.
+
+pub data Evidence {
+  coverage: List<Coverage>,      // for each stop
+  strays: List<List<Sighting>>,  // for each stop, the buses that aren't paired with any trip
+  allowance: Allowance,
+}
+
+// Somebody was at the call's stop for every second of its allowed window.
+pub spec fn was_watched(call: Call, coverage: [Coverage], allowance: Allowance) -> Bool {
+  call.stop < coverage.size
+    and is_watched_throughout(
+      coverage[call.stop].shifts,
+      call.due - 60 * allowance.early,
+      call.due + 60 * allowance.late,
+    )
+}
+
+// No stray bus that could be on the trip's route passed in the call's allowed window.
+spec fn is_clear(call: Call, trip: Trip, evidence: Evidence) -> Bool {
+  call.stop < evidence.strays.size and every stray in evidence.strays[call.stop] {
+    (stray.route is some(route) and route != trip.line.route)
+      or stray.time < call.due - 60 * evidence.allowance.early
+      or stray.time > call.due + 60 * evidence.allowance.late
+  }
+}
+
+// Judges a trip that no journey fills.
+pub fn of_unseen(trip: Trip, evidence: Evidence) -> Verdict {
+  claim if result is :missing(call) {
+    trip.calls.has(call) and was_watched(call, evidence.coverage, evidence.allowance)
+  }
+
+  claim if result is :missing(_) {
+    every call in trip.calls { is_clear(call, trip, evidence) }
+  }
+
+  watched = trip.calls.first_where(call => {
+    evidence.coverage[call.stop].covers(evidence.allowance.window(call.due))
+  }) else return :unwatched
+
+  for call in trip.calls {
+    window = evidence.allowance.window(call.due)
+    if evidence.stray(call, trip, window) is some(stray) { return :unconfirmed(stray) }
+  }
+
+  :missing(watched)
+}
+
+fn Evidence.stray(self, call: Call, trip: Trip, window: Span) -> Sighting? {
+  @strays[call.stop].first_where(
+    stray => window.has(stray.time) and stray.could_be_on(trip.line.route)
+  )
+}
+
+// Where a bus was next seen after a journey. If it was then on another trip of the same route,
+// `into_trip` is how long the timetable gives that trip to get there.
+pub data Sequel { sighting: Sighting, into_trip: Seconds? = none }
+
+// Judges a trip that a journey fills.
+pub fn of_seen(
+  trip: Trip,
+  passes: [Pass],
+  sequel: Sequel?,
+  evidence: Evidence,
+  late_after: Minutes,
+) -> Verdict {
+  claim result is not :missing(_)
+
+  if turn(trip, passes[passes.size - 1], sequel, evidence) is some(how) { return :turned_back(how) }
+  if passes.any(pass => pass.delay > late_after * clock.minute) { return :late }
+  if passes.any(pass => pass.delay < -early_after) { return :early }
+  :on_time
+}
+
+fn turn(trip: Trip, last: Pass, sequel: Sequel?, evidence: Evidence) -> Turn? {
+  ahead = trip.calls[last.call + 1..]
+
+  // A bus that's next seen farther along may only have been held up, and a stray there may be this
+  // bus with its number misread.
+  if sequel is some(next) and ahead.any(call => call.stop == next.sighting.stop) { return none }
+  for call in ahead {
+    if evidence.stray(call, trip, expected(call, last, evidence.allowance)) is not none {
+      return none
+    }
+  }
+
+  for call in ahead {
+    window = expected(call, last, evidence.allowance)
+    if evidence.coverage[call.stop].covers(window) { return :never_reached(call) }
+  }
+
+  next = try sequel
+  scheduled = trip.ends - trip.calls[last.call].due + try next.into_trip
+  elapsed = next.sighting.time - last.time + tracks.clock_slack
+
+  // An empty bus may beat the timetable, but it won't go twice as fast.
+  if 2 * elapsed < scheduled { :came_back(next.sighting) } else { none }
+}
+
+// When a bus could reach a later call, whether it keeps its delay or makes it up.
+fn expected(call: Call, last: Pass, allowance: Allowance) -> Span {
+  Span {
+    from: max(allowance.window(call.due + min(last.delay, 0)).from, last.time),
+    until: allowance.window(call.due + max(last.delay, 0)).until,
+  }
+}
