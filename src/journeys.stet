@@ -5,11 +5,7 @@ import ./survey { Sighting }
 import ./tracks { Track }
 import ./trips { Allowance, Trip }
 
-pub data Journey {
-  fleet: Text,
-  sightings: List<Sighting>,
-  seen_next: Sighting? = none,  // where the same bus began its next journey
-}
+pub data Journey { fleet: Text, sightings: List<Sighting> }
 
 // One trip for each different set of stops and running times, listed under each of its stops.
 pub type Courses { by_stop: Map<StopId, List<Trip>> }
@@ -76,11 +72,7 @@ pub fn chain(track: Track, courses: Courses, allowance: Allowance) -> List<Journ
 
     var end = start + 1
     while end < seen.size and courses.allow(seen[start..end + 1], allowance) { end += 1 }
-    journeys.push(Journey {
-      fleet: track.fleet,
-      sightings: seen[start..end],
-      seen_next: seen.get(end),
-    })
+    journeys.push(Journey { fleet: track.fleet, sightings: seen[start..end] })
 
     start = end
   }
