@@ -7,6 +7,9 @@ pub data Call { stop: StopId, due: Time, can_board: Bool = true }
 // A route in one direction. Buses on the same line will do equally well for a rider.
 pub data Line { route: Text, direction: Text }
 
+// A key for sorting that puts route 9 before route 10.
+pub fn route_order(route: Str) -> (Int, Text) { (route.size, route) }
+
 // `starts` and `ends` are for the whole trip, even where `calls` has only the surveyed stops.
 pub data Trip { id: Text, line: Line, starts: Time, ends: Time, calls: List<Call> }
 
