@@ -1,0 +1,160 @@
+// Words the findings for a reader.
+import unicode { Align }
+import ./clock { Seconds, Time }
+import ./findings { Finding, Findings }
+import ./pairing { Pass }
+import ./stops { StopId, Stops }
+import ./trips
+import ./verdicts { Verdict }
+import ./waits { RouteHour }
+
+table Outcome | heading: Str {
+  on_time     | "On time"
+  early       | "Early"
+  late        | "Late"
+  turned_back | "Turned back"
+  missing     | "Missing"
+  unconfirmed | "Unconfirmed"
+  unwatched   | "Unwatched"
+}
+
+table outcome(verdict: Verdict) -> Outcome {
+  :on_time        => :on_time
+  :early          => :early
+  :late           => :late
+  :turned_back(_) => :turned_back
+  :missing(_)     => :missing
+  :unconfirmed(_) => :unconfirmed
+  :unwatched      => :unwatched
+}
+
+pub fn text(found: Findings, hours: [RouteHour], stops: Stops) -> Text {
+  sections: List<Text> = [summary(found.trips), waiting_times(hours), problems(found, stops)]
+  sections.filter(section => not section.is_empty()).join("\n")
+}
+
+// A section with no rows is empty.
+fn section(
+  title: Str,
+  headings: List<Text>,
+  rows: List<List<Text>>,
+  alignments: [Align] = [],
+) -> Text {
+  if rows.is_empty() { return "" }
+  "{title}\n{unicode.format_table([headings] + rows, alignments)}"
+}
+
+// The route is on the left, and the figures are on the right.
+fn figures(title: Str, headings: List<Text>, rows: List<List<Text>>) -> Text {
+  alignments =
+    List.filled_by(headings.size, column => if column == 0 { Align.left } else { Align.right })
+  section(title, headings, rows, alignments)
+}
+
+fn summary(judged: [Finding]) -> Text {
+  if judged.is_empty() {
+    return "No trip in the timetable was due while a volunteer was watching.\n"
+  }
+
+  var headings: List<Text> = ["Route", "Trips"]
+  for kind in Outcome.all { headings.push(kind.heading) }
+
+  routes = Set.of(judged.map(finding => finding.trip.line.route)).keys()
+  rows = routes.sorted_by(route => trips.route_order(route)).map(route => {
+    outcomes = judged.filter_map(finding => {
+      if finding.trip.line.route == route { outcome(finding.verdict) } else { none }
+    })
+
+    var row: List<Text> = [route, "{outcomes.size}"]
+    for kind in Outcome.all { row.push("{outcomes.count(each => each == kind)}") }
+    row
+  })
+
+  figures("TRIPS BY ROUTE", headings, rows)
+}
+
+fn waiting_times(hours: [RouteHour]) -> Text {
+  rows: List<List<Text>> = hours.map(row => {
+    (promised, experienced) = (row.totals.promised(), row.totals.experienced())
+    mark = if row.totals.is_lower_bound { ">= " } else { "" }
+    [
+      row.route,
+      clock.time_text(row.hour * clock.hour),
+      "{promised}",
+      "{mark}{experienced}",
+      "{mark}{experienced - promised}",
+      "{minutes_counted(row)}",
+    ]
+  })
+
+  headings: List<Text> = ["Route", "Hour", "Promised", "Experienced", "Extra", "Minutes counted"]
+  var shown = figures("AVERAGE WAIT, IN MINUTES", headings, rows)
+  if hours.any(row => row.totals.is_lower_bound) {
+    shown.add(">= means that riders were still waiting when a watch ended.\n")
+  }
+
+  shown
+}
+
+// One rider is counted for each second at each stop.
+fn minutes_counted(row: RouteHour) -> Int { row.totals.riders.ceil_div(clock.minute) }
+
+fn problems(found: Findings, stops: Stops) -> Text {
+  listed = found.trips.filter(finding => finding.verdict is not :on_time | :unwatched)
+  rows: List<List<Text>> = listed.map(finding => [
+    clock.date_and_time_text(finding.trip.starts),
+    finding.trip.line.route,
+    finding.trip.id,
+    finding.fleet else "-",
+    outcome(finding.verdict).heading.lower_ascii(),
+    reason(finding, found.evidence.allowance, stops),
+  ])
+
+  section("TRIPS THAT WENT WRONG", ["Starts", "Route", "Trip", "Bus", "Verdict", "Why"], rows)
+}
+
+fn reason(finding: Finding, allowance: trips.Allowance, stops: Stops) -> Text {
+  match finding.verdict {
+    :on_time => ""
+    :early => {
+      punctuality(finding.passes.min_by(pass => pass.delay) else panic("it was seen"), stops)
+    }
+    :late => {
+      punctuality(finding.passes.max_by(pass => pass.delay) else panic("it was seen"), stops)
+    }
+    :turned_back(turn) => {
+      last = finding.passes.last() else panic("it was seen")
+      ending = match turn {
+        :never_reached(call) => "never reached {stops.all[call.stop].name}"
+        :came_back(next) => "on its next trip at {place(next.stop, next.time, stops)}"
+      }
+
+      "last seen at {place(last.stop, last.time, stops)}, {ending}"
+    }
+    :missing(call) => {
+      window = allowance.window(call.due)
+      times = "from {clock.time_text(window.from)} to {clock.time_text(window.until)}"
+      "due at {place(call.stop, call.due, stops)}, watched {times}"
+    }
+    :unconfirmed(stray) => {
+      "not seen, unless it was the bus at {place(stray.stop, stray.time, stops)} (line {stray.row})"
+    }
+    :unwatched => "no stop was watched for its whole window"
+  }
+}
+
+fn punctuality(pass: Pass, stops: Stops) -> Text {
+  direction = if pass.delay < 0 { "early" } else { "late" }
+  "{duration_text(pass.delay.abs())} {direction} at {stops.all[pass.stop].name}"
+}
+
+fn duration_text(length: Seconds) -> Text {
+  (minutes, seconds) = (length / clock.minute, length % clock.minute)
+  if seconds == 0 { "{minutes} min" } else { "{minutes} min {seconds} s" }
+}
+
+fn place(stop: StopId, time: Time, stops: Stops) -> Text {
+  "{stops.all[stop].name} at {clock.time_text(time)}"
+}
+
+expect duration_text(300) == "5 min" and duration_text(301) == "5 min 1 s"
