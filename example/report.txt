@@ -1,7 +1,7 @@
 TRIPS BY ROUTE
-Route  Trips  On time  Early  Late  Turned back  Missing  Unconfirmed  Unwatched
-7         11        7      0     1            1        1            0          1
-12         3        1      0     0            0        1            0          1
+Route  Trips  On time  Early  Late  Turned back  Missing  Unconfirmed  Unwatched  Also bunched
+7         11        7      0     1            1        1            0          1             2
+12         3        1      0     0            0        1            0          1             0
 
 AVERAGE WAIT, IN MINUTES
 Route   Hour  Promised  Experienced   Extra  Minutes counted
@@ -12,8 +12,9 @@ Route   Hour  Promised  Experienced   Extra  Minutes counted
 >= means that riders were still waiting when a watch ended.
 
 TRIPS THAT WENT WRONG
-Starts            Route  Trip     Bus  Verdict      Why
+Starts            Route  Trip     Bus  Verdict      Details
 2027-01-08 07:20  7      7-north  -    missing      due at Market (101) at 07:25, watched from 07:20 to 07:55
-2027-01-08 07:40  7      7-north  405  late         14 min late at Hospital (103)
+2027-01-08 07:40  7      7-north  405  late         14 min late at Hospital (103); bunched with 406 at Market (101) at 07:54
+2027-01-08 07:50  7      7-north  406  on time      bunched with 405 at Market (101) at 07:55
 2027-01-08 07:55  12     12-east  -    missing      due at Market (101) at 08:00, watched from 07:55 to 08:30
 2027-01-08 08:00  7      7-north  407  turned back  last seen at Market (101) at 08:06, never reached Hospital (103)

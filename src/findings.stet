@@ -1,4 +1,5 @@
 // Takes a survey through every stage, from sightings to a verdict on each trip.
+import ./bunching { Bunch }
 import ./journeys { Courses, Journey }
 import ./pairing { Pairing, Pass }
 import ./stops { Stops }
@@ -7,13 +8,18 @@ import ./tracks { Clash }
 import ./trips { Allowance, Minutes, Trip }
 import ./verdicts { Evidence, Sequel, Verdict, was_watched }
 
-pub data Standards { allowance: Allowance = Allowance {}, late_after: Minutes = 5 }
+pub data Standards {
+  allowance: Allowance = Allowance {},
+  late_after: Minutes = 5,
+  bunched_within: Minutes = 2,
+}
 
 // If no journey fills the trip, there's no fleet number and there are no passes.
 pub data Finding { trip: Trip, verdict: Verdict, fleet: Text? = none, passes: List<Pass> = [] }
 
 pub data Findings {
   trips: List<Finding>,
+  bunches: List<Bunch?>,  // one for each of `trips`
   unpaired: List<Journey>,
   clashes: List<Clash>,
   evidence: Evidence,
@@ -55,7 +61,9 @@ pub fn of(survey: Survey, scheduled: [Trip], stops: Stops, standards: Standards)
     }
   }
 
-  Findings { trips: found, unpaired, clashes: tracked.clashes, evidence }
+  buses = found.map(finding => bunching.Bus { line: finding.trip.line, passes: finding.passes })
+  bunches = bunching.find(buses, standards.bunched_within)
+  Findings { trips: found, bunches, unpaired, clashes: tracked.clashes, evidence }
 }
 
 // `observed` has each bus's journeys together, in order of time.

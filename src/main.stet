@@ -15,12 +15,13 @@ import ./waits
 // Pairs volunteers' sightings of buses with the timetable, and reports late, turned and missing
 // trips, and how long riders waited.
 data Options {
-  timetable: cli.File,      // the folder of an unzipped GTFS feed
-  watches: cli.File,        // a CSV file with the columns date, stop, from and until
-  sightings: cli.File,      // a CSV file with date, stop, time, fleet and, if noted, route
-  max_early: Minutes = 5,   // how long before it is due a trip may pass a stop
-  max_late: Minutes = 30,   // how long after it is due a trip may pass a stop
-  late_after: Minutes = 5,  // a bus is late if it's more than this far behind
+  timetable: cli.File,          // the folder of an unzipped GTFS feed
+  watches: cli.File,            // a CSV file with the columns date, stop, from and until
+  sightings: cli.File,          // a CSV file with date, stop, time, fleet and, if noted, route
+  max_early: Minutes = 5,       // how long before it is due a trip may pass a stop
+  max_late: Minutes = 30,       // how long after it is due a trip may pass a stop
+  late_after: Minutes = 5,      // a bus is late if it's more than this far behind
+  bunched_within: Minutes = 2,  // buses are bunched if they're this close
 }
 
 Options is cli.Cli {
@@ -29,7 +30,8 @@ Options is cli.Cli {
   sightings as "SIGHTINGS",
   max_early as "--max-early MINUTES",
   max_late as "--max-late MINUTES",
-  late_after as "--late-after MINUTES"
+  late_after as "--late-after MINUTES",
+  bunched_within as "--bunched-within MINUTES"
 }
 
 fn read_sheet(file: cli.File) -> Sheet {
@@ -78,7 +80,12 @@ fn run(options: Options) -> Text {
   observed = survey.parse(watches, sightings, feed.stops, feed.bus_routes)
 
   allowance = Allowance { early: options.max_early, late: options.max_late }
-  standards = Standards { allowance, late_after: options.late_after }
+  standards = Standards {
+    allowance,
+    late_after: options.late_after,
+    bunched_within: options.bunched_within,
+  }
+
   scheduled = feed.trips_on(observed.days(), observed.stops(), allowance)
   found = findings.of(observed, scheduled, feed.stops, standards)
   report.text(found, waits.by_route_and_hour(scheduled, found), feed.stops)

@@ -31,13 +31,14 @@ test "the example gives its report" with scenarios {
   })
 }
 
-test "the options change the window and what counts as late" with scenarios {
+test "the options change the window and what counts as late or bunched" with scenarios {
   with_example(() => {
     expect run_command("{inputs} --max-early 2 --max-late 20").stdout
       .contains("from 07:23 to 07:45")
     expect not run_command("{inputs} --max-late 120").stdout.contains("missing")
     expect run_command("{inputs} --late-after 13").stdout.contains("14 min late")
     expect not run_command("{inputs} --late-after 14").stdout.contains("14 min late")
+    expect not run_command("{inputs} --bunched-within 0").stdout.contains("bunched with")
     expect run_command("{inputs} --max-late 721").exit_code == 2
   })
 }

@@ -29,7 +29,7 @@ table outcome(verdict: Verdict) -> Outcome {
 }
 
 pub fn text(found: Findings, hours: [RouteHour], stops: Stops) -> Text {
-  sections: List<Text> = [summary(found.trips), waiting_times(hours), problems(found, stops)]
+  sections: List<Text> = [summary(found), waiting_times(hours), problems(found, stops)]
   sections.filter(section => not section.is_empty()).join("\n")
 }
 
@@ -51,26 +51,29 @@ fn figures(title: Str, headings: List<Text>, rows: List<List<Text>>) -> Text {
   section(title, headings, rows, alignments)
 }
 
-fn summary(judged: [Finding]) -> Text {
-  if judged.is_empty() {
+fn summary(found: Findings) -> Text {
+  if found.trips.is_empty() {
     return "No trip in the timetable was due while a volunteer was watching.\n"
   }
 
   var headings: List<Text> = ["Route", "Trips"]
   for kind in Outcome.all { headings.push(kind.heading) }
+  headings.push("Also bunched")
 
-  routes = Set.of(judged.map(finding => finding.trip.line.route)).keys()
-  rows = routes.sorted_by(route => trips.route_order(route)).map(route => {
-    outcomes = judged.filter_map(finding => {
-      if finding.trip.line.route == route { outcome(finding.verdict) } else { none }
-    })
+  by_route = List
+    .filled_by(found.trips.size, index => index)
+    .group_by(index => found.trips[index].trip.line.route)
+  rows = by_route.map((route, indexes) => {
+    var row: List<Text> = [route, "{indexes.size}"]
+    for kind in Outcome.all {
+      row.push("{indexes.count(index => outcome(found.trips[index].verdict) == kind)}")
+    }
 
-    var row: List<Text> = [route, "{outcomes.size}"]
-    for kind in Outcome.all { row.push("{outcomes.count(each => each == kind)}") }
+    row.push("{indexes.count(index => found.bunches[index] is not none)}")
     row
   })
 
-  figures("TRIPS BY ROUTE", headings, rows)
+  figures("TRIPS BY ROUTE", headings, rows.sorted_by(row => trips.route_order(row[0])))
 }
 
 fn waiting_times(hours: [RouteHour]) -> Text {
@@ -100,17 +103,28 @@ fn waiting_times(hours: [RouteHour]) -> Text {
 fn minutes_counted(row: RouteHour) -> Int { row.totals.riders.ceil_div(clock.minute) }
 
 fn problems(found: Findings, stops: Stops) -> Text {
-  listed = found.trips.filter(finding => finding.verdict is not :on_time | :unwatched)
-  rows: List<List<Text>> = listed.map(finding => [
-    clock.date_and_time_text(finding.trip.starts),
-    finding.trip.line.route,
-    finding.trip.id,
-    finding.fleet else "-",
-    outcome(finding.verdict).heading.lower_ascii(),
-    reason(finding, found.evidence.allowance, stops),
-  ])
+  var rows = List<List<Text>>()
+  for index, finding in found.trips {
+    if finding.verdict is :on_time | :unwatched and found.bunches[index] is none { continue }
+    rows.push([
+      clock.date_and_time_text(finding.trip.starts),
+      finding.trip.line.route,
+      finding.trip.id,
+      finding.fleet else "-",
+      outcome(finding.verdict).heading.lower_ascii(),
+      details(found, index, stops),
+    ])
+  }
 
-  section("TRIPS THAT WENT WRONG", ["Starts", "Route", "Trip", "Bus", "Verdict", "Why"], rows)
+  section("TRIPS THAT WENT WRONG", ["Starts", "Route", "Trip", "Bus", "Verdict", "Details"], rows)
+}
+
+fn details(found: Findings, index: Size, stops: Stops) -> Text {
+  why = reason(found.trips[index], found.evidence.allowance, stops)
+  bunch = found.bunches[index] else return why
+  other = found.trips[bunch.other].fleet else panic("only a bus that was seen is bunched")
+  together = "bunched with {other} at {place(bunch.stop, bunch.time, stops)}"
+  if why.is_empty() { together } else { "{why}; {together}" }
 }
 
 fn reason(finding: Finding, allowance: trips.Allowance, stops: Stops) -> Text {
