@@ -88,7 +88,7 @@ fn run(options: Options) -> Text {
 
   scheduled = feed.trips_on(observed.days(), observed.stops(), allowance)
   found = findings.of(observed, scheduled, feed.stops, standards)
-  report.text(found, waits.by_route_and_hour(scheduled, found), feed.stops)
+  report.text(observed, found, waits.by_route_and_hour(scheduled, found), feed.stops)
 }
 
 // Prints the message on standard error, with any control characters escaped, and returns the code.

@@ -43,6 +43,54 @@ test "the options change the window and what counts as late or bunched" with sce
   })
 }
 
+test "doubtful notes are listed, and nothing is called missing because of them" with scenarios {
+  with_example(() => {
+    write_file(
+      "watches.csv",
+      """
+        date,stop,from,until
+        2027-01-08,105,7:00,8:15
+        2027-01-08,202,6:00,6:30
+        """,
+    )
+    write_file(
+      "sightings.csv",
+      """
+        date,stop,time,fleet
+        2027-01-08,105,7:05,9
+        2027-01-08,105,7:45,8
+        2027-01-08,103,7:45,8
+        """,
+    )
+
+    printed = run_command(inputs).stdout
+    expect printed.contains("not seen, unless it was the bus at College (105) at 07:45 (line 3)")
+    expect not printed.contains("missing")
+    expect printed.ends_with("""
+      2027-01-08 06:00  no bus was noted at Library (202) from 06:00 to 06:30
+      2027-01-08 07:05  bus 9 fills no trip: College (105) at 07:05 (line 2)
+      2027-01-08 07:45  bus 8 can't have been at both Hospital (103) at 07:45 (line 4) and College (105) at 07:45 (line 3)
+      2027-01-08 07:45  no watch is listed for Hospital (103) at 07:45 (line 4)
+
+      """)
+  })
+}
+
+test "a bus that's seen coming back too soon is reported as turned" with scenarios {
+  with_example(() => {
+    write_file(
+      "sightings.csv",
+      "date,stop,time,fleet\n2027-01-08,101,7:05,1\n2027-01-08,202,7:20,1",
+    )
+    write_file(
+      "watches.csv",
+      "date,stop,from,until\n2027-01-08,101,7:00,7:10\n2027-01-08,202,7:15,7:25",
+    )
+    expect run_command(inputs).stdout
+      .contains("last seen at Market (101) at 07:05, on its next trip at Library (202) at 07:20")
+  })
+}
+
 test "a survey on a day with no service says so" with scenarios {
   with_example(() => {
     write_file("watches.csv", "date,stop,from,until\n2027-01-09,101,7:00,9:00")

@@ -4,6 +4,8 @@ import ./clock { Seconds, Time }
 import ./findings { Finding, Findings }
 import ./pairing { Pass }
 import ./stops { StopId, Stops }
+import ./survey { Sighting, Survey }
+import ./tracks { Clash }
 import ./trips
 import ./verdicts { Verdict }
 import ./waits { RouteHour }
@@ -28,8 +30,13 @@ table outcome(verdict: Verdict) -> Outcome {
   :unwatched      => :unwatched
 }
 
-pub fn text(found: Findings, hours: [RouteHour], stops: Stops) -> Text {
-  sections: List<Text> = [summary(found), waiting_times(hours), problems(found, stops)]
+pub fn text(observed: Survey, found: Findings, hours: [RouteHour], stops: Stops) -> Text {
+  sections: List<Text> = [
+    summary(found),
+    waiting_times(hours),
+    problems(found, stops),
+    doubts(observed, found, stops),
+  ]
   sections.filter(section => not section.is_empty()).join("\n")
 }
 
@@ -151,10 +158,42 @@ fn reason(finding: Finding, allowance: trips.Allowance, stops: Stops) -> Text {
       "due at {place(call.stop, call.due, stops)}, watched {times}"
     }
     :unconfirmed(stray) => {
-      "not seen, unless it was the bus at {place(stray.stop, stray.time, stops)} (line {stray.row})"
+      "not seen, unless it was the bus at {sighting_text(stray, stops)}"
     }
     :unwatched => "no stop was watched for its whole window"
   }
+}
+
+// A slip in the volunteers' notes can look like a missing bus, so the signs of one are listed.
+fn doubts(observed: Survey, found: Findings, stops: Stops) -> Text {
+  var notes = List<(Time, Text)>()
+  for Clash { first, second } in found.clashes {
+    places = "{sighting_text(first, stops)} and {sighting_text(second, stops)}"
+    fleet = first.fleet else panic("a clash is between sightings of one number")
+    notes.push((first.time, "bus {fleet} can't have been at both {places}"))
+  }
+
+  for journey in found.unpaired {
+    places = journey.sightings.map(sighting => sighting_text(sighting, stops)).join(", ")
+    notes.push((journey.sightings[0].time, "bus {journey.fleet} fills no trip: {places}"))
+  }
+
+  for sighting in observed.unwatched_sightings() {
+    notes.push((sighting.time, "no watch is listed for {sighting_text(sighting, stops)}"))
+  }
+
+  for (stop, shift) in observed.empty_shifts() {
+    times = "from {clock.time_text(shift.from)} to {clock.time_text(shift.until)}"
+    notes.push((shift.from, "no bus was noted at {stops.all[stop].name} {times}"))
+  }
+
+  rows: List<List<Text>> =
+    notes.sorted().map(((time, note)) => [clock.date_and_time_text(time), note])
+  section("SIGHTINGS AND WATCHES TO CHECK", ["When", "What"], rows)
+}
+
+fn sighting_text(sighting: Sighting, stops: Stops) -> Text {
+  "{place(sighting.stop, sighting.time, stops)} (line {sighting.row})"
 }
 
 fn punctuality(pass: Pass, stops: Stops) -> Text {

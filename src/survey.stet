@@ -93,3 +93,23 @@ pub fn Survey.days(self) -> Set<Int> {
 
   days
 }
+
+pub fn Survey.unwatched_sightings(self) -> List<Sighting> {
+  @sightings.filter(sighting => not @coverage[sighting.stop].has(sighting.time))
+}
+
+// The shifts with no sighting. The volunteer may not have turned up, or not have sent in their
+// notes.
+pub fn Survey.empty_shifts(self) -> List<(StopId, Span)> {
+  var times = List.filled(@coverage.size, List<Time>())
+  for sighting in @sightings { times[sighting.stop].push(sighting.time) }
+
+  var empty = List<(StopId, Span)>()
+  for stop, watched in @coverage {
+    for shift in watched.shifts {
+      if not times[stop].any(time => shift.has(time)) { empty.push((stop, shift)) }
+    }
+  }
+
+  empty
+}
