@@ -1,3 +1,5 @@
+import random
+import ./clock
 import ./helpers { bus, town, trip, watching }
 
 fn verdicts_on(scheduled: [Trip], shifts: Str, sightings: List<Sighting>) -> List<Verdict> {
@@ -27,4 +29,139 @@ test "a bus that's soon back the other way turned, but another bus says nothing 
   expect verdicts_on(scheduled, "", bus("1", "A0 B10 E30 F40"))
     is [:turned_back(:came_back(_)), :on_time]
   expect verdicts_on(scheduled, "", bus("1", "A0 B10") + bus("2", "E30")) == [:on_time, :on_time]
+}
+
+test "a stray that one volunteer noted inside a window and another outside stops a missing verdict" {
+  expect verdicts_on([trip("A20")], "A0 A60", bus("1", "A14 A15")) is [:unconfirmed(_)]
+}
+
+type Fate = runs | crawls | turns | canceled
+
+// Buses are due every ten minutes, and each sets out up to three minutes late. One that crawls
+// loses 24 minutes on the way, so it's overtaken twice.
+test "what really happened is recovered from a full watch" (fates: List<Fate>, seed: u32) {
+  var rng = random.new(seed), scheduled = List<Trip>(), sightings = List<Sighting>()
+  for index, fate in fates {
+    due = 10 + index * 10
+    scheduled.push(trip("A{due} B{due + 10} C{due + 20}"))
+    start = due + rng.below(4)
+    seen: Text = match fate {
+      :runs => "A{start} B{start + 10} C{start + 20}"
+      :crawls => "A{start} B{start + 22} C{start + 44}"
+      :turns => "A{start} B{start + 10}"
+      :canceled => ""
+    }
+
+    sightings += bus("{index}", seen)
+  }
+
+  rng.shuffle(edit sightings)
+  judged = verdicts_on(scheduled, "A0 A99999 B0 B99999 C0 C99999", sightings)
+  expect judged.size == fates.size
+  for index, fate in fates {
+    expect match fate {
+      :runs => judged[index] is :on_time
+      :crawls => judged[index] is :late
+      :turns => judged[index] is :turned_back(_)
+      :canceled => judged[index] is :missing(_)
+    }
+  }
+}
+
+// A few buses are noted anywhere at any time, by volunteers who come and go.
+fn muddled_survey(edit rng: random.Rng) -> Survey {
+  stop_names = ["A", "B", "C", "D", "E"]
+  shifts = List.filled_by(rng.below(8), _ => {
+    (stop, from) = (stop_names[rng.below(5)], rng.below(90))
+    "{stop}{from} {stop}{from + 1 + rng.below(60)}"
+  })
+
+  var sightings = List<Sighting>()
+  for _ in 0..rng.below(25) {
+    fleet: Text? = if rng.chance(0.05) { none } else { "{rng.below(4)}" }
+    route: Str? = if rng.chance(0.8) { none } else if rng.chance(0.5) { "7" } else { "9" }
+    sightings += bus(fleet, "{stop_names[rng.below(5)]}{rng.below(100)}", route)
+  }
+
+  Survey { coverage: watching(shifts.join(" ")), sightings }
+}
+
+fn two_routes() -> List<Trip> {
+  var scheduled = List<Trip>()
+  for due in 0..90 by 15 {
+    scheduled.push(trip("A{due} B{due + 8} C{due + 16}"))
+    scheduled.push(trip("C{due} D{due + 8} E{due + 16}", direction: "back"))
+    scheduled.push(trip("B{due + 3} D{due + 9} B{due + 15}", route: "9"))
+  }
+
+  scheduled
+}
+
+test "however muddled the notes, no bus is on two trips at once" {
+  var rng = random.new(1)
+  for _ in 0..500 {
+    observed = muddled_survey(edit rng)
+    filled =
+      of(observed, two_routes(), town(), Standards {}).trips.filter(each => each.fleet is not none)
+    for index, finding in filled {
+      expect every pass in finding.passes {
+        observed.sightings.any(
+          seen => (seen.fleet, seen.stop, seen.time) == (finding.fleet, pass.stop, pass.time)
+        )
+      }
+
+      for other in filled[..index] {
+        if other.fleet != finding.fleet { continue }
+        expect finding.passes.all(a => other.passes.all(b => a.time < b.time))
+          or finding.passes.all(a => other.passes.all(b => a.time > b.time))
+      }
+    }
+  }
+}
+
+test "however muddled the notes, each bus in a missing trip's window is on another trip" {
+  var rng = random.new(2), missing = 0
+  for _ in 0..500 {
+    observed = muddled_survey(edit rng)
+    judged = of(observed, two_routes(), town(), Standards {}).trips
+    for finding in judged {
+      if finding.verdict is not :missing(_) { continue }
+      missing += 1
+      for seen in observed.sightings {
+        is_in_window = finding.trip.calls.any(call => {
+          call.stop == seen.stop and -5 * clock.minute <= seen.time - call.due <= 30 * clock.minute
+        })
+
+        if not is_in_window or not seen.could_be_on(finding.trip.line.route) { continue }
+
+        is_noted_on_another_route = observed.sightings.any(other => {
+          other.fleet is not none
+            and (other.fleet, other.stop) == (seen.fleet, seen.stop)
+            and (other.time - seen.time).abs() <= 2 * clock.minute
+            and not other.could_be_on(finding.trip.line.route)
+        })
+
+        if is_noted_on_another_route { continue }
+
+        // A repeat of a sighting is up to two minutes after it.
+        expect judged.any(
+          other => other.fleet == seen.fleet and other.passes.any(pass => {
+            pass.stop == seen.stop and 0 <= seen.time - pass.time <= 2 * clock.minute
+          })
+        )
+      }
+    }
+  }
+
+  expect missing > 100
+}
+
+test "the order of the rows doesn't matter" {
+  var rng = random.new(3)
+  for _ in 0..500 {
+    var observed = muddled_survey(edit rng)
+    before = of(observed, two_routes(), town(), Standards {}).trips
+    rng.shuffle(edit observed.sightings)
+    expect of(observed, two_routes(), town(), Standards {}).trips == before
+  }
 }

@@ -106,11 +106,19 @@ fn best_fit(journey: Journey, trip: Trip, coverage: [Coverage], allowance: Allow
 }
 
 fn cost_of(passes: [Pass], trip: Trip, coverage: [Coverage]) -> Int {
-  var cost = passes.sum(pass => max(pass.delay, -pass.delay * weight_of_running_early))
+  // Buses lose time as they go, so the first sighting says most about which trip a bus is on. To
+  // charge for its whole delay at every stop would hand a slow bus to the trip behind.
+  first_delay = passes[0].delay
+  var cost = 0, previous_delay = first_delay
+  for pass in passes {
+    earliness = max(-min(first_delay, pass.delay), 0)
+    cost += max(first_delay, 0) + earliness * weight_of_running_early
+    cost += (pass.delay - previous_delay).abs()
+    previous_delay = pass.delay
+  }
 
   // Two late buses have the same total delay either way round. This gives the earlier trip to the
   // one that was seen first.
-  first_delay = passes[0].delay
   cost += first_delay * first_delay / clock.hour
 
   // Where routes share a street, the stops that a bus wasn't seen at tell which route it wasn't on.

@@ -17,6 +17,10 @@ test "a bus that's overtaken keeps its trip" {
     == ["A2 B33 C55", "A5 B25 C45"]
 }
 
+test "a slow bus isn't handed to a canceled trip behind it" {
+  expect paired([trip("A20 B30 C40"), trip("A30 B40 C50")], ["A23 B45 C67"]) == ["A23 B45 C67", "-"]
+}
+
 test "two late buses take their trips in order" {
   expect paired([trip("A0"), trip("A10")], ["A13", "A12"]) == ["A12", "A13"]
 }

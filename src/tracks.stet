@@ -33,7 +33,9 @@ pub fn sort_by_bus(sightings: [Sighting], stops: Stops) -> Tracked {
   claim every track in result.tracks { has_time_to_travel(track.sightings, stops) }
 
   var by_fleet = Map<Text, List<Sighting>>(), unread = List<Sighting>()
-  for sighting in sightings.sorted_by(each => (each.time, each.stop, each.fleet else "")) {
+  for sighting in sightings.sorted_by(
+    each => (each.time, each.stop, each.fleet else "", each.route else "")
+  ) {
     if sighting.fleet is some(fleet) {
       by_fleet.get_or_insert(fleet, []).push(sighting)
     } else {
@@ -49,12 +51,16 @@ pub fn sort_by_bus(sightings: [Sighting], stops: Stops) -> Tracked {
   Tracked { tracks, clashes, unread }
 }
 
-// Where watches overlap, two volunteers note the same bus.
+// Where watches overlap, two volunteers note the same bus. If they give it different routes, both
+// are kept.
 fn without_repeats(seen: [Sighting]) -> List<Sighting> {
   var kept = List<Sighting>(), latest_at = Map<stops.StopId, Size>()
   for sighting in seen {
     if latest_at.get(sighting.stop) is some(index)
-        and sighting.time - kept[index].time <= clock_slack {
+        and sighting.time - kept[index].time <= clock_slack
+        and (kept[index].route is none
+          or sighting.route is none
+          or kept[index].route == sighting.route) {
       if kept[index].route is none { kept[index].route = sighting.route }
     } else {
       latest_at[sighting.stop] = kept.size

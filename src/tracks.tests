@@ -17,6 +17,10 @@ test "a bus that two volunteers noted counts once, with the route that either ga
   expect sort_by_bus(sightings, town()).tracks[0].sightings[0].route == "7"
 }
 
+test "a bus can't be on two routes at once either" {
+  expect tracked(bus("1", "A5", route: "7") + bus("1", "A5", route: "9")) == ["", "A5 A5"]
+}
+
 test "neither of two places at once is believed" {
   expect tracked(bus("1", "A5 B10 E10 C20")) == ["A5 C20", "B10 E10"]
 }

@@ -69,9 +69,12 @@ pub fn of_unseen(trip: Trip, evidence: Evidence) -> Verdict {
   :missing(watched)
 }
 
+// A stray just outside the window counts too, since another volunteer may have noted it just
+// inside.
 fn Evidence.stray(self, call: Call, trip: Trip, window: Span) -> Sighting? {
+  near = Span { from: window.from - tracks.clock_slack, until: window.until + tracks.clock_slack }
   @strays[call.stop].first_where(
-    stray => window.has(stray.time) and stray.could_be_on(trip.line.route)
+    stray => near.has(stray.time) and stray.could_be_on(trip.line.route)
   )
 }
 

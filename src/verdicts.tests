@@ -38,8 +38,8 @@ test "a trip isn't missing if its window has a gap, or is pieced together from t
 }
 
 test "a stray bus at any of its stops could have been the trip" {
-  expect unseen("B0 B999", bus(none, each("A95", "B150", "C140"))) is :unconfirmed(_)
-  expect unseen("B0 B999", bus(none, each("A94", "B151", "D120"))) is :missing(_)
+  expect unseen("B0 B999", bus(none, each("A93", "A95", "B150", "B152", "C140"))) is :unconfirmed(_)
+  expect unseen("B0 B999", bus(none, each("A92", "B153", "D120"))) is :missing(_)
   expect unseen("B0 B999", bus(none, "B120", route: "7")) is :unconfirmed(_)
   expect unseen("B0 B999", bus(none, "B120", route: "9")) is :missing(_)
 }
