@@ -12,3 +12,33 @@
 3. A trip is called missing only if someone watched throughout its allowed window.
 4. The operator isn't blamed for a missing or turned bus when an unidentified one that passed could have been it.
 5. Unwatched periods never add to waiting time.
+
+## Other rules
+### Sightings
+- Times are by the local clock, with no allowance for the night when the clocks change.
+- Fleet numbers are compared without case or leading zeros. One that's blank or has a `?` in it is unread.
+- Sightings of one bus at one stop within 2 minutes count once, at the first time, unless they name different routes.
+- Two sightings of one bus clash if they're at the same time, or if it would have had to beat 126 km/h in a straight line even with 2 more minutes. Neither is believed, and both count as unidentified buses. So volunteers at stops that are under a minute apart should note seconds.
+- A sighting outside any watch still shows that a trip ran, but doesn't count toward waits.
+- An unknown stop or route, or a watch that doesn't end after it starts, stops the run.
+
+### The timetable
+- Only buses, coaches and trolleybuses count. Trips with no times are left out.
+- A route goes by its `route_short_name`, or its `route_id` if it has none. Routes with the same name count as one.
+- Stops with no time are spaced evenly between those that have one.
+- Trips in frequencies.txt are taken to leave exactly on their headway.
+- A trip isn't expected to be seen at its last stop if any bus trip in the feed starts there.
+
+### Journeys and verdicts
+- A journey ends when the bus is next seen somewhere that isn't farther along a route, or has lost more than a window's width since its last sighting.
+- A journey can fill a trip if at least one of its sightings is in the trip's window. The pairing favors small delays at the first sighting, lateness over earliness, and routes whose watched stops the bus was seen at. So a bus that's about one headway late when it's first seen is taken for the next trip, if that one is empty.
+- A trip is in the report if a journey fills it, or if it was due at a stop during a watch.
+- A bus that isn't accounted for is an unidentified one, or one whose journey fills no trip. It stops a verdict of missing or turned back if it passed in the window, or within 2 minutes of it.
+- To show that a bus never reached a stop, the watch has to cover that stop's window, stretched by how late or early the bus was. A bus that's next seen farther along the trip didn't turn back.
+- A bus came back too soon if it's on another trip of its route in under half of the running time that the timetable gives, even with 2 more minutes.
+- A trip that's joined partway, as after a turn, is judged on the stops where it was seen. The gap at its earlier stops shows in the waits.
+
+### Waits
+- A wait belongs to the hour in which the rider arrived. A route's directions, stops and dates are pooled.
+- A wait ends with a bus that was noted at that stop, on that route and in that direction. A bus that isn't accounted for ends the wait for every route that it could be on.
+- Nobody waits for a trip at its last stop, or where it takes no passengers.
