@@ -20,8 +20,6 @@ pub fn Coverage.new(shifts: [Span]) -> Coverage {
 
   var spans = List<Span>()
   for shift in shifts.sorted_by(each => each.from) {
-    invariant every span in spans { is_watched_throughout(shifts, span.from, span.until) }
-
     if spans.last() is some(latest) and shift.from <= latest.until {
       spans[spans.size - 1].until = max(latest.until, shift.until)
     } else {

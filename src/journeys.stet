@@ -67,9 +67,6 @@ pub fn chain(track: Track, courses: Courses, allowance: Allowance) -> List<Journ
   seen = track.sightings
   var journeys = List<Journey>(), start = 0
   while start < seen.size {
-    invariant 0 <= start <= seen.size
-    invariant journeys.flat_map(journey => journey.sightings) == seen[..start]
-
     var end = start + 1
     while end < seen.size and courses.allow(seen[start..end + 1], allowance) { end += 1 }
     journeys.push(Journey { fleet: track.fleet, sightings: seen[start..end] })

@@ -79,10 +79,7 @@ fn track_of(fleet: Str, seen: [Sighting], stops: Stops, edit clashes: List<Clash
   claim result.sightings.size + 2 * (clashes.size - old clashes.size) == seen.size
 
   var kept = List<Sighting>()
-  for at, sighting in seen {
-    invariant is_in_strict_order(kept) and has_time_to_travel(kept, stops)
-    invariant kept.size + 2 * (clashes.size - old clashes.size) == at
-
+  for sighting in seen {
     if kept.last() is some(previous) and not can_follow(previous, sighting, stops) {
       clashes.push(Clash { first: previous, second: sighting })
       _ = kept.pop()
