@@ -57,7 +57,7 @@ If the notes look doubtful, as when one bus is in two places or a watch has no s
 ## What's proved, and what's tested
 These are proved for all inputs:
 - One journey fills at most one trip, and a trip has at most one journey.
-- Of the sightings that are kept for a bus, no two are at the same time, and each leaves time to get to the next. Each is in exactly one journey, and the bus's journeys don't overlap. Grouping sightings by fleet number, and the distance between stops, are only tested.
+- Of the sightings that are kept for a bus, no two are at the same time, and each leaves time to get to the next, allowing 2 minutes for volunteers' clocks. Each is in exactly one journey, and the bus's journeys don't overlap. Grouping sightings by fleet number, and the distance between stops, are only tested.
 - A trip is called missing only if, at one of its stops, some volunteer was watching for every second of the window.
 - A trip isn't called missing if a bus that isn't accounted for, and could be on its route, passed one of its stops in the window. Collecting those buses is only tested.
 - Every wait that's counted, promised or experienced, lies wholly in time that was watched at that stop. Adding the waits up is only tested, against a count of each rider.

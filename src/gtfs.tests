@@ -62,3 +62,19 @@ test "a damaged feed is refused" {
   expect listed(files_with("t,1,Z,8:00,"))
     == `stop_times.txt, line 2: stop_id is "Z", which isn't a stop_id in the timetable`
 }
+
+test "an id that's listed twice, a headway of 0 and an untimed start are refused" {
+  files = files_with("t,1,A,8:00,\nt,2,B,8:10,")
+  expect listed(Files { ..files, routes: sheet_of("r", "route_id,route_type\nr,3\nr,3") })
+    == "r, line 3: route r is listed twice"
+  expect listed(Files {
+    ..files,
+    trips: sheet_of("t", "route_id,service_id,trip_id\nr,s,t\nr,s,t"),
+  }) == "t, line 3: trip t is listed twice"
+
+  frequencies = sheet_of("f", "trip_id,start_time,end_time,headway_secs\nt,8:00,9:00,0")
+  expect listed(Files { ..files, frequencies })
+    == `f, line 2: headway_secs is "0", which isn't above 0`
+  expect listed(files_with("t,1,A,,\nt,2,B,8:10,"))
+    == "stop_times.txt: trip t has no time at its first stop"
+}

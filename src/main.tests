@@ -91,6 +91,16 @@ test "a bus that's seen coming back too soon is reported as turned" with scenari
   })
 }
 
+test "an early bus is reported where it was farthest ahead" with scenarios {
+  with_example(() => {
+    write_file(
+      "sightings.csv",
+      "date,stop,time,fleet\n2027-01-08,101,7:04,1\n2027-01-08,103,7:22:30,1",
+    )
+    expect run_command(inputs).stdout.contains("early    2 min 30 s early at Hospital (103)")
+  })
+}
+
 test "a survey on a day with no service says so" with scenarios {
   with_example(() => {
     write_file("watches.csv", "date,stop,from,until\n2027-01-09,101,7:00,9:00")
