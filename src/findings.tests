@@ -2,9 +2,14 @@ import random
 import ./clock
 import ./helpers { bus, town, trip, watching }
 
-fn verdicts_on(scheduled: [Trip], shifts: Str, sightings: List<Sighting>) -> List<Verdict> {
+fn verdicts_on(
+  scheduled: [Trip],
+  shifts: Str,
+  sightings: List<Sighting>,
+  allowance: Allowance = Allowance {},
+) -> List<Verdict> {
   observed = Survey { coverage: watching(shifts), sightings }
-  of(observed, scheduled, town(), Standards {}).trips.map(finding => finding.verdict)
+  of(observed, scheduled, town(), Standards { allowance }).trips.map(finding => finding.verdict)
 }
 
 test "a trip that wasn't seen is left out unless it was due during a watch" {
@@ -33,6 +38,26 @@ test "a bus that's soon back the other way turned, but another bus says nothing 
 
 test "a stray that one volunteer noted inside a window and another outside stops a missing verdict" {
   expect verdicts_on([trip("A20")], "A0 A60", bus("1", "A14 A15")) is [:unconfirmed(_)]
+}
+
+test "a turned bus isn't cleared by its later trip on another route" {
+  scheduled = [trip("B10 C20"), trip("D60 C70", route: "9")]
+  expect verdicts_on(scheduled, "C0 C99", bus("1", "B10 C70")) is [:turned_back(_), :on_time]
+}
+
+// The trip's window at C lasts until 200. The bus's journey ends at B, since it's next seen at G.
+fn verdicts_in_wide_window(later: List<Sighting>) -> List<Verdict> {
+  verdicts_on([trip("B10 C20")], "C0 C300", bus("1", "B10 G30") + later, Allowance { late: 180 })
+}
+
+test "a wide window doesn't let a bus's own sighting clear it after two hours" {
+  expect verdicts_in_wide_window(bus("1", "C140")) == [:on_time]
+  expect verdicts_in_wide_window(bus("1", "C141")) is [:turned_back(_)]
+}
+
+test "an unread, misread or clashing number anywhere in a wide window spares a bus" {
+  expect verdicts_in_wide_window(each(bus(none, "C141"), bus("7", "C141"), bus("1", "C141 D141")))
+    == [:on_time]
 }
 
 type Fate = runs | crawls | turns | canceled

@@ -153,3 +153,207 @@ test "a reader that goes away ends the tool with 141" with scenarios {
     expect process.wait_for_exit(1m) == 141
   })
 }
+
+// Route 7 has two trips on each weekday. The notes are given as rows, without their headings.
+fn expect_report_on_two_trips(watched: [Str], seen: [Str], printed: Str) {
+  feed: [(Str, Str)] = [
+    ("stops.txt", "stop_id,stop_name\nA,Station\nB,Market\nC,Hospital\nD,Moor Top"),
+    ("routes.txt", "route_id,route_short_name,route_type\nr7,7,3"),
+    (
+      "calendar.txt",
+      """
+        service_id,monday,tuesday,wednesday,thursday,friday,saturday,sunday,start_date,end_date
+        w,1,1,1,1,1,0,0,20270101,20271231
+        """,
+    ),
+    ("trips.txt", "route_id,service_id,trip_id\nr7,w,first\nr7,w,second"),
+    (
+      "stop_times.txt",
+      """
+        trip_id,departure_time,stop_id,stop_sequence
+        first,08:00:00,A,1
+        first,08:10:00,B,2
+        first,08:20:00,C,3
+        first,08:30:00,D,4
+        second,09:30:00,A,1
+        second,09:40:00,B,2
+        second,09:50:00,C,3
+        second,10:00:00,D,4
+        """,
+    ),
+  ]
+
+  with_files(feed.map(((name, text)) => ("feed/{name}", copy text.bytes)), () => {
+    write_file("watches.csv", "date,stop,from,until\n{watched.join("\n")}")
+    write_file("sightings.csv", "date,stop,time,fleet\n{seen.join("\n")}")
+    expect run_command(inputs) == CommandResult { stdout: printed }
+  })
+}
+
+test "a turned bus isn't cleared by its trip on the next day" with scenarios {
+  expect_report_on_two_trips(
+    watched: ["2027-01-04,B,08:00,09:00", "2027-01-04,C,08:00,09:00", "2027-01-05,C,08:00,09:00"],
+    seen: ["2027-01-04,B,08:10,401", "2027-01-05,C,08:20,401"],
+    printed: """
+      TRIPS BY ROUTE
+      Route  Trips  On time  Early  Late  Turned back  Missing  Unconfirmed  Unwatched  Also bunched
+      7          2        1      0     0            1        0            0          0             0
+
+      AVERAGE WAIT, IN MINUTES
+      Route   Hour  Promised  Experienced    Extra  Minutes counted
+      7      08:00       9.0      >= 25.0  >= 16.0               50
+      >= means that riders were still waiting when a watch ended.
+
+      TRIPS THAT WENT WRONG
+      Starts            Route  Trip   Bus  Verdict      Details
+      2027-01-04 08:00  7      first  401  turned back  last seen at Market (B) at 08:10, never reached Hospital (C)
+
+      SIGHTINGS AND WATCHES TO CHECK
+      When              What
+      2027-01-04 08:00  no bus was noted at Hospital (C) from 08:00 to 09:00
+
+      """,
+  )
+}
+
+test "a turned bus isn't cleared by its later trip on the same day" with scenarios {
+  expect_report_on_two_trips(
+    watched: ["2027-01-04,B,08:00,09:00", "2027-01-04,C,08:00,10:00"],
+    seen: ["2027-01-04,B,08:10,401", "2027-01-04,C,09:50,401"],
+    printed: """
+      TRIPS BY ROUTE
+      Route  Trips  On time  Early  Late  Turned back  Missing  Unconfirmed  Unwatched  Also bunched
+      7          2        1      0     0            1        0            0          0             0
+
+      AVERAGE WAIT, IN MINUTES
+      Route   Hour  Promised  Experienced  Extra  Minutes counted
+      7      08:00      43.6         69.3   25.7               70
+      7      09:00      25.0         25.0    0.0               50
+
+      TRIPS THAT WENT WRONG
+      Starts            Route  Trip   Bus  Verdict      Details
+      2027-01-04 08:00  7      first  401  turned back  last seen at Market (B) at 08:10, never reached Hospital (C)
+
+      """,
+  )
+}
+
+test "a turned bus isn't cleared by a sighting on the next day that fills no trip" with scenarios {
+  expect_report_on_two_trips(
+    watched: ["2027-01-04,B,08:00,09:00", "2027-01-04,C,08:00,09:00", "2027-01-05,C,14:00,15:00"],
+    seen: ["2027-01-04,B,08:10,401", "2027-01-05,C,14:20,401"],
+    printed: """
+      TRIPS BY ROUTE
+      Route  Trips  On time  Early  Late  Turned back  Missing  Unconfirmed  Unwatched  Also bunched
+      7          1        0      0     0            1        0            0          0             0
+
+      AVERAGE WAIT, IN MINUTES
+      Route   Hour  Promised  Experienced    Extra  Minutes counted
+      7      08:00       8.3      >= 35.0  >= 26.7               30
+      >= means that riders were still waiting when a watch ended.
+
+      TRIPS THAT WENT WRONG
+      Starts            Route  Trip   Bus  Verdict      Details
+      2027-01-04 08:00  7      first  401  turned back  last seen at Market (B) at 08:10, never reached Hospital (C)
+
+      SIGHTINGS AND WATCHES TO CHECK
+      When              What
+      2027-01-04 08:00  no bus was noted at Hospital (C) from 08:00 to 09:00
+      2027-01-05 14:20  bus 401 fills no trip: Hospital (C) at 14:20 (line 3)
+
+      """,
+  )
+}
+
+test "a bus that's on no other trip, exactly two hours after it was due, was held up"
+    with scenarios {
+  expect_report_on_two_trips(
+    watched: ["2027-01-04,B,08:00,09:00", "2027-01-04,C,08:00,10:30"],
+    seen: ["2027-01-04,B,08:16,401", "2027-01-04,C,09:50,402", "2027-01-04,C,10:20,401"],
+    printed: """
+      TRIPS BY ROUTE
+      Route  Trips  On time  Early  Late  Turned back  Missing  Unconfirmed  Unwatched  Also bunched
+      7          2        1      0     1            0        0            0          0             0
+
+      AVERAGE WAIT, IN MINUTES
+      Route   Hour  Promised  Experienced  Extra  Minutes counted
+      7      08:00      43.6         70.1   26.5               70
+      7      09:00      25.0         25.0    0.0               50
+
+      TRIPS THAT WENT WRONG
+      Starts            Route  Trip   Bus  Verdict  Details
+      2027-01-04 08:00  7      first  401  late     6 min late at Market (B)
+
+      SIGHTINGS AND WATCHES TO CHECK
+      When              What
+      2027-01-04 10:20  bus 401 fills no trip: Hospital (C) at 10:20 (line 4)
+
+      """,
+  )
+}
+
+test "a bus that's seen a minute past the two hours turned back" with scenarios {
+  expect_report_on_two_trips(
+    watched: ["2027-01-04,B,08:00,09:00", "2027-01-04,C,08:00,10:30"],
+    seen: ["2027-01-04,B,08:16,401", "2027-01-04,C,09:50,402", "2027-01-04,C,10:21,401"],
+    printed: """
+      TRIPS BY ROUTE
+      Route  Trips  On time  Early  Late  Turned back  Missing  Unconfirmed  Unwatched  Also bunched
+      7          2        1      0     0            1        0            0          0             0
+
+      AVERAGE WAIT, IN MINUTES
+      Route   Hour  Promised  Experienced  Extra  Minutes counted
+      7      08:00      43.6         70.1   26.5               70
+      7      09:00      25.0         25.0    0.0               50
+
+      TRIPS THAT WENT WRONG
+      Starts            Route  Trip   Bus  Verdict      Details
+      2027-01-04 08:00  7      first  401  turned back  last seen at Market (B) at 08:16, never reached Hospital (C)
+
+      SIGHTINGS AND WATCHES TO CHECK
+      When              What
+      2027-01-04 10:21  bus 401 fills no trip: Hospital (C) at 10:21 (line 4)
+
+      """,
+  )
+}
+
+test "an unidentified bus in the window spares a bus that's next seen on another trip"
+    with scenarios {
+  expect_report_on_two_trips(
+    watched: ["2027-01-04,B,08:00,09:00", "2027-01-04,C,08:00,09:00", "2027-01-05,C,08:00,09:00"],
+    seen: ["2027-01-04,B,08:10,401", "2027-01-04,C,08:22,?", "2027-01-05,C,08:20,401"],
+    printed: """
+      TRIPS BY ROUTE
+      Route  Trips  On time  Early  Late  Turned back  Missing  Unconfirmed  Unwatched  Also bunched
+      7          2        2      0     0            0        0            0          0             0
+
+      AVERAGE WAIT, IN MINUTES
+      Route   Hour  Promised  Experienced  Extra  Minutes counted
+      7      08:00       9.0          9.8    0.8               50
+
+      """,
+  )
+}
+
+test "a watch that's too short spares a bus that's next seen on another trip" with scenarios {
+  expect_report_on_two_trips(
+    watched: ["2027-01-04,B,08:00,09:00", "2027-01-04,C,08:00,08:49", "2027-01-05,C,08:00,09:00"],
+    seen: ["2027-01-04,B,08:10,401", "2027-01-05,C,08:20,401"],
+    printed: """
+      TRIPS BY ROUTE
+      Route  Trips  On time  Early  Late  Turned back  Missing  Unconfirmed  Unwatched  Also bunched
+      7          2        2      0     0            0        0            0          0             0
+
+      AVERAGE WAIT, IN MINUTES
+      Route   Hour  Promised  Experienced    Extra  Minutes counted
+      7      08:00       9.0      >= 20.6  >= 11.6               50
+      >= means that riders were still waiting when a watch ended.
+
+      SIGHTINGS AND WATCHES TO CHECK
+      When              What
+      2027-01-04 08:00  no bus was noted at Hospital (C) from 08:00 to 08:49
+
+      """,
+  )
+}
