@@ -54,8 +54,9 @@ pub fn of(survey: Survey, scheduled: [Trip], stops: Stops, standards: Standards)
   for index, trip in scheduled {
     if paired.runs[index] is some(run) {
       sequel = sequel_of(run.journey, trip, observed, paired, scheduled)
-      verdict = verdicts.of_seen(trip, run.passes, sequel, evidence, standards.late_after)
-      found.push(Finding { trip, verdict, fleet: observed[run.journey].fleet, passes: run.passes })
+      fleet = observed[run.journey].fleet
+      verdict = verdicts.of_seen(trip, fleet, run.passes, sequel, evidence, standards.late_after)
+      found.push(Finding { trip, verdict, fleet, passes: run.passes })
     } else if trip.calls.any(call => survey.coverage[call.stop].has(call.due)) {
       found.push(Finding { trip, verdict: verdicts.of_unseen(trip, evidence) })
     }
@@ -74,12 +75,19 @@ fn sequel_of(
   paired: Pairing,
   scheduled: [Trip],
 ) -> Sequel? {
+  // A sighting on a trip is never passed off as one on no trip.
+  claim if result is some(sequel) and sequel.running is :no_trip {
+    observed[journey + 1].sightings.has(sequel.sighting)
+      and every filled in paired.runs { filled?.journey != journey + 1 }
+  }
+
   next = try observed.get(journey + 1)
   if next.fleet != observed[journey].fleet { return none }
   sighting = next.sightings[0]
-  index = paired.trip_of[journey + 1] else return Sequel { sighting }
+  index = paired.trip_of[journey + 1] else return Sequel { sighting, running: :no_trip }
   next_trip = scheduled[index]
-  if next_trip.line.route != trip.line.route { return Sequel { sighting } }
+  if next_trip.line.route != trip.line.route { return Sequel { sighting, running: :other_route } }
   run = paired.runs[index] else panic("a trip that has a journey has a run")
-  Sequel { sighting, into_trip: next_trip.calls[run.passes[0].call].due - next_trip.starts }
+  into_trip = next_trip.calls[run.passes[0].call].due - next_trip.starts
+  Sequel { sighting, running: :same_route(into_trip) }
 }

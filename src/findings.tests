@@ -93,6 +93,47 @@ test "what really happened is recovered from a full watch" (fates: List<Fate>, s
   }
 }
 
+type Duty = runs | turns | turns_and_retires | joins_at_end | is_held_up | ends_unread
+
+// Two buses take turns at six trips a day, on two routes that share a street. Only one direction is
+// watched, so a bus is next seen on that street again, after 110 minutes or on the next day.
+test "what really happened is recovered when the same buses come round again" (
+  duties: List<Duty>,
+  seed: u32,
+) {
+  var rng = random.new(seed), scheduled = List<Trip>(), sightings = List<Sighting>()
+  var fleets = [0, 1]
+  for index, duty in duties {
+    due = index / 6 * 24 * 60 + 480 + index % 6 * 55
+    route = if rng.chance(0.7) { "7" } else { "9" }
+    scheduled.push(trip("A{due} B{due + 10} C{due + 20}", route))
+    start = due + rng.below(4)
+
+    // A bus that's held up, or on its way to the depot, passes C between two trips' windows.
+    seen: Text = match duty {
+      :runs => "A{start} B{start + 10} C{start + 20}"
+      :turns | :ends_unread => "A{start} B{start + 10}"
+      :turns_and_retires => "A{start} B{start + 10} C{start + 170}"
+      :joins_at_end => "C{start + 20}"
+      :is_held_up => "A{start} B{start + 10} C{start + 60 + 55 * rng.below(2)}"
+    }
+
+    sightings += bus("{fleets[index % 2]}", seen)
+    if duty is :ends_unread { sightings += bus(none, "C{start + 20}") }
+    if duty is :turns_and_retires | :is_held_up { fleets[index % 2] += 2 }  // A spare takes over.
+  }
+
+  rng.shuffle(edit sightings)
+  judged = verdicts_on(scheduled, "A0 A9999999 B0 B9999999 C0 C9999999", sightings)
+  expect judged.size == duties.size
+  for index, duty in duties {
+    expect match duty {
+      :turns | :turns_and_retires => judged[index] is :turned_back(:never_reached(_))
+      :runs | :joins_at_end | :is_held_up | :ends_unread => judged[index] is :on_time
+    }
+  }
+}
+
 // A few buses are noted anywhere at any time, by volunteers who come and go.
 fn muddled_survey(edit rng: random.Rng) -> Survey {
   stop_names = ["A", "B", "C", "D", "E"]

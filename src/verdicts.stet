@@ -78,19 +78,66 @@ fn Evidence.stray(self, call: Call, trip: Trip, window: Span) -> Sighting? {
   )
 }
 
-// Where a bus was next seen after a journey. If it was then on another trip of the same route,
-// `into_trip` is how long the timetable gives that trip to get there.
-pub data Sequel { sighting: Sighting, into_trip: Seconds? = none }
+// Where a bus was next seen after a journey, and what it was running then.
+pub data Sequel { sighting: Sighting, running: Running }
 
-// Judges a trip that a journey fills.
+pub type Running =
+  | no_trip
+  | other_route
+  | same_route(into_trip: Seconds)  // how long the timetable gives that trip to get there
+
+spec fn is_over_two_hours_late(sighting: Sighting, call: Call) -> Bool {
+  sighting.time - call.due > 7_200
+}
+
+// The bus was next seen at one of the calls ahead, in time for it and on no other trip.
+spec fn was_held_up(sequel: Sequel?, ahead: [Call]) -> Bool {
+  sequel is some(next) and next.running is :no_trip and any call in ahead {
+    call.stop == next.sighting.stop and not is_over_two_hours_late(next.sighting, call)
+  }
+}
+
+// The sighting could be on the trip's route, and is in the window or within two minutes of it.
+spec fn is_near(sighting: Sighting, trip: Trip, window: Span) -> Bool {
+  not (sighting.route is some(route) and route != trip.line.route)
+    and window.from - 120 <= sighting.time <= window.until + 120
+}
+
+// Judges a trip that's filled by a journey of the bus `fleet`.
 pub fn of_seen(
   trip: Trip,
+  fleet: Str,
   passes: [Pass],
   sequel: Sequel?,
   evidence: Evidence,
   late_after: Minutes,
 ) -> Verdict {
+  spec last = passes[passes.size - 1]
+  spec ahead = trip.calls[last.call + 1..]
+
   claim result is not :missing(_)
+  claim if was_held_up(sequel, ahead) { result is not :turned_back(_) }
+
+  // Otherwise, a bus that didn't come to a fully watched stop is spared only by a stray that could
+  // have been it. Its own sighting more than two hours late isn't one.
+  spec would_be_seen = any call in ahead {
+    call.stop < evidence.coverage.size
+      and evidence.coverage[call.stop].covers(expected(call, last, evidence.allowance))
+  }
+
+  spec may_have_passed = any call in ahead {
+    call.stop < evidence.strays.size and any stray in evidence.strays[call.stop] {
+      is_near(stray, trip, expected(call, last, evidence.allowance))
+        and not (stray.fleet == fleet and is_over_two_hours_late(stray, call))
+    }
+  }
+
+  claim if would_be_seen and not was_held_up(sequel, ahead) and not may_have_passed {
+    result is :turned_back(_)
+  }
+
+  // The operator isn't blamed when a bus that passed could have been this one.
+  claim if may_have_passed { result is not :turned_back(_) }
 
   if turn(trip, passes[passes.size - 1], sequel, evidence) is some(how) { return :turned_back(how) }
   if passes.any(pass => pass.delay > late_after * clock.minute) { return :late }
@@ -116,7 +163,8 @@ fn turn(trip: Trip, last: Pass, sequel: Sequel?, evidence: Evidence) -> Turn? {
   }
 
   next = try sequel
-  scheduled = trip.ends - trip.calls[last.call].due + try next.into_trip
+  :same_route(into_trip) = next.running else return none
+  scheduled = trip.ends - trip.calls[last.call].due + into_trip
   elapsed = next.sighting.time - last.time + tracks.clock_slack
 
   // An empty bus may beat the timetable, but it won't go twice as fast.

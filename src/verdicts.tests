@@ -20,11 +20,11 @@ fn seen(at: Str, shifts: Str = "", strays: [Sighting] = [], sequel: Sequel? = no
     Pass { call: stop, stop, time, delay: time - scheduled().calls[stop].due }
   })
 
-  of_seen(scheduled(), passes, sequel, evidence_of(shifts, strays), late_after: 5)
+  of_seen(scheduled(), "1", passes, sequel, evidence_of(shifts, strays), late_after: 5)
 }
 
-fn next_seen(at: Str, minutes_into_trip: Int? = none) -> Sequel {
-  Sequel { sighting: bus("1", at)[0], into_trip: minutes_into_trip.map(minutes => minutes * 60) }
+fn next_seen(at: Str, running: Running = :no_trip) -> Sequel {
+  Sequel { sighting: bus("1", at)[0], running }
 }
 
 test "a trip is missing if one stop was watched for its whole window" {
@@ -67,7 +67,8 @@ test "a bus that was overlooked, misread or held up didn't turn back" {
 }
 
 test "a bus turned back if it's seen returning too soon to have finished" {
-  expect seen("B120", sequel: next_seen("E137", 20)) is :turned_back(:came_back(_))
-  expect seen("B120", sequel: next_seen("E138", 20)) == :on_time
+  expect seen("B120", sequel: next_seen("E137", :same_route(20 * 60)))
+    is :turned_back(:came_back(_))
+  expect seen("B120", sequel: next_seen("E138", :same_route(20 * 60))) == :on_time
   expect seen("B120", sequel: next_seen("E125")) == :on_time
 }
