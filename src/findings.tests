@@ -45,6 +45,26 @@ test "a turned bus isn't cleared by its later trip on another route" {
   expect verdicts_on(scheduled, "C0 C99", bus("1", "B10 C70")) is [:turned_back(_), :on_time]
 }
 
+test "the two hours run to the second, from when the trip was due, however late the bus was" {
+  var sightings = bus("1", "B{each(1426, 1430, 1450)} C1560")
+  (scheduled, shifts) = ([trip("B1430 C1440")], "C1400 C1600")
+  expect verdicts_on(scheduled, shifts, sightings) is [:early | :on_time | :late]
+  sightings[1].time += 1
+  expect verdicts_on(scheduled, shifts, sightings) is [:turned_back(_)]
+}
+
+test "where a trip has two calls ahead at one stop, the two hours run from the later" {
+  (scheduled, shifts) = ([trip("A0 B10 C20 B30")], "C0 C99")
+  expect verdicts_on(scheduled, shifts, bus("1", "A0 B150")) == [:on_time]
+  expect verdicts_on(scheduled, shifts, bus("1", "A0 B151")) is [:turned_back(_)]
+}
+
+test "a bus can be on its next trip too soon in the same direction" {
+  scheduled = [trip("A0 B10 C120"), trip("A50 B60 C170")]
+  expect verdicts_on(scheduled, "", bus("1", "A0 B60")) is [:turned_back(:came_back(_)), :on_time]
+  expect verdicts_on(scheduled, "", bus("1", "A0 B60") + bus(none, "B10")) == [:on_time, :on_time]
+}
+
 // The trip's window at C lasts until 200. The bus's journey ends at B, since it's next seen at G.
 fn verdicts_in_wide_window(later: List<Sighting>) -> List<Verdict> {
   verdicts_on([trip("B10 C20")], "C0 C300", bus("1", "B10 G30") + later, Allowance { late: 180 })

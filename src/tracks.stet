@@ -98,5 +98,6 @@ fn can_follow(first: Sighting, second: Sighting, stops: Stops) -> Bool {
 
 // The buses that certainly passed, but whose fleet numbers aren't known.
 pub fn Tracked.unidentified(self) -> List<Sighting> {
-  @unread + @clashes.flat_map(clash => [clash.first, clash.second])
+  clashing = @clashes.flat_map(clash => [clash.first, clash.second])
+  @unread + clashing.map(sighting => Sighting { ..sighting, fleet: none })
 }

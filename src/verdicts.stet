@@ -9,6 +9,9 @@ import ./trips { Allowance, Call, Minutes, Trip }
 
 const early_after = clock.minute
 
+// A bus that's later than this is taken to have come round again.
+const longest_holdup = 2 * clock.hour
+
 pub type Verdict =
   | on_time
   | early
@@ -63,7 +66,7 @@ pub fn of_unseen(trip: Trip, evidence: Evidence) -> Verdict {
 
   for call in trip.calls {
     window = evidence.allowance.window(call.due)
-    if evidence.stray(call, trip, window) is some(stray) { return :unconfirmed(stray) }
+    if evidence.strays_in(window, call, trip).first() is some(stray) { return :unconfirmed(stray) }
   }
 
   :missing(watched)
@@ -71,11 +74,9 @@ pub fn of_unseen(trip: Trip, evidence: Evidence) -> Verdict {
 
 // A stray just outside the window counts too, since another volunteer may have noted it just
 // inside.
-fn Evidence.stray(self, call: Call, trip: Trip, window: Span) -> Sighting? {
+fn Evidence.strays_in(self, window: Span, call: Call, trip: Trip) -> List<Sighting> {
   near = Span { from: window.from - tracks.clock_slack, until: window.until + tracks.clock_slack }
-  @strays[call.stop].first_where(
-    stray => near.has(stray.time) and stray.could_be_on(trip.line.route)
-  )
+  @strays[call.stop].filter(stray => near.has(stray.time) and stray.could_be_on(trip.line.route))
 }
 
 // Where a bus was next seen after a journey, and what it was running then.
@@ -139,22 +140,25 @@ pub fn of_seen(
   // The operator isn't blamed when a bus that passed could have been this one.
   claim if may_have_passed { result is not :turned_back(_) }
 
-  if turn(trip, passes[passes.size - 1], sequel, evidence) is some(how) { return :turned_back(how) }
+  if turn(trip, fleet, passes[passes.size - 1], sequel, evidence) is some(how) {
+    return :turned_back(how)
+  }
+
   if passes.any(pass => pass.delay > late_after * clock.minute) { return :late }
   if passes.any(pass => pass.delay < -early_after) { return :early }
   :on_time
 }
 
-fn turn(trip: Trip, last: Pass, sequel: Sequel?, evidence: Evidence) -> Turn? {
+fn turn(trip: Trip, fleet: Str, last: Pass, sequel: Sequel?, evidence: Evidence) -> Turn? {
   ahead = trip.calls[last.call + 1..]
 
-  // A bus that's next seen farther along may only have been held up, and a stray there may be this
-  // bus with its number misread.
-  if sequel is some(next) and ahead.any(call => call.stop == next.sighting.stop) { return none }
+  if sequel is some(next) and ahead.any(call => next.shows_holdup(call)) { return none }
+
+  // A stray farther along may be this bus with its number misread. A window can last longer than a
+  // holdup, so a stray with this bus's own number has to be in time too.
   for call in ahead {
-    if evidence.stray(call, trip, expected(call, last, evidence.allowance)) is not none {
-      return none
-    }
+    strays = evidence.strays_in(expected(call, last, evidence.allowance), call, trip)
+    if strays.any(stray => stray.fleet != fleet or is_in_time_for(stray, call)) { return none }
   }
 
   for call in ahead {
@@ -169,6 +173,15 @@ fn turn(trip: Trip, last: Pass, sequel: Sequel?, evidence: Evidence) -> Turn? {
 
   // An empty bus may beat the timetable, but it won't go twice as fast.
   if 2 * elapsed < scheduled { :came_back(next.sighting) } else { none }
+}
+
+// A bus that's next seen at a later call may only have been held up on its way there.
+fn Sequel.shows_holdup(self, call: Call) -> Bool {
+  @running is :no_trip and @sighting.stop == call.stop and is_in_time_for(@sighting, call)
+}
+
+fn is_in_time_for(sighting: Sighting, call: Call) -> Bool {
+  sighting.time <= call.due + longest_holdup
 }
 
 // When a bus could reach a later call, whether it keeps its delay or makes it up.
