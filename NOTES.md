@@ -1,10 +1,7 @@
 # Notes
 
 ## Open questions about the spec
-- **What form does the timetable take?** The spec doesn't say. It's an unzipped GTFS feed, since that's what operators publish.
-- **How wide is a trip's "allowed window"?** From 5 minutes before it's due at a stop until 30 minutes after. Options change both.
-- **Does "someone watched throughout" mean one person, or every stop?** One of the trip's stops is enough, and volunteers who relieve each other with no gap count as one watch. Two stops that were each watched for half of the window don't.
-- **What about riders who are still waiting when a watch ends?** Their wait counts until the watch ends, and the figure is marked as a lower bound. Leaving them out would hide the worst gaps.
+None.
 
 ## Rules that must always hold
 1. One observed journey fills at most one scheduled trip, and a trip is filled by at most one journey.
@@ -23,6 +20,7 @@
 - An unknown stop or route, or a watch that doesn't end after it starts, stops the run.
 
 ### The timetable
+- The timetable is an unzipped GTFS feed.
 - Only buses, coaches and trolleybuses count. Trips with no times are left out.
 - A route goes by its `route_short_name`, or its `route_id` if it has none. Routes with the same name count as one.
 - Stops with no time are spaced evenly between those that have one.
@@ -30,6 +28,8 @@
 - A trip isn't expected to be seen at its last stop if any bus trip in the feed starts there.
 
 ### Journeys and verdicts
+- A trip's allowed window at a stop runs from 5 minutes before it's due until 30 minutes after. Options change both.
+- One of a trip's stops being watched throughout its window is enough, and volunteers who relieve each other with no gap count as one watch. Two stops that were each watched for half of the window don't.
 - A journey ends when the bus is next seen somewhere that isn't farther along a route, or has lost more than a window's width since its last sighting.
 - A journey can fill a trip if at least one of its sightings is in the trip's window. The pairing favors small delays at the first sighting, lateness over earliness, and routes whose watched stops the bus was seen at. So a bus that's about one headway late when it's first seen is taken for the next trip, if that one is empty.
 - A trip is in the report if a journey fills it, or if it was due at a stop during a watch.
@@ -39,6 +39,7 @@
 - A trip that's joined partway, as after a turn, is judged on the stops where it was seen. The gap at its earlier stops shows in the waits.
 
 ### Waits
+- A wait that's cut off by a watch's end counts until then, and the figure is marked as a lower bound.
 - A wait belongs to the hour in which the rider arrived. A route's directions, stops and dates are pooled.
 - A wait ends with a bus that was noted at that stop, on that route and in that direction. A bus that isn't accounted for ends the wait for every route that it could be on.
 - Nobody waits for a trip at its last stop, or where it takes no passengers.
