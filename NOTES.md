@@ -1,7 +1,8 @@
 # Notes
 
 ## Open questions about the spec
-None.
+- **Should the two hours also cut a journey?** They don't, since the owner asked for journeys and pairing to stay as they are. So a sighting that's chained into the trip's own journey counts however late it is. To be over two hours late there, a bus has to lose time at several watched stops, or `--max-late` has to be raised.
+- **Does a watch that's too short also spare a bus that came back too soon?** It doesn't, since that rule needs no watch. It applies even if the bus's next trip is in the same direction.
 
 ## Rules that must always hold
 1. One observed journey fills at most one scheduled trip, and a trip is filled by at most one journey.
@@ -9,6 +10,7 @@ None.
 3. A trip is called missing only if someone watched throughout its allowed window.
 4. The operator isn't blamed for a missing or turned bus when an unidentified one that passed could have been it.
 5. Unwatched periods never add to waiting time.
+6. After a bus's journey, its sighting on another trip, or more than two hours after it was due there, is never taken to show that it finished this one.
 
 ## Other rules
 ### Sightings
@@ -33,8 +35,9 @@ None.
 - A journey ends when the bus is next seen somewhere that isn't farther along a route, or has lost more than a window's width since its last sighting.
 - A journey can fill a trip if at least one of its sightings is in the trip's window. The pairing favors small delays at the first sighting, lateness over earliness, and routes whose watched stops the bus was seen at. So a bus that's about one headway late when it's first seen is taken for the next trip, if that one is empty.
 - A trip is in the report if a journey fills it, or if it was due at a stop during a watch.
-- A bus that isn't accounted for is an unidentified one, or one whose journey fills no trip. It stops a verdict of missing or turned back if it passed in the window, or within 2 minutes of it.
-- To show that a bus never reached a stop, the watch has to cover that stop's window, stretched by how late or early the bus was. A bus that's next seen farther along the trip didn't turn back.
+- A bus that isn't accounted for is an unidentified one, or one whose journey fills no trip. It stops a verdict of missing or turned back if it passed in the window, or within 2 minutes of it. But a bus isn't spared by its own sighting after the two hours, even if the window lasts that long.
+- To show that a bus never reached a stop, the watch has to cover that stop's window, stretched by how late or early the bus was.
+- The two hours for a bus that was held up run from the timetable's time, to the second, and no option changes them. If the trip has two calls ahead at that stop, they run from the later.
 - A bus came back too soon if it's on another trip of its route in under half of the running time that the timetable gives, even with 2 more minutes.
 - A trip that's joined partway, as after a turn, is judged on the stops where it was seen. The gap at its earlier stops shows in the waits.
 

@@ -48,6 +48,14 @@ A trip's *window* at a stop runs from 5 minutes before it's due (`--max-early`) 
 | unconfirmed | It would be missing, but a bus that isn't accounted for could have been it |
 | unwatched | No bus fills the trip, but no stop was watched for the whole window |
 
+The notes can't always tell a bus that was held up from one that came round again. So when a bus is next seen, after its journey, at a stop farther along the trip, that sighting shows that it didn't turn back only if both of these hold:
+- It isn't part of a journey that fills another trip.
+- It's at most two hours after this trip was due at that stop. Exactly two hours counts.
+
+Otherwise the usual rules judge the trip: the bus isn't blamed for missing a stop whose watch was too short, or if an unidentified bus in the window could have been it.
+
+The rule can be wrong either way. A bus that was held up for over two hours, or until it fits another trip that's empty, can be called turned back. One that turned, and then passed within the two hours on no trip, is spared.
+
 A bus is also *bunched* if it came within 2 minutes (`--bunched-within`) of another on its route and in its direction, when they were due more than twice that far apart.
 
 Waits are averages for riders who turn up at an even rate while a stop is watched. Both figures are for the same riders: those whose bus was due before the watch ended. "Minutes counted" is how long they were arriving for, summed over stops and dates.
@@ -60,6 +68,7 @@ These are proved for all inputs:
 - Of the sightings that are kept for a bus, no two are at the same time, and each leaves time to get to the next, allowing 2 minutes for volunteers' clocks. Each is in exactly one journey, and the bus's journeys don't overlap. Grouping sightings by fleet number, and the distance between stops, are only tested.
 - A trip is called missing only if, at one of its stops, some volunteer was watching for every second of the window.
 - A trip isn't called missing if a bus that isn't accounted for, and could be on its route, passed one of its stops in the window. Collecting those buses is only tested.
+- A bus isn't called turned back if it's next seen farther along, on no trip and within the two hours. Nor is it if a bus that isn't accounted for, and could be on its route, passed a later stop in the window or within 2 minutes of it, unless that's its own sighting after the two hours. With neither excuse, a bus that never came to a later stop, watched for the whole window, is called turned back. Finding its next sighting, collecting those buses, stretching the window by its delay, and recognizing a full watch are only tested.
 - Every wait that's counted, promised or experienced, lies wholly in time that was watched at that stop. Adding the waits up is only tested, against a count of each rider.
 
-The rest is only tested: reading the files, where journeys are cut, which trip each gets, the other verdicts, that a canceled trip does get called missing, and the report's wording. The matching is compared with trying every possibility, and the verdicts with simulated services whose truth is known. The largest has a million stop times and 300,000 sightings, and takes about a second. It hasn't been tried on a real operator's feed.
+The rest is only tested: reading the files, where journeys are cut, which trip each gets, that a watch that's too short spares a bus, the other verdicts, that a canceled trip does get called missing, and the report's wording. The matching is compared with trying every possibility, and the verdicts with simulated services whose truth is known. The largest has a million stop times and 300,000 sightings, and takes about a second. It hasn't been tried on a real operator's feed.
