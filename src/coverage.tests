@@ -21,3 +21,9 @@ test "a window is covered exactly when each of its seconds is" (
 
   expect coverage.covers(span(from, from + length)) == expected
 }
+
+test "a window with no length is covered only at a moment when somebody was there" {
+  coverage = Coverage([span(10, 20), span(22, 30)])
+  at = each(9..=31)
+  expect coverage.covers(span(at, at)) == (at is not 9 | 21 | 31)
+}
