@@ -1,7 +1,7 @@
 // Decides what became of a trip. A bus that wasn't seen counts against the operator only where
 // somebody would have seen it.
 import ./clock { Seconds, Span }
-import ./coverage { Coverage, is_watched_throughout }
+import ./coverage { Coverage, is_watched_window }
 import ./pairing { Pass }
 import ./survey { Sighting }
 import ./tracks
@@ -34,7 +34,7 @@ pub data Evidence {
 // Somebody was at the call's stop for every second of its allowed window.
 pub spec fn was_watched(call: Call, coverage: [Coverage], allowance: Allowance) -> Bool {
   call.stop < coverage.size
-    and is_watched_throughout(
+    and is_watched_window(
       coverage[call.stop].shifts,
       call.due - 60 * allowance.early,
       call.due + 60 * allowance.late,
@@ -50,6 +50,21 @@ spec fn is_clear(call: Call, trip: Trip, evidence: Evidence) -> Bool {
   }
 }
 
+// The sighting could be on the trip's route, and is in the window or within two minutes of it.
+spec fn is_near(sighting: Sighting, trip: Trip, from: Int, until: Int) -> Bool {
+  not (sighting.route is some(route) and route != trip.line.route)
+    and from - 120 <= sighting.time <= until + 120
+}
+
+spec fn may_have_run(trip: Trip, evidence: Evidence) -> Bool {
+  Allowance { early, late } = evidence.allowance
+  any call in trip.calls {
+    call.stop < evidence.strays.size and any stray in evidence.strays[call.stop] {
+      is_near(stray, trip, call.due - 60 * early, call.due + 60 * late)
+    }
+  }
+}
+
 // Judges a trip that no journey fills.
 pub fn of_unseen(trip: Trip, evidence: Evidence) -> Verdict {
   claim if result is :missing(call) {
@@ -58,6 +73,18 @@ pub fn of_unseen(trip: Trip, evidence: Evidence) -> Verdict {
 
   claim if result is :missing(_) {
     every call in trip.calls { is_clear(call, trip, evidence) }
+  }
+
+  // Only a gap in the watch, or a stray that could have been it, spares a trip.
+  spec is_watched = any call in trip.calls {
+    was_watched(call, evidence.coverage, evidence.allowance)
+  }
+
+  claim match result {
+    :missing(_) => is_watched and not may_have_run(trip, evidence)
+    :unconfirmed(_) => is_watched and may_have_run(trip, evidence)
+    :unwatched => not is_watched
+    else => false
   }
 
   watched = trip.calls.first_where(call => {
@@ -98,10 +125,65 @@ spec fn was_held_up(sequel: Sequel?, ahead: [Call]) -> Bool {
   }
 }
 
-// The sighting could be on the trip's route, and is in the window or within two minutes of it.
-spec fn is_near(sighting: Sighting, trip: Trip, window: Span) -> Bool {
-  not (sighting.route is some(route) and route != trip.line.route)
-    and window.from - 120 <= sighting.time <= window.until + 120
+// A later call's window opens sooner for a bus that was early, though not before it was last seen.
+spec fn opens(call: Call, last: Pass, allowance: Allowance) -> Int {
+  head_start = if last.delay < 0 { -last.delay } else { 0 }
+  max(call.due - 60 * allowance.early - head_start, last.time)
+}
+
+// It closes later for a bus that was late.
+spec fn closes(call: Call, last: Pass, allowance: Allowance) -> Int {
+  call.due + 60 * allowance.late + if last.delay > 0 { last.delay } else { 0 }
+}
+
+// Somebody was at a later call's stop for as long as the bus might have come.
+spec fn was_awaited(call: Call, last: Pass, evidence: Evidence) -> Bool {
+  call.stop < evidence.coverage.size
+    and is_watched_window(
+      evidence.coverage[call.stop].shifts,
+      opens(call, last, evidence.allowance),
+      closes(call, last, evidence.allowance),
+    )
+}
+
+spec fn calls_after(last: Pass, trip: Trip) -> [Call] {
+  if last.call < trip.calls.size { trip.calls[last.call + 1..] } else { [] }
+}
+
+// A window can only close before it opens if the trip's times go backward, and such a feed is
+// refused.
+spec fn would_be_seen(trip: Trip, last: Pass, evidence: Evidence) -> Bool {
+  any call in calls_after(last, trip) {
+    was_awaited(call, last, evidence)
+      and opens(call, last, evidence.allowance) <= closes(call, last, evidence.allowance)
+  }
+}
+
+// A stray farther along could have been the bus. Its own sighting over two hours late isn't one.
+spec fn may_have_passed(trip: Trip, fleet: Str, last: Pass, evidence: Evidence) -> Bool {
+  any call in calls_after(last, trip) {
+    call.stop < evidence.strays.size and any stray in evidence.strays[call.stop] {
+      is_near(
+        stray,
+        trip,
+        opens(call, last, evidence.allowance),
+        closes(call, last, evidence.allowance),
+      ) and not (stray.fleet == fleet and is_over_two_hours_late(stray, call))
+    }
+  }
+}
+
+// To finish the trip, and be `into_trip` along another by `time`, the bus would have had to take
+// under half of the timetable's time, even with two more minutes.
+spec fn is_too_soon(time: Int, into_trip: Int, trip: Trip, last: Pass) -> Bool {
+  last.call < trip.calls.size
+    and 2 * (time - last.time + 120) < trip.ends - trip.calls[last.call].due + into_trip
+}
+
+spec fn came_back(trip: Trip, last: Pass, sequel: Sequel?) -> Bool {
+  sequel is some(next)
+    and next.running is :same_route(into_trip)
+    and is_too_soon(next.sighting.time, into_trip, trip, last)
 }
 
 // Judges a trip that's filled by a journey of the bus `fleet`.
@@ -114,31 +196,35 @@ pub fn of_seen(
   late_after: Minutes,
 ) -> Verdict {
   spec last = passes[passes.size - 1]
-  spec ahead = trip.calls[last.call + 1..]
+  spec ahead = calls_after(last, trip)
 
-  claim result is not :missing(_)
-  claim if was_held_up(sequel, ahead) { result is not :turned_back(_) }
+  claim result is :on_time | :early | :late | :turned_back(_)
 
-  // Otherwise, a bus that didn't come to a fully watched stop is spared only by a stray that could
-  // have been it. Its own sighting more than two hours late isn't one.
-  spec would_be_seen = any call in ahead {
-    call.stop < evidence.coverage.size
-      and evidence.coverage[call.stop].covers(expected(call, last, evidence.allowance))
+  // A bus is called turned back only on evidence, which the verdict names.
+  claim if result is :turned_back(:never_reached(call)) {
+    ahead.has(call) and was_awaited(call, last, evidence)
   }
 
-  spec may_have_passed = any call in ahead {
-    call.stop < evidence.strays.size and any stray in evidence.strays[call.stop] {
-      is_near(stray, trip, expected(call, last, evidence.allowance))
-        and not (stray.fleet == fleet and is_over_two_hours_late(stray, call))
-    }
+  claim if result is :turned_back(:came_back(sighting)) {
+    came_back(trip, last, sequel) and sequel?.sighting == sighting
   }
 
-  claim if would_be_seen and not was_held_up(sequel, ahead) and not may_have_passed {
+  // The operator isn't blamed when the bus was held up, or one that passed could have been it.
+  spec is_excused = was_held_up(sequel, ahead) or may_have_passed(trip, fleet, last, evidence)
+  claim if is_excused { result is not :turned_back(_) }
+
+  // Nothing else excuses it.
+  claim if (would_be_seen(trip, last, evidence) or came_back(trip, last, sequel))
+      and not is_excused {
     result is :turned_back(_)
   }
 
-  // The operator isn't blamed when a bus that passed could have been this one.
-  claim if may_have_passed { result is not :turned_back(_) }
+  // Any other bus is judged by its worst stop, and lateness comes first.
+  spec was_late = any pass in passes { pass.delay > 60 * late_after }
+  spec was_early = any pass in passes { pass.delay < -60 }
+  claim if result is not :turned_back(_) {
+    (result is :late) == was_late and (result is :early) == (was_early and not was_late)
+  }
 
   if turn(trip, fleet, passes[passes.size - 1], sequel, evidence) is some(how) {
     return :turned_back(how)
