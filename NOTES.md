@@ -38,7 +38,7 @@
 - A bus that isn't accounted for is an unidentified one, or one whose journey fills no trip. It stops a verdict of missing or turned back if it passed in the window, or within 2 minutes of it. But a bus isn't spared by its own sighting after the two hours, even if the window lasts that long.
 - To show that a bus never reached a stop, the watch has to cover that stop's window, stretched by how late or early the bus was.
 - The two hours for a bus that was held up run from the timetable's time, to the second, and no option changes them. If the trip has two calls ahead at that stop, they run from the later.
-- A bus came back too soon if it's on another trip of its route in under half of the running time that the timetable gives, even with 2 more minutes.
+- A bus came back too soon if it's on another trip of its route in under half of the running time that the timetable gives, even with 2 more minutes. That doesn't apply if it was seen at the trip's end, or at a stop that's due at the same time.
 - A trip that's joined partway, as after a turn, is judged on the stops where it was seen. The gap at its earlier stops shows in the waits.
 
 ### Waits

@@ -36,6 +36,13 @@ test "a bus that's soon back the other way turned, but another bus says nothing 
   expect verdicts_on(scheduled, "", bus("1", "A0 B10") + bus("2", "E30")) == [:on_time, :on_time]
 }
 
+test "a bus that was seen at the end of its trip didn't turn, however soon it joins the next" {
+  var scheduled = [trip("A0 B10 C20"), trip("D0 E30 F40", direction: "back")]
+  expect verdicts_on(scheduled, "", bus("1", "A0 B10 C20 E30 F40")) == [:on_time, :on_time]
+  scheduled[0].ends += 1
+  expect verdicts_on(scheduled, "", bus("1", "A0 B10 C20 E30 F40")) is [:turned_back(_), :on_time]
+}
+
 test "a stray that one volunteer noted inside a window and another outside stops a missing verdict" {
   expect verdicts_on([trip("A20")], "A0 A60", bus("1", "A14 A15")) is [:unconfirmed(_)]
 }

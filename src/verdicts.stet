@@ -173,10 +173,11 @@ spec fn may_have_passed(trip: Trip, fleet: Str, last: Pass, evidence: Evidence) 
   }
 }
 
-// To finish the trip, and be `into_trip` along another by `time`, the bus would have had to take
-// under half of the timetable's time, even with two more minutes.
+// Some of the trip was left. To finish it, and be `into_trip` along another by `time`, the bus
+// would have had to take under half of the timetable's time, even with two more minutes.
 spec fn is_too_soon(time: Int, into_trip: Int, trip: Trip, last: Pass) -> Bool {
   last.call < trip.calls.size
+    and trip.calls[last.call].due < trip.ends
     and 2 * (time - last.time + 120) < trip.ends - trip.calls[last.call].due + into_trip
 }
 
@@ -207,6 +208,11 @@ pub fn of_seen(
 
   claim if result is :turned_back(:came_back(sighting)) {
     came_back(trip, last, sequel) and sequel?.sighting == sighting
+  }
+
+  // A bus that was seen to finish its trip didn't turn back.
+  claim if last.call == trip.calls.size - 1 and trip.calls[last.call].due == trip.ends {
+    result is not :turned_back(_)
   }
 
   // The operator isn't blamed when the bus was held up, or one that passed could have been it.
@@ -254,7 +260,9 @@ fn turn(trip: Trip, fleet: Str, last: Pass, sequel: Sequel?, evidence: Evidence)
 
   next = try sequel
   :same_route(into_trip) = next.running else return none
-  scheduled = trip.ends - trip.calls[last.call].due + into_trip
+  to_finish = trip.ends - trip.calls[last.call].due
+  if to_finish <= 0 { return none }  // It finished this trip, whatever it skipped of the next.
+  scheduled = to_finish + into_trip
   elapsed = next.sighting.time - last.time + tracks.clock_slack
 
   // An empty bus may beat the timetable, but it won't go twice as fast.
