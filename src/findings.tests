@@ -23,6 +23,12 @@ test "a bus in two places at once fills neither trip, and neither is called miss
     is [:unconfirmed(_), :unconfirmed(_)]
 }
 
+test "a bus in three places at once fills no trip either" {
+  scheduled = [trip("A10 B20"), trip("D10 E20", route: "8"), trip("F10 G20", route: "9")]
+  expect verdicts_on(scheduled, "A0 A60 D0 D60 F0 F60 G0 G60", bus("1", "A10 D10 F10"))
+    is [:unconfirmed(_), :unconfirmed(_), :unconfirmed(_)]
+}
+
 test "a misread number at the last stop doesn't turn a bus back" {
   (scheduled, shifts) = ([trip("A10 B20 C30")], "C0 C99")
   expect verdicts_on(scheduled, shifts, bus("1", "A10 B20")) is [:turned_back(_)]

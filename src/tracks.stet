@@ -17,6 +17,12 @@ pub spec fn is_in_strict_order(sightings: [Sighting]) -> Bool {
   }
 }
 
+spec fn is_in_order(sightings: [Sighting]) -> Bool {
+  every j in 0..sightings.size {
+    every i in 0..j { sightings[i].time <= sightings[j].time }
+  }
+}
+
 spec fn has_time_to_travel(sightings: [Sighting], stops: Stops) -> Bool {
   every i in 1..sightings.size {
     sightings[i].time - sightings[i - 1].time + clock_slack
@@ -26,6 +32,10 @@ spec fn has_time_to_travel(sightings: [Sighting], stops: Stops) -> Bool {
 
 // Two sightings of one fleet number that can't both be right.
 pub data Clash { first: Sighting, second: Sighting }
+
+spec fn is_in_a_clash(sighting: Sighting, clashes: [Clash]) -> Bool {
+  any clash in clashes { clash.first == sighting or clash.second == sighting }
+}
 
 pub data Tracked { tracks: List<Track>, clashes: List<Clash>, unread: List<Sighting> }
 
@@ -76,13 +86,47 @@ fn track_of(fleet: Str, seen: [Sighting], stops: Stops, edit clashes: List<Clash
   claim has_time_to_travel(result.sightings, stops)
 
   // Each sighting is either kept or reported.
-  claim result.sightings.size + 2 * (clashes.size - old clashes.size) == seen.size
+  claim every sighting in seen {
+    result.sightings.has(sighting) or is_in_a_clash(sighting, clashes)
+  }
+
+  claim (old clashes).is_prefix_of(clashes)
+  claim every sighting in result.sightings { seen.has(sighting) }
+
+  // However many sightings share a time, none of them is believed.
+  claim if is_in_order(seen) {
+    every sighting in result.sightings {
+      every i in 1..seen.size {
+        if seen[i - 1].time == seen[i].time { sighting.time != seen[i].time }
+      }
+    }
+  }
+
+  // If nothing clashes, all are believed.
+  claim if is_in_strict_order(seen) and has_time_to_travel(seen, stops) { result.sightings == seen }
 
   var kept = List<Sighting>()
-  for sighting in seen {
+  for at, sighting in seen {
+    invariant every i in 0..at { kept.has(seen[i]) or is_in_a_clash(seen[i], clashes) }
+    invariant (old clashes).is_prefix_of(clashes)
+    invariant every each in kept { seen[..at].has(each) }
+    invariant is_in_strict_order(kept) and has_time_to_travel(kept, stops)
+    invariant if is_in_order(seen) {
+      every each in kept {
+        every i in 1..at {
+          if seen[i - 1].time == seen[i].time { each.time != seen[i].time }
+        }
+      }
+    }
+
+    invariant if is_in_strict_order(seen) and has_time_to_travel(seen, stops) { kept == seen[..at] }
+
     if kept.last() is some(previous) and not can_follow(previous, sighting, stops) {
       clashes.push(Clash { first: previous, second: sighting })
       _ = kept.pop()
+    } else if at > 0 and seen[at - 1].time == sighting.time {
+      // The one before has been set aside already, but that doesn't make this one right.
+      clashes.push(Clash { first: seen[at - 1], second: sighting })
     } else {
       kept.push(sighting)
     }
@@ -96,7 +140,8 @@ fn can_follow(first: Sighting, second: Sighting, stops: Stops) -> Bool {
   elapsed > 0 and elapsed + clock_slack >= stops.least_travel_time(first.stop, second.stop)
 }
 
-// The buses that certainly passed, but whose fleet numbers aren't known.
+// The buses that certainly passed, but whose fleet numbers aren't known. A sighting that's in two
+// clashes is listed twice.
 pub fn Tracked.unidentified(self) -> List<Sighting> {
   clashing = @clashes.flat_map(clash => [clash.first, clash.second])
   @unread + clashing.map(sighting => Sighting { ..sighting, fleet: none })

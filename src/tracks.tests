@@ -25,6 +25,11 @@ test "neither of two places at once is believed" {
   expect tracked(bus("1", "A5 B10 E10 C20")) == ["A5 C20", "B10 E10"]
 }
 
+test "nor is a third place, or one whose rival has clashed already" {
+  expect tracked(bus("1", "A5 B10 D10 E10 C20")) == ["A5 C20", "B10 D10 D10 E10"]
+  expect tracked(bus("1", "H0 A1 B1 C20")) == ["C20", "H0 A1 A1 B1"]
+}
+
 test "a bus can't cover 22 km in 8 minutes" {
   expect tracked(bus("1", "A0 H8")) == ["", "A0 H8"]
   expect tracked(bus("1", "A0 H9")) == ["A0 H9", ""]
