@@ -30,6 +30,20 @@ spec fn has_time_to_travel(sightings: [Sighting], stops: Stops) -> Bool {
   }
 }
 
+// `noted` is `kept`, or a repeat of it within two minutes.
+spec fn counts_as(noted: Sighting, kept: Sighting) -> Bool {
+  kept.stop == noted.stop
+    and 0 <= noted.time - kept.time <= 120
+    and (noted.route is none or noted.route == kept.route)
+}
+
+// A volunteer noted the bus there and then, and one gave its route within two minutes.
+spec fn was_noted(kept: Sighting, seen: [Sighting]) -> Bool {
+  (any noted in seen {
+    noted.fleet == kept.fleet and noted.stop == kept.stop and noted.time == kept.time
+  }) and any noted in seen { counts_as(noted, kept) and noted.route == kept.route }
+}
+
 // Two sightings of one fleet number that can't both be right.
 pub data Clash { first: Sighting, second: Sighting }
 
@@ -42,20 +56,16 @@ pub data Tracked { tracks: List<Track>, clashes: List<Clash>, unread: List<Sight
 pub fn sort_by_bus(sightings: [Sighting], stops: Stops) -> Tracked {
   claim every track in result.tracks { has_time_to_travel(track.sightings, stops) }
 
-  var by_fleet = Map<Text, List<Sighting>>(), unread = List<Sighting>()
-  for sighting in sightings.sorted_by(
-    each => (each.time, each.stop, each.fleet else "", each.route else "")
-  ) {
-    if sighting.fleet is some(fleet) {
-      by_fleet.get_or_insert(fleet, []).push(sighting)
+  in_order =
+    sightings.sorted_by(each => (each.time, each.stop, each.fleet else "", each.route else ""))
+  prove is_in_order(in_order)
+  var tracks = List<Track>(), clashes = List<Clash>(), unread = List<Sighting>()
+  for number, seen in in_order.group_by(each => each.fleet) {
+    if number is some(fleet) {
+      tracks.push(track_of(fleet, without_repeats(seen), stops, edit clashes))
     } else {
-      unread.push(sighting)
+      unread.extend(seen)
     }
-  }
-
-  var tracks = List<Track>(), clashes = List<Clash>()
-  for fleet, seen in by_fleet {
-    tracks.push(track_of(fleet, without_repeats(seen), stops, edit clashes))
   }
 
   Tracked { tracks, clashes, unread }
@@ -64,21 +74,67 @@ pub fn sort_by_bus(sightings: [Sighting], stops: Stops) -> Tracked {
 // Where watches overlap, two volunteers note the same bus. If they give it different routes, both
 // are kept.
 fn without_repeats(seen: [Sighting]) -> List<Sighting> {
-  var kept = List<Sighting>(), latest_at = Map<stops.StopId, Size>()
-  for sighting in seen {
-    if latest_at.get(sighting.stop) is some(index)
-        and sighting.time - kept[index].time <= clock_slack
-        and (kept[index].route is none
-          or sighting.route is none
-          or kept[index].route == sighting.route) {
+  proved require is_in_order(seen)
+  claim is_in_order(result)
+
+  // No sighting is lost, and none is made up.
+  claim every noted in seen {
+    any kept in result { counts_as(noted, kept) }
+  }
+
+  claim every kept in result { was_noted(kept, seen) }
+
+  var kept = List<Sighting>()
+  for at, sighting in seen {
+    invariant every each in kept {
+      every i in at..seen.size { each.time <= seen[i].time }
+    }
+
+    invariant is_in_order(kept)
+    invariant every i in 0..at {
+      any each in kept { counts_as(seen[i], each) }
+    }
+
+    invariant every each in kept { was_noted(each, seen) }
+
+    spec before = kept
+    if find_repeated(sighting, kept) is some(index) {
       if kept[index].route is none { kept[index].route = sighting.route }
+      prove counts_as(sighting, kept[index])
     } else {
-      latest_at[sighting.stop] = kept.size
       kept.push(sighting)
+      prove counts_as(sighting, kept[kept.size - 1])
+    }
+
+    prove every i in 0..at {
+      every k in 0..before.size {
+        if counts_as(seen[i], before[k]) { counts_as(seen[i], kept[k]) }
+      }
     }
   }
 
   kept
+}
+
+// Returns the position of the latest sighting that this one repeats.
+fn find_repeated(sighting: Sighting, kept: [Sighting]) -> Size? {
+  claim if result is some(index) {
+    index < kept.size
+      and sighting.time - kept[index].time <= 120
+      and kept[index].stop == sighting.stop
+      and (kept[index].route is none
+        or sighting.route is none
+        or kept[index].route == sighting.route)
+  }
+
+  for index, earlier in reverse kept {
+    if sighting.time - earlier.time > clock_slack { break }
+    routes_agree =
+      earlier.route is none or sighting.route is none or earlier.route == sighting.route
+    if earlier.stop == sighting.stop and routes_agree { return index }
+  }
+
+  none
 }
 
 // There's no telling which of two clashing sightings was misread, so neither is trusted.

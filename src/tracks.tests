@@ -21,6 +21,17 @@ test "a bus can't be on two routes at once either" {
   expect tracked(bus("1", "A5", route: "7") + bus("1", "A5", route: "9")) == ["", "A5 A5"]
 }
 
+test "a repeat counts once even if a third volunteer gives another route in between" {
+  expect tracked(bus("1", "A5 A7", route: "7") + bus("1", "A6", route: "9")) == ["A5 A6", ""]
+}
+
+test "a repeat is within two minutes of the first sighting, to the second" {
+  var sightings = bus("1", "A5 A6 A7")
+  expect tracked(sightings) == ["A5", ""]
+  sightings[2].time += 1
+  expect tracked(sightings) == ["A5 A7", ""]
+}
+
 test "neither of two places at once is believed" {
   expect tracked(bus("1", "A5 B10 E10 C20")) == ["A5 C20", "B10 E10"]
 }
