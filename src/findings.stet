@@ -36,7 +36,7 @@ pub fn of(survey: Survey, scheduled: [Trip], stops: Stops, standards: Standards)
   allowance = standards.allowance
   tracked = tracks.sort_by_bus(survey.sightings, stops)
   courses = Courses(scheduled)
-  observed = tracked.tracks.flat_map(track => journeys.chain(track, courses, allowance))
+  observed = journeys.chain_all(tracked.tracks, courses, allowance)
   paired = pairing.pair(observed, scheduled, survey.coverage, allowance)
 
   var unpaired = List<Journey>()

@@ -38,6 +38,14 @@ pub fn calls_met(
   first: Size,
   allowance: Allowance,
 ) -> List<Size>? {
+  claim if result is some(calls) {
+    calls.size == sightings.size and every i, call in calls {
+      call < trip.calls.size
+        and trip.calls[call].stop == sightings[i].stop
+        and (i == 0 or calls[i - 1] < call)
+    }
+  }
+
   if trip.calls[first].stop != sightings[0].stop { return none }
   if not sightings.all(sighting => sighting.could_be_on(trip.line.route)) { return none }
 
@@ -58,15 +66,84 @@ pub fn calls_met(
   met
 }
 
+pub spec fn is_before(earlier: Journey, later: Journey) -> Bool {
+  every a in earlier.sightings {
+    every b in later.sightings { a.time < b.time }
+  }
+}
+
+// Each bus's journeys are listed together, and all of its sightings are in order of time.
+pub spec fn are_listed_by_bus(journeys: [Journey]) -> Bool {
+  every j, journey in journeys {
+    journey.sightings.size > 0
+      and tracks.is_in_strict_order(journey.sightings)
+      and every i in 0..j {
+        if journeys[i].fleet == journey.fleet {
+          journeys[i + 1].fleet == journey.fleet and is_before(journeys[i], journey)
+        }
+      }
+  }
+}
+
+pub spec fn is_part_of(journey: Journey, track: Track) -> Bool {
+  journey.fleet == track.fleet and every seen in journey.sightings { track.sightings.has(seen) }
+}
+
+pub spec fn is_in_one_of(journeys: [Journey], sighting: Sighting) -> Bool {
+  any journey in journeys { journey.sightings.has(sighting) }
+}
+
+pub fn chain_all(buses: [Track], courses: Courses, allowance: Allowance) -> List<Journey> {
+  proved require tracks.are_different_buses(buses)
+  claim are_listed_by_bus(result)
+  claim every journey in result {
+    any track in buses { is_part_of(journey, track) }
+  }
+
+  claim every track in buses {
+    every seen in track.sightings { is_in_one_of(result, seen) }
+  }
+
+  var journeys = List<Journey>()
+  for at, track in buses {
+    invariant are_listed_by_bus(journeys)
+    invariant every journey in journeys {
+      any i in 0..at { is_part_of(journey, buses[i]) }
+    }
+
+    invariant every i in 0..at {
+      every seen in buses[i].sightings { is_in_one_of(journeys, seen) }
+    }
+
+    prove every journey in journeys { journey.fleet != track.fleet }
+    journeys.append(chain(track, courses, allowance))
+  }
+
+  journeys
+}
+
 // Cuts a track into journeys, making each as long as it can be.
-pub fn chain(track: Track, courses: Courses, allowance: Allowance) -> List<Journey> {
+fn chain(track: Track, courses: Courses, allowance: Allowance) -> List<Journey> {
   // Each sighting is in exactly one journey, and one journey ends before the next begins.
   claim result.flat_map(journey => journey.sightings) == track.sightings
   claim tracks.is_in_strict_order(result.flat_map(journey => journey.sightings))
+  claim are_listed_by_bus(result)
+  claim every journey in result { is_part_of(journey, track) }
+  claim every sighting in track.sightings { is_in_one_of(result, sighting) }
 
   seen = track.sightings
   var journeys = List<Journey>(), start = 0
   while start < seen.size {
+    invariant 0 <= start <= seen.size
+      and journeys.flat_map(journey => journey.sightings) == seen[..start]
+    invariant are_listed_by_bus(journeys)
+    invariant every journey in journeys { is_part_of(journey, track) }
+    invariant every journey in journeys {
+      every each in journey.sightings {
+        every i in start..seen.size { each.time < seen[i].time }
+      }
+    }
+
     var end = start + 1
     while end < seen.size and courses.allow(seen[start..end + 1], allowance) { end += 1 }
     journeys.push(Journey { fleet: track.fleet, sightings: seen[start..end] })

@@ -28,6 +28,36 @@ pub type Pairing {
       run.journey < @trip_of.size and @trip_of[run.journey] == trip
     }
   }
+  // And it does fill that one.
+  claim every journey in 0..@trip_of.size {
+    if @trip_of[journey] is some(trip) { trip < @runs.size and @runs[trip]?.journey == journey }
+  }
+
+// The passes are all of the journey's sightings, laid in order along the trip's calls.
+pub spec fn is_laid_along(passes: [Pass], journey: Journey, trip: Trip) -> Bool {
+  follows_trip(passes, trip) and passes.size == journey.sightings.size and every i, pass in passes {
+    pass.stop == journey.sightings[i].stop and pass.time == journey.sightings[i].time
+  }
+}
+
+pub spec fn follows_trip(passes: [Pass], trip: Trip) -> Bool {
+  every i, pass in passes {
+    pass.call < trip.calls.size
+      and pass.stop == trip.calls[pass.call].stop
+      and pass.delay == pass.time - trip.calls[pass.call].due
+      and (i == 0 or passes[i - 1].call < pass.call)
+  }
+}
+
+pub spec fn is_pairing_of(paired: Pairing, all_journeys: [Journey], trips: [Trip]) -> Bool {
+  paired.runs.size == trips.size
+    and paired.trip_of.size == all_journeys.size
+    and every trip in 0..trips.size {
+      if paired.runs[trip] is some(run) {
+        is_laid_along(run.passes, all_journeys[run.journey], trips[trip])
+      }
+    }
+}
 
 data Fit { passes: List<Pass>, cost: Int }
 data Due { time: Time, trip: Size }
@@ -38,6 +68,8 @@ pub fn pair(
   coverage: [Coverage],
   allowance: Allowance,
 ) -> Pairing {
+  claim is_pairing_of(result, all_journeys, trips)
+
   due_at = due_by_stop(trips, coverage.size)
   choices = all_journeys.map(journey => {
     offers = candidates(journey, due_at, allowance).filter_map(trip => {
@@ -86,6 +118,8 @@ fn candidates(journey: Journey, due_at: [List<Due>], allowance: Allowance) -> Se
 // One sighting in its window is enough: a bus that sets out on time is still on its trip when
 // traffic has made it very late.
 fn best_fit(journey: Journey, trip: Trip, coverage: [Coverage], allowance: Allowance) -> Fit? {
+  claim if result is some(fit) { is_laid_along(fit.passes, journey, trip) }
+
   var best: Fit? = none
   for first in 0..trip.calls.size {
     met = journeys.calls_met(journey.sightings, trip, first, allowance) else continue

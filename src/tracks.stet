@@ -37,11 +37,16 @@ spec fn counts_as(noted: Sighting, kept: Sighting) -> Bool {
     and (noted.route is none or noted.route == kept.route)
 }
 
+pub spec fn has_note(notes: [Sighting], fleet: Text?, stop: Int, time: Int) -> Bool {
+  any noted in notes {
+    noted.fleet == fleet and noted.stop == stop and noted.time == time
+  }
+}
+
 // A volunteer noted the bus there and then, and one gave its route within two minutes.
 spec fn was_noted(kept: Sighting, seen: [Sighting]) -> Bool {
-  (any noted in seen {
-    noted.fleet == kept.fleet and noted.stop == kept.stop and noted.time == kept.time
-  }) and any noted in seen { counts_as(noted, kept) and noted.route == kept.route }
+  has_note(seen, kept.fleet, kept.stop, kept.time)
+    and any noted in seen { counts_as(noted, kept) and noted.route == kept.route }
 }
 
 // Two sightings of one fleet number that can't both be right.
@@ -53,14 +58,41 @@ spec fn is_in_a_clash(sighting: Sighting, clashes: [Clash]) -> Bool {
 
 pub data Tracked { tracks: List<Track>, clashes: List<Clash>, unread: List<Sighting> }
 
+pub spec fn are_different_buses(tracks: [Track]) -> Bool {
+  every j in 0..tracks.size {
+    every i in 0..j { tracks[i].fleet != tracks[j].fleet }
+  }
+}
+
+pub spec fn is_drawn_from(track: Track, notes: [Sighting]) -> Bool {
+  every kept in track.sightings {
+    kept.fleet == track.fleet and has_note(notes, kept.fleet, kept.stop, kept.time)
+  }
+}
+
 pub fn sort_by_bus(sightings: [Sighting], stops: Stops) -> Tracked {
   claim every track in result.tracks { has_time_to_travel(track.sightings, stops) }
+
+  // Each bus has one track, which has only that bus's sightings.
+  claim are_different_buses(result.tracks)
+  claim every track in result.tracks { is_drawn_from(track, sightings) }
 
   in_order =
     sightings.sorted_by(each => (each.time, each.stop, each.fleet else "", each.route else ""))
   prove is_in_order(in_order)
+  prove every noted in in_order { sightings.has(noted) }
+  by_fleet = in_order.group_by(each => each.fleet)
   var tracks = List<Track>(), clashes = List<Clash>(), unread = List<Sighting>()
-  for number, seen in in_order.group_by(each => each.fleet) {
+  for number, seen in by_fleet {
+    invariant are_different_buses(tracks)
+      and every track in tracks { not _rest.has(some(track.fleet)) }
+    invariant every track in tracks { is_drawn_from(track, sightings) }
+    invariant every track in tracks { has_time_to_travel(track.sightings, stops) }
+
+    // A group has just the sightings with its number.
+    prove seen == in_order.filter(each => each.fleet == number)
+    prove every noted in seen { in_order.has(noted) }
+    prove every noted in seen { sightings.has(noted) and noted.fleet == number }
     if number is some(fleet) {
       tracks.push(track_of(fleet, without_repeats(seen), stops, edit clashes))
     } else {
@@ -139,7 +171,7 @@ fn find_repeated(sighting: Sighting, kept: [Sighting]) -> Size? {
 
 // There's no telling which of two clashing sightings was misread, so neither is trusted.
 fn track_of(fleet: Str, seen: [Sighting], stops: Stops, edit clashes: List<Clash>) -> Track {
-  claim has_time_to_travel(result.sightings, stops)
+  claim result.fleet == fleet and has_time_to_travel(result.sightings, stops)
 
   // Each sighting is either kept or reported.
   claim every sighting in seen {
