@@ -1,7 +1,10 @@
 // Takes a survey through every stage, from sightings to a verdict on each trip.
+part proofs/findings
+
 import ./bunching { Bunch }
 import ./journeys { Courses, Journey }
 import ./pairing { Pairing, Pass }
+import ./rules
 import ./stops { Stops }
 import ./survey { Sighting, Survey }
 import ./tracks { Clash }
@@ -15,7 +18,13 @@ pub data Standards {
 }
 
 // If no journey fills the trip, there's no fleet number and there are no passes.
-pub data Finding { trip: Trip, verdict: Verdict, fleet: Text? = none, passes: List<Pass> = [] }
+pub data Finding {
+  position: Size,  // in the list of scheduled trips
+  trip: Trip,
+  verdict: Verdict,
+  fleet: Text? = none,
+  passes: List<Pass> = [],
+}
 
 pub data Findings {
   trips: List<Finding>,
@@ -26,6 +35,34 @@ pub data Findings {
 }
 
 pub fn of(survey: Survey, scheduled: [Trip], stops: Stops, standards: Standards) -> Findings {
+  spec notes = survey.sightings
+
+  // A trip is listed at most once, and always if it was due during a watch.
+  claim rules.lists_once(result.trips, scheduled)
+  claim every position, trip in scheduled {
+    if rules.was_due_in_a_watch(trip, survey.coverage) { rules.is_listed(position, result.trips) }
+  }
+
+  // A trip is filled by one bus, which was noted at its stops one after another.
+  claim every finding in result.trips {
+    rules.is_as_noted(finding, notes) and rules.moves_forward(finding.passes)
+  }
+
+  // A bus is done with one trip before it's seen on another. So no sighting fills two trips, and
+  // no bus is in two places at once.
+  claim every j, a in result.trips {
+    every b in result.trips[..j] {
+      if a.fleet == b.fleet { rules.is_over_before(a, b) or rules.is_over_before(b, a) }
+    }
+  }
+
+  // Nor does it get from one sighting to its next faster than a bus can.
+  claim every a in result.trips {
+    every b in result.trips {
+      if a.fleet == b.fleet { rules.leaves_time(a, b, notes, stops) }
+    }
+  }
+
   // A trip is called missing only if someone watched throughout its allowed window.
   claim every finding in result.trips {
     if finding.verdict is :missing(call) {
@@ -50,21 +87,75 @@ pub fn of(survey: Survey, scheduled: [Trip], stops: Stops, standards: Standards)
   }
 
   evidence = Evidence { coverage: survey.coverage, strays, allowance }
-  var found = List<Finding>()
-  for index, trip in scheduled {
-    if paired.runs[index] is some(run) {
-      sequel = sequel_of(run.journey, trip, observed, paired, scheduled)
-      fleet = observed[run.journey].fleet
-      verdict = verdicts.of_seen(trip, fleet, run.passes, sequel, evidence, standards.late_after)
-      found.push(Finding { trip, verdict, fleet, passes: run.passes })
-    } else if trip.calls.any(call => survey.coverage[call.stop].has(call.due)) {
-      found.push(Finding { trip, verdict: verdicts.of_unseen(trip, evidence) })
+  found = judge_all(scheduled, observed, paired, evidence, standards.late_after)
+  proof trips_are_as_noted(found, scheduled, observed, paired, tracked.tracks, notes)
+  prove every j in 0..found.size {
+    every i in 0..j {
+      if found[i].fleet == found[j].fleet {
+        rules.is_over_before(found[i], found[j]) or rules.is_over_before(found[j], found[i])
+      }
     }
+  } by {
+    trips_are_apart(found, scheduled, observed, paired, i, j)
+  }
+
+  prove every a in found {
+    every b in found {
+      if a.fleet == b.fleet { rules.leaves_time(a, b, notes, stops) }
+    }
+  } by {
+    trips_leave_time(a, b, tracked.tracks, notes, stops)
   }
 
   buses = found.map(finding => bunching.Bus { line: finding.trip.line, passes: finding.passes })
   bunches = bunching.find(buses, standards.bunched_within)
   Findings { trips: found, bunches, unpaired, clashes: tracked.clashes, evidence }
+}
+
+fn judge_all(
+  scheduled: [Trip],
+  observed: [Journey],
+  paired: Pairing,
+  evidence: Evidence,
+  late_after: Minutes,
+) -> List<Finding> {
+  proved require journeys.are_listed_by_bus(observed)
+    and pairing.is_pairing_of(paired, observed, scheduled)
+  claim lists_pairing(result, scheduled, observed, paired)
+  claim every position, trip in scheduled {
+    if rules.was_due_in_a_watch(trip, evidence.coverage) { rules.is_listed(position, result) }
+  }
+
+  claim every finding in result {
+    if finding.verdict is :missing(call) {
+      finding.trip.calls.has(call) and was_watched(call, evidence.coverage, evidence.allowance)
+    }
+  }
+
+  var found = List<Finding>()
+  for position, trip in scheduled {
+    invariant rules.lists_once(found, scheduled)
+    invariant every finding in found {
+      finding.position < position and is_filled_from(finding, observed, paired)
+    }
+
+    invariant every i in 0..position {
+      if paired.runs[i] is not none or rules.was_due_in_a_watch(scheduled[i], evidence.coverage) {
+        rules.is_listed(i, found)
+      }
+    }
+
+    if paired.runs[position] is some(run) {
+      sequel = sequel_of(run.journey, trip, observed, paired, scheduled)
+      fleet = observed[run.journey].fleet
+      verdict = verdicts.of_seen(trip, fleet, run.passes, sequel, evidence, late_after)
+      found.push(Finding { position, trip, verdict, fleet, passes: run.passes })
+    } else if trip.calls.any(call => evidence.coverage[call.stop].has(call.due)) {
+      found.push(Finding { position, trip, verdict: verdicts.of_unseen(trip, evidence) })
+    }
+  }
+
+  found
 }
 
 // `observed` has each bus's journeys together, in order of time.

@@ -23,7 +23,7 @@ spec fn is_in_order(sightings: [Sighting]) -> Bool {
   }
 }
 
-spec fn has_time_to_travel(sightings: [Sighting], stops: Stops) -> Bool {
+pub spec fn has_time_to_travel(sightings: [Sighting], stops: Stops) -> Bool {
   every i in 1..sightings.size {
     sightings[i].time - sightings[i - 1].time + clock_slack
       >= stops.least_travel_time(sightings[i - 1].stop, sightings[i].stop)

@@ -1,0 +1,151 @@
+// Carries what's proved of each stage over to the trips in the report.
+part of findings
+
+// The finding has the bus and the passes of the journey that's paired with its trip.
+spec fn is_filled_from(finding: Finding, observed: [Journey], paired: Pairing) -> Bool {
+  finding.position < paired.runs.size and match paired.runs[finding.position] {
+    some(run) => run.journey < observed.size
+      and finding.fleet == observed[run.journey].fleet
+      and finding.passes == run.passes
+    none => finding.fleet is none and finding.passes.size == 0
+  }
+}
+
+spec fn shows_journey(finding: Finding, journey: Journey) -> Bool {
+  finding.fleet == journey.fleet and pairing.is_laid_along(finding.passes, journey, finding.trip)
+}
+
+// There's a finding for each trip that's filled, and none is listed twice.
+spec fn lists_pairing(
+  found: [Finding],
+  scheduled: [Trip],
+  observed: [Journey],
+  paired: Pairing,
+) -> Bool {
+  journeys.are_listed_by_bus(observed)
+    and pairing.is_pairing_of(paired, observed, scheduled)
+    and rules.lists_once(found, scheduled)
+    and (every finding in found { is_filled_from(finding, observed, paired) })
+    and every trip in 0..scheduled.size {
+      paired.runs[trip] is none or rules.is_listed(trip, found)
+    }
+}
+
+spec fn come_from(observed: [Journey], buses: [tracks.Track], notes: [Sighting]) -> Bool {
+  tracks.are_different_buses(buses)
+    and (every track in buses { tracks.is_drawn_from(track, notes) })
+    and every journey in observed {
+      any track in buses { journeys.is_part_of(journey, track) }
+    }
+}
+
+proof fn trips_are_apart(
+  found: [Finding],
+  scheduled: [Trip],
+  observed: [Journey],
+  paired: Pairing,
+  i: Size,
+  j: Size,
+) {
+  require lists_pairing(found, scheduled, observed, paired), i < j < found.size
+  claim if found[i].fleet == found[j].fleet {
+    rules.is_over_before(found[i], found[j]) or rules.is_over_before(found[j], found[i])
+  }
+
+  if paired.runs[found[i].position] is some(a) and paired.runs[found[j].position] is some(b) {
+    prove a.journey != b.journey
+    prove shows_journey(found[i], observed[a.journey])
+      and shows_journey(found[j], observed[b.journey])
+    keeps_order(found[i], observed[a.journey], found[j], observed[b.journey])
+    keeps_order(found[j], observed[b.journey], found[i], observed[a.journey])
+  }
+}
+
+proof fn keeps_order(a: Finding, of_a: Journey, b: Finding, of_b: Journey) {
+  require shows_journey(a, of_a), shows_journey(b, of_b)
+  claim if journeys.is_before(of_a, of_b) { rules.is_over_before(a, b) }
+}
+
+spec fn lies_on(finding: Finding, track: tracks.Track) -> Bool {
+  finding.fleet == track.fleet and every pass in finding.passes {
+    any seen in track.sightings { seen.stop == pass.stop and seen.time == pass.time }
+  }
+}
+
+proof fn trip_is_as_noted(
+  finding: Finding,
+  journey: Journey,
+  track: tracks.Track,
+  notes: [Sighting],
+) {
+  require shows_journey(finding, journey),
+    journeys.is_part_of(journey, track),
+    tracks.is_drawn_from(track, notes)
+  require journey.sightings.size > 0, tracks.is_in_strict_order(journey.sightings)
+  claim lies_on(finding, track)
+    and rules.is_as_noted(finding, notes)
+    and rules.moves_forward(finding.passes)
+}
+
+proof fn trips_are_as_noted(
+  found: [Finding],
+  scheduled: [Trip],
+  observed: [Journey],
+  paired: Pairing,
+  buses: [tracks.Track],
+  notes: [Sighting],
+) {
+  require lists_pairing(found, scheduled, observed, paired), come_from(observed, buses, notes)
+  claim every finding in found {
+    rules.is_as_noted(finding, notes)
+      and rules.moves_forward(finding.passes)
+      and (finding.fleet is none or any track in buses { lies_on(finding, track) })
+  } by {
+    if paired.runs[finding.position] is some(run)
+        and buses.first_where(each => journeys.is_part_of(observed[run.journey], each))
+          is some(track) {
+      trip_is_as_noted(finding, observed[run.journey], track, notes)
+    }
+  }
+}
+
+proof fn track_leaves_time(
+  a: Finding,
+  b: Finding,
+  track: tracks.Track,
+  notes: [Sighting],
+  stops: Stops,
+) {
+  require lies_on(a, track), lies_on(b, track), tracks.is_drawn_from(track, notes)
+  require tracks.has_time_to_travel(track.sightings, stops)
+  claim rules.leaves_time(a, b, notes, stops)
+
+  seen = track.sightings
+  prove every j in 0..seen.size {
+    every i in 0..j - 1 {
+      seen[i].time < seen[i + 1].time < seen[j].time
+        and rules.was_noted_between(notes, a.fleet, seen[i].time, seen[j].time)
+    }
+  }
+}
+
+proof fn trips_leave_time(
+  a: Finding,
+  b: Finding,
+  buses: [tracks.Track],
+  notes: [Sighting],
+  stops: Stops,
+) {
+  require tracks.are_different_buses(buses), a.fleet == b.fleet
+  require every track in buses {
+    tracks.is_drawn_from(track, notes) and tracks.has_time_to_travel(track.sightings, stops)
+  }
+
+  require a.passes.size == 0
+    or ((any track in buses { lies_on(a, track) }) and any track in buses { lies_on(b, track) })
+  claim rules.leaves_time(a, b, notes, stops)
+
+  if a.passes.size > 0 and buses.first_where(each => lies_on(a, each)) is some(track) {
+    track_leaves_time(a, b, track, notes, stops)
+  }
+}
