@@ -70,22 +70,32 @@ pub fn of(survey: Survey, scheduled: [Trip], stops: Stops, standards: Standards)
     }
   }
 
+  // The strays are just the unread, clashing and unpaired sightings.
+  claim rules.loses_no_note(result.trips, result.evidence.strays, notes)
+  claim rules.makes_up_no_stray(result.trips, result.evidence.strays, result.clashes, notes)
+
+  // The operator is blamed only if no bus that was noted in the window could have been this one.
+  claim every finding in result.trips {
+    match finding.verdict {
+      :missing(_) =>
+        rules.none_could_have_run(finding.trip, result.trips, notes, standards.allowance)
+      :turned_back(_) =>
+        rules.none_could_have_finished(finding, result.trips, notes, standards.allowance)
+      else => true
+    }
+  } by {
+    blame_is_fair(finding, result.trips, result.evidence, notes)
+  }
+
   allowance = standards.allowance
   tracked = tracks.sort_by_bus(survey.sightings, stops)
   courses = Courses(scheduled)
   observed = journeys.chain_all(tracked.tracks, courses, allowance)
   paired = pairing.pair(observed, scheduled, survey.coverage, allowance)
 
-  var unpaired = List<Journey>()
-  for index, journey in observed {
-    if paired.trip_of[index] is none { unpaired.push(journey) }
-  }
-
-  var strays = List.filled(stops.all.size, List<Sighting>())
-  for stray in tracked.unidentified() + unpaired.flat_map(journey => journey.sightings) {
-    strays[stray.stop].push(stray)
-  }
-
+  unpaired = unpaired_journeys(observed, paired)
+  unidentified = tracked.unidentified()
+  strays = strays_by_stop(unidentified, unpaired, stops.all.size)
   evidence = Evidence { coverage: survey.coverage, strays, allowance }
   found = judge_all(scheduled, observed, paired, evidence, standards.late_after)
   proof trips_are_as_noted(found, scheduled, observed, paired, tracked.tracks, notes)
@@ -107,9 +117,49 @@ pub fn of(survey: Survey, scheduled: [Trip], stops: Stops, standards: Standards)
     trips_leave_time(a, b, tracked.tracks, notes, stops)
   }
 
+  proof no_note_is_lost(
+    found, scheduled, observed, paired, tracked, unidentified, unpaired, evidence.strays, notes,
+  )
+  proof no_stray_is_made_up(
+    found, scheduled, observed, paired, tracked, unidentified, unpaired, evidence.strays, notes,
+  )
+
   buses = found.map(finding => bunching.Bus { line: finding.trip.line, passes: finding.passes })
   bunches = bunching.find(buses, standards.bunched_within)
   Findings { trips: found, bunches, unpaired, clashes: tracked.clashes, evidence }
+}
+
+fn unpaired_journeys(observed: [Journey], paired: Pairing) -> List<Journey> {
+  proved require paired.trip_of.size == observed.size
+  claim are_unpaired(result, observed, paired)
+
+  var unpaired = List<Journey>()
+  for index, journey in observed {
+    if paired.trip_of[index] is none { unpaired.push(journey) }
+  }
+
+  unpaired
+}
+
+fn strays_by_stop(
+  unidentified: [Sighting],
+  unpaired: [Journey],
+  stop_count: Size,
+) -> List<List<Sighting>> {
+  claim are_strays(result, unidentified, unpaired)
+
+  all_strays = unidentified + unpaired.flat_map(journey => journey.sightings)
+  var strays = List.filled(stop_count, List<Sighting>())
+  for at, stray in all_strays {
+    invariant every i in 0..at { is_filed(all_strays[i], strays) }
+    invariant every stop, at_stop in strays {
+      every each in at_stop { each.stop == stop and all_strays.has(each) }
+    }
+
+    strays[stray.stop].push(stray)
+  }
+
+  strays
 }
 
 fn judge_all(
@@ -122,6 +172,7 @@ fn judge_all(
   proved require journeys.are_listed_by_bus(observed)
     and pairing.is_pairing_of(paired, observed, scheduled)
   claim lists_pairing(result, scheduled, observed, paired)
+  claim every finding in result { heeds_strays(finding, evidence) }
   claim every position, trip in scheduled {
     if rules.was_due_in_a_watch(trip, evidence.coverage) { rules.is_listed(position, result) }
   }
@@ -135,6 +186,7 @@ fn judge_all(
   var found = List<Finding>()
   for position, trip in scheduled {
     invariant rules.lists_once(found, scheduled)
+    invariant every finding in found { heeds_strays(finding, evidence) }
     invariant every finding in found {
       finding.position < position and is_filled_from(finding, observed, paired)
     }

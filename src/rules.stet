@@ -5,8 +5,9 @@ import ./findings { Finding }
 import ./pairing { Pass }
 import ./stops { Stops }
 import ./survey { Sighting }
-import ./tracks { has_note }
-import ./trips { Trip }
+import ./tracks { Clash, has_note }
+import ./trips { Allowance, Call, Trip }
+import ./verdicts { calls_after, closes, is_over_two_hours_late, opens }
 
 // Each finding is of a scheduled trip, and no trip has two.
 pub spec fn lists_once(found: [Finding], scheduled: [Trip]) -> Bool {
@@ -55,6 +56,100 @@ pub spec fn leaves_time(from: Finding, to: Finding, notes: [Sighting], stops: St
     every b in to.passes {
       if a.time < b.time and not was_noted_between(notes, from.fleet, a.time, b.time) {
         b.time - a.time + 120 >= stops.least_travel_time(a.stop, b.stop)
+      }
+    }
+  }
+}
+
+// The note is one of a trip's passes, or repeats one within two minutes.
+pub spec fn is_on_a_trip(noted: Sighting, found: [Finding]) -> Bool {
+  any finding in found {
+    finding.fleet == noted.fleet and any pass in finding.passes {
+      pass.stop == noted.stop and 0 <= noted.time - pass.time <= 120
+    }
+  }
+}
+
+// Every note that's on no trip is among its stop's strays.
+pub spec fn loses_no_note(found: [Finding], strays: [List<Sighting>], notes: [Sighting]) -> Bool {
+  every noted in notes {
+    is_on_a_trip(noted, found)
+      or (noted.stop < strays.size
+        and any stray in strays[noted.stop] { tracks.stands_for(stray, noted, notes) })
+  }
+}
+
+pub spec fn is_a_pass(sighting: Sighting, found: [Finding]) -> Bool {
+  any finding in found {
+    finding.fleet == sighting.fleet and any pass in finding.passes { pass.time == sighting.time }
+  }
+}
+
+// Every stray is from a clash at its stop, or else was noted there and isn't a pass of any trip.
+pub spec fn makes_up_no_stray(
+  found: [Finding],
+  strays: [List<Sighting>],
+  clashes: [Clash],
+  notes: [Sighting],
+) -> Bool {
+  every stop, at_stop in strays {
+    every stray in at_stop {
+      stray.stop == stop
+        and (tracks.is_from_a_clash(stray, clashes)
+          or (has_note(notes, stray.fleet, stop, stray.time) and not is_a_pass(stray, found)))
+    }
+  }
+}
+
+// The note gives another route, or so does one of the same bus at that stop within two minutes.
+spec fn is_on_another_route(noted: Sighting, trip: Trip, notes: [Sighting]) -> Bool {
+  if noted.route is some(route) { return route != trip.line.route }
+  noted.fleet is not none and any other in notes {
+    other.fleet == noted.fleet
+      and other.stop == noted.stop
+      and -120 <= other.time - noted.time <= 120
+      and other.route is some(route)
+      and route != trip.line.route
+  }
+}
+
+// The notes show that this wasn't the trip's bus at the call.
+spec fn is_ruled_out(
+  noted: Sighting,
+  call: Call,
+  trip: Trip,
+  found: [Finding],
+  notes: [Sighting],
+) -> Bool {
+  noted.stop != call.stop or is_on_a_trip(noted, found) or is_on_another_route(noted, trip, notes)
+}
+
+pub spec fn none_could_have_run(
+  trip: Trip,
+  found: [Finding],
+  notes: [Sighting],
+  allowance: Allowance,
+) -> Bool {
+  every call in trip.calls {
+    every noted in notes {
+      if -60 * allowance.early <= noted.time - call.due <= 60 * allowance.late {
+        is_ruled_out(noted, call, trip, found, notes)
+      }
+    }
+  }
+}
+
+pub spec fn none_could_have_finished(
+  finding: Finding,
+  found: [Finding],
+  notes: [Sighting],
+  allowance: Allowance,
+) -> Bool {
+  finding.passes.last() is some(last) and every call in calls_after(last, finding.trip) {
+    every noted in notes {
+      if opens(call, last, allowance) <= noted.time <= closes(call, last, allowance) {
+        is_ruled_out(noted, call, finding.trip, found, notes)
+          or (noted.fleet == finding.fleet and is_over_two_hours_late(noted, call))
       }
     }
   }

@@ -49,6 +49,18 @@ spec fn was_noted(kept: Sighting, seen: [Sighting]) -> Bool {
     and any noted in seen { counts_as(noted, kept) and noted.route == kept.route }
 }
 
+// `kept` is what became of `noted`. It may have lost its number in a clash, or have the route that
+// another volunteer gave the same bus.
+pub spec fn stands_for(kept: Sighting, noted: Sighting, notes: [Sighting]) -> Bool {
+  is_route_from_another = noted.fleet is not none and any other in notes {
+    other.fleet == noted.fleet and other.route == kept.route and counts_as(other, kept)
+  }
+
+  counts_as(noted, kept)
+    and (kept.fleet is none or kept.fleet == noted.fleet)
+    and (kept.route == noted.route or is_route_from_another)
+}
+
 // Two sightings of one fleet number that can't both be right.
 pub data Clash { first: Sighting, second: Sighting }
 
@@ -70,12 +82,36 @@ pub spec fn is_drawn_from(track: Track, notes: [Sighting]) -> Bool {
   }
 }
 
+pub spec fn is_tracked(noted: Sighting, tracks: [Track], notes: [Sighting]) -> Bool {
+  any track in tracks {
+    any kept in track.sightings { stands_for(kept, noted, notes) }
+  }
+}
+
+pub spec fn has_clashed(noted: Sighting, clashes: [Clash], notes: [Sighting]) -> Bool {
+  any clash in clashes {
+    stands_for(clash.first, noted, notes) or stands_for(clash.second, noted, notes)
+  }
+}
+
+// Every note is in a track, in a clash or unread.
+pub spec fn accounts_for(tracked: Tracked, notes: [Sighting]) -> Bool {
+  every noted in notes {
+    is_tracked(noted, tracked.tracks, notes)
+      or has_clashed(noted, tracked.clashes, notes)
+      or tracked.unread.has(noted)
+  }
+}
+
 pub fn sort_by_bus(sightings: [Sighting], stops: Stops) -> Tracked {
   claim every track in result.tracks { has_time_to_travel(track.sightings, stops) }
 
   // Each bus has one track, which has only that bus's sightings.
   claim are_different_buses(result.tracks)
   claim every track in result.tracks { is_drawn_from(track, sightings) }
+
+  claim accounts_for(result, sightings)
+  claim every noted in result.unread { noted.fleet is none and sightings.has(noted) }
 
   in_order =
     sightings.sorted_by(each => (each.time, each.stop, each.fleet else "", each.route else ""))
@@ -87,6 +123,14 @@ pub fn sort_by_bus(sightings: [Sighting], stops: Stops) -> Tracked {
     invariant are_different_buses(tracks)
       and every track in tracks { not _rest.has(some(track.fleet)) }
     invariant every track in tracks { is_drawn_from(track, sightings) }
+    invariant every noted in unread { noted.fleet is none and sightings.has(noted) }
+    invariant every noted in sightings {
+      _rest.has(noted.fleet)
+        or is_tracked(noted, tracks, sightings)
+        or has_clashed(noted, clashes, sightings)
+        or unread.has(noted)
+    }
+
     invariant every track in tracks { has_time_to_travel(track.sightings, stops) }
 
     // A group has just the sightings with its number.
@@ -94,13 +138,52 @@ pub fn sort_by_bus(sightings: [Sighting], stops: Stops) -> Tracked {
     prove every noted in seen { in_order.has(noted) }
     prove every noted in seen { sightings.has(noted) and noted.fleet == number }
     if number is some(fleet) {
-      tracks.push(track_of(fleet, without_repeats(seen), stops, edit clashes))
+      spec earlier = clashes
+      distinct = without_repeats(seen)
+      track = track_of(fleet, distinct, stops, edit clashes)
+      proof bus_is_accounted_for(seen, distinct, track, clashes, sightings)
+      prove every noted in sightings {
+        if has_clashed(noted, earlier, sightings) { has_clashed(noted, clashes, sightings) }
+      }
+
+      tracks.push(track)
+      prove every noted in seen {
+        is_tracked(noted, tracks, sightings) or has_clashed(noted, clashes, sightings)
+      }
     } else {
       unread.extend(seen)
     }
   }
 
   Tracked { tracks, clashes, unread }
+}
+
+proof fn bus_is_accounted_for(
+  seen: [Sighting],
+  distinct: [Sighting],
+  track: Track,
+  clashes: [Clash],
+  notes: [Sighting],
+) {
+  require every noted in seen { notes.has(noted) and noted.fleet == track.fleet }
+  require every noted in seen {
+    any kept in distinct { counts_as(noted, kept) }
+  }
+
+  require every kept in distinct {
+    was_noted(kept, seen) and (track.sightings.has(kept) or is_in_a_clash(kept, clashes))
+  }
+
+  claim every noted in seen {
+    has_clashed(noted, clashes, notes)
+      or any kept in track.sightings { stands_for(kept, noted, notes) }
+  }
+
+  prove every noted in seen {
+    every kept in distinct {
+      if counts_as(noted, kept) { stands_for(kept, noted, notes) }
+    }
+  }
 }
 
 // Where watches overlap, two volunteers note the same bus. If they give it different routes, both
@@ -228,9 +311,33 @@ fn can_follow(first: Sighting, second: Sighting, stops: Stops) -> Bool {
   elapsed > 0 and elapsed + clock_slack >= stops.least_travel_time(first.stop, second.stop)
 }
 
+spec fn is_without_number(stray: Sighting, sighting: Sighting) -> Bool {
+  stray == Sighting { ..sighting, fleet: none }
+}
+
+pub spec fn is_from_a_clash(stray: Sighting, clashes: [Clash]) -> Bool {
+  any clash in clashes {
+    is_without_number(stray, clash.first) or is_without_number(stray, clash.second)
+  }
+}
+
+// The strays are just the unread sightings, and both of each clash's.
+pub spec fn are_unidentified(strays: [Sighting], tracked: Tracked) -> Bool {
+  (every noted in tracked.unread { strays.has(noted) })
+    and (every clash in tracked.clashes {
+      (any stray in strays { is_without_number(stray, clash.first) })
+        and any stray in strays { is_without_number(stray, clash.second) }
+    })
+    and every stray in strays {
+      tracked.unread.has(stray) or is_from_a_clash(stray, tracked.clashes)
+    }
+}
+
 // The buses that certainly passed, but whose fleet numbers aren't known. A sighting that's in two
 // clashes is listed twice.
 pub fn Tracked.unidentified(self) -> List<Sighting> {
+  claim are_unidentified(result, self)
+
   clashing = @clashes.flat_map(clash => [clash.first, clash.second])
   @unread + clashing.map(sighting => Sighting { ..sighting, fleet: none })
 }

@@ -56,7 +56,7 @@ spec fn is_near(sighting: Sighting, trip: Trip, from: Int, until: Int) -> Bool {
     and from - 120 <= sighting.time <= until + 120
 }
 
-spec fn may_have_run(trip: Trip, evidence: Evidence) -> Bool {
+pub spec fn may_have_run(trip: Trip, evidence: Evidence) -> Bool {
   Allowance { early, late } = evidence.allowance
   any call in trip.calls {
     call.stop < evidence.strays.size and any stray in evidence.strays[call.stop] {
@@ -114,7 +114,7 @@ pub type Running =
   | other_route
   | same_route(into_trip: Seconds)  // how long the timetable gives that trip to get there
 
-spec fn is_over_two_hours_late(sighting: Sighting, call: Call) -> Bool {
+pub spec fn is_over_two_hours_late(sighting: Sighting, call: Call) -> Bool {
   sighting.time - call.due > 7_200
 }
 
@@ -126,13 +126,13 @@ spec fn was_held_up(sequel: Sequel?, ahead: [Call]) -> Bool {
 }
 
 // A later call's window opens sooner for a bus that was early, though not before it was last seen.
-spec fn opens(call: Call, last: Pass, allowance: Allowance) -> Int {
+pub spec fn opens(call: Call, last: Pass, allowance: Allowance) -> Int {
   head_start = if last.delay < 0 { -last.delay } else { 0 }
   max(call.due - 60 * allowance.early - head_start, last.time)
 }
 
 // It closes later for a bus that was late.
-spec fn closes(call: Call, last: Pass, allowance: Allowance) -> Int {
+pub spec fn closes(call: Call, last: Pass, allowance: Allowance) -> Int {
   call.due + 60 * allowance.late + if last.delay > 0 { last.delay } else { 0 }
 }
 
@@ -146,7 +146,7 @@ spec fn was_awaited(call: Call, last: Pass, evidence: Evidence) -> Bool {
     )
 }
 
-spec fn calls_after(last: Pass, trip: Trip) -> [Call] {
+pub spec fn calls_after(last: Pass, trip: Trip) -> [Call] {
   if last.call < trip.calls.size { trip.calls[last.call + 1..] } else { [] }
 }
 
@@ -160,7 +160,7 @@ spec fn would_be_seen(trip: Trip, last: Pass, evidence: Evidence) -> Bool {
 }
 
 // A stray farther along could have been the bus. Its own sighting over two hours late isn't one.
-spec fn may_have_passed(trip: Trip, fleet: Str, last: Pass, evidence: Evidence) -> Bool {
+pub spec fn may_have_passed(trip: Trip, fleet: Str, last: Pass, evidence: Evidence) -> Bool {
   any call in calls_after(last, trip) {
     call.stop < evidence.strays.size and any stray in evidence.strays[call.stop] {
       is_near(

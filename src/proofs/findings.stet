@@ -149,3 +149,128 @@ proof fn trips_leave_time(
     track_leaves_time(a, b, track, notes, stops)
   }
 }
+
+spec fn are_unpaired(unpaired: [Journey], observed: [Journey], paired: Pairing) -> Bool {
+  paired.trip_of.size == observed.size
+    and (every i, journey in observed { paired.trip_of[i] is not none or unpaired.has(journey) })
+    and every journey in unpaired {
+      any i in 0..observed.size { observed[i] == journey and paired.trip_of[i] is none }
+    }
+}
+
+spec fn is_filed(stray: Sighting, strays: [List<Sighting>]) -> Bool {
+  stray.stop < strays.size and strays[stray.stop].has(stray)
+}
+
+spec fn are_strays(
+  strays: [List<Sighting>],
+  unidentified: [Sighting],
+  unpaired: [Journey],
+) -> Bool {
+  (every stray in unidentified { is_filed(stray, strays) })
+    and (every journey in unpaired {
+      every stray in journey.sightings { is_filed(stray, strays) }
+    })
+    and every stop, at_stop in strays {
+      every stray in at_stop {
+        stray.stop == stop and (unidentified.has(stray) or journeys.is_in_one_of(unpaired, stray))
+      }
+    }
+}
+
+proof fn no_note_is_lost(
+  found: [Finding],
+  scheduled: [Trip],
+  observed: [Journey],
+  paired: Pairing,
+  tracked: tracks.Tracked,
+  unidentified: [Sighting],
+  unpaired: [Journey],
+  strays: [List<Sighting>],
+  notes: [Sighting],
+) {
+  require lists_pairing(found, scheduled, observed, paired),
+    come_from(observed, tracked.tracks, notes)
+  require tracks.are_unidentified(unidentified, tracked), are_unpaired(unpaired, observed, paired)
+  require are_strays(strays, unidentified, unpaired)
+  require tracks.accounts_for(tracked, notes)
+  require every track in tracked.tracks {
+    every seen in track.sightings { journeys.is_in_one_of(observed, seen) }
+  }
+
+  claim rules.loses_no_note(found, strays, notes)
+
+  prove every i in 0..observed.size {
+    unpaired.has(observed[i]) or any finding in found { shows_journey(finding, observed[i]) }
+  }
+
+  prove every journey in observed {
+    every seen in journey.sightings { seen.fleet == journey.fleet }
+  }
+
+  prove every noted in notes {
+    if tracks.has_clashed(noted, tracked.clashes, notes) or tracked.unread.has(noted) {
+      any stray in unidentified { tracks.stands_for(stray, noted, notes) }
+    }
+  }
+
+  prove every noted in notes {
+    every journey in observed {
+      every seen in journey.sightings {
+        if tracks.stands_for(seen, noted, notes) {
+          is_filed(seen, strays) or rules.is_on_a_trip(noted, found)
+        }
+      }
+    }
+  }
+}
+
+proof fn no_stray_is_made_up(
+  found: [Finding],
+  scheduled: [Trip],
+  observed: [Journey],
+  paired: Pairing,
+  tracked: tracks.Tracked,
+  unidentified: [Sighting],
+  unpaired: [Journey],
+  strays: [List<Sighting>],
+  notes: [Sighting],
+) {
+  require lists_pairing(found, scheduled, observed, paired),
+    come_from(observed, tracked.tracks, notes)
+  require tracks.are_unidentified(unidentified, tracked), are_unpaired(unpaired, observed, paired)
+  require are_strays(strays, unidentified, unpaired)
+  require every noted in tracked.unread { noted.fleet is none and notes.has(noted) }
+  claim rules.makes_up_no_stray(found, strays, tracked.clashes, notes)
+
+  prove every noted in tracked.unread { not rules.is_a_pass(noted, found) }
+  prove every i in 0..observed.size {
+    if paired.trip_of[i] is none {
+      every seen in observed[i].sightings {
+        tracks.has_note(notes, seen.fleet, seen.stop, seen.time)
+          and not rules.is_a_pass(seen, found)
+      }
+    }
+  }
+}
+
+spec fn heeds_strays(finding: Finding, evidence: Evidence) -> Bool {
+  match finding.verdict {
+    :missing(_) => not verdicts.may_have_run(finding.trip, evidence)
+    :turned_back(_) => finding.fleet is some(fleet)
+      and finding.passes.last() is some(last)
+      and not verdicts.may_have_passed(finding.trip, fleet, last, evidence)
+    else => true
+  }
+}
+
+proof fn blame_is_fair(finding: Finding, found: [Finding], evidence: Evidence, notes: [Sighting]) {
+  require heeds_strays(finding, evidence), rules.loses_no_note(found, evidence.strays, notes)
+  claim if finding.verdict is :missing(_) {
+    rules.none_could_have_run(finding.trip, found, notes, evidence.allowance)
+  }
+
+  claim if finding.verdict is :turned_back(_) {
+    rules.none_could_have_finished(finding, found, notes, evidence.allowance)
+  }
+}
