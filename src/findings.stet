@@ -3,13 +3,13 @@ part proofs/findings
 
 import ./bunching { Bunch }
 import ./journeys { Courses, Journey }
-import ./pairing { Pairing, Pass }
+import ./pairing { Pairing, Pass, Run }
 import ./rules
 import ./stops { Stops }
 import ./survey { Sighting, Survey }
 import ./tracks { Clash }
 import ./trips { Allowance, Minutes, Trip }
-import ./verdicts { Evidence, Sequel, Verdict, was_watched }
+import ./verdicts { Evidence, Running, Sequel, Verdict, was_watched }
 
 pub data Standards {
   allowance: Allowance = Allowance {},
@@ -87,6 +87,28 @@ pub fn of(survey: Survey, scheduled: [Trip], stops: Stops, standards: Standards)
     blame_is_fair(finding, result.trips, result.evidence, notes)
   }
 
+  // The rest speak of the evidence, which has the survey's own watches.
+  claim result.evidence.coverage == survey.coverage
+    and result.evidence.allowance == standards.allowance
+  claim every finding in result.trips { rules.is_missing_unless_excused(finding, result.evidence) }
+
+  // A turn needs a later stop that was watched throughout, or the bus's next trip on its route.
+  claim every finding in result.trips {
+    rules.has_grounds_for_turn(finding, result.trips, result.evidence)
+  }
+
+  // A bus's later sighting clears it only if it's on no trip, and within two hours.
+  claim every finding in result.trips {
+    rules.is_turned_unless_excused(finding, result.trips, result.unpaired, result.evidence)
+  }
+
+  // If its next sighting is such a one, it does.
+  claim every finding in result.trips {
+    every journey in result.unpaired {
+      if rules.shows_holdup(journey, finding, notes) { finding.verdict is not :turned_back(_) }
+    }
+  }
+
   allowance = standards.allowance
   tracked = tracks.sort_by_bus(survey.sightings, stops)
   courses = Courses(scheduled)
@@ -99,29 +121,16 @@ pub fn of(survey: Survey, scheduled: [Trip], stops: Stops, standards: Standards)
   evidence = Evidence { coverage: survey.coverage, strays, allowance }
   found = judge_all(scheduled, observed, paired, evidence, standards.late_after)
   proof trips_are_as_noted(found, scheduled, observed, paired, tracked.tracks, notes)
-  prove every j in 0..found.size {
-    every i in 0..j {
-      if found[i].fleet == found[j].fleet {
-        rules.is_over_before(found[i], found[j]) or rules.is_over_before(found[j], found[i])
-      }
-    }
-  } by {
-    trips_are_apart(found, scheduled, observed, paired, i, j)
-  }
-
-  prove every a in found {
-    every b in found {
-      if a.fleet == b.fleet { rules.leaves_time(a, b, notes, stops) }
-    }
-  } by {
-    trips_leave_time(a, b, tracked.tracks, notes, stops)
-  }
-
+  proof trips_are_apart(found, scheduled, observed, paired)
+  proof trips_leave_time(found, tracked.tracks, notes, stops)
   proof no_note_is_lost(
     found, scheduled, observed, paired, tracked, unidentified, unpaired, evidence.strays, notes,
   )
   proof no_stray_is_made_up(
     found, scheduled, observed, paired, tracked, unidentified, unpaired, evidence.strays, notes,
+  )
+  proof turns_are_fair(
+    found, scheduled, observed, paired, tracked.tracks, unpaired, evidence, notes,
   )
 
   buses = found.map(finding => bunching.Bus { line: finding.trip.line, passes: finding.passes })
@@ -172,21 +181,15 @@ fn judge_all(
   proved require journeys.are_listed_by_bus(observed)
     and pairing.is_pairing_of(paired, observed, scheduled)
   claim lists_pairing(result, scheduled, observed, paired)
-  claim every finding in result { heeds_strays(finding, evidence) }
+  claim every finding in result { is_judged(finding, scheduled, observed, paired, evidence) }
   claim every position, trip in scheduled {
     if rules.was_due_in_a_watch(trip, evidence.coverage) { rules.is_listed(position, result) }
-  }
-
-  claim every finding in result {
-    if finding.verdict is :missing(call) {
-      finding.trip.calls.has(call) and was_watched(call, evidence.coverage, evidence.allowance)
-    }
   }
 
   var found = List<Finding>()
   for position, trip in scheduled {
     invariant rules.lists_once(found, scheduled)
-    invariant every finding in found { heeds_strays(finding, evidence) }
+    invariant every finding in found { is_judged(finding, scheduled, observed, paired, evidence) }
     invariant every finding in found {
       finding.position < position and is_filled_from(finding, observed, paired)
     }
@@ -198,10 +201,7 @@ fn judge_all(
     }
 
     if paired.runs[position] is some(run) {
-      sequel = sequel_of(run.journey, trip, observed, paired, scheduled)
-      fleet = observed[run.journey].fleet
-      verdict = verdicts.of_seen(trip, fleet, run.passes, sequel, evidence, late_after)
-      found.push(Finding { position, trip, verdict, fleet, passes: run.passes })
+      found.push(judge_run(position, run, scheduled, observed, paired, evidence, late_after))
     } else if trip.calls.any(call => evidence.coverage[call.stop].has(call.due)) {
       found.push(Finding { position, trip, verdict: verdicts.of_unseen(trip, evidence) })
     }
@@ -210,7 +210,63 @@ fn judge_all(
   found
 }
 
-// `observed` has each bus's journeys together, in order of time.
+fn judge_run(
+  position: Size,
+  run: Run,
+  scheduled: [Trip],
+  observed: [Journey],
+  paired: Pairing,
+  evidence: Evidence,
+  late_after: Minutes,
+) -> Finding {
+  proved require journeys.are_listed_by_bus(observed)
+  proved require pairing.is_pairing_of(paired, observed, scheduled)
+  proved require position < scheduled.size and paired.runs[position] == run
+  claim result.position == position and result.trip == scheduled[position]
+  claim is_filled_from(result, observed, paired)
+  claim is_judged(result, scheduled, observed, paired, evidence)
+
+  trip = scheduled[position]
+  sequel = sequel_of(run.journey, trip, observed, paired, scheduled)
+  fleet = observed[run.journey].fleet
+  prove run.passes.size > 0 and run.passes[run.passes.size - 1].time == ends(observed[run.journey])
+  verdict = verdicts.of_seen(trip, fleet, run.passes, sequel, evidence, late_after)
+  Finding { position, trip, verdict, fleet, passes: run.passes }
+}
+
+spec fn begins(journey: Journey) -> Int { journey.sightings.first()?.time else 0 }
+spec fn ends(journey: Journey) -> Int { journey.sightings.last()?.time else 0 }
+
+spec fn is_later_journey(later: Journey, journey: Journey) -> Bool {
+  later.fleet == journey.fleet and ends(journey) < begins(later)
+}
+
+// `running` says which trip, if any, is filled by the journey at position `next`.
+spec fn is_running(
+  running: Running,
+  next: Int,
+  route: Str,
+  paired: Pairing,
+  scheduled: [Trip],
+) -> Bool {
+  if running is :no_trip {
+    return every filled in paired.runs { not (filled is some(run) and run.journey == next) }
+  }
+
+  any position, trip in scheduled {
+    position < paired.runs.size
+      and paired.runs[position] is some(run)
+      and run.journey == next
+      and match running {
+        :same_route(into_trip) => trip.line.route == route
+          and run.passes.first() is some(first)
+          and first.call < trip.calls.size
+          and into_trip == trip.calls[first.call].due - trip.starts
+        else => trip.line.route != route
+      }
+  }
+}
+
 fn sequel_of(
   journey: Size,
   trip: Trip,
@@ -218,10 +274,20 @@ fn sequel_of(
   paired: Pairing,
   scheduled: [Trip],
 ) -> Sequel? {
-  // A sighting on a trip is never passed off as one on no trip.
-  claim if result is some(sequel) and sequel.running is :no_trip {
-    observed[journey + 1].sightings.has(sequel.sighting)
-      and every filled in paired.runs { filled?.journey != journey + 1 }
+  proved require journey < observed.size and journeys.are_listed_by_bus(observed)
+  proved require pairing.is_pairing_of(paired, observed, scheduled)
+
+  // There's a sequel if the bus was seen again, and it's the very next sighting of that bus.
+  claim every later in observed {
+    if is_later_journey(later, observed[journey]) {
+      result is some(sequel) and sequel.sighting.time <= begins(later)
+    }
+  }
+
+  claim if result is some(sequel) {
+    is_later_journey(observed[journey + 1], observed[journey])
+      and sequel.sighting == observed[journey + 1].sightings[0]
+      and is_running(sequel.running, journey + 1, trip.line.route, paired, scheduled)
   }
 
   next = try observed.get(journey + 1)

@@ -2,12 +2,13 @@
 // notes and the trips in the report, and never of how one becomes the other.
 import ./coverage { Coverage, is_attended }
 import ./findings { Finding }
+import ./journeys { Journey }
 import ./pairing { Pass }
 import ./stops { Stops }
 import ./survey { Sighting }
 import ./tracks { Clash, has_note }
 import ./trips { Allowance, Call, Trip }
-import ./verdicts { calls_after, closes, is_over_two_hours_late, opens }
+import ./verdicts { Evidence, calls_after, closes, is_over_two_hours_late, opens }
 
 // Each finding is of a scheduled trip, and no trip has two.
 pub spec fn lists_once(found: [Finding], scheduled: [Trip]) -> Bool {
@@ -153,4 +154,85 @@ pub spec fn none_could_have_finished(
       }
     }
   }
+}
+
+// A trip that no bus fills is called missing if it was watched for, and no stray could have been
+// it.
+pub spec fn is_missing_unless_excused(finding: Finding, evidence: Evidence) -> Bool {
+  was_watched = any call in finding.trip.calls {
+    verdicts.was_watched(call, evidence.coverage, evidence.allowance)
+  }
+
+  (finding.verdict is :missing(_))
+    == (finding.fleet is none and was_watched and not verdicts.may_have_run(finding.trip, evidence))
+}
+
+// `sighting` is the first pass of a later trip on the same route, and is too soon after `last`.
+pub spec fn joins_too_soon(
+  sighting: Sighting,
+  next: Trip,
+  passes: [Pass],
+  trip: Trip,
+  last: Pass,
+) -> Bool {
+  next.line.route == trip.line.route
+    and passes.first() is some(first)
+    and first.stop == sighting.stop
+    and first.time == sighting.time
+    and last.time < first.time
+    and first.call < next.calls.size
+    and verdicts.is_too_soon(first.time, next.calls[first.call].due - next.starts, trip, last)
+}
+
+pub spec fn has_grounds_for_turn(finding: Finding, found: [Finding], evidence: Evidence) -> Bool {
+  :turned_back(turn) = finding.verdict else return true
+  last = finding.passes.last() else return false
+  match turn {
+    :never_reached(call) =>
+      calls_after(last, finding.trip).has(call) and verdicts.was_awaited(call, last, evidence)
+    :came_back(sighting) => any next in found {
+      next.fleet == finding.fleet
+        and joins_too_soon(sighting, next.trip, next.passes, finding.trip, last)
+    }
+  }
+}
+
+// The journey is a later one of the same bus, and begins farther along the trip, within two hours.
+pub spec fn resumes(journey: Journey, finding: Finding, last: Pass) -> Bool {
+  journey.fleet == finding.fleet
+    and journey.sightings.first() is some(first)
+    and last.time < first.time
+    and any call in calls_after(last, finding.trip) {
+      call.stop == first.stop and not is_over_two_hours_late(first, call)
+    }
+}
+
+// The bus never came to a stop where it was awaited, and no stray could have been it.
+pub spec fn never_came(finding: Finding, last: Pass, evidence: Evidence) -> Bool {
+  finding.fleet is some(fleet)
+    and verdicts.would_be_seen(finding.trip, last, evidence)
+    and not verdicts.may_have_passed(finding.trip, fleet, last, evidence)
+}
+
+pub spec fn is_turned_unless_excused(
+  finding: Finding,
+  found: [Finding],
+  unpaired: [Journey],
+  evidence: Evidence,
+) -> Bool {
+  last = finding.passes.last() else return true
+  if never_came(finding, last, evidence) and finding.verdict is not :turned_back(_) {
+    any journey in unpaired {
+      resumes(journey, finding, last) and not is_a_pass(journey.sightings[0], found)
+    }
+  } else {
+    true
+  }
+}
+
+// The journey resumes the trip, and the bus wasn't noted anywhere in between.
+pub spec fn shows_holdup(journey: Journey, finding: Finding, notes: [Sighting]) -> Bool {
+  finding.passes.last() is some(last)
+    and resumes(journey, finding, last)
+    and not was_noted_between(notes, finding.fleet, last.time, journey.sightings[0].time)
 }

@@ -137,7 +137,7 @@ pub spec fn closes(call: Call, last: Pass, allowance: Allowance) -> Int {
 }
 
 // Somebody was at a later call's stop for as long as the bus might have come.
-spec fn was_awaited(call: Call, last: Pass, evidence: Evidence) -> Bool {
+pub spec fn was_awaited(call: Call, last: Pass, evidence: Evidence) -> Bool {
   call.stop < evidence.coverage.size
     and is_watched_window(
       evidence.coverage[call.stop].shifts,
@@ -152,7 +152,7 @@ pub spec fn calls_after(last: Pass, trip: Trip) -> [Call] {
 
 // A window can only close before it opens if the trip's times go backward, and such a feed is
 // refused.
-spec fn would_be_seen(trip: Trip, last: Pass, evidence: Evidence) -> Bool {
+pub spec fn would_be_seen(trip: Trip, last: Pass, evidence: Evidence) -> Bool {
   any call in calls_after(last, trip) {
     was_awaited(call, last, evidence)
       and opens(call, last, evidence.allowance) <= closes(call, last, evidence.allowance)
@@ -175,7 +175,7 @@ pub spec fn may_have_passed(trip: Trip, fleet: Str, last: Pass, evidence: Eviden
 
 // Some of the trip was left. To finish it, and be `into_trip` along another by `time`, the bus
 // would have had to take under half of the timetable's time, even with two more minutes.
-spec fn is_too_soon(time: Int, into_trip: Int, trip: Trip, last: Pass) -> Bool {
+pub spec fn is_too_soon(time: Int, into_trip: Int, trip: Trip, last: Pass) -> Bool {
   last.call < trip.calls.size
     and trip.calls[last.call].due < trip.ends
     and 2 * (time - last.time + 120) < trip.ends - trip.calls[last.call].due + into_trip

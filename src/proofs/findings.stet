@@ -44,20 +44,20 @@ proof fn trips_are_apart(
   scheduled: [Trip],
   observed: [Journey],
   paired: Pairing,
-  i: Size,
-  j: Size,
 ) {
-  require lists_pairing(found, scheduled, observed, paired), i < j < found.size
-  claim if found[i].fleet == found[j].fleet {
-    rules.is_over_before(found[i], found[j]) or rules.is_over_before(found[j], found[i])
-  }
-
-  if paired.runs[found[i].position] is some(a) and paired.runs[found[j].position] is some(b) {
-    prove a.journey != b.journey
-    prove shows_journey(found[i], observed[a.journey])
-      and shows_journey(found[j], observed[b.journey])
-    keeps_order(found[i], observed[a.journey], found[j], observed[b.journey])
-    keeps_order(found[j], observed[b.journey], found[i], observed[a.journey])
+  require lists_pairing(found, scheduled, observed, paired)
+  claim every j in 0..found.size {
+    every i in 0..j {
+      if found[i].fleet == found[j].fleet {
+        rules.is_over_before(found[i], found[j]) or rules.is_over_before(found[j], found[i])
+      }
+    }
+  } by {
+    if paired.runs[found[i].position] is some(a) and paired.runs[found[j].position] is some(b) {
+      prove a.journey != b.journey
+      keeps_order(found[i], observed[a.journey], found[j], observed[b.journey])
+      keeps_order(found[j], observed[b.journey], found[i], observed[a.journey])
+    }
   }
 }
 
@@ -130,23 +130,30 @@ proof fn track_leaves_time(
 }
 
 proof fn trips_leave_time(
-  a: Finding,
-  b: Finding,
+  found: [Finding],
   buses: [tracks.Track],
   notes: [Sighting],
   stops: Stops,
 ) {
-  require tracks.are_different_buses(buses), a.fleet == b.fleet
+  require tracks.are_different_buses(buses)
   require every track in buses {
     tracks.is_drawn_from(track, notes) and tracks.has_time_to_travel(track.sightings, stops)
   }
 
-  require a.passes.size == 0
-    or ((any track in buses { lies_on(a, track) }) and any track in buses { lies_on(b, track) })
-  claim rules.leaves_time(a, b, notes, stops)
+  require every finding in found {
+    finding.passes.size == 0 or any track in buses { lies_on(finding, track) }
+  }
 
-  if a.passes.size > 0 and buses.first_where(each => lies_on(a, each)) is some(track) {
-    track_leaves_time(a, b, track, notes, stops)
+  claim every a in found {
+    every b in found {
+      if a.fleet == b.fleet { rules.leaves_time(a, b, notes, stops) }
+    }
+  } by {
+    if a.passes.size > 0
+        and b.passes.size > 0
+        and buses.first_where(each => lies_on(a, each)) is some(track) {
+      track_leaves_time(a, b, track, notes, stops)
+    }
   }
 }
 
@@ -272,5 +279,88 @@ proof fn blame_is_fair(finding: Finding, found: [Finding], evidence: Evidence, n
 
   claim if finding.verdict is :turned_back(_) {
     rules.none_could_have_finished(finding, found, notes, evidence.allowance)
+  }
+}
+
+// The verdict goes by what the bus did next.
+spec fn heeds_sequel(
+  finding: Finding,
+  scheduled: [Trip],
+  observed: [Journey],
+  paired: Pairing,
+  evidence: Evidence,
+) -> Bool {
+  last = finding.passes.last() else return finding.verdict is not :turned_back(_)
+  if paired.runs.size != scheduled.size or paired.trip_of.size != observed.size { return false }
+  :turned_back(turn) = finding.verdict
+    else return not rules.never_came(finding, last, evidence) or any i, journey in observed {
+      paired.trip_of[i] is none and rules.resumes(journey, finding, last)
+    }
+
+  was_not_held_up = every i, journey in observed {
+    if paired.trip_of[i] is none and rules.resumes(journey, finding, last) {
+      any other in observed {
+        other.fleet == finding.fleet and last.time < begins(other) < begins(journey)
+      }
+    }
+  }
+
+  was_not_held_up and match turn {
+    :never_reached(call) => verdicts.calls_after(last, finding.trip).has(call)
+      and verdicts.was_awaited(call, last, evidence)
+    :came_back(sighting) => any position, next in scheduled {
+      paired.runs[position] is some(run)
+        and observed[run.journey].fleet == finding.fleet
+        and rules.joins_too_soon(sighting, next, run.passes, finding.trip, last)
+    }
+  }
+}
+
+spec fn is_judged(
+  finding: Finding,
+  scheduled: [Trip],
+  observed: [Journey],
+  paired: Pairing,
+  evidence: Evidence,
+) -> Bool {
+  heeds_strays(finding, evidence)
+    and heeds_sequel(finding, scheduled, observed, paired, evidence)
+    and rules.is_missing_unless_excused(finding, evidence)
+    and if finding.verdict is :missing(call) {
+      finding.trip.calls.has(call) and was_watched(call, evidence.coverage, evidence.allowance)
+    }
+}
+
+proof fn turns_are_fair(
+  found: [Finding],
+  scheduled: [Trip],
+  observed: [Journey],
+  paired: Pairing,
+  buses: [tracks.Track],
+  unpaired: [Journey],
+  evidence: Evidence,
+  notes: [Sighting],
+) {
+  require lists_pairing(found, scheduled, observed, paired), come_from(observed, buses, notes)
+  require are_unpaired(unpaired, observed, paired)
+  require every finding in found { heeds_sequel(finding, scheduled, observed, paired, evidence) }
+  claim every finding in found { rules.has_grounds_for_turn(finding, found, evidence) }
+  claim every finding in found {
+    rules.is_turned_unless_excused(finding, found, unpaired, evidence)
+  }
+
+  claim every finding in found {
+    every journey in unpaired {
+      if rules.shows_holdup(journey, finding, notes) { finding.verdict is not :turned_back(_) }
+    }
+  }
+
+  prove every journey in observed {
+    journey.sightings[0].fleet == journey.fleet
+      and tracks.has_note(notes, journey.fleet, journey.sightings[0].stop, begins(journey))
+  }
+
+  prove every i, journey in observed {
+    if paired.trip_of[i] is none { not rules.is_a_pass(journey.sightings[0], found) }
   }
 }
