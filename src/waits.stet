@@ -16,13 +16,24 @@ spec fn waits_within(riders: Riders, watch: Span) -> Bool {
     and riders.arrive.until <= riders.waited_until <= watch.until
 }
 
+// Each group arrives within one hour of the clock, and after the groups before it.
+spec fn arrive_in_turn(groups: [Riders]) -> Bool {
+  every j, riders in groups {
+    riders.arrive.from.floor_div(3_600) == (riders.arrive.until - 1).floor_div(3_600)
+      and every i in 0..j { groups[i].arrive.until <= riders.arrive.from }
+  }
+}
+
 // `due` and `seen` are sorted.
 fn riders_during(watch: Span, due: [Time], seen: [Time]) -> List<Riders> {
-  claim every riders in result { waits_within(riders, watch) }
+  claim every riders in result { waits_within(riders, watch) and due.has(riders.promised) }
+  claim arrive_in_turn(result)
 
   var groups = List<Riders>(), from = watch.from
   while next_after(from, watch, due) is some(promised) {
     invariant from >= watch.from and every riders in groups { waits_within(riders, watch) }
+    invariant arrive_in_turn(groups) and every riders in groups { riders.arrive.until <= from }
+    invariant every riders in groups { due.has(riders.promised) }
 
     came = next_after(from, watch, seen)
     waited_until = came else watch.until
@@ -46,14 +57,27 @@ fn next_after(now: Time, watch: Span, times: [Time]) -> Time? {
   if next <= watch.until { next } else { none }
 }
 
+spec fn were_watched(riders: Riders, coverage: Coverage) -> Bool {
+  is_watched_throughout(coverage.shifts, riders.arrive.from, riders.waited_until)
+    and is_watched_throughout(coverage.shifts, riders.arrive.from, riders.promised)
+}
+
 fn riders_at(coverage: Coverage, due: [Time], seen: [Time]) -> List<Riders> {
-  // Unwatched periods never add to waiting time.
-  claim every riders in result {
-    is_watched_throughout(coverage.shifts, riders.arrive.from, riders.waited_until)
-      and is_watched_throughout(coverage.shifts, riders.arrive.from, riders.promised)
+  claim every riders in result { were_watched(riders, coverage) and due.has(riders.promised) }
+  claim arrive_in_turn(result)
+
+  var groups = List<Riders>()
+  for at, watch in coverage.spans {
+    invariant arrive_in_turn(groups)
+    invariant every riders in groups { were_watched(riders, coverage) and due.has(riders.promised) }
+    invariant every riders in groups {
+      every i in at..coverage.spans.size { riders.arrive.until <= coverage.spans[i].from }
+    }
+
+    groups.append(riders_during(watch, due, seen))
   }
 
-  coverage.spans.flat_map(watch => riders_during(watch, due, seen))
+  groups
 }
 
 // The waits of one rider a second. They're doubled, which keeps them whole.
@@ -87,17 +111,79 @@ pub data RouteHour { route: Text, hour: Int, totals: Totals }
 
 data Times { due: List<Time> = [], seen: List<Time> = [] }
 
+// Everybody who waited for one line at one stop.
+data Queue { line: Line, stop: StopId, groups: List<Riders> }
+
+spec type Figure = riders | doubled_promised | doubled_experienced
+
+// The first rider's wait and the last's add up to twice the average.
+spec fn share_of(riders: Riders, figure: Figure) -> Int {
+  Span { from, until } = riders.arrive
+  match figure {
+    :riders => until - from
+    :doubled_promised => (until - from) * ((riders.promised - from) + (riders.promised - until))
+    :doubled_experienced =>
+      (until - from) * ((riders.waited_until - from) + (riders.waited_until - until))
+  }
+}
+
+spec fn figure_of(totals: Totals?, figure: Figure) -> Int {
+  sums = totals else return 0
+  match figure {
+    :riders => sums.riders
+    :doubled_promised => sums.doubled_promised
+    :doubled_experienced => sums.doubled_experienced
+  }
+}
+
+spec fn sum_in_hour(groups: [Riders], hour: Int, figure: Figure) -> Int {
+  groups.sum(riders => if riders.arrive.from.floor_mod(86_400) / 3_600 == hour {
+    share_of(riders, figure)
+  } else {
+    0
+  })
+}
+
+spec fn sum_for(queues: [Queue], route: Str, hour: Int, figure: Figure) -> Int {
+  queues.sum(queue => if queue.line.route == route {
+    sum_in_hour(queue.groups, hour, figure)
+  } else {
+    0
+  })
+}
+
+// Each row has the waits of its own route and hour, and no others. No rider is left without a row.
+spec fn are_sums_of(rows: [RouteHour], queues: [Queue]) -> Bool {
+  (every row in rows {
+    every figure: Figure {
+      figure_of(row.totals, figure) == sum_for(queues, row.route, row.hour, figure)
+    }
+  })
+    and every key: (Text, Int) {
+      sum_for(queues, key.0, key.1, :riders) == 0
+        or any row in rows { row.route == key.0 and row.hour == key.1 }
+    }
+}
+
 // Adds up both directions, every watched stop and every date.
 pub fn by_route_and_hour(scheduled: [Trip], found: Findings) -> List<RouteHour> {
+  claim are_sums_of(result, queues_at_stops(scheduled, found))
+
+  add_up(queues_at_stops(scheduled, found))
+}
+
+fn add_up(queues: [Queue]) -> List<RouteHour> {
+  claim are_sums_of(result, queues)
+
   var totals = Map<(Text, Int), Totals>()
-  for (line, stop), times in times_by_stop(scheduled, found) {
-    // A stray bus ends the wait for any route that it could be on.
-    strays = found.evidence.strays[stop].filter(stray => stray.could_be_on(line.route))
-    seen = times.seen + strays.map(stray => stray.time)
-    for riders in riders_at(found.evidence.coverage[stop], times.due.sorted(), seen.sorted()) {
-      hour = clock.hour_of_day(riders.arrive.from)
-      totals.get_or_insert((line.route, hour), Totals {}).add(riders)
+  for at, queue in queues {
+    invariant every key: (Text, Int) {
+      every figure: Figure {
+        figure_of(totals.get(key), figure) == sum_for(queues[..at], key.0, key.1, figure)
+      }
     }
+
+    add_queue(edit totals, queue)
   }
 
   totals
@@ -105,7 +191,78 @@ pub fn by_route_and_hour(scheduled: [Trip], found: Findings) -> List<RouteHour> 
     .sorted_by(row => (trips.route_order(row.route), row.hour))
 }
 
+fn add_queue(edit totals: Map<(Text, Int), Totals>, queue: Queue) {
+  claim every key: (Text, Int) {
+    every figure: Figure {
+      figure_of(totals.get(key), figure)
+        == figure_of((old totals).get(key), figure)
+          + if key.0 == queue.line.route { sum_in_hour(queue.groups, key.1, figure) } else { 0 }
+    }
+  }
+
+  for at, riders in queue.groups {
+    invariant every key: (Text, Int) {
+      every figure: Figure {
+        figure_of(totals.get(key), figure)
+          == figure_of((old totals).get(key), figure)
+            + if key.0 == queue.line.route {
+              sum_in_hour(queue.groups[..at], key.1, figure)
+            } else {
+              0
+            }
+      }
+    }
+
+    hour = clock.hour_of_day(riders.arrive.from)
+    totals.get_or_insert((queue.line.route, hour), Totals {}).add(riders)
+  }
+}
+
+spec fn is_promised(due: Int, line: Line, stop: Int, scheduled: [Trip]) -> Bool {
+  any trip in scheduled {
+    trip.line == line
+      and any call in trip.calls { call.stop == stop and call.due == due and call.can_board }
+  }
+}
+
+fn queues_at_stops(scheduled: [Trip], found: Findings) -> List<Queue> {
+  spec coverage = found.evidence.coverage
+
+  // Unwatched periods never add to waiting time. The watch is at the stop where the bus was due.
+  claim every queue in result {
+    queue.stop < coverage.size and every riders in queue.groups {
+      were_watched(riders, coverage[queue.stop])
+        and is_promised(riders.promised, queue.line, queue.stop, scheduled)
+    }
+  }
+
+  // No rider is counted twice, even where watches overlap.
+  claim every j, queue in result {
+    arrive_in_turn(queue.groups)
+      and every other in result[..j] { other.line != queue.line or other.stop != queue.stop }
+  }
+
+  by_stop = times_by_stop(scheduled, found)
+  var queues = List<Queue>()
+  for (line, stop), times in by_stop {
+    invariant every queue in queues { not _rest.has((queue.line, queue.stop)) }
+
+    // A stray bus ends the wait for any route that it could be on.
+    strays = found.evidence.strays[stop].filter(stray => stray.could_be_on(line.route))
+    seen = times.seen + strays.map(stray => stray.time)
+    groups = riders_at(found.evidence.coverage[stop], times.due.sorted(), seen.sorted())
+    prove every riders in groups { times.due.has(riders.promised) }
+    queues.push(Queue { line, stop, groups })
+  }
+
+  queues
+}
+
 fn times_by_stop(scheduled: [Trip], found: Findings) -> Map<(Line, StopId), Times> {
+  claim every (line, stop), times in result {
+    every due in times.due { is_promised(due, line, stop, scheduled) }
+  }
+
   var times = Map<(Line, StopId), Times>()
   for trip in scheduled {
     for call in trip.calls {
