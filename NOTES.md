@@ -36,7 +36,7 @@
 - A journey can fill a trip if at least one of its sightings is in the trip's window. The pairing favors small delays at the first sighting, lateness over earliness, and routes whose watched stops the bus was seen at. So a bus that's about one headway late when it's first seen is taken for the next trip, if that one is empty.
 - A trip is in the report if a journey fills it, or if it was due at a stop during a watch.
 - A bus that isn't accounted for is an unidentified one, or one whose journey fills no trip. It stops a verdict of missing or turned back if it passed in the window, or within 2 minutes of it. But a bus isn't spared by its own sighting after the two hours, even if the window lasts that long.
-- To show that a bus never reached a stop, the watch has to cover that stop's window, stretched by how late or early the bus was.
+- To show that a bus never reached a stop, the watch has to cover that stop's window, stretched by how late or early the bus was. It needn't cover the time before the bus was last seen.
 - The two hours for a bus that was held up run from the timetable's time, to the second, and no option changes them. If the trip has two calls ahead at that stop, they run from the later.
 - A bus came back too soon if it's on another trip of its route in under half of the running time that the timetable gives, even with 2 more minutes. That doesn't apply if it was seen at the trip's end, or at a stop that's due at the same time.
 - A trip that's joined partway, as after a turn, is judged on the stops where it was seen. The gap at its earlier stops shows in the waits.

@@ -93,6 +93,15 @@ test "an unread, misread or clashing number anywhere in a wide window spares a b
     == [:on_time]
 }
 
+// The notes are the same as for one canceled trip and one extra bus. NOTES.md asks about this.
+test "when every bus is over a headway late, the first trip is missing and the last bus is left over" {
+  scheduled = [trip("A10"), trip("A20"), trip("A30"), trip("A40")]
+  sightings = bus("1", "A22") + bus("2", "A32") + bus("3", "A42") + bus("4", "A52")
+  found = of(Survey { coverage: watching("A0 A99"), sightings }, scheduled, town(), Standards {})
+  expect found.trips.map(finding => finding.verdict) is [:missing(_), :on_time, :on_time, :on_time]
+  expect found.unpaired.map(journey => journey.fleet) == ["4"]
+}
+
 type Fate = runs | crawls | turns | canceled
 
 // Buses are due every ten minutes, and each sets out up to three minutes late. One that crawls

@@ -1,0 +1,236 @@
+// Simulates a badly run service, and volunteers who take breaks, and compares the findings with
+// what really happened. Times are in minutes, and nothing here uses the program's own rules.
+import random { Rng }
+import ./clock { Span, minute }
+import ./coverage { Coverage }
+import ./findings { Findings, Standards }
+import ./helpers { town }
+import ./stops { StopId }
+import ./survey { Sighting, Survey }
+import ./trips { Call, Line, Trip }
+import ./verdicts { Verdict }
+
+// `came` is none if the trip was canceled, or the bus turned before it got there.
+data Visit { stop: StopId, due: Int, came: Int?, is_legible: Bool }
+
+// Each trip has its own bus, whose fleet number is the trip's position.
+data Working { line: Line, visits: List<Visit> }
+
+data Shift { stop: StopId, from: Int, until: Int }
+data Service { workings: List<Working>, shifts: List<Shift> }
+
+// Half of the buses set out anywhere from 5 minutes early to 45 late, and any may lose up to 15
+// more between stops.
+fn working(line: Line, route_stops: [StopId], starts: Int, edit rng: Rng) -> Working {
+  reached = if rng.chance(0.6) { route_stops.size } else { rng.below(route_stops.size) }
+  var delay = if rng.chance(0.5) { rng.below(51) - 5 } else { rng.below(6) - 2 }
+  var visits = List<Visit>()
+  for index, stop in route_stops {
+    due = starts + 10 * index
+    came: Int? = if index < reached { due + delay } else { none }
+    visits.push(Visit { stop, due, came, is_legible: rng.chance(0.9) })
+    if rng.chance(0.4) { delay += rng.below(16) }
+  }
+
+  Working { line, visits }
+}
+
+// A relief comes early, on the dot, a minute late or after a long break.
+fn rota(minutes: Int, edit rng: Rng) -> List<Shift> {
+  var shifts = List<Shift>()
+  for stop in 0..6 {
+    var from = rng.below(30)
+    while from < minutes {
+      until = from + 10 + rng.below(80)
+      shifts.push(Shift { stop, from, until })
+      from = until + [-5, 0, 1, rng.below(90)][rng.below(4)]
+    }
+  }
+
+  rng.shuffle(edit shifts)
+  shifts
+}
+
+fn one_line(trip_count: Size, headway: Int, edit rng: Rng) -> Service {
+  line = Line { route: "7", direction: "out" }
+  workings =
+    List.filled_by(trip_count, index => working(line, [0, 1, 2], 20 + index * headway, edit rng))
+  Service { workings, shifts: rota(trip_count * headway + 120, edit rng) }
+}
+
+fn Service.scheduled(self) -> List<Trip> {
+  @workings.map(each => {
+    calls = each.visits.map(visit => Call { stop: visit.stop, due: visit.due * minute })
+    Trip { id: "", line: each.line, starts: calls[0].due, ends: calls[calls.size - 1].due, calls }
+  })
+}
+
+// Every volunteer who's there notes the bus, and nobody else does.
+fn Service.findings(self) -> Findings {
+  var sightings = List<Sighting>()
+  for shift in @shifts {
+    for number, each in @workings {
+      for visit in each.visits {
+        came = visit.came else continue
+        if visit.stop != shift.stop or came < shift.from or came > shift.until { continue }
+        fleet: Text? = if visit.is_legible { "{number}" } else { none }
+        sightings.push(Sighting {
+          row: 0,
+          stop: visit.stop,
+          time: came * minute,
+          fleet,
+          route: each.line.route,
+        })
+      }
+    }
+  }
+
+  watched = List.filled_by(town().all.size, stop => {
+    at_stop = @shifts.filter(shift => shift.stop == stop)
+    Coverage(at_stop.map(shift => Span { from: shift.from * minute, until: shift.until * minute }))
+  })
+
+  findings.of(Survey { coverage: watched, sightings }, @scheduled(), town(), Standards {})
+}
+
+// The first minute from `from` on when nobody is at the stop.
+fn Service.next_break(self, stop: StopId, from: Int) -> Int {
+  var now = from
+  while @shifts.first_where(each => each.stop == stop and each.from <= now < each.until)
+      is some(shift) {
+    now = shift.until
+  }
+
+  now
+}
+
+fn Service.is_attended(self, stop: StopId, at: Int) -> Bool {
+  @shifts.any(shift => shift.stop == stop and shift.from <= at <= shift.until)
+}
+
+// Returns none unless a volunteer saw the bus.
+fn Service.noted_delay(self, visit: Visit) -> Int? {
+  came = try visit.came
+  if @is_attended(visit.stop, came) { came - visit.due } else { none }
+}
+
+// In these two, `least` and `most` are delays.
+fn Service.watched_any(self, visits: [Visit], least: Int, most: Int) -> Bool {
+  visits.any(visit => @next_break(visit.stop, visit.due + least) >= visit.due + most)
+}
+
+fn Service.noted_any(self, visits: [Visit], least: Int, most: Int) -> Bool {
+  visits.any(visit => @noted_delay(visit) is some(delay) and least <= delay <= most)
+}
+
+type Outcome = on_time | early | late | turned_back | missing | unconfirmed | unwatched | left_out
+
+table outcome(verdict: Verdict) -> Outcome {
+  :on_time        => :on_time
+  :early          => :early
+  :late           => :late
+  :turned_back(_) => :turned_back
+  :missing(_)     => :missing
+  :unconfirmed(_) => :unconfirmed
+  :unwatched      => :unwatched
+}
+
+// What README.md says of a trip, when no other trip's bus can be taken for its own.
+fn Service.fair_outcome(self, visits: [Visit]) -> Outcome {
+  identified = visits.filter(visit => visit.is_legible and @noted_delay(visit) is not none)
+  if not @noted_any(identified, -5, 30) {
+    if not visits.any(visit => @is_attended(visit.stop, visit.due)) { return :left_out }
+    if not @watched_any(visits, -5, 30) { return :unwatched }
+    return if @noted_any(visits, -7, 32) { :unconfirmed } else { :missing }
+  }
+
+  delays = identified.filter_map(visit => @noted_delay(visit))
+  (last_due, last_delay) = (identified[identified.size - 1].due, delays[delays.size - 1])
+  var was_awaited = false, was_noted = false
+  for visit in visits.filter(each => each.due > last_due) {
+    // Nobody has to be watching for a bus before it has left the stop where it was last seen.
+    least = max(min(last_delay, 0) - 5, last_due + last_delay - visit.due)
+    most = max(last_delay, 0) + 30
+    if @watched_any([visit], least, most) { was_awaited = true }
+    if @noted_any([visit], least - 2, most + 2) { was_noted = true }
+  }
+
+  if was_awaited and not was_noted { return :turned_back }
+  if delays.any(delay => delay > 5) { return :late }
+  if delays.any(delay => delay < -1) { :early } else { :on_time }
+}
+
+test "on a sparse service, each trip gets the verdict that its own bus and the watches call for" {
+  var rng = random.new(1), counts = Map<Outcome, Int>()
+  for _ in 0..2_000 {
+    service = one_line(5, headway: 150, edit rng)
+    found = service.findings().trips
+    for position, each in service.workings {
+      finding = found.first_where(listed => listed.position == position)
+      judged = if finding is some(listed) { outcome(listed.verdict) } else { Outcome.left_out }
+      expect judged == service.fair_outcome(each.visits)
+      counts.increment(judged)
+    }
+  }
+
+  expect every kind in Outcome.all { (counts.get(kind) else 0) >= 20 }
+}
+
+// Buses here are up to seven headways behind, so the notes can't show which trip each was on.
+test "on a frequent service, no bus is blamed for a turn that it didn't make, or overlooked" {
+  var rng = random.new(2), turned = 0, missing = 0, swapped = 0
+  for _ in 0..200 {
+    service = one_line(20, headway: 10, edit rng)
+    found = service.findings().trips
+    for number, each in service.workings {
+      filled = found.filter(finding => finding.fleet == "{number}")
+      expect filled.size <= 1
+      finding = filled.first() else continue
+      if finding.position != number { swapped += 1 }
+
+      identified =
+        each.visits.filter(visit => visit.is_legible and service.noted_delay(visit) is not none)
+      expect finding.passes.map(pass => pass.time / minute)
+        == identified.filter_map(visit => visit.came)
+      if finding.verdict is :turned_back(turn) {
+        turned += 1
+        expect turn is :never_reached(call) and each.visits[call.stop].came is none
+      }
+    }
+
+    // Every bus that really passed in a missing trip's window, seen or not, fills another trip.
+    for finding in found {
+      :missing(call) = finding.verdict else continue
+      missing += 1
+      for number, each in service.workings {
+        if each.visits[call.stop].came is some(came) and -5 <= came - call.due / minute <= 30 {
+          expect found.any(other => other.fleet == "{number}")
+        }
+      }
+    }
+  }
+
+  expect turned >= 50 and missing >= 50 and swapped >= 500
+}
+
+test "no bus is left over while a trip whose window it was in is empty" {
+  var rng = random.new(3), left_over = 0
+  for _ in 0..200 {
+    service = one_line(20, headway: 10, edit rng)
+    (found, scheduled) = (service.findings(), service.scheduled())
+    for journey in found.unpaired {
+      left_over += 1
+      for position, trip in scheduled {
+        if journey.sightings.any(
+          seen => -5 <= (seen.time - trip.calls[seen.stop].due) / minute <= 30
+        ) {
+          expect found.trips.any(
+            finding => finding.position == position and finding.fleet is not none
+          )
+        }
+      }
+    }
+  }
+
+  expect left_over >= 50
+}
