@@ -9,6 +9,7 @@ import ./stops { StopId }
 import ./survey { Sighting, Survey }
 import ./trips { Call, Line, Trip }
 import ./verdicts { Verdict }
+import ./waits
 
 // `came` is none if the trip was canceled, or the bus turned before it got there.
 data Visit { stop: StopId, due: Int, came: Int?, is_legible: Bool }
@@ -233,4 +234,94 @@ test "no bus is left over while a trip whose window it was in is empty" {
   }
 
   expect left_over >= 50
+}
+
+// Two routes share a stop, and one has a second direction. They run in the same hours on two dates.
+fn three_lines(edit rng: Rng) -> Service {
+  lines: List<(Line, List<StopId>)> = [
+    (Line { route: "7", direction: "out" }, [0, 1, 2]),
+    (Line { route: "7", direction: "back" }, [3, 4]),
+    (Line { route: "9", direction: "out" }, [5, 1]),
+  ]
+
+  var service = Service { workings: [], shifts: [] }
+  for midnight in [0, 24 * 60] {
+    for (line, route_stops) in lines {
+      for starts in 20..180 by 20 {
+        service.workings.push(
+          working(line, route_stops, midnight + starts + rng.below(9), edit rng)
+        )
+      }
+    }
+
+    for shift in rota(200, edit rng) {
+      service.shifts.push(Shift {
+        ..shift,
+        from: midnight + shift.from,
+        until: midnight + shift.until,
+      })
+    }
+  }
+
+  service
+}
+
+// The waits are in half minutes.
+data Tally {
+  riders: Int = 0,
+  promised: Int = 0,
+  experienced: Int = 0,
+  is_lower_bound: Bool = false,
+}
+
+// One rider turns up for each line at each stop, in the middle of each minute that's watched.
+fn Service.tallies(self) -> Map<(Text, Int), Tally> {
+  var by_queue = Map<(Line, StopId), List<Visit>>()
+  for each in @workings {
+    for visit in each.visits {
+      by_queue.get_or_insert((each.line, visit.stop), []).push(visit)
+    }
+  }
+
+  var tallies = Map<(Text, Int), Tally>()
+  for (line, stop), visits in by_queue {
+    for now in 0..2 * 24 * 60 {
+      watch_ends = @next_break(stop, now)
+      if watch_ends == now { continue }
+      due = visits.map(visit => visit.due).filter(at => now < at <= watch_ends).min() else continue
+      came = visits.filter_map(visit => visit.came).filter(at => now < at <= watch_ends).min()
+      edit tally = tallies.get_or_insert((line.route, now / 60 % 24), Tally {})
+      tally.riders += 1
+      tally.promised += 2 * (due - now) - 1
+      tally.experienced += 2 * ((came else watch_ends) - now) - 1
+      if came is none { tally.is_lower_bound = true }
+    }
+  }
+
+  tallies
+}
+
+fn average(half_minutes: Int, riders: Int) -> Text {
+  tenths = (10 * half_minutes + riders) / (2 * riders)
+  "{tenths / 10}.{tenths % 10}"
+}
+
+test "each route and hour has the waits that riders really had while somebody was watching" {
+  var rng = random.new(4), exact = 0, cut_short = 0
+  for _ in 0..40 {
+    service = three_lines(edit rng)
+    rows = waits.by_route_and_hour(service.scheduled(), service.findings())
+    tallies = service.tallies()
+    expect rows.map(row => (row.route, row.hour)) == tallies.keys().sorted()
+    for row in rows {
+      tally = tallies.get((row.route, row.hour)) else panic("the keys were just compared")
+      expect row.totals.riders == tally.riders * minute
+      expect "{row.totals.promised()}" == average(tally.promised, tally.riders)
+      expect "{row.totals.experienced()}" == average(tally.experienced, tally.riders)
+      expect row.totals.is_lower_bound == tally.is_lower_bound
+      if tally.is_lower_bound { cut_short += 1 } else { exact += 1 }
+    }
+  }
+
+  expect exact >= 20 and cut_short >= 20
 }
