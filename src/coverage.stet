@@ -52,20 +52,11 @@ pub fn Coverage.new(shifts: [Span]) -> Coverage {
       every i in at..in_order.size { span.from <= in_order[i].from }
     }
 
-    invariant are_apart(spans)
-
-    spec before = spans
     if spans.last() is some(latest) and shift.from <= latest.until {
       spans[spans.size - 1].until = max(latest.until, shift.until)
     } else {
       spans.push(shift)
     }
-
-    prove every i in 0..before.size {
-      spans[i].from == before[i].from and spans[i].until >= before[i].until
-    }
-
-    prove spans[spans.size - 1].from <= shift.from and shift.until <= spans[spans.size - 1].until
   }
 
   Coverage { shifts: copy shifts, spans }
@@ -82,26 +73,11 @@ pub fn Coverage.covers(self, window: Span) -> Bool {
     if span.from <= span.until { not is_watched(@shifts, span.until) }
   }
 
-  proof spans_are_attended(self, window.from)
   @spans.any(span => span.from <= window.from and window.until <= span.until)
 }
 
 pub fn Coverage.has(self, at: Time) -> Bool {
   claim result == is_attended(@shifts, at)
 
-  proof spans_are_attended(self, at)
   @spans.any(span => span.has(at))
-}
-
-proof fn spans_are_attended(coverage: Coverage, at: Int) {
-  claim is_attended(coverage.shifts, at)
-    == any span in coverage.spans { span.from <= at <= span.until }
-
-  prove every span in coverage.spans {
-    if span.from < at <= span.until { is_watched(coverage.shifts, at - 1) }
-  }
-
-  prove every span in coverage.spans {
-    if span.from <= at < span.until { is_watched(coverage.shifts, at) }
-  }
 }

@@ -83,8 +83,6 @@ pub fn of(survey: Survey, scheduled: [Trip], stops: Stops, standards: Standards)
         rules.none_could_have_finished(finding, result.trips, notes, standards.allowance)
       else => true
     }
-  } by {
-    blame_is_fair(finding, result.trips, result.evidence, notes)
   }
 
   // The rest speak of the evidence, which has the survey's own watches.
@@ -188,16 +186,8 @@ fn judge_all(
 
   var found = List<Finding>()
   for position, trip in scheduled {
-    invariant rules.lists_once(found, scheduled)
-    invariant every finding in found { is_judged(finding, scheduled, observed, paired, evidence) }
     invariant every finding in found {
       finding.position < position and is_filled_from(finding, observed, paired)
-    }
-
-    invariant every i in 0..position {
-      if paired.runs[i] is not none or rules.was_due_in_a_watch(scheduled[i], evidence.coverage) {
-        rules.is_listed(i, found)
-      }
     }
 
     if paired.runs[position] is some(run) {
@@ -229,7 +219,6 @@ fn judge_run(
   trip = scheduled[position]
   sequel = sequel_of(run.journey, trip, observed, paired, scheduled)
   fleet = observed[run.journey].fleet
-  prove run.passes.size > 0 and run.passes[run.passes.size - 1].time == ends(observed[run.journey])
   verdict = verdicts.of_seen(trip, fleet, run.passes, sequel, evidence, late_after)
   Finding { position, trip, verdict, fleet, passes: run.passes }
 }

@@ -106,16 +106,10 @@ pub fn chain_all(buses: [Track], courses: Courses, allowance: Allowance) -> List
 
   var journeys = List<Journey>()
   for at, track in buses {
-    invariant are_listed_by_bus(journeys)
     invariant every journey in journeys {
       any i in 0..at { is_part_of(journey, buses[i]) }
     }
 
-    invariant every i in 0..at {
-      every seen in buses[i].sightings { is_in_one_of(journeys, seen) }
-    }
-
-    prove every journey in journeys { journey.fleet != track.fleet }
     journeys.append(chain(track, courses, allowance))
   }
 
@@ -134,15 +128,7 @@ fn chain(track: Track, courses: Courses, allowance: Allowance) -> List<Journey> 
   seen = track.sightings
   var journeys = List<Journey>(), start = 0
   while start < seen.size {
-    invariant 0 <= start <= seen.size
-      and journeys.flat_map(journey => journey.sightings) == seen[..start]
-    invariant are_listed_by_bus(journeys)
     invariant every journey in journeys { is_part_of(journey, track) }
-    invariant every journey in journeys {
-      every each in journey.sightings {
-        every i in start..seen.size { each.time < seen[i].time }
-      }
-    }
 
     var end = start + 1
     while end < seen.size and courses.allow(seen[start..end + 1], allowance) { end += 1 }

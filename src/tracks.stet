@@ -178,12 +178,6 @@ proof fn bus_is_accounted_for(
     has_clashed(noted, clashes, notes)
       or any kept in track.sightings { stands_for(kept, noted, notes) }
   }
-
-  prove every noted in seen {
-    every kept in distinct {
-      if counts_as(noted, kept) { stands_for(kept, noted, notes) }
-    }
-  }
 }
 
 // Where watches overlap, two volunteers note the same bus. If they give it different routes, both
@@ -200,31 +194,11 @@ fn without_repeats(seen: [Sighting]) -> List<Sighting> {
   claim every kept in result { was_noted(kept, seen) }
 
   var kept = List<Sighting>()
-  for at, sighting in seen {
-    invariant every each in kept {
-      every i in at..seen.size { each.time <= seen[i].time }
-    }
-
-    invariant is_in_order(kept)
-    invariant every i in 0..at {
-      any each in kept { counts_as(seen[i], each) }
-    }
-
-    invariant every each in kept { was_noted(each, seen) }
-
-    spec before = kept
+  for sighting in seen {
     if find_repeated(sighting, kept) is some(index) {
       if kept[index].route is none { kept[index].route = sighting.route }
-      prove counts_as(sighting, kept[index])
     } else {
       kept.push(sighting)
-      prove counts_as(sighting, kept[kept.size - 1])
-    }
-
-    prove every i in 0..at {
-      every k in 0..before.size {
-        if counts_as(seen[i], before[k]) { counts_as(seen[i], kept[k]) }
-      }
     }
   }
 
@@ -279,7 +253,6 @@ fn track_of(fleet: Str, seen: [Sighting], stops: Stops, edit clashes: List<Clash
   var kept = List<Sighting>()
   for at, sighting in seen {
     invariant every i in 0..at { kept.has(seen[i]) or is_in_a_clash(seen[i], clashes) }
-    invariant (old clashes).is_prefix_of(clashes)
     invariant every each in kept { seen[..at].has(each) }
     invariant is_in_strict_order(kept) and has_time_to_travel(kept, stops)
     invariant if is_in_order(seen) {

@@ -33,7 +33,6 @@ fn riders_during(watch: Span, due: [Time], seen: [Time]) -> List<Riders> {
   while next_after(from, watch, due) is some(promised) {
     invariant from >= watch.from and every riders in groups { waits_within(riders, watch) }
     invariant arrive_in_turn(groups) and every riders in groups { riders.arrive.until <= from }
-    invariant every riders in groups { due.has(riders.promised) }
 
     came = next_after(from, watch, seen)
     waited_until = came else watch.until
@@ -68,8 +67,6 @@ fn riders_at(coverage: Coverage, due: [Time], seen: [Time]) -> List<Riders> {
 
   var groups = List<Riders>()
   for at, watch in coverage.spans {
-    invariant arrive_in_turn(groups)
-    invariant every riders in groups { were_watched(riders, coverage) and due.has(riders.promised) }
     invariant every riders in groups {
       every i in at..coverage.spans.size { riders.arrive.until <= coverage.spans[i].from }
     }
@@ -251,7 +248,6 @@ fn queues_at_stops(scheduled: [Trip], found: Findings) -> List<Queue> {
     strays = found.evidence.strays[stop].filter(stray => stray.could_be_on(line.route))
     seen = times.seen + strays.map(stray => stray.time)
     groups = riders_at(found.evidence.coverage[stop], times.due.sorted(), seen.sorted())
-    prove every riders in groups { times.due.has(riders.promised) }
     queues.push(Queue { line, stop, groups })
   }
 

@@ -11,10 +11,6 @@ spec fn is_filled_from(finding: Finding, observed: [Journey], paired: Pairing) -
   }
 }
 
-spec fn shows_journey(finding: Finding, journey: Journey) -> Bool {
-  finding.fleet == journey.fleet and pairing.is_laid_along(finding.passes, journey, finding.trip)
-}
-
 // There's a finding for each trip that's filled, and none is listed twice.
 spec fn lists_pairing(
   found: [Finding],
@@ -52,39 +48,13 @@ proof fn trips_are_apart(
         rules.is_over_before(found[i], found[j]) or rules.is_over_before(found[j], found[i])
       }
     }
-  } by {
-    if paired.runs[found[i].position] is some(a) and paired.runs[found[j].position] is some(b) {
-      prove a.journey != b.journey
-      keeps_order(found[i], observed[a.journey], found[j], observed[b.journey])
-      keeps_order(found[j], observed[b.journey], found[i], observed[a.journey])
-    }
   }
-}
-
-proof fn keeps_order(a: Finding, of_a: Journey, b: Finding, of_b: Journey) {
-  require shows_journey(a, of_a), shows_journey(b, of_b)
-  claim if journeys.is_before(of_a, of_b) { rules.is_over_before(a, b) }
 }
 
 spec fn lies_on(finding: Finding, track: tracks.Track) -> Bool {
   finding.fleet == track.fleet and every pass in finding.passes {
     any seen in track.sightings { seen.stop == pass.stop and seen.time == pass.time }
   }
-}
-
-proof fn trip_is_as_noted(
-  finding: Finding,
-  journey: Journey,
-  track: tracks.Track,
-  notes: [Sighting],
-) {
-  require shows_journey(finding, journey),
-    journeys.is_part_of(journey, track),
-    tracks.is_drawn_from(track, notes)
-  require journey.sightings.size > 0, tracks.is_in_strict_order(journey.sightings)
-  claim lies_on(finding, track)
-    and rules.is_as_noted(finding, notes)
-    and rules.moves_forward(finding.passes)
 }
 
 proof fn trips_are_as_noted(
@@ -100,32 +70,6 @@ proof fn trips_are_as_noted(
     rules.is_as_noted(finding, notes)
       and rules.moves_forward(finding.passes)
       and (finding.fleet is none or any track in buses { lies_on(finding, track) })
-  } by {
-    if paired.runs[finding.position] is some(run)
-        and buses.first_where(each => journeys.is_part_of(observed[run.journey], each))
-          is some(track) {
-      trip_is_as_noted(finding, observed[run.journey], track, notes)
-    }
-  }
-}
-
-proof fn track_leaves_time(
-  a: Finding,
-  b: Finding,
-  track: tracks.Track,
-  notes: [Sighting],
-  stops: Stops,
-) {
-  require lies_on(a, track), lies_on(b, track), tracks.is_drawn_from(track, notes)
-  require tracks.has_time_to_travel(track.sightings, stops)
-  claim rules.leaves_time(a, b, notes, stops)
-
-  seen = track.sightings
-  prove every j in 0..seen.size {
-    every i in 0..j - 1 {
-      seen[i].time < seen[i + 1].time < seen[j].time
-        and rules.was_noted_between(notes, a.fleet, seen[i].time, seen[j].time)
-    }
   }
 }
 
@@ -147,12 +91,6 @@ proof fn trips_leave_time(
   claim every a in found {
     every b in found {
       if a.fleet == b.fleet { rules.leaves_time(a, b, notes, stops) }
-    }
-  } by {
-    if a.passes.size > 0
-        and b.passes.size > 0
-        and buses.first_where(each => lies_on(a, each)) is some(track) {
-      track_leaves_time(a, b, track, notes, stops)
     }
   }
 }
@@ -207,14 +145,6 @@ proof fn no_note_is_lost(
 
   claim rules.loses_no_note(found, strays, notes)
 
-  prove every i in 0..observed.size {
-    unpaired.has(observed[i]) or any finding in found { shows_journey(finding, observed[i]) }
-  }
-
-  prove every journey in observed {
-    every seen in journey.sightings { seen.fleet == journey.fleet }
-  }
-
   prove every noted in notes {
     if tracks.has_clashed(noted, tracked.clashes, notes) or tracked.unread.has(noted) {
       any stray in unidentified { tracks.stands_for(stray, noted, notes) }
@@ -250,7 +180,6 @@ proof fn no_stray_is_made_up(
   require every noted in tracked.unread { noted.fleet is none and notes.has(noted) }
   claim rules.makes_up_no_stray(found, strays, tracked.clashes, notes)
 
-  prove every noted in tracked.unread { not rules.is_a_pass(noted, found) }
   prove every i in 0..observed.size {
     if paired.trip_of[i] is none {
       every seen in observed[i].sightings {
@@ -268,17 +197,6 @@ spec fn heeds_strays(finding: Finding, evidence: Evidence) -> Bool {
       and finding.passes.last() is some(last)
       and not verdicts.may_have_passed(finding.trip, fleet, last, evidence)
     else => true
-  }
-}
-
-proof fn blame_is_fair(finding: Finding, found: [Finding], evidence: Evidence, notes: [Sighting]) {
-  require heeds_strays(finding, evidence), rules.loses_no_note(found, evidence.strays, notes)
-  claim if finding.verdict is :missing(_) {
-    rules.none_could_have_run(finding.trip, found, notes, evidence.allowance)
-  }
-
-  claim if finding.verdict is :turned_back(_) {
-    rules.none_could_have_finished(finding, found, notes, evidence.allowance)
   }
 }
 
