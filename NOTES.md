@@ -1,6 +1,8 @@
 # Notes
 
 ## Open questions about the spec
+- **Should a run of buses that are all about a headway late count as late, or as a cancellation?** Today it's a cancellation. If four buses that are due 10 minutes apart are each 12 minutes late, the first trip is called missing, the rest are on time, and the last bus is listed as filling no trip. One canceled trip and one extra bus give the same notes. To prefer "late" would let an extra bus hide a real cancellation.
+- **Should the speed limit apply to any two sightings of a bus?** Today each is compared only with the last that's still believed. So a stop with no position, or several short hops that each use the 2 minutes, can hide an impossible run. To compare every pair would let one misread number discredit a whole journey.
 - **Should the two hours also cut a journey?** They don't, since the owner asked for journeys and pairing to stay as they are. So a sighting that's chained into the trip's own journey counts however late it is. To be over two hours late there, a bus has to lose time at several watched stops, or `--max-late` has to be raised.
 - **Does a watch that's too short also spare a bus that came back too soon?** It doesn't, since that rule needs no watch. It applies even if the bus's next trip is in the same direction.
 
@@ -17,7 +19,7 @@
 - Times are by the local clock, with no allowance for the night when the clocks change.
 - Fleet numbers are compared without case or leading zeros. One that's blank or has a `?` in it is unread.
 - Sightings of one bus at one stop within 2 minutes count once, at the first time, unless they name different routes.
-- Two sightings of one bus clash if they're at the same time, or if it would have had to beat 126 km/h in a straight line even with 2 more minutes. Neither is believed, and both count as unidentified buses. So volunteers at stops that are under a minute apart should note seconds.
+- Two sightings of one bus clash if they're at the same time, or if it would have had to beat 126 km/h in a straight line even with 2 more minutes. The speed is measured from the last sighting that's still believed. Neither is believed, and both count as unidentified buses. So volunteers at stops that are under a minute apart should note seconds.
 - A sighting outside any watch still shows that a trip ran, but doesn't count toward waits.
 - An unknown stop or route, or a watch that doesn't end after it starts, stops the run.
 

@@ -63,12 +63,27 @@ Waits are averages for riders who turn up at an even rate while a stop is watche
 If the notes look doubtful, as when one bus is in two places or a watch has no sightings, the report ends with a list to check. The exit code is 0 for a report, 1 for a mistake in a file, 2 for a wrong option or a file that can't be read, and 3 if the output couldn't be written.
 
 ## What's proved, and what's tested
-These are proved for all inputs:
-- One journey fills at most one trip, and a trip has at most one journey.
-- Of the sightings that are kept for a bus, no two are at the same time, and each leaves time to get to the next, allowing 2 minutes for volunteers' clocks. Each is in exactly one journey, and the bus's journeys don't overlap. Grouping sightings by fleet number, and the distance between stops, are only tested.
-- A trip is called missing only if, at one of its stops, some volunteer was watching for every second of the window.
-- A trip isn't called missing if a bus that isn't accounted for, and could be on its route, passed one of its stops in the window. Collecting those buses is only tested.
-- A bus isn't called turned back if it's next seen farther along, on no trip and within the two hours. Nor is it if a bus that isn't accounted for, and could be on its route, passed a later stop in the window or within 2 minutes of it, unless that's its own sighting after the two hours. With neither excuse, a bus that never came to a later stop, watched for the whole window, is called turned back. Finding its next sighting, collecting those buses, stretching the window by its delay, and recognizing a full watch are only tested.
-- Every wait that's counted, promised or experienced, lies wholly in time that was watched at that stop. Adding the waits up is only tested, against a count of each rider.
+The proofs start from the sightings, watches and trips as they were read, and end at the findings and totals that the report is written from. Most of the claims are on `findings.of`, in the terms of src/rules.stet. They cover runs that finish, and don't rule out a crash.
 
-The rest is only tested: reading the files, where journeys are cut, which trip each gets, that a watch that's too short spares a bus, the other verdicts, that a canceled trip does get called missing, and the report's wording. The matching is compared with trying every possibility, and the verdicts with simulated services whose truth is known. The largest has a million stop times and 300,000 sightings, and takes about a second. It hasn't been tried on a real operator's feed.
+**Trips and buses**
+- One journey fills at most one trip. A trip is listed at most once, and always if it was due during a watch. It's filled by one bus, which was noted at its stops in order.
+- A bus is done with one trip before it's seen on another, so no sighting fills two trips, and no bus is reported in two places at the same time.
+- A bus had time to get from each of its sightings on a trip to the next, allowing 2 minutes for volunteers' clocks. That leaves out two sightings with another between them. The distance between stops is only tested.
+
+**Buses that aren't accounted for**
+- Every sighting, or the one that it repeats, is on a trip or counts as a bus that isn't accounted for. Each of those is in a listed clash, or was noted and is on no trip. Just which sightings are too far apart to believe is only tested.
+- A trip is called missing only if every bus that was noted at its stops in the window is on another trip, or was noted on another route. The same goes for the later stops of a bus that's called turned back, apart from its own sightings after the two hours.
+
+**Verdicts**
+- A trip is called missing exactly when no bus fills it, some volunteer was at one of its stops for every second of the window, and no bus that isn't accounted for could have been it.
+- "Never reached" needs a later stop that was watched for every second of its window, stretched by how late or early the bus was, and from no sooner than it was last seen.
+- "On its next trip" needs the same bus on a later trip of the same route, in under half of the timetable's time. A bus that was seen at its trip's end is never called turned back.
+- A bus isn't called turned back if it's next seen farther along, on no trip and within the two hours. Nor is it if a bus that isn't accounted for, and could be on its route, passed a later stop in the window or within 2 minutes of it, unless that's its own sighting after the two hours. With neither excuse, a bus that never came to a fully watched later stop is called turned back. A sighting that clashes counts here as unidentified.
+- Any other bus that fills a trip is late, early or on time as the table says. That the options reach these rules is only tested.
+
+**Waits**
+- Every wait that's counted, promised or experienced, lies wholly in time that was watched at the stop where its bus was due, and no rider is counted twice.
+- The totals for each route and hour are exactly the sums of its waits.
+- That every rider is counted, that a wait ends with the first bus that will do, the averages and the `>=` mark are only tested, against a count of each rider.
+
+The rest is only tested: reading the files, choosing each date's trips, where journeys are cut, which trip each gets, bunching, and the report's counts and wording. The matching is compared with trying every possibility. The verdicts and waits are compared with simulated services whose truth is known, where buses set out up to 45 minutes late, numbers go unread and watches have gaps. Where buses are over a headway late, the notes can't show which trip each was on, so the wrong trip can be called missing (see NOTES.md). The largest service has a million stop times and 300,000 sightings, and takes about a second. The program hasn't been tried on a real operator's feed.
