@@ -78,3 +78,18 @@ test "an id that's listed twice, a headway of 0 and an untimed start are refused
   expect listed(files_with("t,1,A,,\nt,2,B,8:10,"))
     == "stop_times.txt: trip t has no time at its first stop"
 }
+
+fn repeating(rows: Str) -> Files {
+  frequencies = sheet_of("f", "trip_id,start_time,end_time,headway_secs\n{rows}")
+  Files { ..files_with("t,1,A,0:00,\nt,2,B,0:07,"), frequencies }
+}
+
+test "a period of frequencies that doesn't end after it starts is refused" {
+  expect listed(repeating("t,23:00,{each("23:00", "1:00")},600"))
+    == "f, line 2: the period has to end after it starts (1 a.m. the next day is 25:00)"
+}
+
+test "a period of frequencies that's listed twice is refused" {
+  expect listed(repeating("t,8:00,9:00,1800\nt,8:00,9:00,1800"))
+    == "f, line 3: the period overlaps another of trip t"
+}
