@@ -93,3 +93,25 @@ test "a period of frequencies that's listed twice is refused" {
   expect listed(repeating("t,8:00,9:00,1800\nt,8:00,9:00,1800"))
     == "f, line 3: the period overlaps another of trip t"
 }
+
+type Hour = Int where 0 <= it <= 23
+type Headway = Int where 10 <= it <= 90
+type Periods = List<(Hour, Hour, Headway)> where 1 <= it.size <= 4
+
+test "a trip is promised once on each headway of its periods, unless they can't all be kept" (
+  periods: Periods,
+) {
+  rows = periods.map(((from, until, headway)) => "t,{from}:00,{until}:00,{headway * 60}")
+  answer = listed(repeating(rows.join("\n")), surveyed: [0])
+
+  var departures = List<Text>(), can_be_kept = periods.all(((from, until, _)) => from < until)
+  for minute in 0..24 * 60 {
+    running = periods.filter(((from, until, _)) => from * 60 <= minute < until * 60)
+    if running.size > 1 { can_be_kept = false }
+    if running.any(((from, _, headway)) => (minute - from * 60) % headway == 0) {
+      departures.push("7 t: A {clock.time_text(minute * 60)}")
+    }
+  }
+
+  expect if can_be_kept { answer == departures.join("; ") } else { answer.starts_with("f, line ") }
+}
