@@ -25,6 +25,7 @@ pub type Feed {
 
 data Route { name: Text, is_bus: Bool }
 data StopTime { sequence: u32, stop: StopId, arrives: Seconds?, leaves: Seconds?, can_board: Bool }
+data Period { from: Seconds, until: Seconds, headway: Seconds }
 
 // All that the files say about one trip_id.
 data Listing {
@@ -32,7 +33,7 @@ data Listing {
   direction: Text,
   service: Text,
   stop_times: List<StopTime> = [],
-  repeats_at: List<Seconds>? = none,
+  periods: List<Period> = [],  // If there are any, the stop times are a pattern that they repeat.
 }
 
 pub fn parse(files: Files) -> Feed {
@@ -48,10 +49,9 @@ pub fn parse(files: Files) -> Feed {
     if not listing.route.is_bus or listing.stop_times.all(row => row.leaves is none) { continue }
     trip = timed_trip(id, listing, files.stop_times)
     edit service = by_service.get_or_insert(listing.service, [])
-    if listing.repeats_at is some(starts) {
-      for start in starts { service.push(trip.shifted(start - trip.starts)) }
-    } else {
-      service.push(trip)
+    if listing.periods.is_empty() { service.push(trip) }
+    for Period { from, until, headway } in listing.periods {
+      for start in from..until by headway { service.push(trip.shifted(start - trip.starts)) }
     }
   }
 
@@ -114,9 +114,17 @@ fn add_frequencies(edit listings: Map<Text, Listing>, file: Sheet) {
       listings.get(row.required("trip_id")) else fail row.misfit("trip_id", "in trips.txt")
     headway = Int(row.number("headway_secs"))
     if headway == 0 { fail row.misfit("headway_secs", "above 0") }
-    var starts = listing.repeats_at.take() else []
-    for start in row.time("start_time")..row.time("end_time") by headway { starts.push(start) }
-    listing.repeats_at = starts
+    (from, until) = (row.time("start_time"), row.time("end_time"))
+    if not listing.route.is_bus { return }
+    if until <= from {
+      fail row.invalid("the period has to end after it starts (1 a.m. the next day is 25:00)")
+    }
+
+    if listing.periods.any(other => other.from < until and from < other.until) {
+      fail row.invalid("the period overlaps another of trip {row.required("trip_id")}")
+    }
+
+    listing.periods.push(Period { from, until, headway })
   })
 }
 

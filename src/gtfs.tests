@@ -94,6 +94,10 @@ test "a period of frequencies that's listed twice is refused" {
     == "f, line 3: the period overlaps another of trip t"
 }
 
+test "a tram's periods don't matter" {
+  expect listed(repeating("tram,9:00,8:00,600"), surveyed: [1]) == "7 t: B 00:07"
+}
+
 type Hour = Int where 0 <= it <= 23
 type Headway = Int where 10 <= it <= 90
 type Periods = List<(Hour, Hour, Headway)> where 1 <= it.size <= 4
