@@ -119,3 +119,8 @@ test "a trip is promised once on each headway of its periods, unless they can't 
 
   expect if can_be_kept { answer == departures.join("; ") } else { answer.starts_with("f, line ") }
 }
+
+test "a stop with no time isn't pushed back by a wait at the next stop" {
+  expect listed(files_with("t,1,A,8:00,8:00\nt,2,B,,\nt,3,C,8:10,8:30\nt,4,D,8:40,8:40"))
+    == "7 t: A 08:00, B 08:05, C 08:30, D 08:40"
+}
