@@ -124,3 +124,34 @@ test "a stop with no time isn't pushed back by a wait at the next stop" {
   expect listed(files_with("t,1,A,8:00,8:00\nt,2,B,,\nt,3,C,8:10,8:30\nt,4,D,8:40,8:40"))
     == "7 t: A 08:00, B 08:05, C 08:30, D 08:40"
 }
+
+type Wait = Int where 0 <= it <= 20
+type Halt = untimed | timed(Wait)
+
+// The bus takes five minutes from each stop to the next, and goes round them as often as needed.
+test "a bus that keeps a steady pace is due just when it leaves each stop, or reaches its last" (
+  at_start: Wait,
+  on_the_way: List<Halt>,
+  at_end: Wait,
+) {
+  var halts: List<Halt> = [:timed(at_start)]
+  halts.extend(on_the_way.first_items(20))
+  halts.push(:timed(at_end))
+
+  var rows = List<Text>(), calls = List<Text>(), now = 8 * clock.hour
+  for index, halt in halts {
+    stop = if index == 0 { "A" } else { ["B", "C", "D"][index % 3] }
+    arrives = clock.time_text(now)
+    if halt is :timed(wait) { now += wait * clock.minute }
+    leaves = clock.time_text(now)
+    match halt {
+      :untimed => rows.push("t,{rows.size},{stop},,")
+      :timed(_) => rows.push("t,{rows.size},{stop},{arrives},{leaves}")
+    }
+
+    calls.push("{stop} {if index == halts.size - 1 { arrives } else { leaves }}")
+    now += 5 * clock.minute
+  }
+
+  expect listed(files_with(rows.join("\n"))) == "7 t: {calls.join(", ")}"
+}
