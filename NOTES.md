@@ -27,7 +27,7 @@
 - The timetable is an unzipped GTFS feed.
 - Only buses, coaches and trolleybuses count. Trips with no times are left out.
 - A route goes by its `route_short_name`, or its `route_id` if it has none. Routes with the same name count as one.
-- Stops with no time are spaced evenly between those that have one.
+- Stops with no time are spaced evenly, from leaving the last stop that has one to arriving at the next.
 - Trips in frequencies.txt are taken to leave exactly on their headway. A bus trip's period that doesn't end after it starts, or that overlaps another of its periods, stops the run.
 - A trip isn't expected to be seen at its last stop if any bus trip in the feed starts there.
 

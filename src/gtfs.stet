@@ -128,7 +128,8 @@ fn add_frequencies(edit listings: Map<Text, Listing>, file: Sheet) {
   })
 }
 
-// A feed may give times only at the main stops. The stops between them are spaced evenly.
+// A feed may give times only at the main stops. The stops between them are spaced evenly, from
+// leaving one to arriving at the next.
 fn timed_trip(id: Str, listing: Listing, file: Sheet) -> Trip {
   rows = listing.stop_times.sorted_by(row => row.sequence)
   starts = rows[0].leaves else fail file.invalid(none, "trip {id} has no time at its first stop")
@@ -139,13 +140,14 @@ fn timed_trip(id: Str, listing: Listing, file: Sheet) -> Trip {
   for index, row in rows {
     is_last = index == rows.size - 1
     due = if is_last { ends } else { row.leaves else continue }
-    if due < previous {
+    untimed = rows[calls.size..index]
+    arrives = row.arrives else due
+    if due < previous or not (untimed.is_empty() or previous <= arrives <= due) {
       fail file.invalid(none, "the times of trip {id} go backward")
     }
 
-    untimed = rows[calls.size..index]
     for step, between in untimed {
-      estimate = previous + (due - previous) * (step + 1) / (untimed.size + 1)
+      estimate = previous + (arrives - previous) * (step + 1) / (untimed.size + 1)
       calls.push(Call { stop: between.stop, due: estimate, can_board: between.can_board })
     }
 

@@ -55,6 +55,8 @@ test "frequencies repeat a trip" {
 test "a damaged feed is refused" {
   expect listed(files_with("t,1,A,8:00,\nt,2,B,7:59,"))
     == "stop_times.txt: the times of trip t go backward"
+  expect listed(files_with("t,1,A,8:00,\nt,2,B,,\nt,3,C,{each("7:59", "8:11")},8:10\nt,4,D,8:20,"))
+    == "stop_times.txt: the times of trip t go backward"
   expect listed(files_with("t,1,A,8:00,\nt,2,B,,"))
     == "stop_times.txt: trip t has no time at its last stop"
   expect listed(files_with("x,1,A,8:00,"))
