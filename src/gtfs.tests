@@ -128,13 +128,14 @@ test "a stop with no time isn't pushed back by a wait at the next stop" {
 }
 
 type Wait = Int where 0 <= it <= 20
-type Halt = untimed | timed(Wait)
+type Timed = one_row(Wait) | two_rows(Wait)  // Two rows are an arrival and a departure.
+type Halt = untimed | timed(Timed)
 
 // The bus takes five minutes from each stop to the next, and goes round them as often as needed.
 test "a bus that keeps a steady pace is due just when it leaves each stop, or reaches its last" (
-  at_start: Wait,
+  at_start: Timed,
   on_the_way: List<Halt>,
-  at_end: Wait,
+  at_end: Timed,
 ) {
   var halts: List<Halt> = [:timed(at_start)]
   halts.extend(on_the_way.first_items(20))
@@ -144,11 +145,14 @@ test "a bus that keeps a steady pace is due just when it leaves each stop, or re
   for index, halt in halts {
     stop = if index == 0 { "A" } else { ["B", "C", "D"][index % 3] }
     arrives = clock.time_text(now)
-    if halt is :timed(wait) { now += wait * clock.minute }
+    if halt is :timed(:one_row(wait) | :two_rows(wait)) { now += wait * clock.minute }
     leaves = clock.time_text(now)
     match halt {
       :untimed => rows.push("t,{rows.size},{stop},,")
-      :timed(_) => rows.push("t,{rows.size},{stop},{arrives},{leaves}")
+      :timed(:one_row(_)) => rows.push("t,{rows.size},{stop},{arrives},{leaves}")
+      :timed(:two_rows(_)) => for time in [arrives, leaves] {
+        rows.push("t,{rows.size},{stop},{time},{time}")
+      }
     }
 
     calls.push("{stop} {if index == halts.size - 1 { arrives } else { leaves }}")
