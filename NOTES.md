@@ -28,6 +28,7 @@
 - Only buses, coaches and trolleybuses count. Trips with no times are left out.
 - A route goes by its `route_short_name`, or its `route_id` if it has none. Routes with the same name count as one.
 - Stops with no time are spaced evenly, from leaving the last stop that has one to arriving at the next.
+- A bus is due at a stop when it should leave, or at its last stop when it should arrive. A stop that a trip lists twice in a row is one call, unless the trip has no other stop.
 - Trips in frequencies.txt are taken to leave exactly on their headway. A bus trip's period that doesn't end after it starts, or that overlaps another of its periods, stops the run.
 - A trip isn't expected to be seen at its last stop if any bus trip in the feed starts there.
 

@@ -33,7 +33,7 @@ Starts            Route  Trip     Bus  Verdict      Details
 2. **The watches:** a CSV file with `date,stop,from,until`, and a row for each spell that somebody watched a stop. Leave breaks out.
 3. **The sightings:** a CSV file with `date,stop,time,fleet`, and a row for every bus that passed. Write `?` for a fleet number that couldn't be read. An optional `route` column is worth filling in where routes share a stop, since otherwise the route is inferred from times and stops.
 
-A stop is a `stop_id` from the feed, a date is `2027-01-08`, and a time is `08:05` or `08:05:30`. A watch that runs past midnight ends at, say, `25:00`. Other columns are ignored. At a stop where trips start, note buses only as they leave.
+A stop is a `stop_id` from the feed, a date is `2027-01-08`, and a time is `08:05` or `08:05:30`. A watch that runs past midnight ends at, say, `25:00`. Other columns are ignored. Note a bus that waits at a stop once, as it leaves. At a stop where trips start, don't note buses that finish there. At any other last stop, note them as they arrive.
 
 ## Verdicts
 A trip's *window* at a stop runs from 5 minutes before it's due (`--max-early`) until 30 minutes after (`--max-late`).

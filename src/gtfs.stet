@@ -131,7 +131,7 @@ fn add_frequencies(edit listings: Map<Text, Listing>, file: Sheet) {
 // A feed may give times only at the main stops. The stops between them are spaced evenly, from
 // leaving one to arriving at the next.
 fn timed_trip(id: Str, listing: Listing, file: Sheet) -> Trip {
-  rows = listing.stop_times.sorted_by(row => row.sequence)
+  rows = one_row_for_each_call(listing.stop_times.sorted_by(row => row.sequence))
   starts = rows[0].leaves else fail file.invalid(none, "trip {id} has no time at its first stop")
   ends = rows[rows.size - 1].arrives
     else fail file.invalid(none, "trip {id} has no time at its last stop")
@@ -157,6 +157,26 @@ fn timed_trip(id: Str, listing: Listing, file: Sheet) -> Trip {
 
   line = Line { route: listing.route.name, direction: listing.direction }
   Trip { id, line, starts, ends, calls }
+}
+
+// A feed may list a stop twice in a row, for the arrival and the departure, but a volunteer notes
+// the bus once.
+fn one_row_for_each_call(rows: [StopTime]) -> List<StopTime> {
+  // A tour with no other stop does leave and come back.
+  if rows.all(row => row.stop == rows[0].stop) { return copy rows }
+
+  var joined = List<StopTime>()
+  for row in rows {
+    if edit joined.last() is some(earlier) and earlier.stop == row.stop {
+      earlier.arrives = earlier.arrives else row.arrives
+      earlier.leaves = row.leaves else earlier.leaves
+      earlier.can_board = earlier.can_board or row.can_board
+    } else {
+      joined.push(row)
+    }
+  }
+
+  joined
 }
 
 // A bus that ends one trip and starts its next at the same stop is noted once, as it leaves. If the

@@ -46,6 +46,10 @@ test "an arrival isn't expected at a stop where trips start" {
     == "7 t: A 08:00; 7 u: B 08:15, C 08:25"
 }
 
+test "a tour that starts and ends at its only stop is due there when it leaves" {
+  expect listed(files_with("t,1,A,8:00,\nt,2,A,8:40,")) == "7 t: A 08:00"
+}
+
 test "frequencies repeat a trip" {
   text = "trip_id,start_time,end_time,headway_secs\nt,8:00,8:20,600\nt,8:20,8:21,900"
   files = Files { ..files_with("t,1,A,0:00,\nt,2,B,0:07,"), frequencies: sheet_of("f", text) }
