@@ -72,6 +72,11 @@ test "where a trip has two calls ahead at one stop, the two hours run from the l
   expect verdicts_on(scheduled, shifts, bus("1", "A0 B151")) is [:turned_back(_)]
 }
 
+test "a bus that passes a stop twice is on time if only its second visit was watched" {
+  expect verdicts_on([trip("A0 B10 C20 B30 D40")], "A0 A60 B25 B99", bus("1", "A0 B30"))
+    == [:on_time]
+}
+
 test "a bus can be on its next trip too soon in the same direction" {
   scheduled = [trip("A0 B10 C120"), trip("A50 B60 C170")]
   expect verdicts_on(scheduled, "", bus("1", "A0 B60")) is [:turned_back(:came_back(_)), :on_time]
