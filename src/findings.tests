@@ -140,6 +140,28 @@ test "what really happened is recovered from a full watch" (fates: List<Fate>, s
   }
 }
 
+// The route wanders among four stops, and each has volunteers who come and go.
+test "a punctual bus is on time at each stop, whatever its route and whenever it's watched" {
+  var rng = random.new(4), seen_trips = 0
+  for _ in 0..2_000 {
+    var calls = List<Text>(), due = 0
+    for _ in 0..2 + rng.below(8) {
+      due += 3 + rng.below(10)
+      calls.push("{stop_names[rng.below(4)]}{due}")
+    }
+
+    coverage = watching(some_shifts(edit rng))
+    sightings = bus("1", calls.join(" ")).filter(seen => coverage[seen.stop].has(seen.time))
+    if sightings.is_empty() { continue }
+    seen_trips += 1
+    found = of(Survey { coverage, sightings }, [trip(calls.join(" "))], town(), Standards {}).trips
+    expect found.map(finding => finding.verdict) == [:on_time]
+    expect found[0].passes.map(pass => pass.delay) == List.filled(sightings.size, 0)
+  }
+
+  expect seen_trips >= 500
+}
+
 type Duty = runs | turns | turns_and_retires | joins_at_end | is_held_up | ends_unread
 
 // Two buses take turns at six trips a day, on two routes that share a street. Only one direction is
@@ -181,14 +203,20 @@ test "what really happened is recovered when the same buses come round again" (
   }
 }
 
-// A few buses are noted anywhere at any time, by volunteers who come and go.
-fn muddled_survey(edit rng: random.Rng) -> Survey {
-  stop_names = ["A", "B", "C", "D", "E"]
+const stop_names = ["A", "B", "C", "D", "E"]
+
+fn some_shifts(edit rng: random.Rng) -> Text {
   shifts = List.filled_by(rng.below(8), _ => {
     (stop, from) = (stop_names[rng.below(5)], rng.below(90))
     "{stop}{from} {stop}{from + 1 + rng.below(60)}"
   })
 
+  shifts.join(" ")
+}
+
+// A few buses are noted anywhere at any time, by volunteers who come and go.
+fn muddled_survey(edit rng: random.Rng) -> Survey {
+  shifts = some_shifts(edit rng)
   var sightings = List<Sighting>()
   for _ in 0..rng.below(25) {
     fleet: Text? = if rng.chance(0.05) { none } else { "{rng.below(4)}" }
@@ -196,7 +224,7 @@ fn muddled_survey(edit rng: random.Rng) -> Survey {
     sightings += bus(fleet, "{stop_names[rng.below(5)]}{rng.below(100)}", route)
   }
 
-  Survey { coverage: watching(shifts.join(" ")), sightings }
+  Survey { coverage: watching(shifts), sightings }
 }
 
 fn two_routes() -> List<Trip> {
