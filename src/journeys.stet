@@ -3,7 +3,7 @@ import ./clock { Seconds }
 import ./stops { StopId }
 import ./survey { Sighting }
 import ./tracks { Track }
-import ./trips { Allowance, Trip }
+import ./trips { Allowance, Call, Trip }
 
 pub data Journey { fleet: Text, sightings: List<Sighting> }
 
@@ -26,44 +26,34 @@ pub fn Courses.new(trips: [Trip]) -> Courses {
 fn Courses.allow(self, sightings: [Sighting], allowance: Allowance) -> Bool {
   trips = @by_stop.get(sightings[0].stop) else return false
   trips.any(trip => {
-    any first in 0..trip.calls.size { calls_met(sightings, trip, first, allowance) is not none }
+    any first in 0..trip.calls.size { lie_along(sightings, trip, first, allowance) }
   })
 }
 
-// Lays sightings along a trip, starting at its call number `first`, and returns the call for each.
-// Calls may be skipped, since nobody may have been watching there.
-pub fn calls_met(
-  sightings: [Sighting],
-  trip: Trip,
-  first: Size,
-  allowance: Allowance,
-) -> List<Size>? {
-  claim if result is some(calls) {
-    calls.size == sightings.size and every i, call in calls {
-      call < trip.calls.size
-        and trip.calls[call].stop == sightings[i].stop
-        and (i == 0 or calls[i - 1] < call)
-    }
-  }
+// Whether the sightings can be laid along a trip, starting at its call number `first`. Calls may be
+// skipped, since nobody may have been watching there.
+fn lie_along(sightings: [Sighting], trip: Trip, first: Size, allowance: Allowance) -> Bool {
+  if trip.calls[first].stop != sightings[0].stop { return false }
+  if not sightings.all(sighting => sighting.could_be_on(trip.line.route)) { return false }
 
-  if trip.calls[first].stop != sightings[0].stop { return none }
-  if not sightings.all(sighting => sighting.could_be_on(trip.line.route)) { return none }
-
-  // A bus that loses more than a window's width between two stops has probably been round again.
-  most_lost = (allowance.early + allowance.late) * clock.minute
-  var met: List<Size> = [first]
+  // The earliest call that will do leaves the most room for the sightings after it.
+  var previous = first
   for index in 1..sightings.size {
     elapsed = sightings[index].time - sightings[index - 1].time
-    previous = met[index - 1]
-    skipped = try trip.calls[previous + 1..].find_where(call => {
+    skipped = trip.calls[previous + 1..].find_where(call => {
       call.stop == sightings[index].stop
-        and elapsed <= call.due - trip.calls[previous].due + most_lost
-    })
+        and is_in_reach(trip.calls[previous], call, elapsed, allowance)
+    }) else return false
 
-    met.push(previous + 1 + skipped)
+    previous += 1 + skipped
   }
 
-  met
+  true
+}
+
+// A bus that loses more than a window's width between two stops has probably been round again.
+pub fn is_in_reach(from: Call, to: Call, elapsed: Seconds, allowance: Allowance) -> Bool {
+  elapsed <= to.due - from.due + (allowance.early + allowance.late) * clock.minute
 }
 
 pub spec fn is_before(earlier: Journey, later: Journey) -> Bool {

@@ -5,6 +5,7 @@ import ./coverage { Coverage }
 import ./journeys { Journey }
 import ./matching { Choices, Offer }
 import ./stops { StopId }
+import ./survey { Sighting }
 import ./trips { Allowance, Trip }
 
 // A pairing's cost is in seconds of lateness. Drivers wait rather than run early, so that's less
@@ -33,11 +34,11 @@ pub type Pairing {
     if @trip_of[journey] is some(trip) { trip < @runs.size and @runs[trip]?.journey == journey }
   }
 
-// The passes are all of the journey's sightings, laid in order along the trip's calls.
-pub spec fn is_laid_along(passes: [Pass], journey: Journey, trip: Trip) -> Bool {
-  follows_trip(passes, trip) and passes.size == journey.sightings.size and every i, pass in passes {
-    pass.stop == journey.sightings[i].stop and pass.time == journey.sightings[i].time
-  }
+// The passes are all of the sightings, laid in order along the trip's calls.
+pub spec fn is_laid_along(passes: [Pass], seen: [Sighting], trip: Trip) -> Bool {
+  follows_trip(passes, trip)
+    and passes.size == seen.size
+    and every i, pass in passes { pass.stop == seen[i].stop and pass.time == seen[i].time }
 }
 
 pub spec fn follows_trip(passes: [Pass], trip: Trip) -> Bool {
@@ -54,7 +55,7 @@ pub spec fn is_pairing_of(paired: Pairing, all_journeys: [Journey], trips: [Trip
     and paired.trip_of.size == all_journeys.size
     and every trip in 0..trips.size {
       if paired.runs[trip] is some(run) {
-        is_laid_along(run.passes, all_journeys[run.journey], trips[trip])
+        is_laid_along(run.passes, all_journeys[run.journey].sightings, trips[trip])
       }
     }
 }
@@ -73,7 +74,7 @@ pub fn pair(
   due_at = due_by_stop(trips, coverage.size)
   choices = all_journeys.map(journey => {
     offers = candidates(journey, due_at, allowance).filter_map(trip => {
-      fit = try best_fit(journey, trips[trip], coverage, allowance)
+      fit = try best_fit(journey.sightings, trips[trip], coverage, allowance)
       Offer { trip, cost: fit.cost }
     })
 
@@ -84,7 +85,7 @@ pub fn pair(
   var runs = List<Run?>.filled(trips.size, none)
   for journey, choice in chosen.trip_of {
     trip = choice else continue
-    fit = best_fit(all_journeys[journey], trips[trip], coverage, allowance)
+    fit = best_fit(all_journeys[journey].sightings, trips[trip], coverage, allowance)
       else panic("only a trip that fits is offered")
     runs[trip] = Run { journey, passes: fit.passes }
   }
@@ -117,26 +118,101 @@ fn candidates(journey: Journey, due_at: [List<Due>], allowance: Allowance) -> Se
 
 // One sighting in its window is enough: a bus that sets out on time is still on its trip when
 // traffic has made it very late.
-fn best_fit(journey: Journey, trip: Trip, coverage: [Coverage], allowance: Allowance) -> Fit? {
-  claim if result is some(fit) { is_laid_along(fit.passes, journey, trip) }
+fn best_fit(seen: [Sighting], trip: Trip, coverage: [Coverage], allowance: Allowance) -> Fit? {
+  claim if result is some(fit) { is_laid_along(fit.passes, seen, trip) }
+
+  if not seen.all(sighting => sighting.could_be_on(trip.line.route)) { return none }
 
   var best: Fit? = none
   for first in 0..trip.calls.size {
-    met = journeys.calls_met(journey.sightings, trip, first, allowance) else continue
-    passes = List.filled_by(met.size, index => {
-      (call, time) = (met[index], journey.sightings[index].time)
-      Pass { call, stop: trip.calls[call].stop, time, delay: time - trip.calls[call].due }
-    })
-
-    if not passes.any(pass => allowance.window(trip.calls[pass.call].due).has(pass.time)) {
-      continue
+    for passes in layouts_from(first, seen, trip, coverage, allowance) {
+      if not has_one_in_window(passes, allowance) { continue }
+      cost = cost_of(passes, trip, coverage)
+      if not (best is some(earlier) and earlier.cost <= cost) { best = Fit { passes, cost } }
     }
-
-    cost = cost_of(passes, trip, coverage)
-    if not (best is some(earlier) and earlier.cost <= cost) { best = Fit { passes, cost } }
   }
 
   best
+}
+
+// The ways to lay the sightings along a trip, starting at its call number `first`.
+fn layouts_from(
+  first: Size,
+  seen: [Sighting],
+  trip: Trip,
+  coverage: [Coverage],
+  allowance: Allowance,
+) -> List<List<Pass>> {
+  claim every passes in result { is_laid_along(passes, seen, trip) }
+
+  if trip.calls[first].stop != seen[0].stop { return [] }
+  var layouts: List<List<Pass>> = [[pass_at(first, seen[0], trip)]]
+  for next in 1..seen.size {
+    invariant every passes in layouts { is_laid_along(passes, seen[..next], trip) }
+
+    layouts = extended(layouts, seen[next], trip, coverage, allowance)
+  }
+
+  layouts
+}
+
+fn pass_at(call: Size, sighting: Sighting, trip: Trip) -> Pass {
+  delay = sighting.time - trip.calls[call].due
+  Pass { call, stop: sighting.stop, time: sighting.time, delay }
+}
+
+fn has_one_in_window(passes: [Pass], allowance: Allowance) -> Bool {
+  passes.any(pass => allowance.window(pass.time - pass.delay).has(pass.time))
+}
+
+spec fn adds_one(passes: [Pass], earlier: [Pass], sighting: Sighting, trip: Trip) -> Bool {
+  passes.size == earlier.size + 1
+    and (every i, pass in earlier { passes[i] == pass })
+    and earlier.last() is some(last)
+    and passes.last() is some(added)
+    and last.call < added.call < trip.calls.size
+    and trip.calls[added.call].stop == sighting.stop
+    and added == pass_at(added.call, sighting, trip)
+}
+
+// Adds a sighting to ways of laying the earlier ones along a trip. There's more than one way only
+// if the trip passes a stop twice. Of those that the next sighting can't tell apart, the cheapest
+// is kept.
+fn extended(
+  layouts: [List<Pass>],
+  sighting: Sighting,
+  trip: Trip,
+  coverage: [Coverage],
+  allowance: Allowance,
+) -> List<List<Pass>> {
+  claim every passes in result {
+    any earlier in layouts { adds_one(passes, earlier, sighting, trip) }
+  }
+
+  var longer = List<List<Pass>>()
+  for earlier in layouts {
+    last = earlier[earlier.size - 1]
+    for index in last.call + 1..trip.calls.size {
+      (from, to) = (trip.calls[last.call], trip.calls[index])
+      if to.stop != sighting.stop { continue }
+      if not journeys.is_in_reach(from, to, sighting.time - last.time, allowance) { continue }
+      passes = earlier + [pass_at(index, sighting, trip)]
+      rival = longer.find_where(other => {
+        other[other.size - 1].call == index
+          and has_one_in_window(other, allowance) == has_one_in_window(passes, allowance)
+      })
+
+      if rival is some(at) {
+        if cost_of(passes, trip, coverage) < cost_of(longer[at], trip, coverage) {
+          longer[at] = passes
+        }
+      } else {
+        longer.push(passes)
+      }
+    }
+  }
+
+  longer
 }
 
 fn cost_of(passes: [Pass], trip: Trip, coverage: [Coverage]) -> Int {

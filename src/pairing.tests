@@ -1,3 +1,4 @@
+import random
 import ./helpers { bus, trip, watching }
 
 // Returns the journey that fills each trip, or "-".
@@ -54,4 +55,47 @@ test "on a loop, a sighting goes with the nearer call" {
   journey = Journey { fleet: "1", sightings: bus("1", "B21") }
   run = pair([journey], [trip("B0 G10 B20")], watching(""), Allowance {}).runs[0]
   expect run?.passes == [Pass { call: 2, stop: 1, time: 21 * 60, delay: 60 }]
+}
+
+// Every way to lay the sightings along the trip's calls from number `from` on.
+fn all_layouts(seen: [Sighting], route: Trip, from: Size) -> List<List<Pass>> {
+  if seen.is_empty() { return [[]] }
+  var layouts = List<List<Pass>>()
+  for call in from..route.calls.size {
+    if route.calls[call].stop != seen[0].stop { continue }
+    delay = seen[0].time - route.calls[call].due
+    for rest in all_layouts(seen[1..], route, call + 1) {
+      if rest.first() is some(next) and next.delay - delay > 35 * clock.minute { continue }
+      first: List<Pass> = [Pass { call, stop: seen[0].stop, time: seen[0].time, delay }]
+      layouts.push(first + rest)
+    }
+  }
+
+  layouts
+}
+
+fn wandering(count: Int, longest_hop: Int, edit rng: random.Rng) -> Text {
+  var now = 0
+  hops = List.filled_by(count, _ => {
+    now += 1 + rng.below(longest_hop)
+    "{["A", "B", "C"][rng.below(3)]}{now}"
+  })
+
+  hops.join(" ")
+}
+
+test "on any loops, the fit is the cheapest of all that have a sighting in its window" {
+  var rng = random.new(1), fitted = 0
+  coverage = watching("A0 A60 B40 B120")
+  for _ in 0..3_000 {
+    route = trip(wandering(10, longest_hop: 20, edit rng))
+    seen = bus("1", wandering(1 + rng.below(5), longest_hop: 60, edit rng))
+    layouts = all_layouts(seen, route, 0)
+      .filter(passes => passes.any(pass => -5 * clock.minute <= pass.delay <= 30 * clock.minute))
+    fit = best_fit(seen, route, coverage, Allowance {})
+    expect fit?.cost == layouts.map(passes => cost_of(passes, route, coverage)).min()
+    if layouts.size > 1 { fitted += 1 }
+  }
+
+  expect fitted >= 500
 }
