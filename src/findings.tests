@@ -77,6 +77,18 @@ test "a bus that passes a stop twice is on time if only its second visit was wat
     == [:on_time]
 }
 
+test "a short trip and its return aren't taken for a trip along the whole route" {
+  var scheduled = [trip("A0 B10 C20"), trip("A10 B20 C30 D40"), trip("C25 F35", direction: "back")]
+  _ = scheduled[0].calls.pop()  // An arrival isn't expected where trips start.
+  expect verdicts_on(scheduled, "B0 B99 C0 C99", bus("1", "B10 C25") + bus("2", "B20 C30"))
+    == [:on_time, :on_time, :on_time]
+}
+
+test "a bus on its second lap isn't late on its first, when the volunteer has moved on a stop" {
+  scheduled = [trip("A0 B10 C20 A30"), trip("A30 B40 C50 A60")]
+  expect verdicts_on(scheduled, "B5 B15 C35 C99", bus("1", "B10 C50")) == [:on_time, :on_time]
+}
+
 test "a bus can be on its next trip too soon in the same direction" {
   scheduled = [trip("A0 B10 C120"), trip("A50 B60 C170")]
   expect verdicts_on(scheduled, "", bus("1", "A0 B60")) is [:turned_back(:came_back(_)), :on_time]
