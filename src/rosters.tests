@@ -1,0 +1,86 @@
+// Simulates buses that run one trip after another, on routes where a bus's sightings on two trips
+// can look like one run. Times are in minutes.
+import random { Rng }
+import ./clock { Span, minute }
+import ./coverage { Coverage }
+import ./findings { Findings, Standards }
+import ./helpers { bus, town, trip }
+import ./survey { Sighting, Survey }
+import ./trips { Trip }
+
+type Network = short_trips | circular | one_stop_for_both_ways | through_running
+
+// Each is what one bus runs over and over, such as route 7 from A to D and then back.
+fn rosters(network: Network) -> List<Text> {
+  match network {
+    :short_trips => ["7:ABCD 7:DCFA", "7:ABC 7:CFA"]
+    :circular => ["7:ABCDA"]
+    :one_stop_for_both_ways => ["7:ABCD 7:DCBA"]
+    :through_running => ["7:ABC 9:CDE 9:EFC 7:CGA", "5:ABDE 5:EFGA"]
+  }
+}
+
+data Working { fleet: Text, trip: Trip }
+
+fn timetable(network: Network, edit rng: Rng) -> List<Working> {
+  hop = 3 + rng.below(10)
+  var workings = List<Working>()
+  for roster in rosters(network) {
+    legs = roster.words().list()
+    for _ in 0..1 + rng.below(3) {
+      fleet = "{workings.size}"
+      var starts = rng.below(60)
+      for count in 0..8 {
+        leg = legs[count % legs.size]
+        calls = List.filled_by(leg.size - 2, at => "{leg[at + 2..at + 3]}{starts + at * hop}")
+        workings.push(Working { fleet, trip: trip(calls.join(" "), leg[..1], direction: leg) })
+        starts += (calls.size - 1) * hop + rng.below(9)
+      }
+    }
+  }
+
+  // Every trip ends where another starts, so no arrival is expected or noted.
+  for edit working in workings { _ = working.trip.calls.pop() }
+  workings
+}
+
+// A stop may be watched throughout, now and then, or never.
+fn watches(edit rng: Rng) -> List<Coverage> {
+  List.filled_by(town().all.size, _ => {
+    if rng.chance(0.2) { return Coverage([Span { from: 0, until: 600 * minute }]) }
+    Coverage(List.filled_by(rng.below(5), _ => {
+      from = rng.below(300)
+      Span { from: from * minute, until: (from + 10 + rng.below(80)) * minute }
+    }))
+  })
+}
+
+fn punctual_findings(workings: [Working], coverage: List<Coverage>) -> Findings {
+  var sightings = List<Sighting>()
+  for Working { fleet, trip: run } in workings {
+    for call in run.calls {
+      if coverage[call.stop].has(call.due) {
+        sightings.push(Sighting { row: 0, stop: call.stop, time: call.due, fleet })
+      }
+    }
+  }
+
+  scheduled = workings.map(working => working.trip)
+  findings.of(Survey { coverage, sightings }, scheduled, town(), Standards {})
+}
+
+test "a perfect service is reported as perfect, wherever and whenever it's watched" {
+  network = each(Network.all)
+  var rng = random.new(1), reported = 0
+  for _ in 0..500 {
+    found = punctual_findings(timetable(network, edit rng), watches(edit rng))
+    expect found.unpaired == []
+    for finding in found.trips {
+      expect finding.verdict == :on_time and finding.passes.all(pass => pass.delay == 0)
+    }
+
+    reported += found.trips.size
+  }
+
+  expect reported >= 3_000
+}
