@@ -3,7 +3,7 @@
 ## Open questions about the spec
 - **Should a run of buses that are all about a headway late count as late, or as a cancellation?** Today it's a cancellation. If four buses that are due 10 minutes apart are each 12 minutes late, the first trip is called missing, the rest are on time, and the last bus is listed as filling no trip. One canceled trip and one extra bus give the same notes. To prefer "late" would let an extra bus hide a real cancellation.
 - **Should the speed limit apply to any two sightings of a bus?** Today each is compared only with the last that's still believed. So a stop with no position, or several short hops that each use the 2 minutes, can hide an impossible run. To compare every pair would let one misread number discredit a whole journey.
-- **Should the two hours also cut a journey?** They don't, since the owner asked for journeys and pairing to stay as they are. So a sighting that's chained into the trip's own journey counts however late it is. To be over two hours late there, a bus has to lose time at several watched stops, or `--max-late` has to be raised.
+- **Should the two hours also cut a journey?** They don't. So a sighting that's chained into the trip's own journey counts however late it is. To be over two hours late there, a bus has to lose time at several watched stops, or `--max-late` has to be raised.
 - **Does a watch that's too short also spare a bus that came back too soon?** It doesn't, since that rule needs no watch. It applies even if the bus's next trip is in the same direction.
 
 ## Rules that must always hold
@@ -36,6 +36,8 @@
 - A trip's allowed window at a stop runs from 5 minutes before it's due until 30 minutes after. Options change both.
 - One of a trip's stops being watched throughout its window is enough, and volunteers who relieve each other with no gap count as one watch. Two stops that were each watched for half of the window don't.
 - A journey ends when the bus is next seen somewhere that isn't farther along a route, or has lost more than a window's width since its last sighting.
+- A journey is also cut where its parts fit two trips better than the whole fits one, and no other bus needs those trips. The timetable has to let one bus run both, getting from one to the other at 30 km/h in a straight line, and nobody may have been watching where it would have passed in between. If the trips end and start at different stops, both need a position. Wider windows than the usual ones add no trips to cut for.
+- Where a trip passes a stop twice, each sighting goes with the call that fits best.
 - A journey can fill a trip if at least one of its sightings is in the trip's window. The pairing favors small delays at the first sighting, lateness over earliness, and routes whose watched stops the bus was seen at. So a bus that's about one headway late when it's first seen is taken for the next trip, if that one is empty.
 - A trip is in the report if a journey fills it, or if it was due at a stop during a watch.
 - A bus that isn't accounted for is an unidentified one, or one whose journey fills no trip. It stops a verdict of missing or turned back if it passed in the window, or within 2 minutes of it. But a bus isn't spared by its own sighting after the two hours, even if the window lasts that long.

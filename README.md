@@ -86,4 +86,4 @@ The proofs start from the sightings, watches and trips as they were read, and en
 - The totals for each route and hour are exactly the sums of its waits.
 - That every rider is counted, that a wait ends with the first bus that will do, the averages and the `>=` mark are only tested, against a count of each rider.
 
-The rest is only tested: reading the files, choosing each date's trips, where journeys are cut, which trip each gets, bunching, and the report's counts and wording. The matching is compared with trying every possibility. The verdicts and waits are compared with simulated services whose truth is known, where buses set out up to 45 minutes late, numbers go unread and watches have gaps. Where buses are over a headway late, the notes can't show which trip each was on, so the wrong trip can be called missing (see NOTES.md). The largest service has a million stop times and 300,000 sightings, and takes about a second. The program hasn't been tried on a real operator's feed.
+The rest is only tested: reading the files, choosing each date's trips, where journeys are cut, which trip each gets, bunching, and the report's counts and wording. The matching is compared with trying every possibility. The verdicts and waits are compared with simulated services whose truth is known, where buses set out up to 45 minutes late, numbers go unread and watches have gaps. Where buses are over a headway late, the notes can't show which trip each was on, so the wrong trip can be called missing (see NOTES.md). Buses that run trip after trip, with short trips, circles and changes of route, are simulated only running to time. Journeys are cut one at a time, so where such trips are minutes apart the best cut can be missed. The largest service has a million stop times and 300,000 sightings, and takes about a second. The program hasn't been tried on a real operator's feed.

@@ -2,7 +2,8 @@
 part proofs/findings
 
 import ./bunching { Bunch }
-import ./journeys { Courses, Journey }
+import ./changeovers
+import ./journeys { Journey }
 import ./pairing { Pairing, Pass, Run }
 import ./rules
 import ./stops { Stops }
@@ -109,9 +110,8 @@ pub fn of(survey: Survey, scheduled: [Trip], stops: Stops, standards: Standards)
 
   allowance = standards.allowance
   tracked = tracks.sort_by_bus(survey.sightings, stops)
-  courses = Courses(scheduled)
-  observed = journeys.chain_all(tracked.tracks, courses, allowance)
-  paired = pairing.pair(observed, scheduled, survey.coverage, allowance)
+  setting = changeovers.Setting { scheduled, coverage: survey.coverage, stops, allowance }
+  (observed, paired) = changeovers.chain_and_pair(tracked.tracks, setting)
 
   unpaired = unpaired_journeys(observed, paired)
   unidentified = tracked.unidentified()

@@ -156,7 +156,8 @@ fn timed_trip(id: Str, listing: Listing, file: Sheet) -> Trip {
   }
 
   line = Line { route: listing.route.name, direction: listing.direction }
-  Trip { id, line, starts, ends, calls }
+  (origin, destination) = (rows[0].stop, rows[rows.size - 1].stop)
+  Trip { id, line, origin, starts, destination, ends, calls }
 }
 
 // A feed may list a stop twice in a row, for the arrival and the departure, but a volunteer notes

@@ -34,7 +34,9 @@ pub fn trip(calls: Str, route: Str = "7", direction: Str = "out") -> Trip {
   Trip {
     id: calls,
     line: Line { route, direction },
+    origin: listed[0].stop,
     starts: listed[0].due,
+    destination: listed[listed.size - 1].stop,
     ends: listed[listed.size - 1].due,
     calls: listed,
   }

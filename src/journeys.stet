@@ -83,16 +83,26 @@ pub spec fn is_in_one_of(journeys: [Journey], sighting: Sighting) -> Bool {
   any journey in journeys { journey.sightings.has(sighting) }
 }
 
-pub fn chain_all(buses: [Track], courses: Courses, allowance: Allowance) -> List<Journey> {
-  proved require tracks.are_different_buses(buses)
-  claim are_listed_by_bus(result)
-  claim every journey in result {
-    any track in buses { is_part_of(journey, track) }
-  }
+// The journeys have all of the buses' sightings, and no others.
+pub spec fn are_chained_from(journeys: [Journey], buses: [Track]) -> Bool {
+  are_listed_by_bus(journeys)
+    and (every journey in journeys {
+      any track in buses { is_part_of(journey, track) }
+    })
+    and every track in buses {
+      every seen in track.sightings { is_in_one_of(journeys, seen) }
+    }
+}
 
-  claim every track in buses {
-    every seen in track.sightings { is_in_one_of(result, seen) }
-  }
+// Each sighting in `cuts` begins a journey.
+pub fn chain_all(
+  buses: [Track],
+  courses: Courses,
+  cuts: Set<Sighting>,
+  allowance: Allowance,
+) -> List<Journey> {
+  proved require tracks.are_different_buses(buses)
+  claim are_chained_from(result, buses)
 
   var journeys = List<Journey>()
   for at, track in buses {
@@ -100,14 +110,19 @@ pub fn chain_all(buses: [Track], courses: Courses, allowance: Allowance) -> List
       any i in 0..at { is_part_of(journey, buses[i]) }
     }
 
-    journeys.append(chain(track, courses, allowance))
+    journeys.append(chain(track, courses, cuts, allowance))
   }
 
   journeys
 }
 
 // Cuts a track into journeys, making each as long as it can be.
-fn chain(track: Track, courses: Courses, allowance: Allowance) -> List<Journey> {
+fn chain(
+  track: Track,
+  courses: Courses,
+  cuts: Set<Sighting>,
+  allowance: Allowance,
+) -> List<Journey> {
   // Each sighting is in exactly one journey, and one journey ends before the next begins.
   claim result.flat_map(journey => journey.sightings) == track.sightings
   claim tracks.is_in_strict_order(result.flat_map(journey => journey.sightings))
@@ -121,7 +136,12 @@ fn chain(track: Track, courses: Courses, allowance: Allowance) -> List<Journey> 
     invariant every journey in journeys { is_part_of(journey, track) }
 
     var end = start + 1
-    while end < seen.size and courses.allow(seen[start..end + 1], allowance) { end += 1 }
+    while end < seen.size
+        and not cuts.has(seen[end])
+        and courses.allow(seen[start..end + 1], allowance) {
+      end += 1
+    }
+
     journeys.push(Journey { fleet: track.fleet, sightings: seen[start..end] })
 
     start = end

@@ -8,7 +8,7 @@ fn chained(sightings: [Sighting]) -> List<Text> {
   ])
 
   track = tracks.sort_by_bus(sightings, town()).tracks[0]
-  chain(track, courses, Allowance {}).map(journey => written(journey.sightings))
+  chain(track, courses, Set(), Allowance {}).map(journey => written(journey.sightings))
 }
 
 test "a journey ends where the bus changes direction" {

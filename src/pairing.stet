@@ -17,11 +17,13 @@ const cost_of_passing_unseen = 5 * clock.minute
 pub data Pass { call: Size, stop: StopId, time: Time, delay: Seconds }
 
 // How a trip was run. `journey` is a position in the list of journeys.
-pub data Run { journey: Size, passes: List<Pass> }
+pub data Run { journey: Size, passes: List<Pass>, cost: Int }
 
 pub type Pairing {
-  pub readonly runs: List<Run?>,      // one for each trip
-  pub readonly trip_of: List<Size?>,  // one for each journey
+  pub readonly runs: List<Run?>,             // one for each trip
+  pub readonly trip_of: List<Size?>,         // one for each journey
+  pub readonly choices: List<Choices>,       // one for each journey
+  pub readonly in_window: List<List<Size>>,  // for each journey, the trips whose window it was in
 }
   // A journey fills at most one trip: the one that `trip_of` gives.
   claim every trip in 0..@runs.size {
@@ -33,6 +35,10 @@ pub type Pairing {
   claim every journey in 0..@trip_of.size {
     if @trip_of[journey] is some(trip) { trip < @runs.size and @runs[trip]?.journey == journey }
   }
+
+pub fn Pairing.cost_of_filling(self, trip: Size) -> Int {
+  @runs[trip]?.cost else panic("the trip is filled")
+}
 
 // The passes are all of the sightings, laid in order along the trip's calls.
 pub spec fn is_laid_along(passes: [Pass], seen: [Sighting], trip: Trip) -> Bool {
@@ -60,7 +66,7 @@ pub spec fn is_pairing_of(paired: Pairing, all_journeys: [Journey], trips: [Trip
     }
 }
 
-data Fit { passes: List<Pass>, cost: Int }
+pub data Fit { passes: List<Pass>, cost: Int }
 data Due { time: Time, trip: Size }
 
 pub fn pair(
@@ -72,8 +78,10 @@ pub fn pair(
   claim is_pairing_of(result, all_journeys, trips)
 
   due_at = due_by_stop(trips, coverage.size)
-  choices = all_journeys.map(journey => {
-    offers = candidates(journey, due_at, allowance).filter_map(trip => {
+  in_window = all_journeys.map(journey => candidates(journey, due_at, allowance).keys())
+  choices = List.filled_by(all_journeys.size, index => {
+    journey = all_journeys[index]
+    offers = in_window[index].filter_map(trip => {
       fit = try best_fit(journey.sightings, trips[trip], coverage, allowance)
       Offer { trip, cost: fit.cost }
     })
@@ -87,10 +95,10 @@ pub fn pair(
     trip = choice else continue
     fit = best_fit(all_journeys[journey].sightings, trips[trip], coverage, allowance)
       else panic("only a trip that fits is offered")
-    runs[trip] = Run { journey, passes: fit.passes }
+    runs[trip] = Run { journey, passes: fit.passes, cost: fit.cost }
   }
 
-  Pairing { runs, trip_of: chosen.trip_of }
+  Pairing { runs, trip_of: chosen.trip_of, choices, in_window }
 }
 
 fn due_by_stop(trips: [Trip], stop_count: Size) -> List<List<Due>> {
@@ -118,7 +126,7 @@ fn candidates(journey: Journey, due_at: [List<Due>], allowance: Allowance) -> Se
 
 // One sighting in its window is enough: a bus that sets out on time is still on its trip when
 // traffic has made it very late.
-fn best_fit(seen: [Sighting], trip: Trip, coverage: [Coverage], allowance: Allowance) -> Fit? {
+pub fn best_fit(seen: [Sighting], trip: Trip, coverage: [Coverage], allowance: Allowance) -> Fit? {
   claim if result is some(fit) { is_laid_along(fit.passes, seen, trip) }
 
   if not seen.all(sighting => sighting.could_be_on(trip.line.route)) { return none }

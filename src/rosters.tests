@@ -4,7 +4,9 @@ import random { Rng }
 import ./clock { Span, minute }
 import ./coverage { Coverage }
 import ./findings { Findings, Standards }
-import ./helpers { bus, town, trip }
+import ./helpers { trip }
+import ./sheet { Sheet }
+import ./stops { Stops }
 import ./survey { Sighting, Survey }
 import ./trips { Trip }
 
@@ -18,6 +20,13 @@ fn rosters(network: Network) -> List<Text> {
     :one_stop_for_both_ways => ["7:ABCD 7:DCBA"]
     :through_running => ["7:ABC 9:CDE 9:EFC 7:CGA", "5:ABDE 5:EFGA"]
   }
+}
+
+// The stops are about a kilometer apart.
+fn district() -> Stops {
+  rows = List.filled_by(7, at => "{Char(u8('A' + at))},50.0{at},0")
+  text = "stop_id,stop_lat,stop_lon\n{rows.join("\n")}"
+  stops.parse(Sheet { name: "stops.txt", text }) catch e { panic("{e.message()}") }
 }
 
 data Working { fleet: Text, trip: Trip }
@@ -46,7 +55,7 @@ fn timetable(network: Network, edit rng: Rng) -> List<Working> {
 
 // A stop may be watched throughout, now and then, or never.
 fn watches(edit rng: Rng) -> List<Coverage> {
-  List.filled_by(town().all.size, _ => {
+  List.filled_by(district().all.size, _ => {
     if rng.chance(0.2) { return Coverage([Span { from: 0, until: 600 * minute }]) }
     Coverage(List.filled_by(rng.below(5), _ => {
       from = rng.below(300)
@@ -66,7 +75,7 @@ fn punctual_findings(workings: [Working], coverage: List<Coverage>) -> Findings 
   }
 
   scheduled = workings.map(working => working.trip)
-  findings.of(Survey { coverage, sightings }, scheduled, town(), Standards {})
+  findings.of(Survey { coverage, sightings }, scheduled, district(), Standards {})
 }
 
 test "a perfect service is reported as perfect, wherever and whenever it's watched" {

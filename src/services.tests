@@ -62,7 +62,16 @@ fn one_line(trip_count: Size, headway: Int, edit rng: Rng) -> Service {
 fn Service.scheduled(self) -> List<Trip> {
   @workings.map(each => {
     calls = each.visits.map(visit => Call { stop: visit.stop, due: visit.due * minute })
-    Trip { id: "", line: each.line, starts: calls[0].due, ends: calls[calls.size - 1].due, calls }
+    (first, last) = (calls[0], calls[calls.size - 1])
+    Trip {
+      id: "",
+      line: each.line,
+      origin: first.stop,
+      starts: first.due,
+      destination: last.stop,
+      ends: last.due,
+      calls,
+    }
   })
 }
 

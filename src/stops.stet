@@ -62,10 +62,16 @@ pub fn Stops.named_in(self, row: Row, column: Str) -> StopId {
 pub fn Stops.least_travel_time(self, from: StopId, to: StopId) -> Seconds {
   claim result >= 0
 
-  a = @all[from].position else return 0
-  b = @all[to].position else return 0
+  (@meters_between(from, to) else 0) / top_speed_meters_per_second
+}
+
+// This is in a straight line. It's none if a position is needed and isn't known.
+pub fn Stops.meters_between(self, from: StopId, to: StopId) -> Size? {
+  if from == to { return 0 }
+  a = try @all[from].position
+  b = try @all[to].position
   (x, y, z) = (a.x - b.x, a.y - b.y, a.z - b.z)
-  (x * x + y * y + z * z).isqrt() / top_speed_meters_per_second
+  (x * x + y * y + z * z).isqrt()
 }
 
 fn parse_text(text: Str) -> Stops { parse(Sheet { name: "stops.txt", text }) }

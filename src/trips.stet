@@ -10,12 +10,20 @@ pub data Line { route: Text, direction: Text }
 // A key for sorting that puts route 9 before route 10.
 pub fn route_order(route: Str) -> (Int, Text) { (route.size, route) }
 
-// `starts` and `ends` are for the whole trip, even where `calls` has only the surveyed stops.
-pub data Trip { id: Text, line: Line, starts: Time, ends: Time, calls: List<Call> }
+// The two ends are those of the whole trip, even where `calls` has only the surveyed stops.
+pub data Trip {
+  id: Text,
+  line: Line,
+  origin: StopId,
+  starts: Time,
+  destination: StopId,
+  ends: Time,
+  calls: List<Call>,
+}
 
 pub fn Trip.shifted(self, shift: Seconds) -> Trip {
   calls = @calls.map(call => Call { ..call, due: call.due + shift })
-  Trip { id: @id, line: @line, starts: @starts + shift, ends: @ends + shift, calls }
+  Trip { ..self, starts: @starts + shift, ends: @ends + shift, calls }
 }
 
 // Past half a day, a window would reach the same trip on another date.

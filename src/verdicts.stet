@@ -1,6 +1,6 @@
 // Decides what became of a trip. A bus that wasn't seen counts against the operator only where
 // somebody would have seen it.
-import ./clock { Seconds, Span }
+import ./clock { Seconds, Span, Time }
 import ./coverage { Coverage, is_watched_window }
 import ./pairing { Pass }
 import ./survey { Sighting }
@@ -260,13 +260,18 @@ fn turn(trip: Trip, fleet: Str, last: Pass, sequel: Sequel?, evidence: Evidence)
 
   next = try sequel
   :same_route(into_trip) = next.running else return none
+  if not is_back_too_soon(next.sighting.time, into_trip, trip, last) { return none }
+  :came_back(next.sighting)
+}
+
+// Whether a bus had no time to finish its trip, and be `into_trip` along another by `time`.
+pub fn is_back_too_soon(time: Time, into_trip: Seconds, trip: Trip, last: Pass) -> Bool {
   to_finish = trip.ends - trip.calls[last.call].due
-  if to_finish <= 0 { return none }  // It finished this trip, whatever it skipped of the next.
-  scheduled = to_finish + into_trip
-  elapsed = next.sighting.time - last.time + tracks.clock_slack
+  if to_finish <= 0 { return false }  // It finished this trip, whatever it skipped of the next.
+  elapsed = time - last.time + tracks.clock_slack
 
   // An empty bus may beat the timetable, but it won't go twice as fast.
-  if 2 * elapsed < scheduled { :came_back(next.sighting) } else { none }
+  2 * elapsed < to_finish + into_trip
 }
 
 // A bus that's next seen at a later call may only have been held up on its way there.
