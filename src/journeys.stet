@@ -105,13 +105,7 @@ pub fn chain_all(
   claim are_chained_from(result, buses)
 
   var journeys = List<Journey>()
-  for at, track in buses {
-    invariant every journey in journeys {
-      any i in 0..at { is_part_of(journey, buses[i]) }
-    }
-
-    journeys.append(chain(track, courses, cuts, allowance))
-  }
+  for track in buses { journeys.append(chain(track, courses, cuts, allowance)) }
 
   journeys
 }

@@ -156,6 +156,7 @@ fn layouts_from(
   if trip.calls[first].stop != seen[0].stop { return [] }
   var layouts: List<List<Pass>> = [[pass_at(first, seen[0], trip)]]
   for next in 1..seen.size {
+    // Each layout has all of the sightings so far.
     invariant every passes in layouts { is_laid_along(passes, seen[..next], trip) }
 
     layouts = extended(layouts, seen[next], trip, coverage, allowance)

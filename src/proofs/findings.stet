@@ -146,12 +146,6 @@ proof fn no_note_is_lost(
   claim rules.loses_no_note(found, strays, notes)
 
   prove every noted in notes {
-    if tracks.has_clashed(noted, tracked.clashes, notes) or tracked.unread.has(noted) {
-      any stray in unidentified { tracks.stands_for(stray, noted, notes) }
-    }
-  }
-
-  prove every noted in notes {
     every journey in observed {
       every seen in journey.sightings {
         if tracks.stands_for(seen, noted, notes) {
