@@ -48,6 +48,8 @@ A trip's *window* at a stop runs from 5 minutes before it's due (`--max-early`) 
 | unconfirmed | It would be missing, but a bus that isn't accounted for could have been it |
 | unwatched | No bus fills the trip, but no stop was watched for the whole window |
 
+A *later stop* is one after the bus's last sighting on the trip. The trip's last stop doesn't count if any trip starts there, so to catch turns, watch the stop before a terminus.
+
 The notes can't always tell a bus that was held up from one that came round again. So when a bus is next seen, after its journey, at a stop farther along the trip, that sighting shows that it didn't turn back only if both of these hold:
 - It isn't part of a journey that fills another trip.
 - It's at most two hours after this trip was due at that stop. Exactly two hours counts.
@@ -63,7 +65,7 @@ Waits are averages for riders who turn up at an even rate while a stop is watche
 If the notes look doubtful, as when one bus is in two places or a watch has no sightings, the report ends with a list to check. The exit code is 0 for a report, 1 for a mistake in a file, 2 for a wrong option or a file that can't be read, and 3 if the output couldn't be written.
 
 ## What's proved, and what's tested
-The proofs start from the sightings, watches and trips as they were read, and end at the findings and totals that the report is written from. Most of the claims are on `findings.of`, in the terms of src/rules.stet. They cover runs that finish, and don't rule out a crash.
+The proofs start from the sightings, watches and trips as they were read, and end at the findings and totals that the report is written from. Most of the claims are on `findings.of`, in the terms of src/rules.stet. They cover runs that finish, and don't rule out a crash. They take the pairing as it comes, and don't say that a bus is given the right trip, or any trip.
 
 **Trips and buses**
 - One journey fills at most one trip. A trip is listed at most once, and always if it was due during a watch. It's filled by one bus, which was noted at its stops in order.
@@ -86,4 +88,8 @@ The proofs start from the sightings, watches and trips as they were read, and en
 - The totals for each route and hour are exactly the sums of its waits.
 - That every rider is counted, that a wait ends with the first bus that will do, the averages and the `>=` mark are only tested, against a count of each rider.
 
-The rest is only tested: reading the files, choosing each date's trips, where journeys are cut, which trip each gets, bunching, and the report's counts and wording. The matching is compared with trying every possibility. The verdicts and waits are compared with simulated services whose truth is known, where buses set out up to 45 minutes late, numbers go unread and watches have gaps. Where buses are over a headway late, the notes can't show which trip each was on, so the wrong trip can be called missing (see NOTES.md). Buses that run trip after trip, with short trips, circles and changes of route, are simulated only running to time. Journeys are cut one at a time, so where such trips are minutes apart the best cut can be missed. The largest service has a million stop times and 300,000 sightings, and takes about a second. The program hasn't been tried on a real operator's feed.
+The rest is only tested: reading the files, choosing each date's trips, where journeys are cut, which trip each gets, bunching, and the report's counts and wording. The matching is compared with trying every possibility. The verdicts and waits are compared with simulated services whose truth is known, where buses set out up to 45 minutes late, numbers go unread and watches have gaps. Where buses are over a headway late, the notes can't show which trip each was on, so the wrong trip can be called missing (see NOTES.md).
+
+Routes with short trips, circles or buses that change route are simulated only with punctual buses. Where one bus's two trips look like a single run along a route, the program looks for the place to cut its journey, and can miss it if other trips are due within minutes.
+
+The largest service has a million stop times and 300,000 sightings, and takes about a second. The program hasn't been tried on a real operator's feed.
