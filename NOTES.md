@@ -1,15 +1,9 @@
 # Notes
 
 ## Open questions about the spec
-- **Should a volunteer at a terminus be able to show that a bus turned short of it?** Today they can't, since an arrival isn't expected where trips start. A bus that's 15 minutes late on its way out, never comes to the watched terminus, and is on time on its way back is called late and then on time. To catch it, volunteers would have to note arrivals and departures apart, or the missed departure would have to count against the trip before.
-- **Should a bus that cuts out the middle of its trip be called turned back?** Today it isn't, since only stops after its last sighting are judged. On a route that goes out and back as one trip, a bus that turns early is only late or early, even if the far end was watched. To judge skipped stops would blame the operator for one bus that a volunteer overlooked.
 - **Should a number that's noted only once be doubted?** Today it's believed. If bus 401 is misread as 407 at the last stop, and the trip ahead was canceled, 407 fills that trip and 401 is called turned back, with nothing listed to check. A real turn and a bus that joined late give the same notes. To doubt it would spare some real turns.
-- **Should the timetable decide whether two sightings at one stop are a repeat?** Today 2 minutes does. A bus that's really back at a stop within 2 minutes, after a short spur, is called turned back, or its return trip missing. One that's noted twice, 3 minutes apart, can fill a canceled trip and be called turned back on its own.
+- **Should a bus that's noted twice as it waits be believed both times?** Today it is. One that's noted twice, 3 minutes apart, can fill a canceled trip and be called turned back on its own.
 - **Should direction be worked out when a feed has no `direction_id`?** Today all of a route's trips then count as one direction. That matters only where both directions share a `stop_id`: buses that pass each other are called bunched, and a bus going the wrong way ends a wait.
-- **Should a run of buses that are all about a headway late count as late, or as a cancellation?** Today it's a cancellation. If four buses that are due 10 minutes apart are each 12 minutes late, the first trip is called missing, the rest are on time, and the last bus is listed as filling no trip. One canceled trip and one extra bus give the same notes. To prefer "late" would let an extra bus hide a real cancellation.
-- **Should the speed limit apply to any two sightings of a bus?** Today each is compared only with the last that's still believed. So a stop with no position, or several short hops that each use the 2 minutes, can hide an impossible run. To compare every pair would let one misread number discredit a whole journey.
-- **Should the two hours also cut a journey?** They don't. So a sighting that's chained into the trip's own journey counts however late it is. To be over two hours late there, a bus has to lose time at several watched stops, or `--max-late` has to be raised. With `--max-late 180`, a bus that turned, and is next seen farther along on a trip 150 minutes later, is called 150 minutes late, and that later trip missing.
-- **Does a watch that's too short also spare a bus that came back too soon?** It doesn't, since that rule needs no watch. It applies even if the bus's next trip is in the same direction.
 
 ## Rules that must always hold
 1. One observed journey fills at most one scheduled trip, and a trip is filled by at most one journey.
@@ -20,6 +14,15 @@
 6. After a bus's journey, its sighting on another trip, or more than two hours after it was due there, is never taken to show that it finished this one.
 
 ## Other rules
+### Decided by the owner
+- A watch at a terminus can't show a turn, since an arrival isn't expected where trips start.
+- Skipped middle stops aren't a turn. Only the stops after a bus's last sighting on the trip are judged.
+- Sightings within 2 minutes are a repeat, whatever the timetable says. So a bus that's really back that soon can be called turned back, or its return trip missing.
+- A run of buses that are all a headway late is a cancellation and an extra bus, since the notes are the same.
+- The speed limit looks only at the last believed sighting. So a stop with no position, or several short hops, can hide an impossible run.
+- The two hours don't cut a journey. A sighting that's chained into the trip's own journey counts however late it is.
+- "Came back too soon" needs no watch, and applies even if the bus's next trip is in the same direction.
+
 ### Sightings
 - Times are by the local clock, with no allowance for the night when the clocks change.
 - Fleet numbers are compared without case or leading zeros. One that's blank or has a `?` in it is unread.
