@@ -110,7 +110,8 @@ test "an unread, misread or clashing number anywhere in a wide window spares a b
     == [:on_time]
 }
 
-// The notes are the same as for one canceled trip and one extra bus, and the owner chose this reading.
+// The notes are the same as for one canceled trip and one extra bus, and the owner chose this
+// reading.
 test "when every bus is over a headway late, the first trip is missing and the last bus is left over" {
   scheduled = [trip("A10"), trip("A20"), trip("A30"), trip("A40")]
   sightings = bus("1", "A22") + bus("2", "A32") + bus("3", "A42") + bus("4", "A52")

@@ -174,8 +174,19 @@ test "a reader that goes away ends the tool with 141" with scenarios {
   })
 }
 
-// Route 7 has two trips on each weekday. The notes are given as rows, without their headings.
-fn expect_report_on_two_trips(watched: [Str], seen: [Str], printed: Str) {
+// Route 7 runs the `timed` trips on each weekday, and each is an id and its calls. The notes are
+// given as rows, without their headings.
+fn expect_report(timed: [Str], watched: [Str], seen: [Str], printed: Str) {
+  var trip_rows = "route_id,service_id,trip_id"
+  var stop_times = "trip_id,departure_time,stop_id,stop_sequence"
+  for trip in timed {
+    words = trip.words().list()
+    trip_rows.add("\nr7,w,{words[0]}")
+    for at, call in words[1..] {
+      stop_times.add("\n{words[0]},{call[1..]}:00,{call[..1]},{at + 1}")
+    }
+  }
+
   feed: [(Str, Str)] = [
     ("stops.txt", "stop_id,stop_name\nA,Station\nB,Market\nC,Hospital\nD,Moor Top"),
     ("routes.txt", "route_id,route_short_name,route_type\nr7,7,3"),
@@ -186,21 +197,8 @@ fn expect_report_on_two_trips(watched: [Str], seen: [Str], printed: Str) {
         w,1,1,1,1,1,0,0,20270101,20271231
         """,
     ),
-    ("trips.txt", "route_id,service_id,trip_id\nr7,w,first\nr7,w,second"),
-    (
-      "stop_times.txt",
-      """
-        trip_id,departure_time,stop_id,stop_sequence
-        first,08:00:00,A,1
-        first,08:10:00,B,2
-        first,08:20:00,C,3
-        first,08:30:00,D,4
-        second,09:30:00,A,1
-        second,09:40:00,B,2
-        second,09:50:00,C,3
-        second,10:00:00,D,4
-        """,
-    ),
+    ("trips.txt", trip_rows),
+    ("stop_times.txt", stop_times),
   ]
 
   with_files(feed.map(((name, text)) => ("feed/{name}", copy text.bytes)), () => {
@@ -208,6 +206,11 @@ fn expect_report_on_two_trips(watched: [Str], seen: [Str], printed: Str) {
     write_file("sightings.csv", "date,stop,time,fleet\n{seen.join("\n")}")
     expect run_command(inputs) == CommandResult { stdout: printed }
   })
+}
+
+fn expect_report_on_two_trips(watched: [Str], seen: [Str], printed: Str) {
+  timed = ["first A08:00 B08:10 C08:20 D08:30", "second A09:30 B09:40 C09:50 D10:00"]
+  expect_report(timed, watched, seen, printed)
 }
 
 test "a turned bus isn't cleared by its trip on the next day" with scenarios {
@@ -373,6 +376,85 @@ test "a watch that's too short spares a bus that's next seen on another trip" wi
       SIGHTINGS AND WATCHES TO CHECK
       When              What
       2027-01-04 08:00  no bus was noted at Hospital (C) from 08:00 to 08:49
+
+      """,
+  )
+}
+
+test "a misread number doesn't fill a canceled trip, or turn its own bus back" with scenarios {
+  expect_report(
+    timed: ["first A08:00 B08:10 C08:20 D08:30", "second A08:10 B08:20 C08:30 D08:40"],
+    watched: ["2027-01-04,A,07:50,09:10", "2027-01-04,B,07:50,09:10", "2027-01-04,C,07:50,09:10"],
+    seen: ["2027-01-04,A,08:10,401", "2027-01-04,B,08:20,401", "2027-01-04,C,08:30,407"],
+    printed: """
+      TRIPS BY ROUTE
+      Route  Trips  On time  Early  Late  Turned back  Missing  Unconfirmed  Unwatched  Also bunched
+      7          2        1      0     0            0        0            1          0             0
+
+      AVERAGE WAIT, IN MINUTES
+      Route   Hour  Promised  Experienced  Extra  Minutes counted
+      7      07:00      15.0         25.0   10.0               30
+      7      08:00       6.7         11.7    5.0               60
+
+      TRIPS THAT WENT WRONG
+      Starts            Route  Trip   Bus  Verdict      Details
+      2027-01-04 08:00  7      first  -    unconfirmed  not seen, unless it was the bus at Hospital (C) at 08:30 (line 4)
+
+      SIGHTINGS AND WATCHES TO CHECK
+      When              What
+      2027-01-04 08:30  bus 407 was noted only once, and may be misread: Hospital (C) at 08:30 (line 4)
+
+      """,
+  )
+}
+
+test "a number is doubted 5 minutes from when another bus should have passed" with scenarios {
+  expect_report(
+    timed: ["first A08:00 B08:10 C08:20 D08:30", "second A08:20 B08:30 C08:40 D08:50"],
+    watched: ["2027-01-04,A,07:50,09:20", "2027-01-04,B,07:50,09:20", "2027-01-04,C,07:50,09:20"],
+    seen: ["2027-01-04,A,08:18,407", "2027-01-04,B,08:33,401", "2027-01-04,C,08:44,401"],
+    printed: """
+      TRIPS BY ROUTE
+      Route  Trips  On time  Early  Late  Turned back  Missing  Unconfirmed  Unwatched  Also bunched
+      7          2        1      0     0            0        0            1          0             0
+
+      AVERAGE WAIT, IN MINUTES
+      Route   Hour  Promised  Experienced    Extra  Minutes counted
+      7      07:00      15.0         36.7     21.7               30
+      7      08:00       9.4      >= 19.8  >= 10.4               90
+      >= means that riders were still waiting when a watch ended.
+
+      TRIPS THAT WENT WRONG
+      Starts            Route  Trip   Bus  Verdict      Details
+      2027-01-04 08:00  7      first  -    unconfirmed  not seen, unless it was the bus at Station (A) at 08:18 (line 2)
+
+      SIGHTINGS AND WATCHES TO CHECK
+      When              What
+      2027-01-04 08:18  bus 407 was noted only once, and may be misread: Station (A) at 08:18 (line 2)
+
+      """,
+  )
+}
+
+test "a number is believed 6 minutes from when another bus should have passed" with scenarios {
+  expect_report(
+    timed: ["first A08:00 B08:10 C08:20 D08:30", "second A08:20 B08:30 C08:40 D08:50"],
+    watched: ["2027-01-04,A,07:50,09:20", "2027-01-04,B,07:50,09:20", "2027-01-04,C,07:50,09:20"],
+    seen: ["2027-01-04,A,08:17,407", "2027-01-04,B,08:33,401", "2027-01-04,C,08:44,401"],
+    printed: """
+      TRIPS BY ROUTE
+      Route  Trips  On time  Early  Late  Turned back  Missing  Unconfirmed  Unwatched  Also bunched
+      7          2        1      0     0            1        0            0          0             0
+
+      AVERAGE WAIT, IN MINUTES
+      Route   Hour  Promised  Experienced    Extra  Minutes counted
+      7      07:00      15.0         36.3     21.3               30
+      7      08:00       9.4      >= 20.3  >= 10.9               90
+      >= means that riders were still waiting when a watch ended.
+
+      TRIPS THAT WENT WRONG
+      Starts            Route  Trip   Bus  Verdict      Details
+      2027-01-04 08:00  7      first  407  turned back  last seen at Station (A) at 08:17, never reached Market (B)
 
       """,
   )
