@@ -153,6 +153,36 @@ test "what really happened is recovered from a full watch" (fates: List<Fate>, s
   }
 }
 
+// Buses are due every ten minutes, and any may be canceled. The others set out up to three minutes
+// late, lose up to five more between stops, and all finish. One number is misread, at any stop.
+test "a misread number never fills a trip or turns a bus back, whichever trips are canceled" {
+  var rng = random.new(5), unconfirmed = 0
+  for _ in 0..1_000 {
+    var scheduled = List<Trip>(), sightings = List<Sighting>(), fleets = List<Text?>()
+    for due in 10..70 by 10 {
+      scheduled.push(trip("A{due} B{due + 10} C{due + 20}"))
+      fleet: Text? = if rng.chance(0.3) { none } else { "{due}" }
+      fleets.push(fleet)
+      if fleet is none { continue }
+      at_a = due + rng.below(4)
+      at_b = at_a + 10 + rng.below(6)
+      sightings += bus(fleet, "A{at_a} B{at_b} C{at_b + 10 + rng.below(6)}")
+    }
+
+    if sightings.is_empty() { continue }
+    slip = rng.below(sightings.size)
+    sightings[slip].fleet = "407"
+    observed = Survey { coverage: watching("A0 A200 B0 B200 C0 C200"), sightings }
+    judged = of(observed, scheduled, town(), Standards {}).trips
+    expect not judged.any(finding => finding.verdict is :turned_back(_))
+    expect Set.of(judged.filter_map(finding => finding.fleet))
+      == Set.of(fleets.filter_map(fleet => fleet))
+    unconfirmed += judged.count(finding => finding.verdict is :unconfirmed(_))
+  }
+
+  expect unconfirmed >= 200
+}
+
 // The route wanders among four stops, and each has volunteers who come and go.
 test "a punctual bus is on time at each stop, whatever its route and whenever it's watched" {
   var rng = random.new(4), seen_trips = 0
