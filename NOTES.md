@@ -1,7 +1,7 @@
 # Notes
 
 ## Open questions about the spec
-- **Should a number that's noted only once be doubted?** Today it's believed. If bus 401 is misread as 407 at the last stop, and the trip ahead was canceled, 407 fills that trip and 401 is called turned back, with nothing listed to check. A real turn and a bus that joined late give the same notes. To doubt it would spare some real turns.
+- **Should a bus that was noted at only one of its two calls at a stop cast doubt on a number at the other?** Today it doesn't, since it was "noted there on that trip". So on a route that passes a stop twice, a number that's misread at one visit can still give a false turn. To go by each call would doubt more numbers on such routes.
 - **Should a bus that's noted twice as it waits be believed both times?** Today it is. One that's noted twice, 3 minutes apart, can fill a canceled trip and be called turned back on its own.
 - **Should direction be worked out when a feed has no `direction_id`?** Today all of a route's trips then count as one direction. That matters only where both directions share a `stop_id`: buses that pass each other are called bunched, and a bus going the wrong way ends a wait.
 
@@ -12,6 +12,7 @@
 4. The operator isn't blamed for a missing or turned bus when an unidentified one that passed could have been it.
 5. Unwatched periods never add to waiting time.
 6. After a bus's journey, its sighting on another trip, or more than two hours after it was due there, is never taken to show that it finished this one.
+7. A sighting that's doubted or clashes fills no trip, is listed to check, and spares the operator just as an unread one does.
 
 ## Other rules
 ### Decided by the owner
@@ -28,6 +29,7 @@
 - Fleet numbers are compared without case or leading zeros. One that's blank or has a `?` in it is unread.
 - Sightings of one bus at one stop within 2 minutes count once, at the first time, unless they name different routes.
 - Two sightings of one bus clash if they're at the same time, or if it would have had to beat 126 km/h in a straight line even with 2 more minutes. The speed is measured from the last sighting that's still believed. Neither is believed, and both count as unidentified buses. So volunteers at stops that are under a minute apart should note seconds.
+- For doubting a number, every other row counts, even a repeat or one in a clash. Exactly 12 hours is within 12 hours. A bus isn't expected at an arrival where trips start.
 - A sighting outside any watch still shows that a trip ran, but doesn't count toward waits.
 - An unknown stop or route, or a watch that doesn't end after it starts, stops the run.
 

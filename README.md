@@ -62,7 +62,20 @@ A bus is also *bunched* if it came within 2 minutes (`--bunched-within`) of anot
 
 Waits are averages for riders who turn up at an even rate while a stop is watched. Both figures are for the same riders: those whose bus was due before the watch ended. "Minutes counted" is how long they were arriving for, summed over stops and dates.
 
-If the notes look doubtful, as when one bus is in two places or a watch has no sightings, the report ends with a list to check. The exit code is 0 for a report, 1 for a mistake in a file, 2 for a wrong option or a file that can't be read, and 3 if the output couldn't be written.
+## Slips in the notes
+If the notes look doubtful, as when one bus is in two places or a watch has no sightings, the report ends with a list to check.
+
+**A number that may be misread.** After the sightings are paired, one is *doubted* if all of these hold:
+- It fills a trip, and no other row within 12 hours has its number.
+- A bus on another trip should have passed that stop during a watch, at most 5 minutes before or after it, and wasn't noted there on that trip. It should have passed when due, plus its delay at its previous sighting on the trip, or else at its first.
+- It names no route, or that other trip's.
+
+The survey is then judged once more, as if `?` had been written for each doubted number, and no others are doubted. Each is listed to check.
+
+The rule can be wrong either way. A real turn is spared if a bus that's noted only once passed in its place. A misreading is believed if it gives a number that's noted elsewhere within 12 hours, if the real bus gained or lost over 5 minutes or fills no trip, or if it fills a trip only the second time.
+
+## Exit codes
+The exit code is 0 for a report, 1 for a mistake in a file, 2 for a wrong option or a file that can't be read, and 3 if the output couldn't be written.
 
 ## What's proved, and what's tested
 The proofs start from the sightings, watches and trips as they were read, and end at the findings and totals that the report is written from. Most of the claims are on `findings.of`, in the terms of src/rules.stet. They cover runs that finish, and don't rule out a crash. They take the pairing as it comes, and don't say that a bus is given the right trip, or any trip.

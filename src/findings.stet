@@ -4,8 +4,9 @@ part proofs/findings
 import ./bunching { Bunch }
 import ./changeovers
 import ./journeys { Journey }
+import ./misreads
 import ./pairing { Pairing, Pass, Run }
-import ./rules
+import ./rules { as_judged }
 import ./stops { Stops }
 import ./survey { Sighting, Survey }
 import ./tracks { Clash }
@@ -32,12 +33,11 @@ pub data Findings {
   bunches: List<Bunch?>,  // one for each of `trips`
   unpaired: List<Journey>,
   clashes: List<Clash>,
+  doubted: Set<Sighting>,  // as they were written, with the numbers that may be misread
   evidence: Evidence,
 }
 
 pub fn of(survey: Survey, scheduled: [Trip], stops: Stops, standards: Standards) -> Findings {
-  spec notes = survey.sightings
-
   // A trip is listed at most once, and always if it was due during a watch.
   claim rules.lists_once(result.trips, scheduled)
   claim every position, trip in scheduled {
@@ -46,7 +46,8 @@ pub fn of(survey: Survey, scheduled: [Trip], stops: Stops, standards: Standards)
 
   // A trip is filled by one bus, which was noted at its stops one after another.
   claim every finding in result.trips {
-    rules.is_as_noted(finding, notes) and rules.moves_forward(finding.passes)
+    rules.is_as_noted(finding, as_judged(survey, result.doubted))
+      and rules.moves_forward(finding.passes)
   }
 
   // A bus is done with one trip before it's seen on another. So no sighting fills two trips, and
@@ -60,7 +61,9 @@ pub fn of(survey: Survey, scheduled: [Trip], stops: Stops, standards: Standards)
   // Nor does it get from one sighting to its next faster than a bus can.
   claim every a in result.trips {
     every b in result.trips {
-      if a.fleet == b.fleet { rules.leaves_time(a, b, notes, stops) }
+      if a.fleet == b.fleet {
+        rules.leaves_time(a, b, as_judged(survey, result.doubted), stops)
+      }
     }
   }
 
@@ -72,16 +75,29 @@ pub fn of(survey: Survey, scheduled: [Trip], stops: Stops, standards: Standards)
   }
 
   // The strays are just the unread, clashing and unpaired sightings.
-  claim rules.loses_no_note(result.trips, result.evidence.strays, notes)
-  claim rules.makes_up_no_stray(result.trips, result.evidence.strays, result.clashes, notes)
+  claim rules.loses_no_note(result.trips, result.evidence.strays, as_judged(survey, result.doubted))
+  claim rules.makes_up_no_stray(
+    result.trips,
+    result.evidence.strays,
+    result.clashes,
+    as_judged(survey, result.doubted),
+  )
 
   // The operator is blamed only if no bus that was noted in the window could have been this one.
   claim every finding in result.trips {
     match finding.verdict {
-      :missing(_) =>
-        rules.none_could_have_run(finding.trip, result.trips, notes, standards.allowance)
-      :turned_back(_) =>
-        rules.none_could_have_finished(finding, result.trips, notes, standards.allowance)
+      :missing(_) => rules.none_could_have_run(
+        finding.trip,
+        result.trips,
+        as_judged(survey, result.doubted),
+        standards.allowance,
+      )
+      :turned_back(_) => rules.none_could_have_finished(
+        finding,
+        result.trips,
+        as_judged(survey, result.doubted),
+        standards.allowance,
+      )
       else => true
     }
   }
@@ -104,15 +120,23 @@ pub fn of(survey: Survey, scheduled: [Trip], stops: Stops, standards: Standards)
   // If its next sighting is such a one, it does.
   claim every finding in result.trips {
     every journey in result.unpaired {
-      if rules.shows_holdup(journey, finding, notes) { finding.verdict is not :turned_back(_) }
+      if rules.shows_holdup(journey, finding, as_judged(survey, result.doubted)) {
+        finding.verdict is not :turned_back(_)
+      }
     }
   }
 
   allowance = standards.allowance
-  tracked = tracks.sort_by_bus(survey.sightings, stops)
   setting = changeovers.Setting { scheduled, coverage: survey.coverage, stops, allowance }
-  (observed, paired) = changeovers.chain_and_pair(tracked.tracks, setting)
+  as_written = trace_buses(survey.sightings, setting)
+  doubted = misreads.find(survey, scheduled, as_written.observed, as_written.paired)
+  Traced { tracked, observed, paired } = if doubted.is_empty() {
+    as_written
+  } else {
+    trace_buses(misreads.as_unread(survey.sightings, doubted), setting)
+  }
 
+  spec notes = as_judged(survey, doubted)
   unpaired = unpaired_journeys(observed, paired)
   unidentified = tracked.unidentified()
   strays = strays_by_stop(unidentified, unpaired, stops.all.size)
@@ -133,7 +157,16 @@ pub fn of(survey: Survey, scheduled: [Trip], stops: Stops, standards: Standards)
 
   buses = found.map(finding => bunching.Bus { line: finding.trip.line, passes: finding.passes })
   bunches = bunching.find(buses, standards.bunched_within)
-  Findings { trips: found, bunches, unpaired, clashes: tracked.clashes, evidence }
+  Findings { trips: found, bunches, unpaired, clashes: tracked.clashes, doubted, evidence }
+}
+
+data Traced { tracked: tracks.Tracked, observed: List<Journey>, paired: Pairing }
+
+// Sorts the notes by bus, chains them into journeys and pairs those with trips.
+fn trace_buses(notes: [Sighting], setting: changeovers.Setting) -> Traced {
+  tracked = tracks.sort_by_bus(notes, setting.stops)
+  (observed, paired) = changeovers.chain_and_pair(tracked.tracks, setting)
+  Traced { tracked, observed, paired }
 }
 
 fn unpaired_journeys(observed: [Journey], paired: Pairing) -> List<Journey> {

@@ -173,6 +173,12 @@ fn doubts(observed: Survey, found: Findings, stops: Stops) -> Text {
     notes.push((first.time, "bus {fleet} can't have been at both {places}"))
   }
 
+  for sighting in found.doubted {
+    fleet = sighting.fleet else panic("only a number that was read is doubted")
+    doubt = "bus {fleet} was noted only once, and may be misread"
+    notes.push((sighting.time, "{doubt}: {sighting_text(sighting, stops)}"))
+  }
+
   for journey in found.unpaired {
     places = journey.sightings.map(sighting => sighting_text(sighting, stops)).join(", ")
     notes.push((journey.sightings[0].time, "bus {journey.fleet} fills no trip: {places}"))

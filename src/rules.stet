@@ -5,10 +5,19 @@ import ./findings { Finding }
 import ./journeys { Journey }
 import ./pairing { Pass }
 import ./stops { Stops }
-import ./survey { Sighting }
+import ./survey { Sighting, Survey }
 import ./tracks { Clash, has_note }
 import ./trips { Allowance, Call, Trip }
 import ./verdicts { Evidence, calls_after, closes, is_over_two_hours_late, opens }
+
+// The notes as they're judged, with `?` in place of each doubted number.
+pub spec fn as_judged(survey: Survey, doubted: Set<Sighting>) -> [Sighting] {
+  survey.sightings.map(noted => if doubted.has(noted) {
+    Sighting { ..noted, fleet: none }
+  } else {
+    noted
+  })
+}
 
 // Each finding is of a scheduled trip, and no trip has two.
 pub spec fn lists_once(found: [Finding], scheduled: [Trip]) -> Bool {
