@@ -459,3 +459,81 @@ test "a number is believed 6 minutes from when another bus should have passed" w
       """,
   )
 }
+
+test "a waiting bus that's noted twice doesn't fill a canceled trip" with scenarios {
+  expect_report(
+    timed: ["first A08:00 B08:10 C08:20 D08:30", "second A08:10 B08:20 C08:30 D08:40"],
+    watched: ["2027-01-04,A,07:50,09:10", "2027-01-04,B,07:50,09:10", "2027-01-04,C,07:50,09:10"],
+    seen: [
+      "2027-01-04,A,08:10,401", "2027-01-04,B,08:18,401", "2027-01-04,B,08:21,401",
+      "2027-01-04,C,08:30,401",
+    ],
+    printed: """
+      TRIPS BY ROUTE
+      Route  Trips  On time  Early  Late  Turned back  Missing  Unconfirmed  Unwatched  Also bunched
+      7          2        1      0     0            0        0            1          0             0
+
+      AVERAGE WAIT, IN MINUTES
+      Route   Hour  Promised  Experienced  Extra  Minutes counted
+      7      07:00      15.0         24.3    9.3               30
+      7      08:00       6.7         11.1    4.4               60
+
+      TRIPS THAT WENT WRONG
+      Starts            Route  Trip   Bus  Verdict      Details
+      2027-01-04 08:00  7      first  -    unconfirmed  not seen, unless it was the bus at Market (B) at 08:18 (line 3)
+
+      SIGHTINGS AND WATCHES TO CHECK
+      When              What
+      2027-01-04 08:18  bus 401 can't have been at both Market (B) at 08:18 (line 3) and Market (B) at 08:21 (line 4)
+
+      """,
+  )
+}
+
+test "a bus that's noted twice at its first stop, 10 minutes apart, clashes" with scenarios {
+  expect_report(
+    timed: ["first A08:00 B08:10 C08:20 D08:30", "second A08:10 B08:20 C08:30 D08:40"],
+    watched: ["2027-01-04,A,07:50,09:10", "2027-01-04,B,07:50,09:10", "2027-01-04,C,07:50,09:10"],
+    seen: [
+      "2027-01-04,A,08:00,401", "2027-01-04,A,08:10,401", "2027-01-04,B,08:20,401",
+      "2027-01-04,C,08:30,401",
+    ],
+    printed: """
+      TRIPS BY ROUTE
+      Route  Trips  On time  Early  Late  Turned back  Missing  Unconfirmed  Unwatched  Also bunched
+      7          2        1      0     0            0        0            1          0             0
+
+      AVERAGE WAIT, IN MINUTES
+      Route   Hour  Promised  Experienced  Extra  Minutes counted
+      7      07:00      15.0         21.7    6.7               30
+      7      08:00       6.7         11.7    5.0               60
+
+      TRIPS THAT WENT WRONG
+      Starts            Route  Trip   Bus  Verdict      Details
+      2027-01-04 08:00  7      first  -    unconfirmed  not seen, unless it was the bus at Station (A) at 08:00 (line 2)
+
+      SIGHTINGS AND WATCHES TO CHECK
+      When              What
+      2027-01-04 08:00  bus 401 can't have been at both Station (A) at 08:00 (line 2) and Station (A) at 08:10 (line 3)
+
+      """,
+  )
+}
+
+test "a bus that's back at a stop after a short spur doesn't clash" with scenarios {
+  expect_report(
+    timed: ["spur A08:00 B08:10 C08:13 B08:16 D08:26"],
+    watched: ["2027-01-04,B,08:00,09:00"],
+    seen: ["2027-01-04,B,08:10,401", "2027-01-04,B,08:16,401"],
+    printed: """
+      TRIPS BY ROUTE
+      Route  Trips  On time  Early  Late  Turned back  Missing  Unconfirmed  Unwatched  Also bunched
+      7          1        1      0     0            0        0            0          0             0
+
+      AVERAGE WAIT, IN MINUTES
+      Route   Hour  Promised  Experienced  Extra  Minutes counted
+      7      08:00       4.3          4.3    0.0               16
+
+      """,
+  )
+}
