@@ -183,6 +183,34 @@ test "a misread number never fills a trip or turns a bus back, whichever trips a
   expect unconfirmed >= 200
 }
 
+// Buses are due every ten minutes, and any may be canceled. The others all finish. Each may wait
+// for 3 to 10 minutes at one stop, where it's noted as it arrives and again as it leaves.
+test "a bus that's noted twice as it waits fills one trip, and isn't called turned back" {
+  var rng = random.new(6), waited = 0
+  for _ in 0..1_000 {
+    var scheduled = List<Trip>(), sightings = List<Sighting>(), fleets = List<Text>()
+    for due in 20..80 by 10 {
+      scheduled.push(trip("A{due} B{due + 15} C{due + 30} D{due + 45}"))
+      if rng.chance(0.3) { continue }
+      fleets.push("{due}")
+      leaves = due + rng.below(4)
+      seen = bus("{due}", "A{leaves} B{leaves + 15} C{leaves + 30}")
+      sightings += seen
+      if rng.chance(0.5) { continue }
+      waited += 1
+      halt = seen[rng.below(3)]
+      sightings.push(Sighting { ..halt, time: halt.time - (3 + rng.below(8)) * clock.minute })
+    }
+
+    observed = Survey { coverage: watching("A0 A200 B0 B200 C0 C200"), sightings }
+    judged = of(observed, scheduled, town(), Standards {}).trips
+    expect not judged.any(finding => finding.verdict is :turned_back(_))
+    expect judged.filter_map(finding => finding.fleet) == fleets
+  }
+
+  expect waited >= 1_000
+}
+
 // The route wanders among four stops, and each has volunteers who come and go.
 test "a punctual bus is on time at each stop, whatever its route and whenever it's watched" {
   var rng = random.new(4), seen_trips = 0
