@@ -2,7 +2,6 @@
 
 ## Open questions about the spec
 - **Should a bus that was noted at only one of its two calls at a stop cast doubt on a number at the other?** Today it doesn't, since it was "noted there on that trip". So on a route that passes a stop twice, a number that's misread at one visit can still give a false turn. To go by each call would doubt more numbers on such routes.
-- **Should a bus that's noted twice as it waits be believed both times?** Today it is. One that's noted twice, 3 minutes apart, can fill a canceled trip and be called turned back on its own.
 - **Should direction be worked out when a feed has no `direction_id`?** Today all of a route's trips then count as one direction. That matters only where both directions share a `stop_id`: buses that pass each other are called bunched, and a bus going the wrong way ends a wait.
 
 ## Rules that must always hold
@@ -29,6 +28,8 @@
 - Fleet numbers are compared without case or leading zeros. One that's blank or has a `?` in it is unread.
 - Sightings of one bus at one stop within 2 minutes count once, at the first time, unless they name different routes.
 - Two sightings of one bus clash if they're at the same time, or if it would have had to beat 126 km/h in a straight line even with 2 more minutes. The speed is measured from the last sighting that's still believed. Neither is believed, and both count as unidentified buses. So volunteers at stops that are under a minute apart should note seconds.
+- A bus that's noted twice at a stop clashes even if one of the two has clashed already, so three notes of one wait are two clashes. A bus's sightings at the same time are taken in the order of stops.txt, to say which is its next.
+- For a quick return, every bus trip in the feed counts, on any route, even one whose service has no dates.
 - For doubting a number, every other row counts, even a repeat or one in a clash. Exactly 12 hours is within 12 hours. A bus isn't expected at an arrival where trips start.
 - A sighting outside any watch still shows that a trip ran, but doesn't count toward waits.
 - An unknown stop or route, or a watch that doesn't end after it starts, stops the run.

@@ -74,6 +74,12 @@ The survey is then judged once more, as if `?` had been written for each doubted
 
 The rule can be wrong either way. A real turn is spared if a bus that's noted only once passed in its place. A misreading is believed if it gives a number that's noted elsewhere within 12 hours, if the real bus gained or lost over 5 minutes or fills no trip, or if it fills a trip only the second time.
 
+**A bus that's noted twice as it waits.** Sightings of a bus at one stop within 2 minutes are a repeat, and count once. Repeats aside, a bus's sighting *clashes* with its next if that's at the same stop, over 2 and at most 10 minutes later. As when a bus is in two places at once, both count as unidentified, and are listed to check. They don't clash if they name different routes, or if the feed's bus trips, on any date, can bring a bus back to that stop in 20 minutes or less. That's so if either of these holds, leaving out arrivals where trips start:
+- One trip calls there twice within 20 minutes.
+- The shortest time from there to a trip's end, plus the shortest from a trip's start to there, is at most 20 minutes.
+
+This can be wrong either way too. At such a stop, or after a wait of over 10 minutes, a bus that's noted twice can still fill a canceled trip and be called turned back. Elsewhere, a bus that really turned and was back within 10 minutes is spared.
+
 ## Exit codes
 The exit code is 0 for a report, 1 for a mistake in a file, 2 for a wrong option or a file that can't be read, and 3 if the output couldn't be written.
 

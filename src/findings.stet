@@ -7,7 +7,7 @@ import ./journeys { Journey }
 import ./misreads
 import ./pairing { Pairing, Pass, Run }
 import ./rules { as_judged }
-import ./stops { Stops }
+import ./stops { StopId, Stops }
 import ./survey { Sighting, Survey }
 import ./tracks { Clash }
 import ./trips { Allowance, Minutes, Trip }
@@ -37,7 +37,13 @@ pub data Findings {
   evidence: Evidence,
 }
 
-pub fn of(survey: Survey, scheduled: [Trip], stops: Stops, standards: Standards) -> Findings {
+pub fn of(
+  survey: Survey,
+  scheduled: [Trip],
+  stops: Stops,
+  quick_returns: Set<StopId>,
+  standards: Standards,
+) -> Findings {
   // A trip is listed at most once, and always if it was due during a watch.
   claim rules.lists_once(result.trips, scheduled)
   claim every position, trip in scheduled {
@@ -128,12 +134,12 @@ pub fn of(survey: Survey, scheduled: [Trip], stops: Stops, standards: Standards)
 
   allowance = standards.allowance
   setting = changeovers.Setting { scheduled, coverage: survey.coverage, stops, allowance }
-  as_written = trace_buses(survey.sightings, setting)
+  as_written = trace_buses(survey.sightings, quick_returns, setting)
   doubted = misreads.find(survey, scheduled, as_written.observed, as_written.paired)
   Traced { tracked, observed, paired } = if doubted.is_empty() {
     as_written
   } else {
-    trace_buses(misreads.as_unread(survey.sightings, doubted), setting)
+    trace_buses(misreads.as_unread(survey.sightings, doubted), quick_returns, setting)
   }
 
   spec notes = as_judged(survey, doubted)
@@ -163,8 +169,12 @@ pub fn of(survey: Survey, scheduled: [Trip], stops: Stops, standards: Standards)
 data Traced { tracked: tracks.Tracked, observed: List<Journey>, paired: Pairing }
 
 // Sorts the notes by bus, chains them into journeys and pairs those with trips.
-fn trace_buses(notes: [Sighting], setting: changeovers.Setting) -> Traced {
-  tracked = tracks.sort_by_bus(notes, setting.stops)
+fn trace_buses(
+  notes: [Sighting],
+  quick_returns: Set<StopId>,
+  setting: changeovers.Setting,
+) -> Traced {
+  tracked = tracks.sort_by_bus(notes, setting.stops, quick_returns)
   (observed, paired) = changeovers.chain_and_pair(tracked.tracks, setting)
   Traced { tracked, observed, paired }
 }

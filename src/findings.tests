@@ -1,6 +1,6 @@
 import random
 import ./clock
-import ./helpers { bus, town, trip, watching }
+import ./helpers { bus, findings_of, trip, watching }
 
 fn verdicts_on(
   scheduled: [Trip],
@@ -9,7 +9,7 @@ fn verdicts_on(
   allowance: Allowance = Allowance {},
 ) -> List<Verdict> {
   observed = Survey { coverage: watching(shifts), sightings }
-  of(observed, scheduled, town(), Standards { allowance }).trips.map(finding => finding.verdict)
+  findings_of(observed, scheduled, Standards { allowance }).trips.map(finding => finding.verdict)
 }
 
 test "a trip that wasn't seen is left out unless it was due during a watch" {
@@ -115,7 +115,7 @@ test "an unread, misread or clashing number anywhere in a wide window spares a b
 test "when every bus is over a headway late, the first trip is missing and the last bus is left over" {
   scheduled = [trip("A10"), trip("A20"), trip("A30"), trip("A40")]
   sightings = bus("1", "A22") + bus("2", "A32") + bus("3", "A42") + bus("4", "A52")
-  found = of(Survey { coverage: watching("A0 A99"), sightings }, scheduled, town(), Standards {})
+  found = findings_of(Survey { coverage: watching("A0 A99"), sightings }, scheduled)
   expect found.trips.map(finding => finding.verdict) is [:missing(_), :on_time, :on_time, :on_time]
   expect found.unpaired.map(journey => journey.fleet) == ["4"]
 }
@@ -173,7 +173,7 @@ test "a misread number never fills a trip or turns a bus back, whichever trips a
     slip = rng.below(sightings.size)
     sightings[slip].fleet = "407"
     observed = Survey { coverage: watching("A0 A200 B0 B200 C0 C200"), sightings }
-    judged = of(observed, scheduled, town(), Standards {}).trips
+    judged = findings_of(observed, scheduled).trips
     expect not judged.any(finding => finding.verdict is :turned_back(_))
     expect Set.of(judged.filter_map(finding => finding.fleet))
       == Set.of(fleets.filter_map(fleet => fleet))
@@ -203,7 +203,7 @@ test "a bus that's noted twice as it waits fills one trip, and isn't called turn
     }
 
     observed = Survey { coverage: watching("A0 A200 B0 B200 C0 C200"), sightings }
-    judged = of(observed, scheduled, town(), Standards {}).trips
+    judged = findings_of(observed, scheduled).trips
     expect not judged.any(finding => finding.verdict is :turned_back(_))
     expect judged.filter_map(finding => finding.fleet) == fleets
   }
@@ -225,7 +225,7 @@ test "a punctual bus is on time at each stop, whatever its route and whenever it
     sightings = bus("1", calls.join(" ")).filter(seen => coverage[seen.stop].has(seen.time))
     if sightings.is_empty() { continue }
     seen_trips += 1
-    found = of(Survey { coverage, sightings }, [trip(calls.join(" "))], town(), Standards {}).trips
+    found = findings_of(Survey { coverage, sightings }, [trip(calls.join(" "))]).trips
     expect found.map(finding => finding.verdict) == [:on_time]
     expect found[0].passes.map(pass => pass.delay) == List.filled(sightings.size, 0)
   }
@@ -313,8 +313,7 @@ test "however muddled the notes, no bus is on two trips at once" {
   var rng = random.new(1)
   for _ in 0..500 {
     observed = muddled_survey(edit rng)
-    filled =
-      of(observed, two_routes(), town(), Standards {}).trips.filter(each => each.fleet is not none)
+    filled = findings_of(observed, two_routes()).trips.filter(each => each.fleet is not none)
     for index, finding in filled {
       expect every pass in finding.passes {
         observed.sightings.any(
@@ -335,7 +334,7 @@ test "however muddled the notes, each bus in a missing trip's window is on anoth
   var rng = random.new(2), missing = 0
   for _ in 0..500 {
     observed = muddled_survey(edit rng)
-    judged = of(observed, two_routes(), town(), Standards {}).trips
+    judged = findings_of(observed, two_routes()).trips
     for finding in judged {
       if finding.verdict is not :missing(_) { continue }
       missing += 1
@@ -372,8 +371,8 @@ test "the order of the rows doesn't matter" {
   var rng = random.new(3)
   for _ in 0..500 {
     var observed = muddled_survey(edit rng)
-    before = of(observed, two_routes(), town(), Standards {}).trips
+    before = findings_of(observed, two_routes()).trips
     rng.shuffle(edit observed.sightings)
-    expect of(observed, two_routes(), town(), Standards {}).trips == before
+    expect findings_of(observed, two_routes()).trips == before
   }
 }

@@ -2,6 +2,7 @@
 import time
 import ./calendar { Calendar }
 import ./clock { Seconds }
+import ./returns
 import ./sheet { Sheet }
 import ./stops { StopId, Stops }
 import ./trips { Allowance, Call, Line, Trip }
@@ -19,6 +20,7 @@ pub data Files {
 pub type Feed {
   pub readonly stops: Stops,
   pub readonly bus_routes: Set<Text>,
+  pub readonly quick_returns: Set<StopId>,  // the stops that a bus can soon be back at
   calendar: Calendar,
   by_service: Map<Text, List<Trip>>,  // Times count from midnight on the day of service.
 }
@@ -43,22 +45,31 @@ pub fn parse(files: Files) -> Feed {
   add_stop_times(edit listings, files.stop_times, all_stops)
   if files.frequencies is some(file) { add_frequencies(edit listings, file) }
 
-  var by_service = Map<Text, List<Trip>>()
+  var timed = List<Trip>()
   for id, listing in listings {
     // A trip with no times at all is booked on demand, and promises nothing.
     if not listing.route.is_bus or listing.stop_times.all(row => row.leaves is none) { continue }
-    trip = timed_trip(id, listing, files.stop_times)
+    timed.push(timed_trip(id, listing, files.stop_times))
+  }
+
+  drop_arrivals_at_termini(edit timed)
+  quick_returns = returns.quick(timed)
+
+  var by_service = Map<Text, List<Trip>>()
+  for trip in take timed {
+    listing = listings.get(trip.id) else panic("each trip was made from a listing")
     edit service = by_service.get_or_insert(listing.service, [])
-    if listing.periods.is_empty() { service.push(trip) }
     for Period { from, until, headway } in listing.periods {
       for start in from..until by headway { service.push(trip.shifted(start - trip.starts)) }
     }
+
+    if listing.periods.is_empty() { service.push(trip) }
   }
 
-  drop_arrivals_at_termini(edit by_service)
   Feed {
     stops: all_stops,
     bus_routes: Set.of(routes.values().filter(route => route.is_bus).map(route => route.name)),
+    quick_returns,
     calendar: calendar.parse(files.calendar, files.calendar_dates),
     by_service,
   }
@@ -182,13 +193,10 @@ fn one_row_for_each_call(rows: [StopTime]) -> List<StopTime> {
 
 // A bus that ends one trip and starts its next at the same stop is noted once, as it leaves. If the
 // arrival were expected too, the first trip would seem never to have got there.
-fn drop_arrivals_at_termini(edit by_service: Map<Text, List<Trip>>) {
-  var first_stops = Set<StopId>()
-  for _, service in by_service { first_stops.extend(service.map(trip => trip.calls[0].stop)) }
-  for _, edit service in by_service {
-    for edit trip in service {
-      if first_stops.has(trip.calls[trip.calls.size - 1].stop) { _ = trip.calls.pop() }
-    }
+fn drop_arrivals_at_termini(edit timed: List<Trip>) {
+  first_stops = Set.of(timed.map(trip => trip.origin))
+  for edit trip in timed {
+    if first_stops.has(trip.destination) { _ = trip.calls.pop() }
   }
 }
 

@@ -50,6 +50,17 @@ test "a tour that starts and ends at its only stop is due there when it leaves" 
   expect listed(files_with("t,1,A,8:00,\nt,2,A,8:40,")) == "7 t: A 08:00"
 }
 
+test "a quick return counts on any date, but not by tram or to an arrival that isn't expected" {
+  expect parse(files_with("tram,1,A,8:00,\ntram,2,B,8:05,")).quick_returns == Set()
+  out_and_back = "t,1,A,8:00,\nt,2,B,8:20,\nt,3,C,8:30,\nu,1,C,9:00,\nu,2,B,9:10,\nu,3,A,9:30,"
+  files = Files { ..files_with(out_and_back), calendar_dates: none }
+  expect parse(files).quick_returns == Set.of([1])
+
+  // One trip ends at B and the other starts there, so a bus is noted there only once.
+  end_to_end = "t,1,A,8:00,\nt,2,B,8:30,\nu,1,B,8:30,\nu,2,C,9:00,"
+  expect parse(files_with(end_to_end)).quick_returns == Set()
+}
+
 test "frequencies repeat a trip" {
   text = "trip_id,start_time,end_time,headway_secs\nt,8:00,8:20,600\nt,8:20,8:21,900"
   files = Files { ..files_with("t,1,A,0:00,\nt,2,B,0:07,"), frequencies: sheet_of("f", text) }

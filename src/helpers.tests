@@ -1,9 +1,11 @@
 // A small town for tests. Its stops are A to H, and times are minutes after midnight.
 import ./clock { Span }
 import ./coverage { Coverage }
+import ./findings { Findings, Standards }
+import ./returns
 import ./sheet { Sheet }
 import ./stops { StopId, Stops }
-import ./survey { Sighting }
+import ./survey { Sighting, Survey }
 import ./trips { Call, Line, Trip }
 
 // H is 22 km from A, and the others' positions aren't known.
@@ -49,4 +51,13 @@ pub fn watching(shifts: Str) -> List<Coverage> {
   List.filled_by(town().all.size, stop => {
     Coverage(ends.filter(((at, _)) => at == stop).map(((_, shift)) => shift))
   })
+}
+
+// Judges a survey of the town, whose whole timetable is `scheduled`.
+pub fn findings_of(
+  observed: Survey,
+  scheduled: [Trip],
+  standards: Standards = Standards {},
+) -> Findings {
+  findings.of(observed, scheduled, town(), returns.quick(scheduled), standards)
 }

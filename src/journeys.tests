@@ -7,7 +7,7 @@ fn chained(sightings: [Sighting]) -> List<Text> {
     trip("B0 G10 B20 H30", route: "9"),
   ])
 
-  track = tracks.sort_by_bus(sightings, town()).tracks[0]
+  track = tracks.sort_by_bus(sightings, town(), Set()).tracks[0]
   chain(track, courses, Set(), Allowance {}).map(journey => written(journey.sightings))
 }
 

@@ -87,7 +87,7 @@ fn run(options: Options) -> Text {
   }
 
   scheduled = feed.trips_on(observed.days(), observed.stops(), allowance)
-  found = findings.of(observed, scheduled, feed.stops, standards)
+  found = findings.of(observed, scheduled, feed.stops, feed.quick_returns, standards)
   report.text(observed, found, waits.by_route_and_hour(scheduled, found), feed.stops)
 }
 

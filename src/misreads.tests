@@ -1,17 +1,14 @@
 import random { Rng }
 import ./changeovers
-import ./findings { Findings, Standards }
-import ./helpers { bus, town, trip, watching, written }
+import ./findings { Findings }
+import ./helpers { bus, findings_of, town, trip, watching, written }
 import ./pairing { Pass }
+import ./returns
 import ./tracks
 import ./trips { Allowance }
 
-fn judged(scheduled: [Trip], observed: Survey) -> Findings {
-  findings.of(observed, scheduled, town(), Standards {})
-}
-
 fn doubts(scheduled: [Trip], shifts: Str, sightings: List<Sighting>) -> Text {
-  written(judged(scheduled, Survey { coverage: watching(shifts), sightings }).doubted.keys())
+  written(findings_of(Survey { coverage: watching(shifts), sightings }, scheduled).doubted.keys())
 }
 
 fn two_trips() -> List<Trip> { [trip("A800 B810 C820"), trip("A810 B820 C830")] }
@@ -53,7 +50,7 @@ test "a bus that was noted at one of its two calls at a stop casts no doubt at t
 test "a number that fills a trip only when the survey is judged again isn't doubted" {
   sightings = bus("1", "A810") + bus("1", "D840") + bus("7", "B819") + bus("8", "C830")
   scheduled = [trip("A800 B810 C820 D830"), trip("A810 B820 C830 D840")]
-  found = judged(scheduled, Survey { coverage: watching("B0 B999 C0 C999"), sightings })
+  found = findings_of(Survey { coverage: watching("B0 B999 C0 C999"), sightings }, scheduled)
   expect written(found.doubted.keys()) == "B819"
   expect found.trips.map(finding => finding.fleet) == ["8", "1"]
 }
@@ -87,7 +84,7 @@ data Filled { trip: Trip, fleet: Text, passes: List<Pass> }
 
 fn paired_as_written(scheduled: [Trip], observed: Survey) -> List<Filled> {
   (stops, coverage) = (town(), observed.coverage)
-  buses = tracks.sort_by_bus(observed.sightings, stops).tracks
+  buses = tracks.sort_by_bus(observed.sightings, stops, returns.quick(scheduled)).tracks
   setting = changeovers.Setting { scheduled, coverage, stops, allowance: Allowance {} }
   (chained, paired) = changeovers.chain_and_pair(buses, setting)
   var filled = List<Filled>()
@@ -138,7 +135,7 @@ test "however muddled the notes, the rule's sightings are doubted, and judged as
   var rng = random.new(1), doubted = 0, compared = 0
   for _ in 0..1_500 {
     var observed = muddled_survey(edit rng)
-    found = judged(two_routes(), observed)
+    found = findings_of(observed, two_routes())
     filled = paired_as_written(two_routes(), observed)
     doubtful = observed.sightings.filter(noted => is_doubtful(noted, observed, filled))
     expect found.doubted == Set.of(doubtful)
@@ -146,7 +143,7 @@ test "however muddled the notes, the rule's sightings are doubted, and judged as
 
     // The rewritten notes get their own round of doubts, which the first must not have had.
     for noted in doubtful { observed.sightings[noted.row].fleet = none }
-    rewritten = judged(two_routes(), observed)
+    rewritten = findings_of(observed, two_routes())
     if doubtful.is_empty() or not rewritten.doubted.is_empty() { continue }
     expect Findings { ..found, doubted: Set() } == rewritten
     compared += 1

@@ -5,6 +5,7 @@ import ./clock { Span, minute }
 import ./coverage { Coverage }
 import ./findings { Findings, Standards }
 import ./helpers { trip }
+import ./returns
 import ./sheet { Sheet }
 import ./stops { Stops }
 import ./survey { Sighting, Survey }
@@ -75,7 +76,13 @@ fn punctual_findings(workings: [Working], coverage: List<Coverage>) -> Findings 
   }
 
   scheduled = workings.map(working => working.trip)
-  findings.of(Survey { coverage, sightings }, scheduled, district(), Standards {})
+  findings.of(
+    Survey { coverage, sightings },
+    scheduled,
+    district(),
+    returns.quick(scheduled),
+    Standards {},
+  )
 }
 
 test "a perfect service is reported as perfect, wherever and whenever it's watched" {

@@ -3,8 +3,8 @@
 import random { Rng }
 import ./clock { Span, minute }
 import ./coverage { Coverage }
-import ./findings { Findings, Standards }
-import ./helpers { town }
+import ./findings { Findings }
+import ./helpers { findings_of, town }
 import ./stops { StopId }
 import ./survey { Sighting, Survey }
 import ./trips { Call, Line, Trip }
@@ -100,7 +100,7 @@ fn Service.findings(self) -> Findings {
     Coverage(at_stop.map(shift => Span { from: shift.from * minute, until: shift.until * minute }))
   })
 
-  findings.of(Survey { coverage: watched, sightings }, @scheduled(), town(), Standards {})
+  findings_of(Survey { coverage: watched, sightings }, @scheduled())
 }
 
 // The first minute from `from` on when nobody is at the stop.

@@ -1,10 +1,14 @@
-// Sorts the sightings by bus, and sets aside those that would put a bus in two places at once.
+// Sorts the sightings by bus, and sets aside those that would put a bus in two places at once, or
+// back at a stop too soon.
 import ./clock
-import ./stops { Stops }
+import ./stops { StopId, Stops }
 import ./survey { Sighting }
 
 // Two volunteers' clocks may differ by this much, and most note only the minute.
 pub const clock_slack = 2 * clock.minute
+
+// A bus that's noted again at a stop within this time may never have left it.
+const longest_wait = 10 * clock.minute
 
 // Where one bus was seen, over the whole survey.
 pub type Track { pub readonly fleet: Text, pub readonly sightings: List<Sighting> }
@@ -103,7 +107,7 @@ pub spec fn accounts_for(tracked: Tracked, notes: [Sighting]) -> Bool {
   }
 }
 
-pub fn sort_by_bus(sightings: [Sighting], stops: Stops) -> Tracked {
+pub fn sort_by_bus(sightings: [Sighting], stops: Stops, quick_returns: Set<StopId>) -> Tracked {
   claim every track in result.tracks { has_time_to_travel(track.sightings, stops) }
 
   // Each bus has one track, which has only that bus's sightings.
@@ -140,7 +144,7 @@ pub fn sort_by_bus(sightings: [Sighting], stops: Stops) -> Tracked {
     if number is some(fleet) {
       spec earlier = clashes
       distinct = without_repeats(seen)
-      track = track_of(fleet, distinct, stops, edit clashes)
+      track = track_of(fleet, distinct, stops, quick_returns, edit clashes)
       proof bus_is_accounted_for(seen, distinct, track, clashes, sightings)
       prove every noted in sightings {
         if has_clashed(noted, earlier, sightings) { has_clashed(noted, clashes, sightings) }
@@ -218,16 +222,24 @@ fn find_repeated(sighting: Sighting, kept: [Sighting]) -> Size? {
 
   for index, earlier in reverse kept {
     if sighting.time - earlier.time > clock_slack { break }
-    routes_agree =
-      earlier.route is none or sighting.route is none or earlier.route == sighting.route
-    if earlier.stop == sighting.stop and routes_agree { return index }
+    if earlier.stop == sighting.stop and routes_agree(earlier, sighting) { return index }
   }
 
   none
 }
 
+fn routes_agree(first: Sighting, second: Sighting) -> Bool {
+  first.route is none or second.route is none or first.route == second.route
+}
+
 // There's no telling which of two clashing sightings was misread, so neither is trusted.
-fn track_of(fleet: Str, seen: [Sighting], stops: Stops, edit clashes: List<Clash>) -> Track {
+fn track_of(
+  fleet: Str,
+  seen: [Sighting],
+  stops: Stops,
+  quick_returns: Set<StopId>,
+  edit clashes: List<Clash>,
+) -> Track {
   claim result.fleet == fleet and has_time_to_travel(result.sightings, stops)
 
   // Each sighting is either kept or reported.
@@ -248,7 +260,10 @@ fn track_of(fleet: Str, seen: [Sighting], stops: Stops, edit clashes: List<Clash
   }
 
   // If nothing clashes, all are believed.
-  claim if is_in_strict_order(seen) and has_time_to_travel(seen, stops) { result.sightings == seen }
+  spec has_no_clash = is_in_strict_order(seen)
+    and has_time_to_travel(seen, stops)
+    and every i in 1..seen.size { not is_noted_twice(seen[i - 1], seen[i], quick_returns) }
+  claim if has_no_clash { result.sightings == seen }
 
   var kept = List<Sighting>()
   for at, sighting in seen {
@@ -263,7 +278,12 @@ fn track_of(fleet: Str, seen: [Sighting], stops: Stops, edit clashes: List<Clash
       }
     }
 
-    invariant if is_in_strict_order(seen) and has_time_to_travel(seen, stops) { kept == seen[..at] }
+    invariant if has_no_clash { kept == seen[..at] }
+
+    is_second_note = at > 0 and is_noted_twice(seen[at - 1], sighting, quick_returns)
+    if is_second_note {
+      clashes.push(Clash { first: seen[at - 1], second: sighting })
+    }
 
     if kept.last() is some(previous) and not can_follow(previous, sighting, stops) {
       clashes.push(Clash { first: previous, second: sighting })
@@ -271,8 +291,10 @@ fn track_of(fleet: Str, seen: [Sighting], stops: Stops, edit clashes: List<Clash
     } else if at > 0 and seen[at - 1].time == sighting.time {
       // The one before has been set aside already, but that doesn't make this one right.
       clashes.push(Clash { first: seen[at - 1], second: sighting })
-    } else {
+    } else if not is_second_note {
       kept.push(sighting)
+    } else if kept.last() == seen[at - 1] {
+      _ = kept.pop()
     }
   }
 
@@ -282,6 +304,14 @@ fn track_of(fleet: Str, seen: [Sighting], stops: Stops, edit clashes: List<Clash
 fn can_follow(first: Sighting, second: Sighting, stops: Stops) -> Bool {
   elapsed = second.time - first.time
   elapsed > 0 and elapsed + clock_slack >= stops.least_travel_time(first.stop, second.stop)
+}
+
+// The two are too far apart to be a repeat, and too close to be two visits.
+fn is_noted_twice(first: Sighting, next: Sighting, quick_returns: Set<StopId>) -> Bool {
+  first.stop == next.stop
+    and clock_slack < next.time - first.time <= longest_wait
+    and routes_agree(first, next)
+    and not quick_returns.has(first.stop)
 }
 
 spec fn is_without_number(stray: Sighting, sighting: Sighting) -> Bool {

@@ -1,8 +1,9 @@
 import ./helpers { bus, town, written }
 
-// Returns each bus's track, and then the unidentified sightings.
+// Returns each bus's track, and then the unidentified sightings. A bus can soon be back at A, and
+// nowhere else.
 fn tracked(sightings: [Sighting]) -> List<Text> {
-  sorted = sort_by_bus(sightings, town())
+  sorted = sort_by_bus(sightings, town(), quick_returns: Set.of([0]))
   sorted.tracks.map(track => written(track.sightings)) + [written(sorted.unidentified())]
 }
 
@@ -14,7 +15,7 @@ test "sightings are sorted by bus and time" {
 test "a bus that two volunteers noted counts once, with the route that either gave" {
   sightings = bus("1", "A5 B6") + bus("1", "A7 A40", route: "7")
   expect tracked(sightings) == ["A5 B6 A40", ""]
-  expect sort_by_bus(sightings, town()).tracks[0].sightings[0].route == "7"
+  expect sort_by_bus(sightings, town(), Set()).tracks[0].sightings[0].route == "7"
 }
 
 test "a bus can't be on two routes at once either" {
@@ -44,4 +45,30 @@ test "nor is a third place, or one whose rival has clashed already" {
 test "a bus can't cover 22 km in 8 minutes" {
   expect tracked(bus("1", "A0 H8")) == ["", "A0 H8"]
   expect tracked(bus("1", "A0 H9")) == ["A0 H9", ""]
+}
+
+test "a bus clashes with its next sighting at a stop, from over 2 minutes to 10, to the second" {
+  var sightings = bus("1", "B5 B7 C30 C40")
+  expect tracked(sightings) == ["B5", "C30 C40"]
+  sightings[1].time += 1
+  sightings[3].time += 1
+  expect tracked(sightings) == ["C30 C40", "B5 B7"]
+}
+
+test "a wait is measured from the first of two repeats, and each note of a long one clashes" {
+  expect tracked(bus("1", "B5 B7 B8")) == ["", "B5 B8"]
+  expect tracked(bus("1", "B5 B7 B16")) == ["B5 B16", ""]
+  expect tracked(bus("1", "A0 B5 B13 B21 C30")) == ["A0 C30", "B5 B13 B13 B21"]
+}
+
+test "a bus did come back if it was noted elsewhere or on another route, or the timetable lets it" {
+  expect tracked(bus("1", "B5 C7 B9")) == ["B5 C7 B9", ""]
+  expect tracked(bus("1", "B5", route: "7") + bus("1", "B9", route: "9")) == ["B5 B9", ""]
+  expect tracked(bus("1", "B5", route: "7") + bus("1", "B9", each(none, "7"))) == ["", "B5 B9"]
+  expect tracked(bus("1", "A5 A9")) == ["A5 A9", ""]
+}
+
+test "a note that has clashed already still clashes with its next, which keeps its other clashes" {
+  expect tracked(bus("1", "A0 H1 H5")) == ["", "A0 H1 H1 H5"]
+  expect tracked(bus("1", "A0 B1 H1 H5")) == ["", "B1 H1 H1 H5 A0 H5"]
 }

@@ -1,10 +1,10 @@
-import ./helpers { bus, town, trip, watching }
+import ./helpers { bus, findings_of, trip, watching }
 import ./survey { Sighting, Survey }
 
 // Each row has the route, the hour, and the promised and experienced waits.
 fn waited(scheduled: [Trip], shifts: Str, sightings: List<Sighting>) -> List<Text> {
   observed = Survey { coverage: watching(shifts), sightings }
-  found = findings.of(observed, scheduled, town(), findings.Standards {})
+  found = findings_of(observed, scheduled)
   by_route_and_hour(scheduled, found).map(row => {
     mark = if row.totals.is_lower_bound { "+" } else { "" }
     "{row.route} {row.hour}h {row.totals.promised()} {row.totals.experienced()}{mark}"
