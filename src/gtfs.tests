@@ -1,3 +1,5 @@
+import random
+
 const friday = 20_826  // 2027-01-08
 
 fn sheet_of(name: Str, text: Str) -> Sheet { Sheet { name, text } }
@@ -175,4 +177,36 @@ test "a bus that keeps a steady pace is due just when it leaves each stop, or re
   }
 
   expect listed(files_with(rows.join("\n"))) == "7 t: {calls.join(", ")}"
+}
+
+// Two routes share a street of four stops. On each, one trip runs its whole length, and the others
+// call at any two or more of the stops. Each may go either way, and come anywhere in trips.txt.
+test "with no direction_id, trips are on one line just if they go the same way on the same route" {
+  var rng = random.new(1)
+  for _ in 0..300 {
+    var ways = List<(Text, Bool)>(), trip_rows = List<Text>(), stop_times = List<Text>()
+    for id in 0..8 {
+      (route, is_outward) = (["r", "q"][id % 2], rng.chance(0.5))
+      var calls: List<Text> = ["A", "B", "C", "D"]
+      for _ in 0..if id < 2 { 0 } else { rng.below(3) } { _ = calls.remove(rng.below(calls.size)) }
+      if not is_outward { calls.reverse() }
+      ways.push((route, is_outward))
+      trip_rows.push("{route},s,{id}")
+      for at, stop in calls { stop_times.push("{id},{at},{stop},8:{at}0,") }
+    }
+
+    rng.shuffle(edit trip_rows)
+    feed = parse(Files {
+      ..files_with(stop_times.join("\n")),
+      routes: sheet_of("routes.txt", "route_id,route_type\nr,3\nq,3"),
+      trips: sheet_of("trips.txt", "route_id,service_id,trip_id\n{trip_rows.join("\n")}"),
+    })
+
+    by_id = feed.trips_on(Set.of([friday]), Set.of([0, 1, 2, 3]), Allowance {})
+      .sorted_by(trip => trip.id[..])
+    expect by_id.size == ways.size
+    for i, first in by_id {
+      for j, second in by_id { expect (first.line == second.line) == (ways[i] == ways[j]) }
+    }
+  }
 }
