@@ -2,7 +2,7 @@
 
 ## Open questions about the spec
 - **Should a bus that was noted at only one of its two calls at a stop cast doubt on a number at the other?** Today it doesn't, since it was "noted there on that trip". So on a route that passes a stop twice, a number that's misread at one visit can still give a false turn. To go by each call would doubt more numbers on such routes.
-- **Should direction be worked out when a feed has no `direction_id`?** Today all of a route's trips then count as one direction. That matters only where both directions share a `stop_id`: buses that pass each other are called bunched, and a bus going the wrong way ends a wait.
+- **Does a stop that's visited twice count twice toward a trip's "most stops"?** Today it does, so A-B-C-B-A sets its route's directions ahead of A-B-C-D. To count each stop once would choose the trip that numbers the most of them.
 
 ## Rules that must always hold
 1. One observed journey fills at most one scheduled trip, and a trip is filled by at most one journey.
@@ -41,6 +41,8 @@
 - Stops with no time are spaced evenly, from leaving the last stop that has one to arriving at the next.
 - A bus is due at a stop when it should leave, or at its last stop when it should arrive. A stop that a trip lists twice in a row is one call, unless the trip has no other stop.
 - Trips in frequencies.txt are taken to leave exactly on their headway. A bus trip's period that doesn't end after it starts, or that overlaps another of its periods, stops the run.
+- For working out directions, a trip's last stop counts even where it isn't expected to be seen. The trips that a row of frequencies.txt repeats all go one way.
+- A trip with no `direction_id` is never in the same direction as one that has one.
 - A trip isn't expected to be seen at its last stop if any bus trip in the feed starts there.
 
 ### Journeys and verdicts

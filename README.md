@@ -62,6 +62,8 @@ A bus is also *bunched* if it came within 2 minutes (`--bunched-within`) of anot
 
 Waits are averages for riders who turn up at an even rate while a stop is watched. Both figures are for the same riders: those whose bus was due before the watch ended. "Minutes counted" is how long they were arriving for, summed over stops and dates.
 
+Bunching and waits go by the feed's `direction_id`. Of a route's trips that have none, the one with the most stops, or the first in trips.txt on a tie, numbers the stops by its first visit to each. Each of the others goes the opposite way if its stops' numbers fall more often than they rise, and otherwise the same way. So a trip that shares fewer than two stops with that one is taken to go the same way, and one that goes out and back has a single direction throughout.
+
 ## Slips in the notes
 If the notes look doubtful, as when one bus is in two places or a watch has no sightings, the report ends with a list to check.
 

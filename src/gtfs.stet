@@ -2,6 +2,7 @@
 import time
 import ./calendar { Calendar }
 import ./clock { Seconds }
+import ./directions
 import ./returns
 import ./sheet { Sheet }
 import ./stops { StopId, Stops }
@@ -52,6 +53,7 @@ pub fn parse(files: Files) -> Feed {
     timed.push(timed_trip(id, listing, files.stop_times))
   }
 
+  directions.infer(edit timed)
   drop_arrivals_at_termini(edit timed)
   quick_returns = returns.quick(timed)
 

@@ -5,7 +5,11 @@ import ./stops { StopId }
 pub data Call { stop: StopId, due: Time, can_board: Bool = true }
 
 // A route in one direction. Buses on the same line will do equally well for a rider.
-pub data Line { route: Text, direction: Text }
+pub data Line {
+  route: Text,
+  direction: Text,            // the feed's direction_id, which is empty if it gives none
+  is_opposite: Bool = false,  // with no direction_id, whether it runs against the longest such trip
+}
 
 // A key for sorting that puts route 9 before route 10.
 pub fn route_order(route: Str) -> (Int, Text) { (route.size, route) }
