@@ -89,6 +89,12 @@ pub fn of(
     as_judged(survey, result.doubted),
   )
 
+  // A sighting that clashes fills no trip, and is a stray with no number.
+  claim every clash in result.clashes {
+    rules.is_set_aside(clash.first, result.trips, result.evidence.strays)
+      and rules.is_set_aside(clash.second, result.trips, result.evidence.strays)
+  }
+
   // The operator is blamed only if no bus that was noted in the window could have been this one.
   claim every finding in result.trips {
     match finding.verdict {

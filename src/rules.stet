@@ -95,6 +95,13 @@ pub spec fn is_a_pass(sighting: Sighting, found: [Finding]) -> Bool {
   }
 }
 
+// The sighting is on no trip, and is among its stop's strays as if `?` had been written.
+pub spec fn is_set_aside(sighting: Sighting, found: [Finding], strays: [List<Sighting>]) -> Bool {
+  not is_a_pass(sighting, found)
+    and sighting.stop < strays.size
+    and strays[sighting.stop].has(Sighting { ..sighting, fleet: none })
+}
+
 // Every stray is from a clash at its stop, or else was noted there and isn't a pass of any trip.
 pub spec fn makes_up_no_stray(
   found: [Finding],

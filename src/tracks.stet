@@ -72,6 +72,22 @@ spec fn is_in_a_clash(sighting: Sighting, clashes: [Clash]) -> Bool {
   any clash in clashes { clash.first == sighting or clash.second == sighting }
 }
 
+// The bus was noted again at the same stop, over 2 and at most 10 minutes later, and neither the
+// routes nor the timetable allow for two visits.
+spec fn is_one_wait(first: Sighting, next: Sighting, quick_returns: Set<StopId>) -> Bool {
+  are_different_routes = first.route is some(a) and next.route is some(b) and a != b
+  next.stop == first.stop
+    and 120 < next.time - first.time <= 600
+    and not (are_different_routes or quick_returns.has(next.stop))
+}
+
+// The track has nothing at the time of either sighting, if they're of its bus.
+spec fn leaves_out(track: Track, clash: Clash) -> Bool {
+  clash.first.fleet != track.fleet or every kept in track.sightings {
+    kept.time != clash.first.time and kept.time != clash.second.time
+  }
+}
+
 pub data Tracked { tracks: List<Track>, clashes: List<Clash>, unread: List<Sighting> }
 
 pub spec fn are_different_buses(tracks: [Track]) -> Bool {
@@ -98,6 +114,12 @@ pub spec fn has_clashed(noted: Sighting, clashes: [Clash], notes: [Sighting]) ->
   }
 }
 
+pub spec fn believes_no_clash(tracks: [Track], clashes: [Clash]) -> Bool {
+  every clash in clashes {
+    clash.first.fleet == clash.second.fleet and every track in tracks { leaves_out(track, clash) }
+  }
+}
+
 // Every note is in a track, in a clash or unread.
 pub spec fn accounts_for(tracked: Tracked, notes: [Sighting]) -> Bool {
   every noted in notes {
@@ -115,6 +137,7 @@ pub fn sort_by_bus(sightings: [Sighting], stops: Stops, quick_returns: Set<StopI
   claim every track in result.tracks { is_drawn_from(track, sightings) }
 
   claim accounts_for(result, sightings)
+  claim believes_no_clash(result.tracks, result.clashes)
   claim every noted in result.unread { noted.fleet is none and sightings.has(noted) }
 
   in_order =
@@ -136,6 +159,8 @@ pub fn sort_by_bus(sightings: [Sighting], stops: Stops, quick_returns: Set<StopI
     }
 
     invariant every track in tracks { has_time_to_travel(track.sightings, stops) }
+    invariant believes_no_clash(tracks, clashes)
+      and every clash in clashes { not _rest.has(clash.first.fleet) }
 
     // A group has just the sightings with its number.
     prove seen == in_order.filter(each => each.fleet == number)
@@ -145,6 +170,13 @@ pub fn sort_by_bus(sightings: [Sighting], stops: Stops, quick_returns: Set<StopI
       spec earlier = clashes
       distinct = without_repeats(seen)
       track = track_of(fleet, distinct, stops, quick_returns, edit clashes)
+      prove every each in distinct { each.fleet == fleet }
+      prove every clash in clashes[earlier.size..] {
+        clash.first.fleet == fleet and clash.second.fleet == fleet and leaves_out(track, clash)
+      }
+
+      prove believes_no_clash(tracks, clashes)
+      prove every clash in clashes { leaves_out(track, clash) }
       proof bus_is_accounted_for(seen, distinct, track, clashes, sightings)
       prove every noted in sightings {
         if has_clashed(noted, earlier, sightings) { has_clashed(noted, clashes, sightings) }
@@ -259,10 +291,24 @@ fn track_of(
     }
   }
 
+  // A bus that's noted twice as it waits always clashes.
+  claim every i in 1..seen.size {
+    if is_one_wait(seen[i - 1], seen[i], quick_returns) {
+      clashes.has(Clash { first: seen[i - 1], second: seen[i] })
+    }
+  }
+
+  // No sighting that clashes is believed.
+  claim every clash in clashes[(old clashes).size..] {
+    seen.has(clash.first)
+      and seen.has(clash.second)
+      and if is_in_order(seen) { leaves_out(result, clash) }
+  }
+
   // If nothing clashes, all are believed.
   spec has_no_clash = is_in_strict_order(seen)
     and has_time_to_travel(seen, stops)
-    and every i in 1..seen.size { not is_noted_twice(seen[i - 1], seen[i], quick_returns) }
+    and every i in 1..seen.size { not is_one_wait(seen[i - 1], seen[i], quick_returns) }
   claim if has_no_clash { result.sightings == seen }
 
   var kept = List<Sighting>()
@@ -276,6 +322,16 @@ fn track_of(
           if seen[i - 1].time == seen[i].time { each.time != seen[i].time }
         }
       }
+    }
+
+    invariant every clash in clashes[(old clashes).size..] {
+      seen[..at].has(clash.first)
+        and seen[..at].has(clash.second)
+        and if is_in_order(seen) {
+          every each in kept {
+            each.time != clash.first.time and each.time != clash.second.time
+          }
+        }
     }
 
     invariant if has_no_clash { kept == seen[..at] }
