@@ -95,6 +95,12 @@ pub fn of(
       and rules.is_set_aside(clash.second, result.trips, result.evidence.strays)
   }
 
+  // So is one that's doubted, and that's only ever a number that was noted once.
+  claim every noted in result.doubted {
+    misreads.is_the_only_row(noted, survey.sightings)
+      and rules.is_set_aside(noted, result.trips, result.evidence.strays)
+  }
+
   // The operator is blamed only if no bus that was noted in the window could have been this one.
   claim every finding in result.trips {
     match finding.verdict {
@@ -163,6 +169,7 @@ pub fn of(
   proof no_stray_is_made_up(
     found, scheduled, observed, paired, tracked, unidentified, unpaired, evidence.strays, notes,
   )
+  proof doubted_are_set_aside(found, survey, doubted, evidence.strays)
   proof turns_are_fair(
     found, scheduled, observed, paired, tracked.tracks, unpaired, evidence, notes,
   )

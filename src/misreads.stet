@@ -16,6 +16,15 @@ const farthest_from_expected = 5 * clock.minute
 // A bus on `trip` should have passed a volunteer at `time`, and wasn't noted.
 data Absence { time: Time, trip: Size }
 
+// The row has a number, and no other within 12 hours has the same.
+pub spec fn is_the_only_row(noted: Sighting, notes: [Sighting]) -> Bool {
+  noted.fleet is not none and notes.has(noted) and every other in notes {
+    if other.fleet == noted.fleet and -43_200 <= other.time - noted.time <= 43_200 {
+      other == noted
+    }
+  }
+}
+
 // Returns the sightings to doubt, given the pairing that takes every number as it was written.
 pub fn find(
   survey: Survey,
@@ -23,6 +32,8 @@ pub fn find(
   observed: [Journey],
   paired: Pairing,
 ) -> Set<Sighting> {
+  claim every noted in result { is_the_only_row(noted, survey.sightings) }
+
   lone = noted_only_once(survey.sightings)
   absent_at = absences_by_stop(scheduled, paired, survey.coverage)
   var doubted = Set<Sighting>()
@@ -40,11 +51,23 @@ pub fn find(
 
 // Every row counts, even one that's a repeat or in a clash.
 fn noted_only_once(notes: [Sighting]) -> Set<Sighting> {
+  claim every noted in result { is_the_only_row(noted, notes) }
+
   var lone = Set<Sighting>()
   for fleet, rows in notes.group_by(each => each.fleet) {
+    invariant every noted in lone { is_the_only_row(noted, notes) }
+
     if fleet is none { continue }
     in_order = rows.sorted_by(each => each.time)
+    prove rows == notes.filter(each => each.fleet == fleet)
+    prove every noted in in_order { notes.has(noted) and noted.fleet == fleet }
+    prove every noted in notes {
+      if noted.fleet == fleet { in_order.has(noted) }
+    }
+
     for at, noted in in_order {
+      invariant every each in lone { is_the_only_row(each, notes) }
+
       if (at == 0 or are_far_apart(in_order[at - 1], noted))
           and (at == in_order.size - 1 or are_far_apart(noted, in_order[at + 1])) {
         lone.add(noted)

@@ -139,6 +139,9 @@ pub fn sort_by_bus(sightings: [Sighting], stops: Stops, quick_returns: Set<StopI
   claim accounts_for(result, sightings)
   claim believes_no_clash(result.tracks, result.clashes)
   claim every noted in result.unread { noted.fleet is none and sightings.has(noted) }
+  claim every noted in sightings {
+    if noted.fleet is none { result.unread.has(noted) }
+  }
 
   in_order =
     sightings.sorted_by(each => (each.time, each.stop, each.fleet else "", each.route else ""))
@@ -151,6 +154,10 @@ pub fn sort_by_bus(sightings: [Sighting], stops: Stops, quick_returns: Set<StopI
       and every track in tracks { not _rest.has(some(track.fleet)) }
     invariant every track in tracks { is_drawn_from(track, sightings) }
     invariant every noted in unread { noted.fleet is none and sightings.has(noted) }
+    invariant every noted in sightings {
+      if noted.fleet is none { _rest.has(noted.fleet) or unread.has(noted) }
+    }
+
     invariant every noted in sightings {
       _rest.has(noted.fleet)
         or is_tracked(noted, tracks, sightings)

@@ -184,6 +184,23 @@ proof fn no_stray_is_made_up(
   }
 }
 
+proof fn doubted_are_set_aside(
+  found: [Finding],
+  survey: Survey,
+  doubted: Set<Sighting>,
+  strays: [List<Sighting>],
+) {
+  spec notes = as_judged(survey, doubted)
+
+  require every noted in doubted { misreads.is_the_only_row(noted, survey.sightings) }
+  require every finding in found { rules.is_as_noted(finding, notes) }
+  require every noted in notes {
+    if noted.fleet is none { is_filed(noted, strays) }
+  }
+
+  claim every noted in doubted { rules.is_set_aside(noted, found, strays) }
+}
+
 spec fn heeds_strays(finding: Finding, evidence: Evidence) -> Bool {
   match finding.verdict {
     :missing(_) => not verdicts.may_have_run(finding.trip, evidence)
