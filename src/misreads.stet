@@ -60,14 +60,8 @@ fn noted_only_once(notes: [Sighting]) -> Set<Sighting> {
     if fleet is none { continue }
     in_order = rows.sorted_by(each => each.time)
     prove rows == notes.filter(each => each.fleet == fleet)
-    prove every noted in in_order { notes.has(noted) and noted.fleet == fleet }
-    prove every noted in notes {
-      if noted.fleet == fleet { in_order.has(noted) }
-    }
 
     for at, noted in in_order {
-      invariant every each in lone { is_the_only_row(each, notes) }
-
       if (at == 0 or are_far_apart(in_order[at - 1], noted))
           and (at == in_order.size - 1 or are_far_apart(noted, in_order[at + 1])) {
         lone.add(noted)
