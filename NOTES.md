@@ -17,17 +17,16 @@
 ### Decided by the owner
 - A watch at a terminus can't show a turn, since an arrival isn't expected where trips start.
 - Skipped middle stops aren't a turn. Only the stops after a bus's last sighting on the trip are judged.
-- Sightings within 2 minutes are a repeat, whatever the timetable says. So a bus that's really back that soon can be called turned back, or its return trip missing.
+- Sightings of one bus at one stop within 2 minutes are a repeat, whatever the timetable says, unless they name different routes. They count once, at the first time. So a bus that's really back that soon can be called turned back, or its return trip missing.
 - A run of buses that are all a headway late is a cancellation and an extra bus, since the notes are the same.
-- The speed limit looks only at the last believed sighting. So a stop with no position, or several short hops, can hide an impossible run.
+- The speed limit looks only at the last sighting that's still believed. So a stop with no position, or several short hops, can hide an impossible run.
 - The two hours don't cut a journey. A sighting that's chained into the trip's own journey counts however late it is.
 - "Came back too soon" needs no watch, and applies even if the bus's next trip is in the same direction.
 
 ### Sightings
 - Times are by the local clock, with no allowance for the night when the clocks change.
 - Fleet numbers are compared without case or leading zeros. One that's blank or has a `?` in it is unread.
-- Sightings of one bus at one stop within 2 minutes count once, at the first time, unless they name different routes.
-- Two sightings of one bus clash if they're at the same time, or if it would have had to beat 126 km/h in a straight line even with 2 more minutes. The speed is measured from the last sighting that's still believed. Neither is believed, and both count as unidentified buses. So volunteers at stops that are under a minute apart should note seconds.
+- Two sightings of one bus clash if they're at the same time, or if it would have had to beat 126 km/h in a straight line even with 2 more minutes. Neither is believed, and both count as unidentified buses. So volunteers at stops that are under a minute apart should note seconds.
 - A bus that's noted twice at a stop clashes even if one of the two has clashed already, so three notes of one wait are two clashes. A bus's sightings at the same time are taken in the order of stops.txt, to say which is its next.
 - For a quick return, every bus trip in the feed counts, on any route, even one whose service has no dates.
 - For doubting a number, every other row counts, even a repeat or one in a clash. Exactly 12 hours is within 12 hours. A bus isn't expected at an arrival where trips start.

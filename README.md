@@ -86,7 +86,7 @@ This can be wrong either way too. At such a stop, or after a wait of over 10 min
 The exit code is 0 for a report, 1 for a mistake in a file, 2 for a wrong option or a file that can't be read, and 3 if the output couldn't be written.
 
 ## What's proved, and what's tested
-The proofs start from the sightings, watches and trips as they were read, and end at the findings and totals that the report is written from. Most of the claims are on `findings.of`, in the terms of src/rules.stet. They cover runs that finish, and don't rule out a crash. They take the pairing as it comes, and don't say that a bus is given the right trip, or any trip.
+The proofs start from the sightings, watches and trips as they were read, and end at the findings and totals that the report is written from. Most of the claims are on `findings.of`, in the terms of src/rules.stet. They cover runs that finish, and don't rule out a crash. They take the pairing as it comes, and don't say that a bus is given the right trip, or any trip. They read the notes as they're judged in the end, with `?` for each doubted number.
 
 **Trips and buses**
 - One journey fills at most one trip. A trip is listed at most once, and always if it was due during a watch. It's filled by one bus, which was noted at its stops in order.
@@ -95,6 +95,9 @@ The proofs start from the sightings, watches and trips as they were read, and en
 
 **Buses that aren't accounted for**
 - Every sighting, or the one that it repeats, is on a trip or counts as a bus that isn't accounted for. Each of those is in a listed clash, or was noted and is on no trip. Just which sightings are too far apart to believe is only tested.
+- A sighting that's doubted or clashes fills no trip, and counts as a bus with no number at its stop, just as an unread one does. That the report lists it is only tested.
+- A number is doubted only if no other row within 12 hours has it. The rest of the rule for doubting is only tested, against a model that takes one row at a time.
+- Given one bus's sightings, without repeats, each clashes with the next if that's at the same stop, over 2 and at most 10 minutes later, unless they name different routes or a bus can soon be back there. Finding those stops, and passing them and the sightings to this rule, is only tested.
 - A trip is called missing only if every bus that was noted at its stops in the window is on another trip, or was noted on another route. The same goes for the later stops of a bus that's called turned back, apart from its own sightings after the two hours.
 
 **Verdicts**
@@ -109,8 +112,8 @@ The proofs start from the sightings, watches and trips as they were read, and en
 - The totals for each route and hour are exactly the sums of its waits.
 - That every rider is counted, that a wait ends with the first bus that will do, the averages and the `>=` mark are only tested, against a count of each rider.
 
-The rest is only tested: reading the files, choosing each date's trips, where journeys are cut, which trip each gets, bunching, and the report's counts and wording. The matching is compared with trying every possibility. The verdicts and waits are compared with simulated services whose truth is known, where buses set out up to 45 minutes late, numbers go unread and watches have gaps. Where buses are over a headway late, the notes can't show which trip each was on, so the wrong trip can be called missing (see NOTES.md).
+The rest is only tested: reading the files, choosing each date's trips, working out directions, where journeys are cut, which trip each gets, bunching, and the report's counts and wording. The matching is compared with trying every possibility. The verdicts and waits are compared with simulated services whose truth is known, where buses set out up to 45 minutes late, numbers go unread and watches have gaps. Where buses are over a headway late, the notes can't show which trip each was on, so the wrong trip can be called missing (see NOTES.md).
 
 Routes with short trips, circles or buses that change route are simulated only with punctual buses. Where one bus's two trips look like a single run along a route, the program looks for the place to cut its journey, and can miss it if other trips are due within minutes.
 
-The largest service has a million stop times and 300,000 sightings, and takes about a second. The program hasn't been tried on a real operator's feed.
+The largest service has a million stop times and 300,000 sightings, and takes about a second, or two if any number is doubted. The program hasn't been tried on a real operator's feed.
