@@ -1,8 +1,8 @@
 # Notes
 
 ## Open questions about the spec
-- **Should a bus that was noted at only one of its two calls at a stop cast doubt on a number at the other?** Today it doesn't, since it was "noted there on that trip". So on a route that passes a stop twice, a number that's misread at one visit can still give a false turn. To go by each call would doubt more numbers on such routes.
-- **Does a stop that's visited twice count twice toward a trip's "most stops"?** Today it does, so A-B-C-B-A sets its route's directions ahead of A-B-C-D. To count each stop once would choose the trip that numbers the most of them.
+- **Should a bus be spared a short start if it was noted at the earlier stop, in the window, on its previous trip?** Today it isn't, since only a bus that isn't accounted for spares it. Where both directions share a stop_id, a bus that turns at a watched stop can so be said never to have come to it on the way back.
+- **Does a bus that was held up count as "came" at the stop where it's next seen?** Today that call is unknown, since the sighting fills no trip, though it does show that the bus didn't turn back.
 
 ## Rules that must always hold
 1. One observed journey fills at most one scheduled trip, and a trip is filled by at most one journey.
@@ -12,16 +12,21 @@
 5. Unwatched periods never add to waiting time.
 6. After a bus's journey, its sighting on another trip, or more than two hours after it was due there, is never taken to show that it finished this one.
 7. A sighting that's doubted or clashes fills no trip, is listed to check, and spares the operator just as an unread one does.
+8. A bus is said never to have come to a stop, in a verdict or the table by stop, only if someone watched that stop throughout its window and no unidentified bus could have been it.
+9. Every call that's due counts exactly once, as came, never came or unknown.
+10. A route's waits by stop and by hour count exactly the same riders and waiting time.
 
 ## Other rules
 ### Decided by the owner
 - A watch at a terminus can't show a turn, since an arrival isn't expected where trips start.
-- Skipped middle stops aren't a turn. Only the stops after a bus's last sighting on the trip are judged.
+- Skipped middle stops aren't a turn or a short start. Only the stops before a bus's first sighting on the trip and after its last are judged.
 - Sightings of one bus at one stop within 2 minutes are a repeat, whatever the timetable says, unless they name different routes. They count once, at the first time. So a bus that's really back that soon can be called turned back, or its return trip missing.
 - A run of buses that are all a headway late is a cancellation and an extra bus, since the notes are the same.
 - The speed limit looks only at the last sighting that's still believed. So a stop with no position, or several short hops, can hide an impossible run.
 - The two hours don't cut a journey. A sighting that's chained into the trip's own journey counts however late it is.
 - "Came back too soon" needs no watch, and applies even if the bus's next trip is in the same direction.
+- A bus that was noted at only one of its two calls at a stop casts no doubt on a number at the other. So on a route that passes a stop twice, a number that's misread at one visit can still give a false turn.
+- A stop that's visited twice counts twice toward a trip's "most stops", so A-B-C-B-A sets its route's directions ahead of A-B-C-D.
 
 ### Sightings
 - Times are by the local clock, with no allowance for the night when the clocks change.
@@ -52,14 +57,22 @@
 - Where a trip passes a stop twice, each sighting goes with the call that fits best.
 - A journey can fill a trip if at least one of its sightings is in the trip's window. The pairing favors small delays at the first sighting, lateness over earliness, and routes whose watched stops the bus was seen at. So a bus that's about one headway late when it's first seen is taken for the next trip, if that one is empty.
 - A trip is in the report if a journey fills it, or if it was due at a stop during a watch.
-- A bus that isn't accounted for is an unidentified one, or one whose journey fills no trip. It stops a verdict of missing or turned back if it passed in the window, or within 2 minutes of it. But a bus isn't spared by its own sighting after the two hours, even if the window lasts that long.
+- A bus that isn't accounted for is an unidentified one, or one whose journey fills no trip. It stops a verdict of missing, turned back or started short if it passed in the window, or within 2 minutes of it. But a bus isn't spared a turn by its own sighting after the two hours, even if the window lasts that long.
 - To show that a bus never reached a stop, the watch has to cover that stop's window, stretched by how late or early the bus was. It needn't cover the time before the bus was last seen.
 - The two hours for a bus that was held up run from the timetable's time, to the second, and no option changes them. If the trip has two calls ahead at that stop, they run from the later.
 - A bus came back too soon if it's on another trip of its route in under half of the running time that the timetable gives, even with 2 more minutes. That doesn't apply if it was seen at the trip's end, or at a stop that's due at the same time.
-- A trip that's joined partway, as after a turn, is judged on the stops where it was seen. The gap at its earlier stops shows in the waits.
+- A trip that's joined partway started short if an earlier call was watched throughout its window, even one where it takes no passengers.
+- A short start and a turn are spared separately: the first by a bus at an earlier call, and the second by one at a later call.
+- For "after turning back", the two hours run from the previous journey's last sighting to this one's first, to the second. A journey in between that fills no trip breaks the link, and a sighting that's doubted or clashes doesn't.
 
 ### Waits
 - A wait that's cut off by a watch's end counts until then, and the figure is marked as a lower bound.
 - A wait belongs to the hour in which the rider arrived. A route's directions, stops and dates are pooled.
 - A wait ends with a bus that was noted at that stop, on that route and in that direction. A bus that isn't accounted for ends the wait for every route that it could be on.
 - Nobody waits for a trip at its last stop, or where it takes no passengers.
+
+### The table by stop
+- A call that's due just as a watch starts or ends was due while its stop was watched.
+- A trip that passes a stop twice has two calls in that row, and a sighting counts for only one of them.
+- A call came if its bus was noted there on that trip, however late, and even outside a watch.
+- "Earliest call" is the row's first counted call, by date and then time. Rows that still tie are in the order that their first trips start.
