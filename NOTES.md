@@ -2,6 +2,7 @@
 
 ## Open questions about the spec
 - **Should a bus be spared a short start if it was noted at the earlier stop, in the window, on its previous trip?** Today it isn't, since only a bus that isn't accounted for spares it. Where both directions share a stop_id, a bus that turns at a watched stop can so be said never to have come to it on the way back.
+- **Should an unread bus spare a short start from more than 2 minutes before the window?** Today it doesn't. So a bus that's unread at its first stop, and then loses enough time to be taken for the next trip, is said never to have come to that stop. To allow longer would spare more real short starts too.
 - **Does a bus that was held up count as "came" at the stop where it's next seen?** Today that call is unknown, since the sighting fills no trip, though it does show that the bus didn't turn back.
 
 ## Rules that must always hold

@@ -1,15 +1,15 @@
 # Buses That Never Came
 
-`nevercame` chains volunteers' sightings at bus stops into journeys, pairs them with the published timetable, and reports which trips ran late, came bunched, turned back or never ran. It also compares promised and experienced waits by route and hour.
+`nevercame` chains volunteers' sightings at bus stops into journeys, pairs them with the published timetable, and reports which trips ran late, came bunched, turned back, started short or never ran. It also compares promised and experienced waits by route and hour.
 
     stet build -o tmp/nevercame
     tmp/nevercame example/timetable example/watches.csv example/sightings.csv
 
 ```
 TRIPS BY ROUTE
-Route  Trips  On time  Early  Late  Turned back  Missing  Unconfirmed  Unwatched  Also bunched
-7         11        7      0     1            1        1            0          1             2
-12         3        1      0     0            0        1            0          1             0
+Route  Trips  On time  Early  Late  Turned back  Started short  Missing  Unconfirmed  Unwatched  Also bunched
+7         11        7      0     1            1              0        1            0          1             2
+12         3        1      0     0            0              0        1            0          1             0
 
 AVERAGE WAIT, IN MINUTES
 Route   Hour  Promised  Experienced   Extra  Minutes counted
@@ -41,6 +41,7 @@ A trip's *window* at a stop runs from 5 minutes before it's due (`--max-early`) 
 | Verdict | Meaning |
 |-|-|
 | turned back | The bus never reached a later stop that was watched, or was on its next trip too soon to have finished |
+| started short | The bus never came to an earlier stop that was watched. One that also turned stays turned back, and its details give both |
 | late | It was more than 5 minutes behind at some stop (`--late-after`) |
 | early | It was more than a minute ahead at some stop |
 | on time | It was seen, and none of those applies |
@@ -57,6 +58,10 @@ The notes can't always tell a bus that was held up from one that came round agai
 Otherwise the usual rules judge the trip: the bus isn't blamed for missing a stop whose watch was too short, or if an unidentified bus in the window could have been it.
 
 The rule can be wrong either way. A bus that was held up for over two hours, or until it fits another trip that's empty, can be called turned back. One that turned, and then passed within the two hours on no trip, is spared.
+
+A trip's *earlier calls* are those before its first sighting, at other stops than that one. Each one's window is stretched by how early or late the bus was at that sighting, but closes no later than that sighting. The trip started short if one of them was watched throughout its window, and the details name the last such call. It's spared if a bus that isn't accounted for, and could be on its route, passed any earlier call in its window or within 2 minutes of it.
+
+An overlooked bus can look like a short start: if the volunteer at a trip's first watched stop misses it, the notes are just the same. So can a bus whose sighting there is given to another trip, as when a misread number is believed. And so can one that passed unread or unwatched, and then lost so much time that it's taken for a later trip.
 
 A bus is also *bunched* if it came within 2 minutes (`--bunched-within`) of another on its route and in its direction, when they were due more than twice that far apart.
 

@@ -1,7 +1,7 @@
 TRIPS BY ROUTE
-Route  Trips  On time  Early  Late  Turned back  Missing  Unconfirmed  Unwatched  Also bunched
-7         11        7      0     1            1        1            0          1             2
-12         3        1      0     0            0        1            0          1             0
+Route  Trips  On time  Early  Late  Turned back  Started short  Missing  Unconfirmed  Unwatched  Also bunched
+7         11        7      0     1            1              0        1            0          1             2
+12         3        1      0     0            0              0        1            0          1             0
 
 AVERAGE WAIT, IN MINUTES
 Route   Hour  Promised  Experienced   Extra  Minutes counted

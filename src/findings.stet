@@ -10,7 +10,7 @@ import ./rules { as_judged }
 import ./stops { StopId, Stops }
 import ./survey { Sighting, Survey }
 import ./tracks { Clash }
-import ./trips { Allowance, Minutes, Trip }
+import ./trips { Allowance, Call, Minutes, Trip }
 import ./verdicts { Evidence, Running, Sequel, Verdict, was_watched }
 
 pub data Standards {
@@ -26,6 +26,7 @@ pub data Finding {
   verdict: Verdict,
   fleet: Text? = none,
   passes: List<Pass> = [],
+  short_start: Call? = none,  // an earlier call that the bus never came to, even if it also turned
 }
 
 pub data Findings {
@@ -275,8 +276,10 @@ fn judge_run(
   trip = scheduled[position]
   sequel = sequel_of(run.journey, trip, observed, paired, scheduled)
   fleet = observed[run.journey].fleet
-  verdict = verdicts.of_seen(trip, fleet, run.passes, sequel, evidence, late_after)
-  Finding { position, trip, verdict, fleet, passes: run.passes }
+  short_start = verdicts.short_start(trip, run.passes[0], evidence)
+  has_short_start = short_start is not none
+  verdict = verdicts.of_seen(trip, fleet, run.passes, has_short_start, sequel, evidence, late_after)
+  Finding { position, trip, verdict, fleet, passes: run.passes, short_start }
 }
 
 spec fn begins(journey: Journey) -> Int { journey.sightings.first()?.time else 0 }

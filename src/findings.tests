@@ -120,6 +120,12 @@ test "when every bus is over a headway late, the first trip is missing and the l
   expect found.unpaired.map(journey => journey.fleet) == ["4"]
 }
 
+test "a slow bus that's taken for the next trip isn't spared by a note before that trip's window" {
+  (scheduled, shifts) = ([trip("A20 B30"), trip("A30 B40")], "A0 A99 B0 B99")
+  expect verdicts_on(scheduled, shifts, bus(none, "A20") + bus("1", "B45"))
+    is [:unconfirmed(_), :started_short]
+}
+
 type Fate = runs | crawls | turns | canceled
 
 // Buses are due every ten minutes, and each sets out up to three minutes late. One that crawls
@@ -269,7 +275,8 @@ test "what really happened is recovered when the same buses come round again" (
   for index, duty in duties {
     expect match duty {
       :turns | :turns_and_retires => judged[index] is :turned_back(:never_reached(_))
-      :runs | :joins_at_end | :is_held_up | :ends_unread => judged[index] is :on_time
+      :joins_at_end => judged[index] is :started_short
+      :runs | :is_held_up | :ends_unread => judged[index] is :on_time
     }
   }
 }

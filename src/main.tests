@@ -177,18 +177,35 @@ test "a reader that goes away ends the tool with 141" with scenarios {
 // Route 7 runs the `timed` trips on each weekday, and each is an id and its calls. The notes are
 // given as rows, without their headings.
 fn expect_report(timed: [Str], watched: [Str], seen: [Str], printed: Str) {
-  var trip_rows = "route_id,service_id,trip_id"
+  trip_rows = timed.map(trip => "r7,w,{trip.cut(' ').0}")
+  with_timetable_and_watches(timed, watched, () => {
+    write_file("feed/trips.txt", "route_id,service_id,trip_id\n{trip_rows.join("\n")}")
+    write_file("sightings.csv", "date,stop,time,fleet\n{seen.join("\n")}")
+    expect run_command(inputs) == CommandResult { stdout: printed }
+  })
+}
+
+// Here a trip's id is followed by its route_id and direction_id, and a sighting has a route.
+fn expect_report_on_routes(timed: [Str], watched: [Str], seen: [Str], printed: Str) {
+  trip_rows = timed.map(trip => "w,{trip.cut(' ').0}").join("\n")
+  with_timetable_and_watches(timed, watched, () => {
+    write_file("feed/trips.txt", "service_id,trip_id,route_id,direction_id\n{trip_rows}")
+    write_file("sightings.csv", "date,stop,time,fleet,route\n{seen.join("\n")}")
+    expect run_command(inputs) == CommandResult { stdout: printed }
+  })
+}
+
+fn with_timetable_and_watches(timed: [Str], watched: [Str], scene: fn()) {
   var stop_times = "trip_id,departure_time,stop_id,stop_sequence"
   for trip in timed {
     words = trip.words().list()
-    trip_rows.add("\nr7,w,{words[0]}")
     for at, call in words[1..] {
-      stop_times.add("\n{words[0]},{call[1..]}:00,{call[..1]},{at + 1}")
+      stop_times.add("\n{words[0].cut(',').0},{call[1..]}:00,{call[..1]},{at + 1}")
     }
   }
 
   feed: [(Str, Str)] = [
-    ("stops.txt", "stop_id,stop_name\nA,Station\nB,Market\nC,Hospital\nD,Moor Top"),
+    ("stops.txt", "stop_id,stop_name\nA,Station\nB,Market\nC,Hospital\nD,Moor Top\nE,Quarry"),
     ("routes.txt", "route_id,route_short_name,route_type\nr7,7,3"),
     (
       "calendar.txt",
@@ -197,14 +214,12 @@ fn expect_report(timed: [Str], watched: [Str], seen: [Str], printed: Str) {
         w,1,1,1,1,1,0,0,20270101,20271231
         """,
     ),
-    ("trips.txt", trip_rows),
     ("stop_times.txt", stop_times),
   ]
 
   with_files(feed.map(((name, text)) => ("feed/{name}", copy text.bytes)), () => {
     write_file("watches.csv", "date,stop,from,until\n{watched.join("\n")}")
-    write_file("sightings.csv", "date,stop,time,fleet\n{seen.join("\n")}")
-    expect run_command(inputs) == CommandResult { stdout: printed }
+    scene()
   })
 }
 
@@ -219,8 +234,8 @@ test "a turned bus isn't cleared by its trip on the next day" with scenarios {
     seen: ["2027-01-04,B,08:10,401", "2027-01-05,C,08:20,401"],
     printed: """
       TRIPS BY ROUTE
-      Route  Trips  On time  Early  Late  Turned back  Missing  Unconfirmed  Unwatched  Also bunched
-      7          2        1      0     0            1        0            0          0             0
+      Route  Trips  On time  Early  Late  Turned back  Started short  Missing  Unconfirmed  Unwatched  Also bunched
+      7          2        1      0     0            1              0        0            0          0             0
 
       AVERAGE WAIT, IN MINUTES
       Route   Hour  Promised  Experienced    Extra  Minutes counted
@@ -245,8 +260,8 @@ test "a turned bus isn't cleared by its later trip on the same day" with scenari
     seen: ["2027-01-04,B,08:10,401", "2027-01-04,C,09:50,401"],
     printed: """
       TRIPS BY ROUTE
-      Route  Trips  On time  Early  Late  Turned back  Missing  Unconfirmed  Unwatched  Also bunched
-      7          2        1      0     0            1        0            0          0             0
+      Route  Trips  On time  Early  Late  Turned back  Started short  Missing  Unconfirmed  Unwatched  Also bunched
+      7          2        1      0     0            1              0        0            0          0             0
 
       AVERAGE WAIT, IN MINUTES
       Route   Hour  Promised  Experienced  Extra  Minutes counted
@@ -267,8 +282,8 @@ test "a turned bus isn't cleared by a sighting on the next day that fills no tri
     seen: ["2027-01-04,B,08:10,401", "2027-01-05,C,14:20,401"],
     printed: """
       TRIPS BY ROUTE
-      Route  Trips  On time  Early  Late  Turned back  Missing  Unconfirmed  Unwatched  Also bunched
-      7          1        0      0     0            1        0            0          0             0
+      Route  Trips  On time  Early  Late  Turned back  Started short  Missing  Unconfirmed  Unwatched  Also bunched
+      7          1        0      0     0            1              0        0            0          0             0
 
       AVERAGE WAIT, IN MINUTES
       Route   Hour  Promised  Experienced    Extra  Minutes counted
@@ -295,8 +310,8 @@ test "a bus that's on no other trip, exactly two hours after it was due, was hel
     seen: ["2027-01-04,B,08:16,401", "2027-01-04,C,09:50,402", "2027-01-04,C,10:20,401"],
     printed: """
       TRIPS BY ROUTE
-      Route  Trips  On time  Early  Late  Turned back  Missing  Unconfirmed  Unwatched  Also bunched
-      7          2        1      0     1            0        0            0          0             0
+      Route  Trips  On time  Early  Late  Turned back  Started short  Missing  Unconfirmed  Unwatched  Also bunched
+      7          2        1      0     1            0              0        0            0          0             0
 
       AVERAGE WAIT, IN MINUTES
       Route   Hour  Promised  Experienced  Extra  Minutes counted
@@ -321,8 +336,8 @@ test "a bus that's seen a minute past the two hours turned back" with scenarios 
     seen: ["2027-01-04,B,08:16,401", "2027-01-04,C,09:50,402", "2027-01-04,C,10:21,401"],
     printed: """
       TRIPS BY ROUTE
-      Route  Trips  On time  Early  Late  Turned back  Missing  Unconfirmed  Unwatched  Also bunched
-      7          2        1      0     0            1        0            0          0             0
+      Route  Trips  On time  Early  Late  Turned back  Started short  Missing  Unconfirmed  Unwatched  Also bunched
+      7          2        1      0     0            1              0        0            0          0             0
 
       AVERAGE WAIT, IN MINUTES
       Route   Hour  Promised  Experienced  Extra  Minutes counted
@@ -348,8 +363,8 @@ test "an unidentified bus in the window spares a bus that's next seen on another
     seen: ["2027-01-04,B,08:10,401", "2027-01-04,C,08:22,?", "2027-01-05,C,08:20,401"],
     printed: """
       TRIPS BY ROUTE
-      Route  Trips  On time  Early  Late  Turned back  Missing  Unconfirmed  Unwatched  Also bunched
-      7          2        2      0     0            0        0            0          0             0
+      Route  Trips  On time  Early  Late  Turned back  Started short  Missing  Unconfirmed  Unwatched  Also bunched
+      7          2        2      0     0            0              0        0            0          0             0
 
       AVERAGE WAIT, IN MINUTES
       Route   Hour  Promised  Experienced  Extra  Minutes counted
@@ -365,8 +380,8 @@ test "a watch that's too short spares a bus that's next seen on another trip" wi
     seen: ["2027-01-04,B,08:10,401", "2027-01-05,C,08:20,401"],
     printed: """
       TRIPS BY ROUTE
-      Route  Trips  On time  Early  Late  Turned back  Missing  Unconfirmed  Unwatched  Also bunched
-      7          2        2      0     0            0        0            0          0             0
+      Route  Trips  On time  Early  Late  Turned back  Started short  Missing  Unconfirmed  Unwatched  Also bunched
+      7          2        2      0     0            0              0        0            0          0             0
 
       AVERAGE WAIT, IN MINUTES
       Route   Hour  Promised  Experienced    Extra  Minutes counted
@@ -388,8 +403,8 @@ test "a misread number doesn't fill a canceled trip, or turn its own bus back" w
     seen: ["2027-01-04,A,08:10,401", "2027-01-04,B,08:20,401", "2027-01-04,C,08:30,407"],
     printed: """
       TRIPS BY ROUTE
-      Route  Trips  On time  Early  Late  Turned back  Missing  Unconfirmed  Unwatched  Also bunched
-      7          2        1      0     0            0        0            1          0             0
+      Route  Trips  On time  Early  Late  Turned back  Started short  Missing  Unconfirmed  Unwatched  Also bunched
+      7          2        1      0     0            0              0        0            1          0             0
 
       AVERAGE WAIT, IN MINUTES
       Route   Hour  Promised  Experienced  Extra  Minutes counted
@@ -415,8 +430,8 @@ test "a number is doubted 5 minutes from when another bus should have passed" wi
     seen: ["2027-01-04,A,08:18,407", "2027-01-04,B,08:33,401", "2027-01-04,C,08:44,401"],
     printed: """
       TRIPS BY ROUTE
-      Route  Trips  On time  Early  Late  Turned back  Missing  Unconfirmed  Unwatched  Also bunched
-      7          2        1      0     0            0        0            1          0             0
+      Route  Trips  On time  Early  Late  Turned back  Started short  Missing  Unconfirmed  Unwatched  Also bunched
+      7          2        1      0     0            0              0        0            1          0             0
 
       AVERAGE WAIT, IN MINUTES
       Route   Hour  Promised  Experienced    Extra  Minutes counted
@@ -443,8 +458,8 @@ test "a number is believed 6 minutes from when another bus should have passed" w
     seen: ["2027-01-04,A,08:17,407", "2027-01-04,B,08:33,401", "2027-01-04,C,08:44,401"],
     printed: """
       TRIPS BY ROUTE
-      Route  Trips  On time  Early  Late  Turned back  Missing  Unconfirmed  Unwatched  Also bunched
-      7          2        1      0     0            1        0            0          0             0
+      Route  Trips  On time  Early  Late  Turned back  Started short  Missing  Unconfirmed  Unwatched  Also bunched
+      7          2        0      0     0            1              1        0            0          0             0
 
       AVERAGE WAIT, IN MINUTES
       Route   Hour  Promised  Experienced    Extra  Minutes counted
@@ -453,8 +468,9 @@ test "a number is believed 6 minutes from when another bus should have passed" w
       >= means that riders were still waiting when a watch ended.
 
       TRIPS THAT WENT WRONG
-      Starts            Route  Trip   Bus  Verdict      Details
-      2027-01-04 08:00  7      first  407  turned back  last seen at Station (A) at 08:17, never reached Market (B)
+      Starts            Route  Trip    Bus  Verdict        Details
+      2027-01-04 08:00  7      first   407  turned back    last seen at Station (A) at 08:17, never reached Market (B)
+      2027-01-04 08:20  7      second  401  started short  first seen at Market (B) at 08:33, never came to Station (A)
 
       """,
   )
@@ -470,8 +486,8 @@ test "a waiting bus that's noted twice doesn't fill a canceled trip" with scenar
     ],
     printed: """
       TRIPS BY ROUTE
-      Route  Trips  On time  Early  Late  Turned back  Missing  Unconfirmed  Unwatched  Also bunched
-      7          2        1      0     0            0        0            1          0             0
+      Route  Trips  On time  Early  Late  Turned back  Started short  Missing  Unconfirmed  Unwatched  Also bunched
+      7          2        1      0     0            0              0        0            1          0             0
 
       AVERAGE WAIT, IN MINUTES
       Route   Hour  Promised  Experienced  Extra  Minutes counted
@@ -500,8 +516,8 @@ test "a bus that's noted twice at its first stop, 10 minutes apart, clashes" wit
     ],
     printed: """
       TRIPS BY ROUTE
-      Route  Trips  On time  Early  Late  Turned back  Missing  Unconfirmed  Unwatched  Also bunched
-      7          2        1      0     0            0        0            1          0             0
+      Route  Trips  On time  Early  Late  Turned back  Started short  Missing  Unconfirmed  Unwatched  Also bunched
+      7          2        1      0     0            0              0        0            1          0             0
 
       AVERAGE WAIT, IN MINUTES
       Route   Hour  Promised  Experienced  Extra  Minutes counted
@@ -527,8 +543,8 @@ test "a bus that's back at a stop after a short spur doesn't clash" with scenari
     seen: ["2027-01-04,B,08:10,401", "2027-01-04,B,08:16,401"],
     printed: """
       TRIPS BY ROUTE
-      Route  Trips  On time  Early  Late  Turned back  Missing  Unconfirmed  Unwatched  Also bunched
-      7          1        1      0     0            0        0            0          0             0
+      Route  Trips  On time  Early  Late  Turned back  Started short  Missing  Unconfirmed  Unwatched  Also bunched
+      7          1        1      0     0            0              0        0            0          0             0
 
       AVERAGE WAIT, IN MINUTES
       Route   Hour  Promised  Experienced  Extra  Minutes counted
@@ -553,8 +569,8 @@ test "buses that pass each other aren't bunched, in a feed with no direction_id"
     ],
     printed: """
       TRIPS BY ROUTE
-      Route  Trips  On time  Early  Late  Turned back  Missing  Unconfirmed  Unwatched  Also bunched
-      7          4        3      0     1            0        0            0          0             0
+      Route  Trips  On time  Early  Late  Turned back  Started short  Missing  Unconfirmed  Unwatched  Also bunched
+      7          4        3      0     1            0              0        0            0          0             0
 
       AVERAGE WAIT, IN MINUTES
       Route   Hour  Promised  Experienced  Extra  Minutes counted
@@ -583,8 +599,8 @@ test "a short trip with no direction_id is bunched with a long one that goes its
     ],
     printed: """
       TRIPS BY ROUTE
-      Route  Trips  On time  Early  Late  Turned back  Missing  Unconfirmed  Unwatched  Also bunched
-      7          3        2      0     1            0        0            0          0             2
+      Route  Trips  On time  Early  Late  Turned back  Started short  Missing  Unconfirmed  Unwatched  Also bunched
+      7          3        2      0     1            0              0        0            0          0             2
 
       AVERAGE WAIT, IN MINUTES
       Route   Hour  Promised  Experienced  Extra  Minutes counted
@@ -595,6 +611,25 @@ test "a short trip with no direction_id is bunched with a long one that goes its
       Starts            Route  Trip   Bus  Verdict  Details
       2027-01-04 08:00  7      short  401  late     9 min late at Market (B); bunched with 402 at Market (B) at 08:19
       2027-01-04 08:10  7      long   402  on time  bunched with 401 at Market (B) at 08:20
+
+      """,
+  )
+}
+
+test "a bus that's first seen on its second visit to a stop didn't start short there"
+    with scenarios {
+  expect_report_on_routes(
+    timed: ["spur,r7,0 A08:00 B08:10 C08:20 B08:30 D08:40"],
+    watched: ["2027-01-04,B,08:00,09:10"],
+    seen: ["2027-01-04,B,08:30,401,7"],
+    printed: """
+      TRIPS BY ROUTE
+      Route  Trips  On time  Early  Late  Turned back  Started short  Missing  Unconfirmed  Unwatched  Also bunched
+      7          1        1      0     0            0              0        0            0          0             0
+
+      AVERAGE WAIT, IN MINUTES
+      Route   Hour  Promised  Experienced  Extra  Minutes counted
+      7      08:00       8.3         15.0    6.7               30
 
       """,
   )

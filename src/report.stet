@@ -10,14 +10,15 @@ import ./trips
 import ./verdicts { Verdict }
 import ./waits { RouteHour }
 
-table Outcome | heading: Str {
-  on_time     | "On time"
-  early       | "Early"
-  late        | "Late"
-  turned_back | "Turned back"
-  missing     | "Missing"
-  unconfirmed | "Unconfirmed"
-  unwatched   | "Unwatched"
+table Outcome   | heading: Str {
+  on_time       | "On time"
+  early         | "Early"
+  late          | "Late"
+  turned_back   | "Turned back"
+  started_short | "Started short"
+  missing       | "Missing"
+  unconfirmed   | "Unconfirmed"
+  unwatched     | "Unwatched"
 }
 
 table outcome(verdict: Verdict) -> Outcome {
@@ -25,6 +26,7 @@ table outcome(verdict: Verdict) -> Outcome {
   :early          => :early
   :late           => :late
   :turned_back(_) => :turned_back
+  :started_short  => :started_short
   :missing(_)     => :missing
   :unconfirmed(_) => :unconfirmed
   :unwatched      => :unwatched
@@ -127,16 +129,31 @@ fn problems(found: Findings, stops: Stops) -> Text {
 }
 
 fn details(found: Findings, index: Size, stops: Stops) -> Text {
-  why = reason(found.trips[index], found.evidence.allowance, stops)
-  bunch = found.bunches[index] else return why
+  parts: List<Text> = [
+    short_start_text(found, index, stops),
+    reason(found.trips[index], found.evidence.allowance, stops),
+    bunch_text(found, index, stops),
+  ]
+  parts.filter(part => not part.is_empty()).join("; ")
+}
+
+fn short_start_text(found: Findings, index: Size, stops: Stops) -> Text {
+  missed = found.trips[index].short_start else return ""
+  first = found.trips[index].passes[0]
+  joined = place(first.stop, first.time, stops)
+  "first seen at {joined}, never came to {stops.all[missed.stop].name}"
+}
+
+fn bunch_text(found: Findings, index: Size, stops: Stops) -> Text {
+  bunch = found.bunches[index] else return ""
   other = found.trips[bunch.other].fleet else panic("only a bus that was seen is bunched")
-  together = "bunched with {other} at {place(bunch.stop, bunch.time, stops)}"
-  if why.is_empty() { together } else { "{why}; {together}" }
+  "bunched with {other} at {place(bunch.stop, bunch.time, stops)}"
 }
 
 fn reason(finding: Finding, allowance: trips.Allowance, stops: Stops) -> Text {
   match finding.verdict {
     :on_time => ""
+    :started_short => ""  // It's worded separately, since a bus that turned can start short too.
     :early => {
       punctuality(finding.passes.min_by(pass => pass.delay) else panic("it was seen"), stops)
     }

@@ -11,7 +11,7 @@ import ./trips { Call, Line, Trip }
 import ./verdicts { Verdict }
 import ./waits
 
-// `came` is none if the trip was canceled, or the bus turned before it got there.
+// `came` is none if the trip was canceled, or the bus joined it farther on or turned before.
 data Visit { stop: StopId, due: Int, came: Int?, is_legible: Bool }
 
 // Each trip has its own bus, whose fleet number is the trip's position.
@@ -24,11 +24,12 @@ data Service { workings: List<Working>, shifts: List<Shift> }
 // more between stops.
 fn working(line: Line, route_stops: [StopId], starts: Int, edit rng: Rng) -> Working {
   reached = if rng.chance(0.6) { route_stops.size } else { rng.below(route_stops.size) }
+  joined = if rng.chance(0.8) { 0 } else { rng.below(route_stops.size) }
   var delay = if rng.chance(0.5) { rng.below(51) - 5 } else { rng.below(6) - 2 }
   var visits = List<Visit>()
   for index, stop in route_stops {
     due = starts + 10 * index
-    came: Int? = if index < reached { due + delay } else { none }
+    came: Int? = if joined <= index < reached { due + delay } else { none }
     visits.push(Visit { stop, due, came, is_legible: rng.chance(0.9) })
     if rng.chance(0.4) { delay += rng.below(16) }
   }
@@ -133,16 +134,39 @@ fn Service.noted_any(self, visits: [Visit], least: Int, most: Int) -> Bool {
   visits.any(visit => @noted_delay(visit) is some(delay) and least <= delay <= most)
 }
 
-type Outcome = on_time | early | late | turned_back | missing | unconfirmed | unwatched | left_out
+type Outcome =
+  | on_time
+  | early
+  | late
+  | turned_back
+  | started_short
+  | missing
+  | unconfirmed
+  | unwatched
+  | left_out
 
 table outcome(verdict: Verdict) -> Outcome {
   :on_time        => :on_time
   :early          => :early
   :late           => :late
   :turned_back(_) => :turned_back
+  :started_short  => :started_short
   :missing(_)     => :missing
   :unconfirmed(_) => :unconfirmed
   :unwatched      => :unwatched
+}
+
+// The bus was first identified where it was due at `first_due`.
+fn Service.shows_short_start(self, visits: [Visit], first_due: Int, first_delay: Int) -> Bool {
+  var was_awaited = false
+  for visit in visits.filter(each => each.due < first_due) {
+    least = min(first_delay, 0) - 5
+    most = min(max(first_delay, 0) + 30, first_due + first_delay - visit.due)
+    if @noted_any([visit], least - 2, most + 2) { return false }
+    if @watched_any([visit], least, most) { was_awaited = true }
+  }
+
+  was_awaited
 }
 
 // What README.md says of a trip, when no other trip's bus can be taken for its own.
@@ -166,6 +190,7 @@ fn Service.fair_outcome(self, visits: [Visit]) -> Outcome {
   }
 
   if was_awaited and not was_noted { return :turned_back }
+  if @shows_short_start(visits, identified[0].due, delays[0]) { return :started_short }
   if delays.any(delay => delay > 5) { return :late }
   if delays.any(delay => delay < -1) { :early } else { :on_time }
 }
@@ -188,7 +213,7 @@ test "on a sparse service, each trip gets the verdict that its own bus and the w
 
 // Buses here are up to seven headways behind, so the notes can't show which trip each was on.
 test "on a frequent service, no bus is blamed for a turn that it didn't make, or overlooked" {
-  var rng = random.new(2), turned = 0, missing = 0, swapped = 0
+  var rng = random.new(2), turned = 0, short = 0, missing = 0, swapped = 0
   for _ in 0..200 {
     service = one_line(20, headway: 10, edit rng)
     found = service.findings().trips
@@ -206,6 +231,15 @@ test "on a frequent service, no bus is blamed for a turn that it didn't make, or
         turned += 1
         expect turn is :never_reached(call) and each.visits[call.stop].came is none
       }
+
+      // A bus can have come only if it's taken for a later trip, and passed before that one's
+      // window.
+      if finding.short_start is some(call) {
+        short += 1
+        came = each.visits[call.stop].came else continue
+        opens = call.due + min(finding.passes[0].delay, 0) - 5 * minute
+        expect finding.position > number and came * minute < opens
+      }
     }
 
     // Every bus that really passed in a missing trip's window, seen or not, fills another trip.
@@ -220,7 +254,7 @@ test "on a frequent service, no bus is blamed for a turn that it didn't make, or
     }
   }
 
-  expect turned >= 50 and missing >= 50 and swapped >= 500
+  expect turned >= 50 and short >= 50 and missing >= 50 and swapped >= 500
 }
 
 test "no bus is left over while a trip whose window it was in is empty" {

@@ -17,6 +17,7 @@ pub type Verdict =
   | early
   | late
   | turned_back(Turn)
+  | started_short
   | missing(Call)          // The call is one whose whole window was watched.
   | unconfirmed(Sighting)  // It would be missing, but this bus could have been it.
   | unwatched
@@ -187,11 +188,27 @@ spec fn came_back(trip: Trip, last: Pass, sequel: Sequel?) -> Bool {
     and is_too_soon(next.sighting.time, into_trip, trip, last)
 }
 
+// If the bus joined its trip partway, returns the last earlier call that was watched throughout.
+pub fn short_start(trip: Trip, first: Pass, evidence: Evidence) -> Call? {
+  earlier = trip.calls[..first.call].filter(call => call.stop != first.stop)
+  watched = try earlier.last_where(call => {
+    evidence.coverage[call.stop].covers(expected_before(call, first, evidence.allowance))
+  })
+
+  for call in earlier {
+    window = expected_before(call, first, evidence.allowance)
+    if not evidence.strays_in(window, call, trip).is_empty() { return none }
+  }
+
+  watched
+}
+
 // Judges a trip that's filled by a journey of the bus `fleet`.
 pub fn of_seen(
   trip: Trip,
   fleet: Str,
   passes: [Pass],
+  has_short_start: Bool,
   sequel: Sequel?,
   evidence: Evidence,
   late_after: Minutes,
@@ -199,7 +216,7 @@ pub fn of_seen(
   spec last = passes[passes.size - 1]
   spec ahead = calls_after(last, trip)
 
-  claim result is :on_time | :early | :late | :turned_back(_)
+  claim result is :on_time | :early | :late | :turned_back(_) | :started_short
 
   // A bus is called turned back only on evidence, which the verdict names.
   claim if result is :turned_back(:never_reached(call)) {
@@ -225,10 +242,13 @@ pub fn of_seen(
     result is :turned_back(_)
   }
 
+  // Only a turn outranks a short start.
+  claim (result is :started_short) == (has_short_start and result is not :turned_back(_))
+
   // Any other bus is judged by its worst stop, and lateness comes first.
   spec was_late = any pass in passes { pass.delay > 60 * late_after }
   spec was_early = any pass in passes { pass.delay < -60 }
-  claim if result is not :turned_back(_) {
+  claim if result is not :turned_back(_) and not has_short_start {
     (result is :late) == was_late and (result is :early) == (was_early and not was_late)
   }
 
@@ -236,6 +256,7 @@ pub fn of_seen(
     return :turned_back(how)
   }
 
+  if has_short_start { return :started_short }
   if passes.any(pass => pass.delay > late_after * clock.minute) { return :late }
   if passes.any(pass => pass.delay < -early_after) { return :early }
   :on_time
@@ -249,12 +270,12 @@ fn turn(trip: Trip, fleet: Str, last: Pass, sequel: Sequel?, evidence: Evidence)
   // A stray farther along may be this bus with its number misread. A window can last longer than a
   // holdup, so a stray with this bus's own number has to be in time too.
   for call in ahead {
-    strays = evidence.strays_in(expected(call, last, evidence.allowance), call, trip)
+    strays = evidence.strays_in(expected_after(call, last, evidence.allowance), call, trip)
     if strays.any(stray => stray.fleet != fleet or is_in_time_for(stray, call)) { return none }
   }
 
   for call in ahead {
-    window = expected(call, last, evidence.allowance)
+    window = expected_after(call, last, evidence.allowance)
     if evidence.coverage[call.stop].covers(window) { return :never_reached(call) }
   }
 
@@ -283,10 +304,22 @@ fn is_in_time_for(sighting: Sighting, call: Call) -> Bool {
   sighting.time <= call.due + longest_holdup
 }
 
-// When a bus could reach a later call, whether it keeps its delay or makes it up.
-fn expected(call: Call, last: Pass, allowance: Allowance) -> Span {
+// When a bus could have made an earlier call.
+fn expected_before(call: Call, first: Pass, allowance: Allowance) -> Span {
+  window = stretched_window(call, first.delay, allowance)
+  Span { ..window, until: min(window.until, first.time) }
+}
+
+// When a bus could reach a later call.
+fn expected_after(call: Call, last: Pass, allowance: Allowance) -> Span {
+  window = stretched_window(call, last.delay, allowance)
+  Span { ..window, from: max(window.from, last.time) }
+}
+
+// A bus may have all of the delay that it had at another stop, or none of it.
+fn stretched_window(call: Call, delay: Seconds, allowance: Allowance) -> Span {
   Span {
-    from: max(allowance.window(call.due + min(last.delay, 0)).from, last.time),
-    until: allowance.window(call.due + max(last.delay, 0)).until,
+    from: allowance.window(call.due + min(delay, 0)).from,
+    until: allowance.window(call.due + max(delay, 0)).until,
   }
 }

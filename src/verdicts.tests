@@ -20,7 +20,9 @@ fn seen(at: Str, shifts: Str = "", strays: [Sighting] = [], sequel: Sequel? = no
     Pass { call: stop, stop, time, delay: time - scheduled().calls[stop].due }
   })
 
-  of_seen(scheduled(), "1", passes, sequel, evidence_of(shifts, strays), late_after: 5)
+  evidence = evidence_of(shifts, strays)
+  has_short_start = short_start(scheduled(), passes[0], evidence) is not none
+  of_seen(scheduled(), "1", passes, has_short_start, sequel, evidence, late_after: 5)
 }
 
 fn next_seen(at: Str, running: Running = :no_trip) -> Sequel {
@@ -71,4 +73,38 @@ test "a bus turned back if it's seen returning too soon to have finished" {
     is :turned_back(:came_back(_))
   expect seen("B120", sequel: next_seen("E138", :same_route(20 * 60))) == :on_time
   expect seen("B120", sequel: next_seen("E125")) == :on_time
+}
+
+test "a bus started short if an earlier stop was watched for its whole window" {
+  expect seen("C140", each("A95 A130", "A95 A110 A110 A130")) == :started_short
+  expect seen("C140", each("", "A96 A130", "A95 A129", "A95 A110 A111 A130")) == :on_time
+}
+
+test "an earlier stop's window is stretched, but closes by the first sighting" {
+  expect seen("C150", "A95 A139") == :late and seen("C150", "A95 A140") == :started_short
+  expect seen("C137", "A93 A130") == :early and seen("C137", "A92 A130") == :started_short
+  expect seen("C150", "A96 A140") == :late and seen("C137", "A92 A129") == :early
+  expect seen("C150", "B115 B149") == :late and seen("C150", "B115 B150") == :started_short
+}
+
+test "a short start names the last earlier call that was watched throughout" {
+  first = Pass { call: 2, stop: 2, time: 140 * clock.minute, delay: 0 }
+  expect short_start(scheduled(), first, evidence_of("A0 A999 B0 B140", []))?.stop == 1
+  expect short_start(scheduled(), first, evidence_of("A0 A999 B0 B139", []))?.stop == 0
+}
+
+test "a stray at any earlier stop spares a short start, even where the watch was too short" {
+  expect seen("C140", "B0 B999", bus(each(none, "8"), each("A93", "A132", "B113", "B142")))
+    == :on_time
+  expect seen("C140", "B0 B999", bus(none, each("A92", "A133", "B112", "B143", "C139")))
+    == :started_short
+  expect seen("C140", "B0 B999", bus(none, "B120", route: "7")) == :on_time
+  expect seen("C140", "B0 B999", bus(none, "B120", route: "9")) == :started_short
+}
+
+test "a turn outranks a short start, and each is spared by itself" {
+  shifts = "A0 A999 C0 C999"
+  expect seen("B120", shifts) is :turned_back(_)
+  expect seen("B120", shifts, bus(none, "A100")) is :turned_back(_)
+  expect seen("B120", shifts, bus(none, "C140")) == :started_short
 }
