@@ -59,7 +59,7 @@ Otherwise the usual rules judge the trip: the bus isn't blamed for missing a sto
 
 The rule can be wrong either way. A bus that was held up for over two hours, or until it fits another trip that's empty, can be called turned back. One that turned, and then passed within the two hours on no trip, is spared.
 
-A trip's *earlier calls* are those before its first sighting, at other stops than that one. Each one's window is stretched by how early or late the bus was at that sighting, but closes no later than that sighting. The trip started short if one of them was watched throughout its window, and the details name the last such call. It's spared if a bus that isn't accounted for, and could be on its route, passed any earlier call in its window or within 2 minutes of it.
+A trip's *earlier calls* are those before its first sighting, at other stops than that one. Each one's window is stretched by how early or late the bus was at that sighting, but closes no later than that sighting. The trip started short if one of them was watched throughout its window, and the details name the last such call. It's spared if a bus that isn't accounted for, and could be on its route, passed any earlier call in its window or within 2 minutes of it. The details add "after turning back" if the bus's previous journey fills a trip of the same route that's called turned back, and was last seen at most two hours before.
 
 An overlooked bus can look like a short start: if the volunteer at a trip's first watched stop misses it, the notes are just the same. So can a bus whose sighting there is given to another trip, as when a misread number is believed. And so can one that passed unread or unwatched, and then lost so much time that it's taken for a later trip.
 

@@ -3,6 +3,7 @@ part proofs/findings
 
 import ./bunching { Bunch }
 import ./changeovers
+import ./clock { Time }
 import ./journeys { Journey }
 import ./misreads
 import ./pairing { Pairing, Pass, Run }
@@ -12,6 +13,9 @@ import ./survey { Sighting, Survey }
 import ./tracks { Clash }
 import ./trips { Allowance, Call, Minutes, Trip }
 import ./verdicts { Evidence, Running, Sequel, Verdict, was_watched }
+
+// A short start is put down to a turn only if the bus was out of sight for no longer than this.
+const longest_gap_after_turn = 2 * clock.hour
 
 pub data Standards {
   allowance: Allowance = Allowance {},
@@ -31,7 +35,8 @@ pub data Finding {
 
 pub data Findings {
   trips: List<Finding>,
-  bunches: List<Bunch?>,  // one for each of `trips`
+  bunches: List<Bunch?>,      // one for each of `trips`
+  turns_before: List<Time?>,  // for each too, the start of a trip that its bus had just turned on
   unpaired: List<Journey>,
   clashes: List<Clash>,
   doubted: Set<Sighting>,  // as they were written, with the numbers that may be misread
@@ -177,7 +182,9 @@ pub fn of(
 
   buses = found.map(finding => bunching.Bus { line: finding.trip.line, passes: finding.passes })
   bunches = bunching.find(buses, standards.bunched_within)
-  Findings { trips: found, bunches, unpaired, clashes: tracked.clashes, doubted, evidence }
+  turns_before = find_turns_before(found, observed, paired)
+  clashes = tracked.clashes
+  Findings { trips: found, bunches, turns_before, unpaired, clashes, doubted, evidence }
 }
 
 data Traced { tracked: tracks.Tracked, observed: List<Journey>, paired: Pairing }
@@ -347,4 +354,22 @@ fn sequel_of(
   run = paired.runs[index] else panic("a trip that has a journey has a run")
   into_trip = next_trip.calls[run.passes[0].call].due - next_trip.starts
   Sequel { sighting, running: :same_route(into_trip) }
+}
+
+// This needs every verdict, since a bus's previous trip may start later in the timetable.
+fn find_turns_before(found: [Finding], observed: [Journey], paired: Pairing) -> List<Time?> {
+  found.map(finding => {
+    journey = try paired.runs[finding.position]?.journey
+    if observed.get(journey - 1)?.fleet != finding.fleet { return none }
+    position = try paired.trip_of[journey - 1]
+    previous = found[found.partition_point(each => each.position < position)]
+    if follows_turn(finding, previous) { previous.trip.starts } else { none }
+  })
+}
+
+fn follows_turn(finding: Finding, previous: Finding) -> Bool {
+  last_seen = previous.passes[previous.passes.size - 1].time
+  previous.verdict is :turned_back(_)
+    and previous.trip.line.route == finding.trip.line.route
+    and finding.passes[0].time - last_seen <= longest_gap_after_turn
 }

@@ -126,6 +126,30 @@ test "a slow bus that's taken for the next trip isn't spared by a note before th
     is [:unconfirmed(_), :started_short]
 }
 
+// Each is the minute when the turned trip starts. B and C are watched throughout.
+fn turns_before(scheduled: [Trip], sightings: List<Sighting>) -> List<Int?> {
+  found = findings_of(Survey { coverage: watching("B0 B999 C0 C999"), sightings }, scheduled)
+  found.turns_before.map(turn => turn.map(starts => starts / clock.minute))
+}
+
+test "a short start follows a turn by the same bus, on the same route, on its last journey" {
+  (out, back) = (trip("A5 B15 C25"), trip("C70 E80", direction: "back"))
+  expect turns_before([out, back], bus("1", "B15 E80")) == [none, 5]
+  expect turns_before([back, out], bus("1", "B15 E80")) == [5, none]
+  expect turns_before([out, back], bus("1", "B15 F40 G40 E80")) == [none, 5]  // F and G clash.
+  expect turns_before([out, back], bus("1", each("B15 C25 E80", "B15 G40 E80"))) == [none, none]
+  expect turns_before([out, back], bus("1", "B15") + bus("2", "E80")) == [none, none]
+  expect turns_before([out, trip("C70 E80", route: "9")], bus("1", "B15 E80")) == [none, none]
+}
+
+test "the two hours after a turn run to the second, from the last sighting to the first" {
+  scheduled = [trip("A5 B15 C25"), trip("C125 E135 F145", direction: "back")]
+  var sightings = bus("1", "A5 B15 E135 F145")
+  expect turns_before(scheduled, sightings) == [none, 5]
+  sightings[2].time += 1
+  expect turns_before(scheduled, sightings) == [none, none]
+}
+
 type Fate = runs | crawls | turns | canceled
 
 // Buses are due every ten minutes, and each sets out up to three minutes late. One that crawls

@@ -634,3 +634,74 @@ test "a bus that's first seen on its second visit to a stop didn't start short t
       """,
   )
 }
+
+test "a bus that turns back starts its return trip short" with scenarios {
+  expect_report_on_routes(
+    timed: [
+      "out1,r7,0 A08:00 B08:10 C08:20 D08:30",
+      "out2,r7,0 A08:20 B08:30 C08:40 D08:50",
+      "back1,r7,1 D08:35 C08:45 B08:55 A09:05",
+    ],
+    watched: ["2027-01-04,B,08:00,09:30", "2027-01-04,C,08:00,09:30"],
+    seen: [
+      "2027-01-04,B,08:10,401,7", "2027-01-04,B,08:30,402,7", "2027-01-04,C,08:40,402,7",
+      "2027-01-04,B,08:55,401,7",
+    ],
+    printed: """
+      TRIPS BY ROUTE
+      Route  Trips  On time  Early  Late  Turned back  Started short  Missing  Unconfirmed  Unwatched  Also bunched
+      7          3        1      0     0            1              1        0            0          0             0
+
+      AVERAGE WAIT, IN MINUTES
+      Route   Hour  Promised  Experienced    Extra  Minutes counted
+      7      08:00      18.7      >= 32.9  >= 14.2              170
+      >= means that riders were still waiting when a watch ended.
+
+      TRIPS THAT WENT WRONG
+      Starts            Route  Trip   Bus  Verdict        Details
+      2027-01-04 08:00  7      out1   401  turned back    last seen at Market (B) at 08:10, never reached Hospital (C)
+      2027-01-04 08:35  7      back1  401  started short  first seen at Market (B) at 08:55, never came to Hospital (C), after turning back on the 08:00
+
+      """,
+  )
+}
+
+test "a short start follows a turn for exactly two hours" with scenarios {
+  expect_report_on_routes(
+    timed: [
+      "out1,r7,0 A08:00 B08:10 C08:20 D08:30",
+      "out2,r7,0 A08:40 B08:50 C09:00 D09:10",
+      "back1,r7,1 D09:50 C10:00 B10:10 A10:20",
+      "back2,r7,1 D10:30 C10:40 B10:50 A11:00",
+    ],
+    watched: ["2027-01-04,B,08:00,11:30", "2027-01-04,C,08:00,11:30"],
+    seen: [
+      "2027-01-04,B,08:10,401,7", "2027-01-04,B,08:50,402,7", "2027-01-04,B,10:10,401,7",
+      "2027-01-04,B,10:51,402,7",
+    ],
+    printed: """
+      TRIPS BY ROUTE
+      Route  Trips  On time  Early  Late  Turned back  Started short  Missing  Unconfirmed  Unwatched  Also bunched
+      7          4        0      0     0            2              2        0            0          0             0
+
+      AVERAGE WAIT, IN MINUTES
+      Route   Hour  Promised  Experienced    Extra  Minutes counted
+      7      08:00      57.6     >= 123.7  >= 66.1              230
+      7      09:00      35.0      >= 80.0  >= 45.0              120
+      7      10:00      18.3      >= 41.0  >= 22.7               90
+      >= means that riders were still waiting when a watch ended.
+
+      TRIPS THAT WENT WRONG
+      Starts            Route  Trip   Bus  Verdict        Details
+      2027-01-04 08:00  7      out1   401  turned back    last seen at Market (B) at 08:10, never reached Hospital (C)
+      2027-01-04 08:40  7      out2   402  turned back    last seen at Market (B) at 08:50, never reached Hospital (C)
+      2027-01-04 09:50  7      back1  401  started short  first seen at Market (B) at 10:10, never came to Hospital (C), after turning back on the 08:00
+      2027-01-04 10:30  7      back2  402  started short  first seen at Market (B) at 10:51, never came to Hospital (C)
+
+      SIGHTINGS AND WATCHES TO CHECK
+      When              What
+      2027-01-04 08:00  no bus was noted at Hospital (C) from 08:00 to 11:30
+
+      """,
+  )
+}

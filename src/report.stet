@@ -141,7 +141,9 @@ fn short_start_text(found: Findings, index: Size, stops: Stops) -> Text {
   missed = found.trips[index].short_start else return ""
   first = found.trips[index].passes[0]
   joined = place(first.stop, first.time, stops)
-  "first seen at {joined}, never came to {stops.all[missed.stop].name}"
+  shown = "first seen at {joined}, never came to {stops.all[missed.stop].name}"
+  turned_trip_starts = found.turns_before[index] else return shown
+  "{shown}, after turning back on the {clock.time_text(turned_trip_starts)}"
 }
 
 fn bunch_text(found: Findings, index: Size, stops: Stops) -> Text {
