@@ -309,16 +309,21 @@ fn three_lines(edit rng: Rng) -> Service {
   service
 }
 
-// The waits are in half minutes.
+// The sums of the waits are in half minutes, and the longest is in whole ones.
 data Tally {
   riders: Int = 0,
   promised: Int = 0,
   experienced: Int = 0,
+  longest: Int = 0,
   is_lower_bound: Bool = false,
 }
 
 // One rider turns up for each line at each stop, in the middle of each minute that's watched.
-fn Service.tallies(self) -> Map<(Text, Int), Tally> {
+// `row_of` is given a rider's line, stop and hour.
+fn Service.tallies<K: Key + Copy + Owned>(
+  self,
+  row_of: fn(Line, StopId, Int) -> K,
+) -> Map<K, Tally> {
   var by_queue = Map<(Line, StopId), List<Visit>>()
   for each in @workings {
     for visit in each.visits {
@@ -326,17 +331,18 @@ fn Service.tallies(self) -> Map<(Text, Int), Tally> {
     }
   }
 
-  var tallies = Map<(Text, Int), Tally>()
+  var tallies = Map<K, Tally>()
   for (line, stop), visits in by_queue {
     for now in 0..2 * 24 * 60 {
       watch_ends = @next_break(stop, now)
       if watch_ends == now { continue }
       due = visits.map(visit => visit.due).filter(at => now < at <= watch_ends).min() else continue
       came = visits.filter_map(visit => visit.came).filter(at => now < at <= watch_ends).min()
-      edit tally = tallies.get_or_insert((line.route, now / 60 % 24), Tally {})
+      edit tally = tallies.get_or_insert(row_of(line, stop, now / 60 % 24), Tally {})
       tally.riders += 1
       tally.promised += 2 * (due - now) - 1
       tally.experienced += 2 * ((came else watch_ends) - now) - 1
+      tally.longest = max(tally.longest, (came else watch_ends) - now)
       if came is none { tally.is_lower_bound = true }
     }
   }
@@ -349,22 +355,39 @@ fn average(half_minutes: Int, riders: Int) -> Text {
   "{tenths / 10}.{tenths % 10}"
 }
 
+fn expect_same_waits(totals: waits.Totals, tally: Tally) {
+  expect totals.riders == tally.riders * minute
+  expect "{totals.promised()}" == average(tally.promised, tally.riders)
+  expect "{totals.experienced()}" == average(tally.experienced, tally.riders)
+  expect "{totals.longest()}" == "{tally.longest}.0"
+  expect totals.is_lower_bound == tally.is_lower_bound
+}
+
 test "each route and hour has the waits that riders really had while somebody was watching" {
   var rng = random.new(4), exact = 0, cut_short = 0
   for _ in 0..40 {
     service = three_lines(edit rng)
     rows = waits.by_route_and_hour(service.scheduled(), service.findings())
-    tallies = service.tallies()
+    tallies = service.tallies((line, _, hour) => (copy line.route, hour))
     expect rows.map(row => (row.route, row.hour)) == tallies.keys().sorted()
     for row in rows {
       tally = tallies.get((row.route, row.hour)) else panic("the keys were just compared")
-      expect row.totals.riders == tally.riders * minute
-      expect "{row.totals.promised()}" == average(tally.promised, tally.riders)
-      expect "{row.totals.experienced()}" == average(tally.experienced, tally.riders)
-      expect row.totals.is_lower_bound == tally.is_lower_bound
+      expect_same_waits(row.totals, tally)
       if tally.is_lower_bound { cut_short += 1 } else { exact += 1 }
     }
   }
 
   expect exact >= 20 and cut_short >= 20
+}
+
+test "each line and stop has the waits that riders really had while somebody was watching" {
+  var rng = random.new(5)
+  for _ in 0..40 {
+    service = three_lines(edit rng)
+    rows = waits.by_line_and_stop(service.scheduled(), service.findings())
+      .filter(row => row.totals.riders > 0)
+    tallies = service.tallies((line, stop, _) => (copy line, stop))
+    expect rows.map(row => (row.line, row.stop)) == tallies.keys()
+    for index, tally in tallies.values() { expect_same_waits(rows[index].totals, tally) }
+  }
 }

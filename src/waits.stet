@@ -1,6 +1,6 @@
 // Compares promised and experienced waits, for riders who turn up at an even rate while a stop is
 // watched. Both figures are for the same riders: those whose bus was due before the watch ended.
-import ./clock { Span, Time }
+import ./clock { Seconds, Span, Time }
 import ./coverage { Coverage, is_watched_throughout }
 import ./findings { Findings }
 import ./stops { StopId }
@@ -77,11 +77,12 @@ fn riders_at(coverage: Coverage, due: [Time], seen: [Time]) -> List<Riders> {
   groups
 }
 
-// The waits of one rider a second. They're doubled, which keeps them whole.
+// The waits of one rider a second. The sums are doubled, which keeps them whole.
 pub type Totals {
   pub readonly riders: Int = 0,
   doubled_promised: Int = 0,
   doubled_experienced: Int = 0,
+  longest_experienced: Seconds = 0,
   pub readonly is_lower_bound: Bool = false,
 }
 
@@ -90,21 +91,24 @@ fn Totals.add(edit self, riders: Riders) {
   @riders += until - from
   @doubled_promised += (until - from) * (2 * riders.promised - from - until)
   @doubled_experienced += (until - from) * (2 * riders.waited_until - from - until)
+  @longest_experienced = max(@longest_experienced, riders.waited_until - from)
   if riders.is_cut_short { @is_lower_bound = true }
 }
 
-pub type MeanMinutes = Decimal(1)
+pub type WaitMinutes = Decimal(1)
 
-pub fn Totals.promised(self) -> MeanMinutes { @mean(@doubled_promised) }
-pub fn Totals.experienced(self) -> MeanMinutes { @mean(@doubled_experienced) }
+pub fn Totals.promised(self) -> WaitMinutes { in_minutes(@doubled_promised, 2 * @riders) }
+pub fn Totals.experienced(self) -> WaitMinutes { in_minutes(@doubled_experienced, 2 * @riders) }
+pub fn Totals.longest(self) -> WaitMinutes { in_minutes(@longest_experienced) }
 
-fn Totals.mean(self, doubled: Int) -> MeanMinutes {
-  MeanMinutes.units(
-    doubled.mul_div(10, 2 * @riders * clock.minute, :half_up) else panic("there are riders")
+fn in_minutes(length: Seconds, divisor: Int = 1) -> WaitMinutes {
+  WaitMinutes.units(
+    length.mul_div(10, divisor * clock.minute, :half_up) else panic("there are riders")
   )
 }
 
 pub data RouteHour { route: Text, hour: Int, totals: Totals }
+pub data LineStop { line: Line, stop: StopId, totals: Totals }
 
 data Times { due: List<Time> = [], seen: List<Time> = [] }
 
@@ -213,6 +217,19 @@ fn add_queue(edit totals: Map<(Text, Int), Totals>, queue: Queue) {
     hour = clock.hour_of_day(riders.arrive.from)
     totals.get_or_insert((queue.line.route, hour), Totals {}).add(riders)
   }
+}
+
+// Adds up every hour and date, wherever a line can be boarded. There may have been no riders.
+pub fn by_line_and_stop(scheduled: [Trip], found: Findings) -> List<LineStop> {
+  queues_at_stops(scheduled, found).map(queue => {
+    LineStop { line: queue.line, stop: queue.stop, totals: total_of(queue.groups) }
+  })
+}
+
+fn total_of(groups: [Riders]) -> Totals {
+  var totals = Totals {}
+  for riders in groups { totals.add(riders) }
+  totals
 }
 
 spec fn is_promised(due: Int, line: Line, stop: Int, scheduled: [Trip]) -> Bool {

@@ -47,6 +47,26 @@ test "nobody waits where they can't board" {
   expect waited([arrival], "B0 B30", bus("1", "B10")) == []
 }
 
+fn longest_at_first_stop(scheduled: [Trip], shifts: Str, sightings: List<Sighting>) -> Text {
+  found = findings_of(Survey { coverage: watching(shifts), sightings }, scheduled)
+  "{by_line_and_stop(scheduled, found)[0].totals.longest()}"
+}
+
+test "the longest wait runs on past the hour, and past buses that were only promised" {
+  expect longest_at_first_stop(every_ten_minutes(), "A40 A80", bus("1", "A50 A80")) == "30.0"
+}
+
+test "a gap after the last bus that was due isn't anybody's wait" {
+  expect longest_at_first_stop([trip("A10 B20")], "A0 A99", bus("1", "A10")) == "10.0"
+}
+
+test "the longest wait is rounded to a tenth of a minute, and a half goes up" {
+  (seconds, shown) = each((2, "10.0"), (3, "10.1"))
+  var sightings = bus("1", "A10")
+  sightings[0].time += seconds
+  expect longest_at_first_stop([trip("A10 B20")], "A0 A99", sightings) == shown
+}
+
 type Tick = Int where 3_580 <= it <= 3_620  // The hour changes in the middle.
 
 test "the totals match a count of each rider" (
@@ -75,6 +95,7 @@ test "the totals match a count of each rider" (
     sums.riders += 1
     sums.doubled_promised += 2 * (promised - second) - 1
     sums.doubled_experienced += 2 * ((came else watch_ends) - second) - 1
+    sums.longest_experienced = max(sums.longest_experienced, (came else watch_ends) - second)
     if came is none { sums.is_lower_bound = true }
   }
 
