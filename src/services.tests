@@ -1,6 +1,7 @@
 // Simulates a badly run service, and volunteers who take breaks, and compares the findings with
 // what really happened. Times are in minutes, and nothing here uses the program's own rules.
 import random { Rng }
+import ./by_stop
 import ./clock { Span, minute }
 import ./coverage { Coverage }
 import ./findings { Findings }
@@ -209,6 +210,27 @@ test "on a sparse service, each trip gets the verdict that its own bus and the w
   }
 
   expect every kind in Outcome.all { (counts.get(kind) else 0) >= 20 }
+}
+
+test "on a sparse service, a call came or never came only if that's what really happened" {
+  var rng = random.new(6), counts = Map<by_stop.Fate, Int>()
+  for _ in 0..1_000 {
+    service = one_line(5, headway: 150, edit rng)
+    found = service.findings()
+    for finding in found.trips {
+      for index, visit in service.workings[finding.position].visits {
+        fate = by_stop.fate_of(index, finding, found.evidence)
+        was_identified = visit.is_legible and service.noted_delay(visit) is not none
+        expect (fate is :came) == (was_identified and finding.fleet is not none)
+
+        // A bus that's later than its window allows is given up on.
+        if fate is :never_came and visit.came is some(came) { expect came - visit.due > 30 }
+        counts.increment(fate)
+      }
+    }
+  }
+
+  expect every fate in by_stop.Fate.all { (counts.get(fate) else 0) >= 1_000 }
 }
 
 // Buses here are up to seven headways behind, so the notes can't show which trip each was on.

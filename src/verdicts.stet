@@ -305,13 +305,13 @@ fn is_in_time_for(sighting: Sighting, call: Call) -> Bool {
 }
 
 // When a bus could have made an earlier call.
-fn expected_before(call: Call, first: Pass, allowance: Allowance) -> Span {
+pub fn expected_before(call: Call, first: Pass, allowance: Allowance) -> Span {
   window = stretched_window(call, first.delay, allowance)
   Span { ..window, until: min(window.until, first.time) }
 }
 
 // When a bus could reach a later call.
-fn expected_after(call: Call, last: Pass, allowance: Allowance) -> Span {
+pub fn expected_after(call: Call, last: Pass, allowance: Allowance) -> Span {
   window = stretched_window(call, last.delay, allowance)
   Span { ..window, from: max(window.from, last.time) }
 }
