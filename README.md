@@ -1,6 +1,6 @@
 # Buses That Never Came
 
-`nevercame` chains volunteers' sightings at bus stops into journeys, pairs them with the published timetable, and reports which trips ran late, came bunched, turned back, started short or never ran. It also compares promised and experienced waits by route and hour.
+`nevercame` chains volunteers' sightings at bus stops into journeys, pairs them with the published timetable, and reports which trips ran late, came bunched, turned back, started short or never ran. It also compares promised and experienced waits by route and hour, and with `--by-stop` shows what each stop lost.
 
     stet build -o tmp/nevercame
     tmp/nevercame example/timetable example/watches.csv example/sightings.csv
@@ -68,6 +68,32 @@ A bus is also *bunched* if it came within 2 minutes (`--bunched-within`) of anot
 Waits are averages for riders who turn up at an even rate while a stop is watched. Both figures are for the same riders: those whose bus was due before the watch ended. "Minutes counted" is how long they were arriving for, summed over stops and dates.
 
 Bunching and waits go by the feed's `direction_id`. Of a route's trips that have none, the one with the most stops, or the first in trips.txt on a tie, numbers the stops by its first visit to each. Each of the others goes the opposite way if its stops' numbers fall more often than they rise, and otherwise the same way. So a trip that shares fewer than two stops with that one is taken to go the same way, and one that goes out and back has a single direction throughout.
+
+## What each stop lost
+`--by-stop` adds a table after the average waits:
+
+```
+BUSES AND WAITS BY STOP
+Route  Toward        Stop          Due  Came  Never came  Unknown  Promised  Experienced  Longest
+7      Station (A)   Market (B)      2     2           0        0      22.8         22.8     55.0
+7      Station (A)   Hospital (C)    2     1           1        0      18.7         32.5     65.0
+7      Moor Top (D)  Market (B)      3     2           1        0      22.8      >= 42.8  >= 90.0
+7      Moor Top (D)  Hospital (C)    3     1           1        1      22.0      >= 38.0  >= 80.0
+```
+
+It counts the calls that riders can board and that were due while their stop was watched. There's a row for each route, direction and stop that has any, pooling dates, and with no rows there's no table. Rows are sorted by route, then by Toward and Stop in the order of stops.txt, then by earliest call.
+
+| Column | Meaning |
+|-|-|
+| Toward | The commonest last stop over the counted calls of that whole route and direction. The first in stops.txt wins a tie |
+| Due | The row's calls |
+| Came | Those where the trip's bus was noted |
+| Never came | A missing trip's calls, a turned trip's later calls, and the earlier calls of one that started short, even if it also turned. Each counts only if its own window, as that rule stretches it, was watched throughout |
+| Unknown | The rest, including skipped middle stops |
+| Promised, Experienced | The average waits of the row's riders, in minutes |
+| Longest | Their longest experienced wait, as for a rider who came just as a bus left or the watch began |
+
+Experienced and Longest both get `>=` if any of the row's waits was cut off by a watch's end. A row with no riders has `-` for all three waits.
 
 ## Slips in the notes
 If the notes look doubtful, as when one bus is in two places or a watch has no sightings, the report ends with a list to check.

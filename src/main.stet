@@ -4,6 +4,7 @@
 import cli
 import io
 import system
+import ./by_stop
 import ./findings { Standards }
 import ./gtfs
 import ./report
@@ -22,6 +23,7 @@ data Options {
   max_late: Minutes = 30,       // how long after it is due a trip may pass a stop
   late_after: Minutes = 5,      // a bus is late if it's more than this far behind
   bunched_within: Minutes = 2,  // buses are bunched if they're this close
+  shows_stops: Bool,            // add a table of the buses and waits at each stop
 }
 
 Options is cli.Cli {
@@ -31,7 +33,8 @@ Options is cli.Cli {
   max_early as "--max-early MINUTES",
   max_late as "--max-late MINUTES",
   late_after as "--late-after MINUTES",
-  bunched_within as "--bunched-within MINUTES"
+  bunched_within as "--bunched-within MINUTES",
+  shows_stops as "--by-stop"
 }
 
 fn read_sheet(file: cli.File) -> Sheet {
@@ -88,7 +91,13 @@ fn run(options: Options) -> Text {
 
   scheduled = feed.trips_on(observed.days(), observed.stops(), allowance)
   found = findings.of(observed, scheduled, feed.stops, feed.quick_returns, standards)
-  report.text(observed, found, waits.by_route_and_hour(scheduled, found), feed.stops)
+  stop_rows: List<by_stop.Row> = if options.shows_stops {
+    by_stop.rows(scheduled, found)
+  } else {
+    []
+  }
+
+  report.text(observed, found, waits.by_route_and_hour(scheduled, found), stop_rows, feed.stops)
 }
 
 // Prints the message on standard error, with any control characters escaped, and returns the code.

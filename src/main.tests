@@ -129,6 +129,15 @@ test "a survey on a day with no service says so" with scenarios {
   })
 }
 
+test "there's no table by stop if nobody could board where the volunteers were" with scenarios {
+  with_example(() => {
+    write_file("watches.csv", "date,stop,from,until\n2027-01-08,105,7:00,9:00")
+    plain = run_command(inputs)
+    expect plain.stdout.starts_with("TRIPS BY ROUTE")
+    expect run_command("--by-stop {inputs}") == plain
+  })
+}
+
 test "a mistake in a file exits with 1, and a file that can't be read with 2" with scenarios {
   with_example(() => {
     expect run_command("feed sightings.csv watches.csv")
@@ -186,12 +195,18 @@ fn expect_report(timed: [Str], watched: [Str], seen: [Str], printed: Str) {
 }
 
 // Here a trip's id is followed by its route_id and direction_id, and a sighting has a route.
-fn expect_report_on_routes(timed: [Str], watched: [Str], seen: [Str], printed: Str) {
+fn expect_report_on_routes(
+  timed: [Str],
+  watched: [Str],
+  seen: [Str],
+  printed: Str,
+  options: Str = "",
+) {
   trip_rows = timed.map(trip => "w,{trip.cut(' ').0}").join("\n")
   with_timetable_and_watches(timed, watched, () => {
     write_file("feed/trips.txt", "service_id,trip_id,route_id,direction_id\n{trip_rows}")
     write_file("sightings.csv", "date,stop,time,fleet,route\n{seen.join("\n")}")
-    expect run_command(inputs) == CommandResult { stdout: printed }
+    expect run_command("{options} {inputs}") == CommandResult { stdout: printed }
   })
 }
 
@@ -206,7 +221,7 @@ fn with_timetable_and_watches(timed: [Str], watched: [Str], scene: fn()) {
 
   feed: [(Str, Str)] = [
     ("stops.txt", "stop_id,stop_name\nA,Station\nB,Market\nC,Hospital\nD,Moor Top\nE,Quarry"),
-    ("routes.txt", "route_id,route_short_name,route_type\nr7,7,3"),
+    ("routes.txt", "route_id,route_short_name,route_type\nr7,7,3\nr12,12,3"),
     (
       "calendar.txt",
       """
@@ -703,5 +718,222 @@ test "a short start follows a turn for exactly two hours" with scenarios {
       2027-01-04 08:00  no bus was noted at Hospital (C) from 08:00 to 11:30
 
       """,
+  )
+}
+
+test "the table by stop shows where buses turned, started short or were missing" with scenarios {
+  expect_report_on_routes(
+    timed: [
+      "out1,r7,0 A08:00 B08:10 C08:20 D08:30",
+      "out2,r7,0 A08:20 B08:30 C08:40 D08:50",
+      "back1,r7,1 D08:35 C08:45 B08:55 A09:05",
+      "back2,r7,1 D08:55 C09:05 B09:15 A09:25",
+      "out3,r7,0 A09:20 B09:30 C09:40 D09:50",
+    ],
+    watched: ["2027-01-04,B,08:00,10:00", "2027-01-04,C,08:00,10:00"],
+    seen: [
+      "2027-01-04,B,08:10,401,7", "2027-01-04,B,08:30,402,7", "2027-01-04,C,08:40,402,7",
+      "2027-01-04,B,08:55,401,7", "2027-01-04,C,09:05,402,7", "2027-01-04,B,09:15,402,7",
+    ],
+    printed: """
+      TRIPS BY ROUTE
+      Route  Trips  On time  Early  Late  Turned back  Started short  Missing  Unconfirmed  Unwatched  Also bunched
+      7          5        2      0     0            1              1        1            0          0             0
+
+      AVERAGE WAIT, IN MINUTES
+      Route   Hour  Promised  Experienced    Extra  Minutes counted
+      7      08:00      24.2      >= 35.0  >= 10.8              240
+      7      09:00      15.3      >= 34.2  >= 18.9               90
+      >= means that riders were still waiting when a watch ended.
+
+      BUSES AND WAITS BY STOP
+      Route  Toward        Stop          Due  Came  Never came  Unknown  Promised  Experienced  Longest
+      7      Station (A)   Market (B)      2     2           0        0      22.8         22.8     55.0
+      7      Station (A)   Hospital (C)    2     1           1        0      18.7         32.5     65.0
+      7      Moor Top (D)  Market (B)      3     2           1        0      22.8      >= 42.8  >= 90.0
+      7      Moor Top (D)  Hospital (C)    3     1           1        1      22.0      >= 38.0  >= 80.0
+
+      TRIPS THAT WENT WRONG
+      Starts            Route  Trip   Bus  Verdict        Details
+      2027-01-04 08:00  7      out1   401  turned back    last seen at Market (B) at 08:10, never reached Hospital (C)
+      2027-01-04 08:35  7      back1  401  started short  first seen at Market (B) at 08:55, never came to Hospital (C), after turning back on the 08:00
+      2027-01-04 09:20  7      out3   -    missing        due at Market (B) at 09:30, watched from 09:25 to 10:00
+
+      """,
+    options: "--by-stop",
+  )
+}
+
+test "a short start needs a watch that's stretched for a late or an early bus" with scenarios {
+  expect_report_on_routes(
+    timed: [
+      "first,r7,0 A08:00 B08:10 C08:20 D08:30",
+      "second,r7,0 A09:00 B09:10 C09:20 D09:30",
+      "third,r7,0 A10:00 B10:10 C10:20 D10:30",
+      "fourth,r7,0 A11:00 B11:10 C11:20 D11:30",
+    ],
+    watched: [
+      "2027-01-04,B,08:05,08:28", "2027-01-04,B,09:05,09:27", "2027-01-04,B,10:02,10:17",
+      "2027-01-04,B,11:03,11:17", "2027-01-04,C,08:00,12:00",
+    ],
+    seen: [
+      "2027-01-04,C,08:28,401,7", "2027-01-04,C,09:28,402,7", "2027-01-04,C,10:17,403,7",
+      "2027-01-04,C,11:17,404,7",
+    ],
+    printed: """
+      TRIPS BY ROUTE
+      Route  Trips  On time  Early  Late  Turned back  Started short  Missing  Unconfirmed  Unwatched  Also bunched
+      7          4        0      1     1            0              2        0            0          0             0
+
+      AVERAGE WAIT, IN MINUTES
+      Route   Hour  Promised  Experienced    Extra  Minutes counted
+      7      08:00      27.9      >= 29.3   >= 1.4               65
+      7      09:00      27.9      >= 23.8  >= -4.1               65
+      7      10:00      26.9      >= 27.8   >= 0.9               68
+      7      11:00       8.3      >= 12.7   >= 4.4               27
+      >= means that riders were still waiting when a watch ended.
+
+      BUSES AND WAITS BY STOP
+      Route  Toward        Stop          Due  Came  Never came  Unknown  Promised  Experienced  Longest
+      7      Moor Top (D)  Market (B)      4     0           2        2       3.3      >= 14.5  >= 23.0
+      7      Moor Top (D)  Hospital (C)    4     4           0        0      28.0      >= 26.6  >= 60.0
+
+      TRIPS THAT WENT WRONG
+      Starts            Route  Trip    Bus  Verdict        Details
+      2027-01-04 08:00  7      first   401  started short  first seen at Hospital (C) at 08:28, never came to Market (B)
+      2027-01-04 09:00  7      second  402  late           8 min late at Hospital (C)
+      2027-01-04 10:00  7      third   403  started short  first seen at Hospital (C) at 10:17, never came to Market (B)
+      2027-01-04 11:00  7      fourth  404  early          3 min early at Hospital (C)
+
+      SIGHTINGS AND WATCHES TO CHECK
+      When              What
+      2027-01-04 08:05  no bus was noted at Market (B) from 08:05 to 08:28
+      2027-01-04 09:05  no bus was noted at Market (B) from 09:05 to 09:27
+      2027-01-04 10:02  no bus was noted at Market (B) from 10:02 to 10:17
+      2027-01-04 11:03  no bus was noted at Market (B) from 11:03 to 11:17
+
+      """,
+    options: "--by-stop",
+  )
+}
+
+test "an unread bus spares a short start if it's near enough, and could be on the route"
+    with scenarios {
+  expect_report_on_routes(
+    timed: [
+      "first,r7,0 A08:00 B08:10 C08:20 D08:30",
+      "second,r7,0 A09:00 B09:10 C09:20 D09:30",
+      "third,r7,0 A10:00 B10:10 C10:20 D10:30",
+      "other,r12,0 B10:10 E10:20",
+    ],
+    watched: ["2027-01-04,B,08:00,11:00", "2027-01-04,C,08:00,11:00"],
+    seen: [
+      "2027-01-04,C,08:20,401,7", "2027-01-04,B,08:22,?,", "2027-01-04,C,09:20,402,7",
+      "2027-01-04,B,09:23,?,", "2027-01-04,B,10:10,?,12", "2027-01-04,C,10:20,403,7",
+    ],
+    printed: """
+      TRIPS BY ROUTE
+      Route  Trips  On time  Early  Late  Turned back  Started short  Missing  Unconfirmed  Unwatched  Also bunched
+      7          3        1      0     0            0              2        0            0          0             0
+      12         1        0      0     0            0              0        0            1          0             0
+
+      AVERAGE WAIT, IN MINUTES
+      Route   Hour  Promised  Experienced    Extra  Minutes counted
+      7      08:00      30.0         30.3      0.3              120
+      7      09:00      30.0      >= 41.4  >= 11.4              120
+      7      10:00       8.3      >= 25.0  >= 16.7               30
+      12     08:00     100.0         30.6    -69.4               60
+      12     09:00      40.0         22.0    -18.0               60
+      12     10:00       5.0          5.0      0.0               10
+      >= means that riders were still waiting when a watch ended.
+
+      BUSES AND WAITS BY STOP
+      Route  Toward        Stop          Due  Came  Never came  Unknown  Promised  Experienced  Longest
+      7      Moor Top (D)  Market (B)      3     0           2        1      28.1      >= 42.7  >= 97.0
+      7      Moor Top (D)  Hospital (C)    3     3           0        0      27.1         27.1     60.0
+      12     Quarry (E)    Market (B)      1     0           0        1      65.0         24.7     61.0
+
+      TRIPS THAT WENT WRONG
+      Starts            Route  Trip    Bus  Verdict        Details
+      2027-01-04 09:00  7      second  402  started short  first seen at Hospital (C) at 09:20, never came to Market (B)
+      2027-01-04 10:00  7      third   403  started short  first seen at Hospital (C) at 10:20, never came to Market (B)
+      2027-01-04 10:10  12     other   -    unconfirmed    not seen, unless it was the bus at Market (B) at 10:10 (line 6)
+
+      """,
+    options: "--by-stop",
+  )
+}
+
+test "a bus that starts short, turns and is bunched has all three in its details" with scenarios {
+  expect_report_on_routes(
+    timed: [
+      "first,r7,0 A08:00 B08:10 C08:20 D08:30 E08:40",
+      "second,r7,0 A08:06 B08:16 C08:26 D08:36 E08:46",
+    ],
+    watched: [
+      "2027-01-04,A,07:50,09:20", "2027-01-04,B,07:50,09:20", "2027-01-04,C,07:50,09:20",
+      "2027-01-04,D,07:50,09:20", "2027-01-04,E,07:50,09:20",
+    ],
+    seen: [
+      "2027-01-04,A,08:06,402,7", "2027-01-04,B,08:16,402,7", "2027-01-04,C,08:24,401,7",
+      "2027-01-04,C,08:26,402,7", "2027-01-04,D,08:36,402,7", "2027-01-04,E,08:46,402,7",
+    ],
+    printed: """
+      TRIPS BY ROUTE
+      Route  Trips  On time  Early  Late  Turned back  Started short  Missing  Unconfirmed  Unwatched  Also bunched
+      7          2        1      0     0            1              0        0            0          0             2
+
+      AVERAGE WAIT, IN MINUTES
+      Route   Hour  Promised  Experienced  Extra  Minutes counted
+      7      07:00      20.0         25.5    5.5               40
+      7      08:00       9.2         12.9    3.7               84
+
+      BUSES AND WAITS BY STOP
+      Route  Toward      Stop          Due  Came  Never came  Unknown  Promised  Experienced  Longest
+      7      Quarry (E)  Station (A)     2     1           1        0       4.3          8.0     16.0
+      7      Quarry (E)  Market (B)      2     1           1        0       8.4         13.0     26.0
+      7      Quarry (E)  Hospital (C)    2     2           0        0      13.0         16.1     34.0
+      7      Quarry (E)  Moor Top (D)    2     1           1        0      17.8         23.0     46.0
+
+      TRIPS THAT WENT WRONG
+      Starts            Route  Trip    Bus  Verdict      Details
+      2027-01-04 08:00  7      first   401  turned back  first seen at Hospital (C) at 08:24, never came to Market (B); last seen at Hospital (C) at 08:24, never reached Moor Top (D); bunched with 402 at Hospital (C) at 08:24
+      2027-01-04 08:06  7      second  402  on time      bunched with 401 at Hospital (C) at 08:26
+
+      """,
+    options: "--by-stop",
+  )
+}
+
+test "a skipped middle stop is unknown, and a stop with no riders has no waits" with scenarios {
+  expect_report_on_routes(
+    timed: [
+      "long1,r7,0 A08:00 B08:10 C08:20 D08:30 E08:40",
+      "short,r7,0 A08:40 B08:50 C09:00 D09:10",
+      "long2,r7,0 A09:20 B09:30 C09:40 D09:50 E10:00",
+    ],
+    watched: ["2027-01-04,A,08:00,08:15", "2027-01-04,B,08:00,09:35", "2027-01-04,C,08:00,09:10"],
+    seen: [
+      "2027-01-04,A,08:00,401,7", "2027-01-04,C,08:20,401,7", "2027-01-04,B,08:50,402,7",
+      "2027-01-04,C,09:00,402,7", "2027-01-04,B,09:30,403,7",
+    ],
+    printed: """
+      TRIPS BY ROUTE
+      Route  Trips  On time  Early  Late  Turned back  Started short  Missing  Unconfirmed  Unwatched  Also bunched
+      7          3        3      0     0            0              0        0            0          0             0
+
+      AVERAGE WAIT, IN MINUTES
+      Route   Hour  Promised  Experienced  Extra  Minutes counted
+      7      08:00      18.3         21.7    3.4              120
+      7      09:00      15.0         15.0    0.0               30
+
+      BUSES AND WAITS BY STOP
+      Route  Toward      Stop          Due  Came  Never came  Unknown  Promised  Experienced  Longest
+      7      Quarry (E)  Station (A)     1     1           0        0         -            -        -
+      7      Quarry (E)  Market (B)      3     2           0        1      18.3         22.8     50.0
+      7      Quarry (E)  Hospital (C)    2     2           0        0      16.7         16.7     40.0
+
+      """,
+    options: "--by-stop",
   )
 }

@@ -1,5 +1,6 @@
 // Words the findings for a reader.
 import unicode { Align }
+import ./by_stop
 import ./clock { Seconds, Time }
 import ./findings { Finding, Findings }
 import ./pairing { Pass }
@@ -8,7 +9,7 @@ import ./survey { Sighting, Survey }
 import ./tracks { Clash }
 import ./trips
 import ./verdicts { Verdict }
-import ./waits { RouteHour }
+import ./waits { RouteHour, Totals }
 
 table Outcome   | heading: Str {
   on_time       | "On time"
@@ -32,10 +33,17 @@ table outcome(verdict: Verdict) -> Outcome {
   :unwatched      => :unwatched
 }
 
-pub fn text(observed: Survey, found: Findings, hours: [RouteHour], stops: Stops) -> Text {
+pub fn text(
+  observed: Survey,
+  found: Findings,
+  hours: [RouteHour],
+  stop_rows: [by_stop.Row],
+  stops: Stops,
+) -> Text {
   sections: List<Text> = [
     summary(found),
     waiting_times(hours),
+    stop_table(stop_rows, stops),
     problems(found, stops),
     doubts(observed, found, stops),
   ]
@@ -53,10 +61,19 @@ fn section(
   "{title}\n{unicode.format_table([headings] + rows, alignments)}"
 }
 
-// The route is on the left, and the figures are on the right.
-fn figures(title: Str, headings: List<Text>, rows: List<List<Text>>) -> Text {
-  alignments =
-    List.filled_by(headings.size, column => if column == 0 { Align.left } else { Align.right })
+// The names are on the left, and the figures are on the right.
+fn figures(
+  title: Str,
+  headings: List<Text>,
+  rows: List<List<Text>>,
+  name_columns: Size = 1,
+) -> Text {
+  alignments = List.filled_by(headings.size, column => if column < name_columns {
+    Align.left
+  } else {
+    Align.right
+  })
+
   section(title, headings, rows, alignments)
 }
 
@@ -88,7 +105,7 @@ fn summary(found: Findings) -> Text {
 fn waiting_times(hours: [RouteHour]) -> Text {
   rows: List<List<Text>> = hours.map(row => {
     (promised, experienced) = (row.totals.promised(), row.totals.experienced())
-    mark = if row.totals.is_lower_bound { ">= " } else { "" }
+    mark = lower_bound_mark(row.totals)
     [
       row.route,
       clock.time_text(row.hour * clock.hour),
@@ -110,6 +127,30 @@ fn waiting_times(hours: [RouteHour]) -> Text {
 
 // One rider is counted for each second at each stop.
 fn minutes_counted(row: RouteHour) -> Int { row.totals.riders.ceil_div(clock.minute) }
+
+fn lower_bound_mark(totals: Totals) -> Str {
+  if totals.is_lower_bound { ">= " } else { "" }
+}
+
+fn stop_table(stop_rows: [by_stop.Row], stops: Stops) -> Text {
+  rows = stop_rows.map(row => {
+    names: List<Text> = [row.line.route, stops.all[row.toward].name, stops.all[row.stop].name]
+    counts = [row.counts.due, row.counts.came, row.counts.never_came, row.counts.unknown]
+    names + counts.map(count => "{count}") + wait_cells(row.totals)
+  })
+
+  headings: List<Text> = [
+    "Route", "Toward", "Stop", "Due", "Came", "Never came", "Unknown", "Promised", "Experienced",
+    "Longest",
+  ]
+  figures("BUSES AND WAITS BY STOP", headings, rows, name_columns: 3)
+}
+
+fn wait_cells(totals: Totals) -> List<Text> {
+  if totals.riders == 0 { return ["-", "-", "-"] }
+  mark = lower_bound_mark(totals)
+  ["{totals.promised()}", "{mark}{totals.experienced()}", "{mark}{totals.longest()}"]
+}
 
 fn problems(found: Findings, stops: Stops) -> Text {
   var rows = List<List<Text>>()
