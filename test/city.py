@@ -11,6 +11,7 @@ import subprocess
 
 ROUTES, WATCHED_ROUTES, STOPS, DAYS = 150, 20, 40, 28
 WATCHED_STOPS = (3, 18, 33)
+STOPS_SERVED = {"ran": (3, 18, 33), "turned back": (3, 18), "started short": (18, 33)}
 STARTS = range(6 * 60, 22 * 60, 10)
 MINUTES_PER_LEG = 60  # the running time and the layover
 
@@ -41,31 +42,33 @@ write("feed/stop_times.txt", "trip_id,departure_time,stop_id,stop_sequence", (
 
 rng = random.Random(1)
 watches, sightings, truth = [], [], {}
+came = collections.Counter()
 for day in range(DAYS):
     date = f"2027-02-{day + 1:02}"
     for route, way in lines[:2 * WATCHED_ROUTES]:
         watches += [(date, f"{route}-{way}-{stop}", "05:30", "23:30") for stop in WATCHED_STOPS]
         for start in STARTS:
             trip = (date, f"{route}-{way}-{start}")
-            fate = rng.choices(["ran", "turned back", "missing"], [90, 5, 5])[0]
+            fate = rng.choices(["ran", "turned back", "started short", "missing"], [85, 5, 5, 5])[0]
             if fate == "missing":
                 truth[trip] = fate
                 continue
 
             fleet = f"{route + 1}-{(start + way * MINUTES_PER_LEG) % (2 * MINUTES_PER_LEG)}"
             delay = rng.randrange(4)
-            for index, stop in enumerate(WATCHED_STOPS[:2 if fate == "turned back" else 3]):
+            for index, stop in enumerate(STOPS_SERVED[fate]):
+                came[f"{route}-{way}-{stop}"] += 1
                 delay += rng.choice([0, 0, 1, 2, 8]) if index else 0
                 sightings.append((date, f"{route}-{way}-{stop}", clock(start + stop + delay), fleet))
 
-            if fate == "turned back" or delay > 5:
+            if fate != "ran" or delay > 5:
                 truth[trip] = "late" if fate == "ran" else fate
 
 rng.shuffle(sightings)
 write("watches.csv", "date,stop,from,until", watches)
 write("sightings.csv", "date,stop,time,fleet", sightings)
 
-report = subprocess.run([os.environ["PROGRAM"], "feed", "watches.csv", "sightings.csv"],
+report = subprocess.run([os.environ["PROGRAM"], "--by-stop", "feed", "watches.csv", "sightings.csv"],
                         check=True, capture_output=True, text=True).stdout
 assert "TO CHECK" not in report, report.split("TO CHECK")[1][:1000]
 
@@ -77,4 +80,14 @@ for row in report.split("TRIPS THAT WENT WRONG\n")[1].splitlines()[1:]:
 
 wrong = set(reported.items()) ^ set(truth.items())
 assert not wrong, sorted(wrong)[:10]
+
+# Every window was watched throughout, so no call is unknown.
+table = report.split("BUSES AND WAITS BY STOP\n")[1].split("\n\n")[0]
+due = DAYS * len(STARTS)
+expected = [[route, f"{route}-{way}-{STOPS - 1}", stop, due, came[stop], due - came[stop], 0]
+            for route, way in lines[:2 * WATCHED_ROUTES]
+            for stop in (f"{route}-{way}-{number}" for number in WATCHED_STOPS)]
+counted = [row.split()[:7] for row in table.splitlines()[1:]]
+assert counted == [list(map(str, row)) for row in expected], table[:1000]
+
 print(f"{len(sightings)} sightings: {dict(collections.Counter(reported.values()))}")
