@@ -126,10 +126,24 @@ pub fn of(
     }
   }
 
+  claim every finding in result.trips {
+    if finding.short_start is not none {
+      rules.none_could_have_started(
+        finding,
+        result.trips,
+        as_judged(survey, result.doubted),
+        standards.allowance,
+      )
+    }
+  }
+
   // The rest speak of the evidence, which has the survey's own watches.
   claim result.evidence.coverage == survey.coverage
     and result.evidence.allowance == standards.allowance
   claim every finding in result.trips { rules.is_missing_unless_excused(finding, result.evidence) }
+
+  // A trip started short just if an earlier call was watched throughout, and no stray spares it.
+  claim every finding in result.trips { rules.is_short_unless_excused(finding, result.evidence) }
 
   // A turn needs a later stop that was watched throughout, or the bus's next trip on its route.
   claim every finding in result.trips {

@@ -172,6 +172,23 @@ pub spec fn none_could_have_finished(
   }
 }
 
+pub spec fn none_could_have_started(
+  finding: Finding,
+  found: [Finding],
+  notes: [Sighting],
+  allowance: Allowance,
+) -> Bool {
+  finding.passes.first() is some(first) and every index, call in finding.trip.calls {
+    from = verdicts.opens_before(call, first, allowance)
+    until = verdicts.closes_before(call, first, allowance)
+    every noted in notes {
+      if verdicts.is_earlier(index, first, finding.trip) and from <= noted.time <= until {
+        is_ruled_out(noted, call, finding.trip, found, notes)
+      }
+    }
+  }
+}
+
 // A trip that no bus fills is called missing if it was watched for, and no stray could have been
 // it.
 pub spec fn is_missing_unless_excused(finding: Finding, evidence: Evidence) -> Bool {
@@ -251,4 +268,13 @@ pub spec fn shows_holdup(journey: Journey, finding: Finding, notes: [Sighting]) 
   finding.passes.last() is some(last)
     and resumes(journey, finding, last)
     and not was_noted_between(notes, finding.fleet, last.time, journey.sightings[0].time)
+}
+
+// The finding has the short start that the evidence calls for, and only a turn outranks it.
+pub spec fn is_short_unless_excused(finding: Finding, evidence: Evidence) -> Bool {
+  is_short = finding.short_start is not none and finding.verdict is not :turned_back(_)
+  (finding.verdict is :started_short) == is_short and match finding.passes.first() {
+    some(first) => verdicts.is_short_start_of(finding.short_start, finding.trip, first, evidence)
+    none => finding.short_start is none
+  }
 }

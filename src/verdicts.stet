@@ -188,14 +188,86 @@ spec fn came_back(trip: Trip, last: Pass, sequel: Sequel?) -> Bool {
     and is_too_soon(next.sighting.time, into_trip, trip, last)
 }
 
+// The trip's call number `index` is before its first sighting, and at another stop.
+pub spec fn is_earlier(index: Int, first: Pass, trip: Trip) -> Bool {
+  index < first.call and trip.calls.get(index) is some(call) and call.stop != first.stop
+}
+
+// An earlier call's window opens sooner for a bus that was early.
+pub spec fn opens_before(call: Call, first: Pass, allowance: Allowance) -> Int {
+  head_start = if first.delay < 0 { -first.delay } else { 0 }
+  call.due - 60 * allowance.early - head_start
+}
+
+// It closes later for a bus that was late, though not after it was first seen.
+pub spec fn closes_before(call: Call, first: Pass, allowance: Allowance) -> Int {
+  min(closes(call, first, allowance), first.time)
+}
+
+// Somebody was at an earlier call's stop for as long as the bus might have come.
+pub spec fn was_awaited_before(call: Call, first: Pass, evidence: Evidence) -> Bool {
+  call.stop < evidence.coverage.size
+    and is_watched_window(
+      evidence.coverage[call.stop].shifts,
+      opens_before(call, first, evidence.allowance),
+      closes_before(call, first, evidence.allowance),
+    )
+}
+
+// That's so of an earlier call, from number `from` on, whose window doesn't close before it opens.
+spec fn would_be_seen_sooner(trip: Trip, from: Int, first: Pass, evidence: Evidence) -> Bool {
+  allowance = evidence.allowance
+  any index, call in trip.calls {
+    index >= from
+      and is_earlier(index, first, trip)
+      and was_awaited_before(call, first, evidence)
+      and opens_before(call, first, allowance) <= closes_before(call, first, allowance)
+  }
+}
+
+// A stray at an earlier call could have been the bus.
+pub spec fn may_have_come_sooner(trip: Trip, first: Pass, evidence: Evidence) -> Bool {
+  Evidence { strays, allowance, .. } = evidence
+  any index, call in trip.calls {
+    is_earlier(index, first, trip) and call.stop < strays.size and any stray in strays[call.stop] {
+      is_near(
+        stray,
+        trip,
+        opens_before(call, first, allowance),
+        closes_before(call, first, allowance),
+      )
+    }
+  }
+}
+
+// `named` is the last earlier call where the bus was awaited. It's none just if there's no such
+// call, or a stray could have been the bus.
+pub spec fn is_short_start_of(named: Call?, trip: Trip, first: Pass, evidence: Evidence) -> Bool {
+  is_spared = may_have_come_sooner(trip, first, evidence)
+  if named is none {
+    return is_spared or not would_be_seen_sooner(trip, 0, first, evidence)
+  }
+
+  not is_spared and any index, call in trip.calls {
+    named == call
+      and is_earlier(index, first, trip)
+      and was_awaited_before(call, first, evidence)
+      and not would_be_seen_sooner(trip, index + 1, first, evidence)
+  }
+}
+
 // If the bus joined its trip partway, returns the last earlier call that was watched throughout.
 pub fn short_start(trip: Trip, first: Pass, evidence: Evidence) -> Call? {
-  earlier = trip.calls[..first.call].filter(call => call.stop != first.stop)
+  claim is_short_start_of(result, trip, first, evidence)
+
+  earlier = trip.calls[..first.call]
   watched = try earlier.last_where(call => {
-    evidence.coverage[call.stop].covers(expected_before(call, first, evidence.allowance))
+    call.stop != first.stop
+      and evidence.coverage[call.stop].covers(expected_before(call, first, evidence.allowance))
   })
 
   for call in earlier {
+    if call.stop == first.stop { continue }
     window = expected_before(call, first, evidence.allowance)
     if not evidence.strays_in(window, call, trip).is_empty() { return none }
   }

@@ -255,6 +255,7 @@ spec fn is_judged(
   heeds_strays(finding, evidence)
     and heeds_sequel(finding, scheduled, observed, paired, evidence)
     and rules.is_missing_unless_excused(finding, evidence)
+    and rules.is_short_unless_excused(finding, evidence)
     and if finding.verdict is :missing(call) {
       finding.trip.calls.has(call) and was_watched(call, evidence.coverage, evidence.allowance)
     }
