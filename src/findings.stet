@@ -137,6 +137,16 @@ pub fn of(
     }
   }
 
+  // So it is at each call that the table by stop can count as one that never came.
+  claim every finding in result.trips {
+    rules.none_could_have_called(
+      finding,
+      result.trips,
+      as_judged(survey, result.doubted),
+      standards.allowance,
+    )
+  }
+
   // The rest speak of the evidence, which has the survey's own watches.
   claim result.evidence.coverage == survey.coverage
     and result.evidence.allowance == standards.allowance

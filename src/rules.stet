@@ -189,6 +189,50 @@ pub spec fn none_could_have_started(
   }
 }
 
+// The call is a missing trip's, a turned trip's later one, or an earlier one of a short start.
+pub spec fn is_left_out(index: Int, finding: Finding) -> Bool {
+  first = finding.passes.first() else return finding.verdict is :missing(_)
+  last = finding.passes[finding.passes.size - 1]
+  if index > last.call { return finding.verdict is :turned_back(_) }
+  finding.short_start is not none and verdicts.is_earlier(index, first, finding.trip)
+}
+
+// When such a call's window opens and closes.
+pub spec fn window_of(
+  index: Int,
+  call: Call,
+  finding: Finding,
+  allowance: Allowance,
+) -> (Int, Int) {
+  first = finding.passes.first()
+    else return (call.due - 60 * allowance.early, call.due + 60 * allowance.late)
+  last = finding.passes[finding.passes.size - 1]
+  if index > last.call {
+    return (opens(call, last, allowance), closes(call, last, allowance))
+  }
+
+  (verdicts.opens_before(call, first, allowance), verdicts.closes_before(call, first, allowance))
+}
+
+pub spec fn none_could_have_called(
+  finding: Finding,
+  found: [Finding],
+  notes: [Sighting],
+  allowance: Allowance,
+) -> Bool {
+  every index, call in finding.trip.calls {
+    (from, until) = window_of(index, call, finding, allowance)
+    every noted in notes {
+      if is_left_out(index, finding) and from <= noted.time <= until {
+        is_ruled_out(noted, call, finding.trip, found, notes)
+          or (finding.verdict is :turned_back(_)
+            and noted.fleet == finding.fleet
+            and is_over_two_hours_late(noted, call))
+      }
+    }
+  }
+}
+
 // A trip that no bus fills is called missing if it was watched for, and no stray could have been
 // it.
 pub spec fn is_missing_unless_excused(finding: Finding, evidence: Evidence) -> Bool {
