@@ -1,12 +1,14 @@
 // Counts the buses that each stop was due and those that it lost, beside its riders' waits.
+part proofs/by_stop
+
 import ./clock { Span, Time }
 import ./coverage { is_attended, is_watched_window }
 import ./findings { Finding, Findings }
 import ./rules
 import ./stops { StopId }
-import ./trips { Allowance, Call, Line, Trip }
+import ./trips { Allowance, Call, Line, Trip, route_order }
 import ./verdicts { Evidence }
-import ./waits { Totals }
+import ./waits { Figure, LineStop, Totals, figure_of }
 
 // What became of one call.
 pub type Fate = came | never_came | unknown
@@ -76,54 +78,103 @@ fn Counts.add(edit self, due: Time, fate: Fate) {
 
 pub data Row { line: Line, toward: StopId, stop: StopId, counts: Counts, totals: Totals }
 
-// Of the trip's first `limit` calls, how many were due at `stop` during a watch, for riders to
-// board, and had that fate. With no fate, it counts them all.
-spec fn calls_of(finding: Finding, limit: Int, stop: Int, fate: Fate?, evidence: Evidence) -> Int {
-  range_list(0, limit).count(index => {
-    finding.trip.calls.get(index) is some(call)
-      and call.stop == stop
-      and call.can_board
-      and evidence.coverage.get(stop) is some(watched)
-      and is_attended(watched.shifts, call.due)
-      and (fate is none or fate == fate_of(index, finding, evidence))
-  })
-}
-
-spec fn calls_at(key: (Line, StopId), fate: Fate?, found: [Finding], evidence: Evidence) -> Int {
-  found.sum(finding => if finding.trip.line == key.0 {
-    calls_of(finding, finding.trip.calls.size, key.1, fate, evidence)
-  } else {
-    0
-  })
-}
-
-spec fn column(counts: Counts?, fate: Fate?) -> Int {
-  sums = counts else return 0
-  match fate {
-    none => sums.due
-    some(:came) => sums.came
-    some(:never_came) => sums.never_came
-    some(:unknown) => sums.unknown
-  }
-}
-
-spec fn adds_up(counts: Counts) -> Bool {
-  counts.due > 0 and counts.due == counts.came + counts.never_came + counts.unknown
-}
-
 // There's a row for each line and stop with a call that's counted, on any date.
 pub fn rows(scheduled: [Trip], found: Findings) -> List<Row> {
+  proved require rules.lists_once(found.trips, scheduled)
+  proved require every position, trip in scheduled {
+    if rules.was_due_in_a_watch(trip, found.evidence.coverage) {
+      rules.is_listed(position, found.trips)
+    }
+  }
+
+  // Every call that's due is in exactly one row, and there in exactly one of the three columns.
+  claim every key: (Line, StopId) {
+    calls_at(key, none, found.trips, found.evidence) == 0 or has_row(result, key.0, key.1)
+  }
+
+  claim are_distinct(result)
+  claim every row in result {
+    adds_up(row.counts) and every fate: Fate? {
+      column(row.counts, fate) == calls_at((row.line, row.stop), fate, found.trips, found.evidence)
+    }
+  }
+
+  // A route's waits by stop and by hour count exactly the same riders and waiting time.
+  claim if waits.by_route_and_hour(scheduled, found) returns hours {
+    every route: Text {
+      every figure: Figure {
+        sum_over_rows(result, route, figure) == waits.sum_over_hours(hours, route, figure)
+      }
+    }
+  }
+
+  waited = waits.by_line_and_stop(scheduled, found)
   counted = count_calls(found)
-  toward = commonest_destinations(found)
-  waits.by_line_and_stop(scheduled, found)
-    .filter_map(each => {
-      counts = try counted.get((each.line, each.stop))
-      destination = toward.get(each.line) else panic("a counted call's trip has a last stop")
-      Row { line: each.line, toward: destination, stop: each.stop, counts, totals: each.totals }
-    })
-    .sorted_by(
-      row => (trips.route_order(row.line.route), row.toward, row.stop, row.counts.earliest)
-    )
+  prove every key, _ in counted {
+    any trip in scheduled { can_be_boarded(trip, key) }
+  }
+
+  prove every key, _ in counted {
+    any each in waited { each.line == key.0 and each.stop == key.1 }
+  }
+
+  listed = joined(waited, counted, commonest_destinations(found))
+  prove every key, _ in counted { has_row(listed, key.0, key.1) }
+  prove every key: (Line, StopId) {
+    calls_at(key, none, found.trips, found.evidence) == column(counted.get(key), none)
+  }
+
+  in_order(listed)
+}
+
+fn joined(
+  waited: [LineStop],
+  counted: Map<(Line, StopId), Counts>,
+  toward: Map<Line, StopId>,
+) -> List<Row> {
+  proved require every j, each in waited {
+    every other in waited[..j] { other.line != each.line or other.stop != each.stop }
+  }
+
+  proved require every each in waited {
+    counted.has((each.line, each.stop))
+      or every figure: Figure { figure_of(each.totals, figure) == 0 }
+  }
+
+  claim are_distinct(result)
+  claim every row in result { counted.get((row.line, row.stop)) == row.counts }
+  claim every each in waited {
+    if counted.has((each.line, each.stop)) { has_row(result, each.line, each.stop) }
+  }
+
+  claim has_same_waits(result, waited)
+
+  var listed = List<Row>()
+  for at, each in waited {
+    invariant are_distinct(listed) and has_same_waits(listed, waited[..at])
+    invariant every i, other in waited {
+      has_row(listed, other.line, other.stop) == (i < at and counted.has((other.line, other.stop)))
+    }
+
+    LineStop { line, stop, totals } = each
+    counts = counted.get((line, stop)) else continue
+    destination = toward.get(line) else panic("a counted call's trip has a last stop")
+    listed.push(Row { line, toward: destination, stop, counts, totals })
+  }
+
+  listed
+}
+
+fn in_order(listed: [Row]) -> List<Row> {
+  claim is_permutation(result, listed)
+  claim if are_distinct(listed) { are_distinct(result) }
+  claim every route: Text {
+    every figure: Figure {
+      sum_over_rows(result, route, figure) == sum_over_rows(listed, route, figure)
+    }
+  }
+
+  listed.sorted_by(row => (route_order(row.line.route), row.toward, row.stop, row.counts.earliest))
 }
 
 fn is_counted(call: Call, evidence: Evidence) -> Bool {
@@ -136,6 +187,11 @@ fn count_calls(found: Findings) -> Map<(Line, StopId), Counts> {
     every fate: Fate? {
       column(result.get(key), fate) == calls_at(key, fate, found.trips, found.evidence)
     }
+  }
+
+  claim every finding in found.trips { has_keys_of(result, finding, found.evidence) }
+  claim every key, _ in result {
+    any finding in found.trips { can_be_boarded(finding.trip, key) }
   }
 
   var counted = Map<(Line, StopId), Counts>()
@@ -152,32 +208,14 @@ fn count_calls(found: Findings) -> Map<(Line, StopId), Counts> {
   counted
 }
 
-// The counts have gained just the trip's first `limit` calls.
-spec fn has_counted(
-  counted: Map<(Line, StopId), Counts>,
-  earlier: Map<(Line, StopId), Counts>,
-  finding: Finding,
-  limit: Int,
-  evidence: Evidence,
-) -> Bool {
-  every key: (Line, StopId) {
-    every fate: Fate? {
-      gain = column(counted.get(key), fate) - column(earlier.get(key), fate)
-      gain
-        == if key.0 == finding.trip.line {
-          calls_of(finding, limit, key.1, fate, evidence)
-        } else {
-          0
-        }
-    }
-  }
-}
-
 fn count_trip(edit counted: Map<(Line, StopId), Counts>, finding: Finding, evidence: Evidence) {
   claim if (every _, counts in old counted { adds_up(counts) }) {
     every _, counts in counted { adds_up(counts) }
   }
 
+  claim has_keys_of(counted, finding, evidence)
+  claim every key, _ in old counted { counted.has(key) }
+  claim every key, _ in counted { (old counted).has(key) or can_be_boarded(finding.trip, key) }
   claim has_counted(counted, old counted, finding, finding.trip.calls.size, evidence)
 
   for index, call in finding.trip.calls {

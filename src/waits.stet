@@ -1,7 +1,7 @@
 // Compares promised and experienced waits, for riders who turn up at an even rate while a stop is
 // watched. Both figures are for the same riders: those whose bus was due before the watch ended.
 import ./clock { Seconds, Span, Time }
-import ./coverage { Coverage, is_watched_throughout }
+import ./coverage { Coverage, is_attended, is_watched_throughout }
 import ./findings { Findings }
 import ./stops { StopId }
 import ./trips { Line, Trip }
@@ -63,6 +63,7 @@ spec fn were_watched(riders: Riders, coverage: Coverage) -> Bool {
 
 fn riders_at(coverage: Coverage, due: [Time], seen: [Time]) -> List<Riders> {
   claim every riders in result { were_watched(riders, coverage) and due.has(riders.promised) }
+  claim every riders in result { is_attended(coverage.shifts, riders.promised) }
   claim arrive_in_turn(result)
 
   var groups = List<Riders>()
@@ -115,7 +116,7 @@ data Times { due: List<Time> = [], seen: List<Time> = [] }
 // Everybody who waited for one line at one stop.
 data Queue { line: Line, stop: StopId, groups: List<Riders> }
 
-spec type Figure = riders | doubled_promised | doubled_experienced
+pub spec type Figure = riders | doubled_promised | doubled_experienced
 
 // The first rider's wait and the last's add up to twice the average.
 spec fn share_of(riders: Riders, figure: Figure) -> Int {
@@ -128,7 +129,7 @@ spec fn share_of(riders: Riders, figure: Figure) -> Int {
   }
 }
 
-spec fn figure_of(totals: Totals?, figure: Figure) -> Int {
+pub spec fn figure_of(totals: Totals?, figure: Figure) -> Int {
   sums = totals else return 0
   match figure {
     :riders => sums.riders
@@ -166,21 +167,59 @@ spec fn are_sums_of(rows: [RouteHour], queues: [Queue]) -> Bool {
     }
 }
 
+spec fn sum_of(groups: [Riders], figure: Figure) -> Int {
+  groups.sum(riders => share_of(riders, figure))
+}
+
+spec fn sum_on_route(queues: [Queue], route: Str, figure: Figure) -> Int {
+  queues.sum(queue => if queue.line.route == route { sum_of(queue.groups, figure) } else { 0 })
+}
+
+pub spec fn sum_over_hours(rows: [RouteHour], route: Str, figure: Figure) -> Int {
+  rows.sum(row => if row.route == route { figure_of(row.totals, figure) } else { 0 })
+}
+
+pub spec fn sum_over_stops(rows: [LineStop], route: Str, figure: Figure) -> Int {
+  rows.sum(row => if row.line.route == route { figure_of(row.totals, figure) } else { 0 })
+}
+
+spec fn sum_so_far(totals: Map<(Text, Int), Totals>, route: Str, figure: Figure) -> Int {
+  totals.entry_list()
+    .sum(each => if each.key.0 == route { figure_of(each.value, figure) } else { 0 })
+}
+
 // Adds up both directions, every watched stop and every date.
 pub fn by_route_and_hour(scheduled: [Trip], found: Findings) -> List<RouteHour> {
   claim are_sums_of(result, queues_at_stops(scheduled, found))
+  claim every route: Text {
+    every figure: Figure {
+      sum_over_hours(result, route, figure)
+        == sum_on_route(queues_at_stops(scheduled, found), route, figure)
+    }
+  }
 
   add_up(queues_at_stops(scheduled, found))
 }
 
 fn add_up(queues: [Queue]) -> List<RouteHour> {
   claim are_sums_of(result, queues)
+  claim every route: Text {
+    every figure: Figure {
+      sum_over_hours(result, route, figure) == sum_on_route(queues, route, figure)
+    }
+  }
 
   var totals = Map<(Text, Int), Totals>()
   for at, queue in queues {
     invariant every key: (Text, Int) {
       every figure: Figure {
         figure_of(totals.get(key), figure) == sum_for(queues[..at], key.0, key.1, figure)
+      }
+    }
+
+    invariant every route: Text {
+      every figure: Figure {
+        sum_so_far(totals, route, figure) == sum_on_route(queues[..at], route, figure)
       }
     }
 
@@ -201,6 +240,13 @@ fn add_queue(edit totals: Map<(Text, Int), Totals>, queue: Queue) {
     }
   }
 
+  claim every route: Text {
+    every figure: Figure {
+      sum_so_far(totals, route, figure) - sum_so_far(old totals, route, figure)
+        == if route == queue.line.route { sum_of(queue.groups, figure) } else { 0 }
+    }
+  }
+
   for at, riders in queue.groups {
     invariant every key: (Text, Int) {
       every figure: Figure {
@@ -214,21 +260,76 @@ fn add_queue(edit totals: Map<(Text, Int), Totals>, queue: Queue) {
       }
     }
 
+    invariant every route: Text {
+      every figure: Figure {
+        sum_so_far(totals, route, figure) - sum_so_far(old totals, route, figure)
+          == if route == queue.line.route { sum_of(queue.groups[..at], figure) } else { 0 }
+      }
+    }
+
     hour = clock.hour_of_day(riders.arrive.from)
     totals.get_or_insert((queue.line.route, hour), Totals {}).add(riders)
   }
 }
 
+pub spec fn was_due_in_a_watch(
+  line: Line,
+  stop: Int,
+  scheduled: [Trip],
+  coverage: [Coverage],
+) -> Bool {
+  coverage.get(stop) is some(watched) and any trip in scheduled {
+    trip.line == line and any call in trip.calls {
+      call.stop == stop and call.can_board and is_attended(watched.shifts, call.due)
+    }
+  }
+}
+
 // Adds up every hour and date, wherever a line can be boarded. There may have been no riders.
 pub fn by_line_and_stop(scheduled: [Trip], found: Findings) -> List<LineStop> {
+  // These are the same riders and waiting time as by the hour.
+  claim if by_route_and_hour(scheduled, found) returns hours {
+    every route: Text {
+      every figure: Figure {
+        sum_over_stops(result, route, figure) == sum_over_hours(hours, route, figure)
+      }
+    }
+  }
+
+  // Nobody waits unless a bus was due while the stop was watched.
+  claim every each in result {
+    was_due_in_a_watch(each.line, each.stop, scheduled, found.evidence.coverage)
+      or every figure: Figure { figure_of(each.totals, figure) == 0 }
+  }
+
+  // Each place to board is listed, and only once.
+  claim every trip in scheduled {
+    every call in trip.calls {
+      if call.can_board {
+        any each in result { each.line == trip.line and each.stop == call.stop }
+      }
+    }
+  }
+
+  claim every j, each in result {
+    every other in result[..j] { other.line != each.line or other.stop != each.stop }
+  }
+
   queues_at_stops(scheduled, found).map(queue => {
     LineStop { line: queue.line, stop: queue.stop, totals: total_of(queue.groups) }
   })
 }
 
 fn total_of(groups: [Riders]) -> Totals {
+  claim every figure: Figure { figure_of(result, figure) == sum_of(groups, figure) }
+
   var totals = Totals {}
-  for riders in groups { totals.add(riders) }
+  for at, riders in groups {
+    invariant every figure: Figure { figure_of(totals, figure) == sum_of(groups[..at], figure) }
+
+    totals.add(riders)
+  }
+
   totals
 }
 
@@ -256,10 +357,26 @@ fn queues_at_stops(scheduled: [Trip], found: Findings) -> List<Queue> {
       and every other in result[..j] { other.line != queue.line or other.stop != queue.stop }
   }
 
+  claim every queue in result {
+    queue.groups.is_empty() or was_due_in_a_watch(queue.line, queue.stop, scheduled, coverage)
+  }
+
+  // There's a queue wherever a trip can be boarded.
+  claim every trip in scheduled {
+    every call in trip.calls {
+      if call.can_board {
+        any queue in result { queue.line == trip.line and queue.stop == call.stop }
+      }
+    }
+  }
+
   by_stop = times_by_stop(scheduled, found)
   var queues = List<Queue>()
   for (line, stop), times in by_stop {
     invariant every queue in queues { not _rest.has((queue.line, queue.stop)) }
+    invariant every key, _ in by_stop {
+      _rest.has(key) or any queue in queues { queue.line == key.0 and queue.stop == key.1 }
+    }
 
     // A stray bus ends the wait for any route that it could be on.
     strays = found.evidence.strays[stop].filter(stray => stray.could_be_on(line.route))
@@ -274,6 +391,12 @@ fn queues_at_stops(scheduled: [Trip], found: Findings) -> List<Queue> {
 fn times_by_stop(scheduled: [Trip], found: Findings) -> Map<(Line, StopId), Times> {
   claim every (line, stop), times in result {
     every due in times.due { is_promised(due, line, stop, scheduled) }
+  }
+
+  claim every trip in scheduled {
+    every call in trip.calls {
+      if call.can_board { result.has((trip.line, call.stop)) }
+    }
   }
 
   var times = Map<(Line, StopId), Times>()
