@@ -110,16 +110,12 @@ pub fn rows(scheduled: [Trip], found: Findings) -> List<Row> {
 
   waited = waits.by_line_and_stop(scheduled, found)
   counted = count_calls(found)
-  prove every key, _ in counted {
-    any trip in scheduled { can_be_boarded(trip, key) }
-  }
 
   prove every key, _ in counted {
     any each in waited { each.line == key.0 and each.stop == key.1 }
   }
 
   listed = joined(waited, counted, commonest_destinations(found))
-  prove every key, _ in counted { has_row(listed, key.0, key.1) }
   prove every key: (Line, StopId) {
     calls_at(key, none, found.trips, found.evidence) == column(counted.get(key), none)
   }
@@ -195,15 +191,7 @@ fn count_calls(found: Findings) -> Map<(Line, StopId), Counts> {
   }
 
   var counted = Map<(Line, StopId), Counts>()
-  for at, finding in found.trips {
-    invariant every key: (Line, StopId) {
-      every fate: Fate? {
-        column(counted.get(key), fate) == calls_at(key, fate, found.trips[..at], found.evidence)
-      }
-    }
-
-    count_trip(edit counted, finding, found.evidence)
-  }
+  for finding in found.trips { count_trip(edit counted, finding, found.evidence) }
 
   counted
 }

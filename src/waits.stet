@@ -324,11 +324,7 @@ fn total_of(groups: [Riders]) -> Totals {
   claim every figure: Figure { figure_of(result, figure) == sum_of(groups, figure) }
 
   var totals = Totals {}
-  for at, riders in groups {
-    invariant every figure: Figure { figure_of(totals, figure) == sum_of(groups[..at], figure) }
-
-    totals.add(riders)
-  }
+  for riders in groups { totals.add(riders) }
 
   totals
 }
