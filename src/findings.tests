@@ -126,6 +126,12 @@ test "a slow bus that's taken for the next trip isn't spared by a note before th
     is [:unconfirmed(_), :started_short]
 }
 
+test "a short start isn't spared by the bus's own sighting on its previous trip" {
+  scheduled = [trip("B10 C20 D30"), trip("D35 C45 B55", direction: "back")]
+  expect verdicts_on(scheduled, "B0 B99 C0 C99", bus("1", "B10 C45 B55"))
+    is [:turned_back(:came_back(_)), :started_short]
+}
+
 // Each is the minute when the turned trip starts. B and C are watched throughout.
 fn turns_before(scheduled: [Trip], sightings: List<Sighting>) -> List<Int?> {
   found = findings_of(Survey { coverage: watching("B0 B999 C0 C999"), sightings }, scheduled)
