@@ -129,22 +129,28 @@ The proofs start from the sightings, watches and trips as they were read, and en
 - A sighting that's doubted or clashes fills no trip, and counts as a bus with no number at its stop, just as an unread one does. That the report lists it is only tested.
 - A number is doubted only if no other row within 12 hours has it. The rest of the rule for doubting is only tested, against a model that takes one row at a time.
 - Given one bus's sightings, without repeats, each clashes with the next if that's at the same stop, over 2 and at most 10 minutes later, unless they name different routes or a bus can soon be back there. Finding those stops, and passing them and the sightings to this rule, is only tested.
-- A trip is called missing only if every bus that was noted at its stops in the window is on another trip, or was noted on another route. The same goes for the later stops of a bus that's called turned back, apart from its own sightings after the two hours.
+- A trip is called missing only if every bus that was noted at its stops in the window is on another trip, or was noted on another route. The same goes for the earlier calls of a bus that started short, and for the later stops of a bus that's called turned back, apart from its own sightings after the two hours.
 
 **Verdicts**
 - A trip is called missing exactly when no bus fills it, some volunteer was at one of its stops for every second of the window, and no bus that isn't accounted for could have been it.
 - "Never reached" needs a later stop that was watched for every second of its window, stretched by how late or early the bus was, and from no sooner than it was last seen.
 - "On its next trip" needs the same bus on a later trip of the same route, in under half of the timetable's time. A bus that was seen at its trip's end is never called turned back.
 - A bus isn't called turned back if it's next seen farther along, on no trip and within the two hours. Nor is it if a bus that isn't accounted for, and could be on its route, passed a later stop in the window or within 2 minutes of it, unless that's its own sighting after the two hours. With neither excuse, a bus that never came to a fully watched later stop is called turned back. A sighting that clashes counts here as unidentified.
+- A trip has a short start exactly when an earlier call was watched for every second of its stretched window, and no bus that isn't accounted for could have been it at any earlier call. The call that's named is the last that was so watched. The trip is then called started short, unless it turned back. Which turn it followed is only tested.
 - Any other bus that fills a trip is late, early or on time as the table says. That the options reach these rules is only tested.
 
 **Waits**
 - Every wait that's counted, promised or experienced, lies wholly in time that was watched at the stop where its bus was due, and no rider is counted twice.
 - The totals for each route and hour are exactly the sums of its waits.
-- That every rider is counted, that a wait ends with the first bus that will do, the averages and the `>=` mark are only tested, against a count of each rider.
+- That every rider is counted, that a wait ends with the first bus that will do, the averages, the longest wait and the `>=` mark are only tested, against a count of each rider.
+
+**The table by stop**
+- Every call that riders can board, and that was due while its stop was watched, counts exactly once: in its own route, direction and stop's row, as came, never came or unknown. No other call counts.
+- A call came exactly when its bus was noted there on that trip. Any other never came exactly when it's one of those that the column lists, and was watched for every second of its window. The rule above on buses that aren't accounted for holds at each such call.
+- A route's rows by stop and by hour add up to exactly the same riders, promised waiting time and experienced waiting time. That each rider is in the right row, Toward and the order of the rows are only tested.
 
 The rest is only tested: reading the files, choosing each date's trips, working out directions, where journeys are cut, which trip each gets, bunching, and the report's counts and wording. The matching is compared with trying every possibility. The verdicts and waits are compared with simulated services whose truth is known, where buses set out up to 45 minutes late, numbers go unread and watches have gaps. Where buses are over a headway late, the notes can't show which trip each was on, so the wrong trip can be called missing (see NOTES.md).
 
 Routes with short trips, circles or buses that change route are simulated only with punctual buses. Where one bus's two trips look like a single run along a route, the program looks for the place to cut its journey, and can miss it if other trips are due within minutes.
 
-The largest service has a million stop times and 300,000 sightings, and takes about a second, or two if any number is doubted. The program hasn't been tried on a real operator's feed.
+The largest service has a million stop times and 300,000 sightings, and takes about a second with or without `--by-stop`, or two if any number is doubted. The program hasn't been tried on a real operator's feed.
