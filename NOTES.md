@@ -1,9 +1,7 @@
 # Notes
 
 ## Open questions about the spec
-- **Should a bus be spared a short start if it was noted at the earlier stop, in the window, on its previous trip?** Today it isn't, since only a bus that isn't accounted for spares it. Where both directions share a stop_id, a bus that turns at a watched stop can so be said never to have come to it on the way back.
-- **Should an unread bus spare a short start from more than 2 minutes before the window?** Today it doesn't. So a bus that's unread at its first stop, and then loses enough time to be taken for the next trip, is said never to have come to that stop. To allow longer would spare more real short starts too.
-- **Does a bus that was held up count as "came" at the stop where it's next seen?** Today that call is unknown, since the sighting fills no trip, though it does show that the bus didn't turn back.
+- **Should a watch with no end run on into a later watch at its stop?** Today it doesn't, though the ticket says that any sighting counts. If the morning's watch has no end and someone else watches in the evening, the day's last sighting is theirs. To end there would call the midday trips missing and add hours of waiting, against rules 3, 5 and 8. So a sighting in another watch doesn't count, unless other watches cover all the time from this one's start until then. The cost is that a volunteer who really stayed until they were relieved loses the time since their last bus.
 
 ## Rules that must always hold
 1. One observed journey fills at most one scheduled trip, and a trip is filled by at most one journey.
@@ -16,6 +14,8 @@
 8. A bus is said never to have come to a stop, in a verdict or the table by stop, only if someone watched that stop throughout its window and no unidentified bus could have been it.
 9. Every call that's due counts exactly once, as came, never came or unknown.
 10. A route's waits by stop and by hour count exactly the same riders and waiting time.
+11. Every watch with a blank end is listed to check, once.
+12. The verdicts and waits are just those that come of writing in the listed ends, to the second, and deleting the watches that are left out.
 
 ## Other rules
 ### Decided by the owner
@@ -28,6 +28,9 @@
 - "Came back too soon" needs no watch, and applies even if the bus's next trip is in the same direction.
 - A bus that was noted at only one of its two calls at a stop casts no doubt on a number at the other. So on a route that passes a stop twice, a number that's misread at one visit can still give a false turn.
 - A stop that's visited twice counts twice toward a trip's "most stops", so A-B-C-B-A sets its route's directions ahead of A-B-C-D.
+- An unread bus doesn't spare a short start from more than 2 minutes before the window. So a bus that's unread at its first stop, and then loses enough time to be taken for the next trip, is said never to have come to that stop.
+- A bus that was held up doesn't count as "came" at the stop where it's next seen. That call is unknown, since the sighting fills no trip.
+- A bus should be spared a short start if it was noted at the earlier stop, in the window, on its previous trip. That change is for a later ticket, so today it isn't spared, and README.md gives that as a limit.
 
 ### Sightings
 - Times are by the local clock, with no allowance for the night when the clocks change.
@@ -38,6 +41,11 @@
 - For doubting a number, every other row counts, even a repeat or one in a clash. Exactly 12 hours is within 12 hours. A bus isn't expected at an arrival where trips start.
 - A sighting outside any watch still shows that a trip ran, but doesn't count toward waits.
 - An unknown stop or route, or a watch that doesn't end after it starts, stops the run.
+
+### Watches with no end
+- A watch with a blank `until` ends at the last sighting at its stop on its written date, to the second, apart from those that the open question leaves out. If none is later than its `from`, it's left out.
+- Two such watches with the same stop, date and start get the same end, and each is listed.
+- A sighting just as another watch starts or ends is in that watch, even if that one has no end and is left out.
 
 ### The timetable
 - The timetable is an unzipped GTFS feed.

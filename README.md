@@ -63,6 +63,8 @@ A trip's *earlier calls* are those before its first sighting, at other stops tha
 
 An overlooked bus can look like a short start: if the volunteer at a trip's first watched stop misses it, the notes are just the same. So can a bus whose sighting there is given to another trip, as when a misread number is believed. And so can one that passed unread or unwatched, and then lost so much time that it's taken for a later trip.
 
+A bus isn't yet spared a short start by its own sighting at the earlier stop on its previous trip. So where both directions share a `stop_id`, a bus that turns at a watched stop can be said never to have come to it on the way back.
+
 A bus is also *bunched* if it came within 2 minutes (`--bunched-within`) of another on its route and in its direction, when they were due more than twice that far apart.
 
 Waits are averages for riders who turn up at an even rate while a stop is watched. Both figures are for the same riders: those whose bus was due before the watch ended. "Minutes counted" is how long they were arriving for, summed over stops and dates.
