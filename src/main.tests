@@ -937,3 +937,208 @@ test "a skipped middle stop is unknown, and a stop with no riders has no waits" 
     options: "--by-stop",
   )
 }
+
+test "a watch with no end lasts until its stop's last sighting" with scenarios {
+  expect_report_on_routes(
+    timed: [
+      "out1,r7,0 A08:00 B08:10 C08:20 D08:30",
+      "out2,r7,0 A08:20 B08:30 C08:40 D08:50",
+      "out3,r7,0 A08:40 B08:50 C09:00 D09:10",
+      "out4,r7,0 A09:00 B09:10 C09:20 D09:30",
+      "out5,r7,0 A09:20 B09:30 C09:40 D09:50",
+    ],
+    watched: ["2027-01-04,B,08:00,"],
+    seen: ["2027-01-04,B,08:10,401,7", "2027-01-04,B,08:52,403,7", "2027-01-04,B,09:14,404,7"],
+    printed: """
+      TRIPS BY ROUTE
+      Route  Trips  On time  Early  Late  Turned back  Started short  Missing  Unconfirmed  Unwatched  Also bunched
+      7          4        3      0     0            0              0        1            0          0             0
+
+      AVERAGE WAIT, IN MINUTES
+      Route   Hour  Promised  Experienced  Extra  Minutes counted
+      7      08:00      10.0         17.9    7.9               60
+      7      09:00       5.0          9.0    4.0               10
+
+      TRIPS THAT WENT WRONG
+      Starts            Route  Trip  Bus  Verdict  Details
+      2027-01-04 08:20  7      out2  -    missing  due at Market (B) at 08:30, watched from 08:25 to 09:00
+
+      SIGHTINGS AND WATCHES TO CHECK
+      When              What
+      2027-01-04 08:00  the watch at Market (B) has no end, and is taken to end at 09:14
+
+      """,
+  )
+}
+
+test "an unread bus on another route ends a watch, to the second, wherever it is in the file"
+    with scenarios {
+  expect_report_on_routes(
+    timed: [
+      "out1,r7,0 A08:00 B08:10 C08:20 D08:30",
+      "out2,r7,0 A08:20 B08:30 C08:40 D08:50",
+      "out3,r7,0 A08:40 B08:50 C09:00 D09:10",
+      "out4,r12,0 A08:55 B09:05 C09:15 D09:25",
+    ],
+    watched: ["2027-01-04,B,08:00,", "2027-01-04,C,08:00,"],
+    seen: [
+      "2027-01-04,B,09:06:30,?,12", "2027-01-04,C,09:00,403,7", "2027-01-04,B,08:10,401,7",
+      "2027-01-04,B,08:30,402,7", "2027-01-04,C,08:40,402,7", "2027-01-04,B,08:50,403,7",
+    ],
+    printed: """
+      TRIPS BY ROUTE
+      Route  Trips  On time  Early  Late  Turned back  Started short  Missing  Unconfirmed  Unwatched  Also bunched
+      7          3        2      0     0            1              0        0            0          0             0
+      12         1        0      0     0            0              0        0            0          1             0
+
+      AVERAGE WAIT, IN MINUTES
+      Route   Hour  Promised  Experienced  Extra  Minutes counted
+      7      08:00       9.5         13.2    3.7              110
+      12     08:00      35.0         36.5    1.5               60
+      12     09:00       2.5          4.0    1.5                5
+
+      BUSES AND WAITS BY STOP
+      Route  Toward        Stop          Due  Came  Never came  Unknown  Promised  Experienced  Longest
+      7      Moor Top (D)  Market (B)      3     3           0        0       9.0          9.0     20.0
+      7      Moor Top (D)  Hospital (C)    3     2           1        0      10.0         16.7     40.0
+      12     Moor Top (D)  Market (B)      1     0           0        1      32.5         34.0     66.5
+
+      TRIPS THAT WENT WRONG
+      Starts            Route  Trip  Bus  Verdict      Details
+      2027-01-04 08:00  7      out1  401  turned back  last seen at Market (B) at 08:10, never reached Hospital (C)
+
+      SIGHTINGS AND WATCHES TO CHECK
+      When              What
+      2027-01-04 08:00  the watch at Hospital (C) has no end, and is taken to end at 09:00
+      2027-01-04 08:00  the watch at Market (B) has no end, and is taken to end at 09:06
+
+      """,
+    options: "--by-stop",
+  )
+}
+
+test "a repeat ends a watch, and each date has its own end" with scenarios {
+  expect_report_on_routes(
+    timed: [
+      "out1,r7,0 A08:00 B08:10 C08:20 D08:30",
+      "out2,r7,0 A08:20 B08:30 C08:40 D08:50",
+      "out3,r7,0 A08:40 B08:50 C09:00 D09:10",
+    ],
+    watched: ["2027-01-04,B,08:00,", "2027-01-05,B,08:00,"],
+    seen: [
+      "2027-01-04,B,08:10,401,7", "2027-01-04,B,08:50,403,7", "2027-01-05,B,08:10,401,7",
+      "2027-01-05,B,08:53,403,7", "2027-01-04,B,08:51,403,7", "2027-01-05,C,09:03,403,7",
+    ],
+    printed: """
+      TRIPS BY ROUTE
+      Route  Trips  On time  Early  Late  Turned back  Started short  Missing  Unconfirmed  Unwatched  Also bunched
+      7          6        4      0     0            0              0        0            0          2             0
+
+      AVERAGE WAIT, IN MINUTES
+      Route   Hour  Promised  Experienced  Extra  Minutes counted
+      7      08:00       9.0         18.2    9.2              100
+
+      SIGHTINGS AND WATCHES TO CHECK
+      When              What
+      2027-01-04 08:00  the watch at Market (B) has no end, and is taken to end at 08:51
+      2027-01-05 08:00  the watch at Market (B) has no end, and is taken to end at 08:53
+      2027-01-05 09:03  no watch is listed for Hospital (C) at 09:03 (line 7)
+
+      """,
+  )
+}
+
+test "a watch with no end goes by the date that's written, past midnight" with scenarios {
+  expect_report_on_routes(
+    timed: [
+      "out1,r7,0 A23:30 B23:40 C23:50 D24:00",
+      "out2,r7,0 A24:10 B24:20 C24:30 D24:40",
+      "out3,r7,0 A24:40 B24:50 C25:00 D25:10",
+    ],
+    watched: ["2027-01-04,B,23:30,"],
+    seen: ["2027-01-04,B,23:40,401,7", "2027-01-04,B,24:20,402,7", "2027-01-05,B,00:50,403,7"],
+    printed: """
+      TRIPS BY ROUTE
+      Route  Trips  On time  Early  Late  Turned back  Started short  Missing  Unconfirmed  Unwatched  Also bunched
+      7          3        3      0     0            0              0        0            0          0             0
+
+      AVERAGE WAIT, IN MINUTES
+      Route   Hour  Promised  Experienced  Extra  Minutes counted
+      7      00:00      10.0         10.0    0.0               20
+      7      23:00      21.7         21.7    0.0               30
+
+      SIGHTINGS AND WATCHES TO CHECK
+      When              What
+      2027-01-04 23:30  the watch at Market (B) has no end, and is taken to end at 00:20
+      2027-01-05 00:50  no watch is listed for Market (B) at 00:50 (line 4)
+
+      """,
+  )
+}
+
+test "a watch with no end is left out if no sighting is later than its start" with scenarios {
+  expect_report_on_routes(
+    timed: ["out1,r7,0 A08:00 B08:10 C08:20 D08:30", "out2,r7,0 A08:20 B08:30 C08:40 D08:50"],
+    watched: ["2027-01-04,A,07:50,", "2027-01-04,B,08:00,09:00", "2027-01-04,C,08:20,"],
+    seen: ["2027-01-04,B,08:10,401,7", "2027-01-04,C,08:20,401,7", "2027-01-04,B,08:30,402,7"],
+    printed: """
+      TRIPS BY ROUTE
+      Route  Trips  On time  Early  Late  Turned back  Started short  Missing  Unconfirmed  Unwatched  Also bunched
+      7          2        2      0     0            0              0        0            0          0             0
+
+      AVERAGE WAIT, IN MINUTES
+      Route   Hour  Promised  Experienced  Extra  Minutes counted
+      7      08:00       8.3          8.3    0.0               30
+
+      SIGHTINGS AND WATCHES TO CHECK
+      When              What
+      2027-01-04 07:50  the watch at Station (A) has no end, and is left out
+      2027-01-04 08:20  no watch is listed for Hospital (C) at 08:20 (line 3)
+      2027-01-04 08:20  the watch at Hospital (C) has no end, and is left out
+
+      """,
+  )
+}
+
+test "a watch with no end joins the one that it relieves" with scenarios {
+  expect_report_on_routes(
+    timed: [
+      "out1,r7,0 A08:00 B08:10 C08:20 D08:30",
+      "out2,r7,0 A08:20 B08:30 C08:40 D08:50",
+      "out3,r7,0 A08:50 B09:00 C09:10 D09:20",
+    ],
+    watched: ["2027-01-04,B,08:00,08:40", "2027-01-04,B,08:40,"],
+    seen: ["2027-01-04,B,08:10,401,7", "2027-01-04,B,09:00,403,7"],
+    printed: """
+      TRIPS BY ROUTE
+      Route  Trips  On time  Early  Late  Turned back  Started short  Missing  Unconfirmed  Unwatched  Also bunched
+      7          3        2      0     0            0              0        1            0          0             0
+
+      AVERAGE WAIT, IN MINUTES
+      Route   Hour  Promised  Experienced  Extra  Minutes counted
+      7      08:00      11.7         21.7   10.0               60
+
+      TRIPS THAT WENT WRONG
+      Starts            Route  Trip  Bus  Verdict  Details
+      2027-01-04 08:20  7      out2  -    missing  due at Market (B) at 08:30, watched from 08:25 to 09:00
+
+      SIGHTINGS AND WATCHES TO CHECK
+      When              What
+      2027-01-04 08:40  the watch at Market (B) has no end, and is taken to end at 09:00
+
+      """,
+  )
+}
+
+test "a watch still needs a start, an until column, and an end that's blank or a time"
+    with scenarios {
+  with_example(() => {
+    write_file("watches.csv", "date,stop,from,until\n2027-01-08,101,,")
+    expect run_command(inputs) == refusal(1, "watches.csv, line 2: from is blank")
+    write_file("watches.csv", "date,stop,from,until\n2027-01-08,101,08:00,?")
+    expect run_command(inputs)
+      == refusal(1, `watches.csv, line 2: until is "?", which isn't a time such as 08:05`)
+    write_file("watches.csv", "date,stop,from\n2027-01-08,101,08:00")
+    expect run_command(inputs) == refusal(1, "watches.csv: there's no column called until")
+  })
+}

@@ -253,6 +253,16 @@ fn doubts(observed: Survey, found: Findings, stops: Stops) -> Text {
     notes.push((shift.from, "no bus was noted at {stops.all[stop].name} {times}"))
   }
 
+  for (stop, ending) in observed.endings {
+    fate: Text = if ending.until is some(end) {
+      "taken to end at {clock.time_text(end)}"
+    } else {
+      "left out"
+    }
+
+    notes.push((ending.from, "the watch at {stops.all[stop].name} has no end, and is {fate}"))
+  }
+
   rows: List<List<Text>> =
     notes.sorted().map(((time, note)) => [clock.date_and_time_text(time), note])
   section("SIGHTINGS AND WATCHES TO CHECK", ["When", "What"], rows)

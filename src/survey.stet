@@ -1,6 +1,7 @@
 // What the volunteers wrote down: when they watched, and which buses they saw.
 import ./clock { Span, Time }
 import ./coverage { Coverage }
+import ./open_watches { Ending, Noted, OpenWatch }
 import ./sheet { Row, Sheet }
 import ./stops { StopId, Stops }
 
@@ -17,50 +18,71 @@ pub fn Sighting.could_be_on(self, route: Str) -> Bool { @route is none or @route
 pub data Survey {
   coverage: List<Coverage>,  // one for each stop in the timetable
   sightings: List<Sighting>,
+  endings: List<(StopId, Ending)> = [],  // one for each watch whose end wasn't written down
 }
+
+// The watches at one stop, with and without an end.
+data Watches { closed: List<Span> = [], open: List<OpenWatch> = [] }
 
 pub fn parse(watches: Sheet, sightings: Sheet, stops: Stops, routes: Set<Text>) -> Survey {
-  Survey {
-    coverage: parse_watches(watches, stops),
-    sightings: parse_sightings(sightings, stops, routes),
+  watches_at = parse_watches(watches, stops)
+  (seen, noted_at) = parse_sightings(sightings, stops, routes)
+
+  var coverage = List<Coverage>(), endings = List<(StopId, Ending)>()
+  for stop, written in watches_at {
+    ended = open_watches.endings(written.open, noted_at[stop])
+    coverage.push(Coverage(written.closed + ended.filter_map(ending => ending.shift())))
+    for ending in ended { endings.push((stop, ending)) }
   }
+
+  Survey { coverage, sightings: seen, endings }
 }
 
-fn parse_watches(file: Sheet, stops: Stops) -> List<Coverage> {
-  var shifts = List.filled(stops.all.size, List<Span>())
+fn parse_watches(file: Sheet, stops: Stops) -> List<Watches> {
+  var watches_at = List.filled(stops.all.size, Watches {})
   file.each_row(["date", "stop", "from", "until"], row => {
-    midnight = clock.midnight(row.date("date"))
-    shift = Span { from: midnight + row.time("from"), until: midnight + row.time("until") }
+    date = row.date("date")
+    midnight = clock.midnight(date)
+    from = midnight + row.time("from")
+    until = row.optional_time("until").map(time => midnight + time)
 
     // To guess that it ran overnight would turn a slip into a whole day of missing buses.
-    if shift.until <= shift.from {
+    if until is some(end) and end <= from {
       fail row.invalid("the watch has to end after it starts (1 a.m. the next day is 25:00)")
     }
 
-    shifts[stops.named_in(row, "stop")].push(shift)
+    edit watches = watches_at[stops.named_in(row, "stop")]
+    if until is some(end) {
+      watches.closed.push(Span { from, until: end })
+    } else {
+      watches.open.push(OpenWatch { date, from })
+    }
   })
 
-  shifts.map(at_stop => Coverage(at_stop))
+  watches_at
 }
 
-fn parse_sightings(file: Sheet, stops: Stops, routes: Set<Text>) -> List<Sighting> {
-  var sightings = List<Sighting>()
+// Also returns, for each stop, when its sightings were noted.
+fn parse_sightings(
+  file: Sheet,
+  stops: Stops,
+  routes: Set<Text>,
+) -> (List<Sighting>, List<List<Noted>>) {
+  var sightings = List<Sighting>(), noted_at = List.filled(stops.all.size, List<Noted>())
   file.each_row(["date", "stop", "time", "fleet"], row => {
     route = row.optional("route")
     if route is some(name) and not routes.has(name) {
       fail row.misfit("route", "a bus route in the timetable")
     }
 
-    sightings.push(Sighting {
-      row: row.line(),
-      stop: stops.named_in(row, "stop"),
-      time: clock.midnight(row.date("date")) + row.time("time"),
-      fleet: fleet_number(row),
-      route,
-    })
+    stop = stops.named_in(row, "stop")
+    date = row.date("date")
+    time = clock.midnight(date) + row.time("time")
+    sightings.push(Sighting { row: row.line(), stop, time, fleet: fleet_number(row), route })
+    noted_at[stop].push(Noted { date, time })
   })
 
-  sightings
+  (sightings, noted_at)
 }
 
 // One volunteer's spreadsheet may drop the zero from 0412 while another's keeps it.
