@@ -1142,3 +1142,31 @@ test "a watch still needs a start, an until column, and an end that's blank or a
     expect run_command(inputs) == refusal(1, "watches.csv: there's no column called until")
   })
 }
+
+test "nothing is missing, and nobody waits, between a watch with no end and a later one"
+    with scenarios {
+  expect_report(
+    timed: [
+      "morning A08:00 B08:10 C08:20",
+      "noon A12:00 B12:10 C12:20",
+      "evening A17:00 B17:10 C17:20",
+    ],
+    watched: ["2027-01-04,B,08:00,", "2027-01-04,B,17:00,18:00"],
+    seen: ["2027-01-04,B,08:10,401", "2027-01-04,B,17:10,403"],
+    printed: """
+      TRIPS BY ROUTE
+      Route  Trips  On time  Early  Late  Turned back  Started short  Missing  Unconfirmed  Unwatched  Also bunched
+      7          2        2      0     0            0              0        0            0          0             0
+
+      AVERAGE WAIT, IN MINUTES
+      Route   Hour  Promised  Experienced  Extra  Minutes counted
+      7      08:00       5.0          5.0    0.0               10
+      7      17:00       5.0          5.0    0.0               10
+
+      SIGHTINGS AND WATCHES TO CHECK
+      When              What
+      2027-01-04 08:00  the watch at Market (B) has no end, and is taken to end at 08:10
+
+      """,
+  )
+}

@@ -30,7 +30,7 @@ pub fn parse(watches: Sheet, sightings: Sheet, stops: Stops, routes: Set<Text>) 
 
   var coverage = List<Coverage>(), endings = List<(StopId, Ending)>()
   for stop, written in watches_at {
-    ended = open_watches.endings(written.open, noted_at[stop])
+    ended = open_watches.endings(written.open, written.closed, noted_at[stop])
     coverage.push(Coverage(written.closed + ended.filter_map(ending => ending.shift())))
     for ending in ended { endings.push((stop, ending)) }
   }

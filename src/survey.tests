@@ -31,3 +31,34 @@ test "a backward watch, an unknown stop and an unknown route are refused" {
     sightings: "2027-01-08,{each("Z,8:00,1,7", "A,8:00,1,77")}"
   ) fails sheet.InvalidInput { file: "s", line: 2, .. }
 }
+
+// The watches, such as "8:00,", and the sightings' times are at one stop on one date. Returns the
+// end of each watch that had none, in the order that they start.
+fn ends_of(watches: [Str], times: [Str]) -> List<Text> {
+  survey = survey_of(
+    watches: watches.map(watch => "1970-01-01,A,{watch}").join("\n"),
+    sightings: times.map(time => "1970-01-01,A,{time},1,").join("\n"),
+  )
+
+  in_order = survey.endings.map(((_, ending)) => ending).sorted_by(ending => ending.from)
+  in_order.map(ending => ending.until.map(end => clock.time_text(end)) else "left out")
+}
+
+test "a watch with no end isn't stretched over a break to a sighting in a later watch" {
+  expect ends_of(["8:00,", "17:00,18:00"], ["8:10", each("17:00", "17:10", "18:00")]) == ["08:10"]
+  expect ends_of(["8:00,", "17:00,18:00"], ["17:10"]) == ["left out"]
+  expect ends_of(["12:00,", "17:00,", "8:00,"], ["17:10", "8:10", "12:10"])
+    == ["08:10", "12:10", "17:10"]
+  expect ends_of(["8:00,", "17:00,"], ["8:10", "17:00"]) == ["08:10", "left out"]
+}
+
+test "a sighting in another watch ends one with no end if that covers no break" {
+  expect ends_of(["8:00,", each("7:00,9:00", "8:00,9:00")], ["8:10", "8:50"]) == ["08:50"]
+  expect ends_of(["8:00,", "7:00,8:30", "8:30,9:00"], ["8:10", "8:50"]) == ["08:50"]
+  expect ends_of(["8:00,", "8:00,"], ["8:10", "8:50"]) == ["08:50", "08:50"]
+  expect ends_of(["8:00,", "7:00,9:00", "8:30,"], ["8:10", "9:14"]) == ["09:14", "09:14"]
+}
+
+test "a watch with no end outlasts another if a later sighting is in no other watch" {
+  expect ends_of(["8:00,", "8:30,9:00"], ["8:10", "8:40", "9:14"]) == ["09:14"]
+}
