@@ -1,4 +1,5 @@
 // These tests run the real main on a simulated machine, with the files in example/.
+import random
 import server/scenarios { CommandResult, run_command, start_command, write_file }
 
 const timetable: [(Str, [u8])] = embed "../example/timetable/"
@@ -1169,4 +1170,51 @@ test "nothing is missing, and nobody waits, between a watch with no end and a la
 
       """,
   )
+}
+
+fn time_to_the_second(at: Int) -> Text {
+  "{at / 3_600}:{(at / 60 % 60).zero_pad(2)}:{(at % 60).zero_pad(2)}"
+}
+
+// The report's lines, but for those on watches with no end, and the headings above them.
+fn without_endings(printed: Str) -> List<Str> {
+  printed.lines().filter(line => {
+    not (line.is_blank()
+      or line.contains("has no end")
+      or line.contains("TO CHECK")
+      or line.starts_with("When "))
+  })
+}
+
+test "however muddled the notes, blank ends give the report that writing them in does"
+    with scenarios {
+  var rng = random.new(1)
+  with_example(() => {
+    for _ in 0..40 {
+      var blank = "date,stop,from,until", filled = "date,stop,from,until"
+      var seen = "date,stop,time,fleet"
+      for place in ["2027-01-07,101", "2027-01-08,101", "2027-01-08,103", "2027-01-08,202"] {
+        from = 7 * 3_600 + rng.below(3_600)
+        times = List.filled_by(rng.below(10), _ => 7 * 3_600 + rng.below(7_200))
+        for at in times {
+          seen.add(
+            "\n{place},{time_to_the_second(at)},{["?", "1", "2", "3", "{at}"][rng.below(5)]}"
+          )
+        }
+
+        blank.add("\n{place},{time_to_the_second(from)},")
+        if times.max() is some(last) and last > from {
+          filled.add("\n{place},{time_to_the_second(from)},{time_to_the_second(last)}")
+        }
+      }
+
+      write_file("sightings.csv", seen)
+      write_file("watches.csv", blank)
+      result = run_command("--by-stop {inputs}")
+      expect result.exit_code == 0 and result.stdout.count("has no end") == 4
+      write_file("watches.csv", filled)
+      expect without_endings(result.stdout)
+        == without_endings(run_command("--by-stop {inputs}").stdout)
+    }
+  })
 }

@@ -1,3 +1,5 @@
+import random
+
 fn survey_of(watches: Str = "", sightings: Str = "") -> Survey {
   parse(
     Sheet { name: "w", text: "date,stop,from,until\n{watches}" },
@@ -61,4 +63,42 @@ test "a sighting in another watch ends one with no end if that covers no break" 
 
 test "a watch with no end outlasts another if a later sighting is in no other watch" {
   expect ends_of(["8:00,", "8:30,9:00"], ["8:10", "8:40", "9:14"]) == ["09:14"]
+}
+
+// Volunteers come and go at two stops over two dates, and note buses only while they're there.
+// Returns their true watches, the same with some ends blank, and their sightings.
+fn forgetful_notes(edit rng: random.Rng) -> (Text, Text, Text) {
+  var actual = "", written = "", sightings = ""
+  for _ in 0..rng.between(1, 10) {
+    place = "1970-01-0{rng.between(1, 2)},{["A", "B"][rng.below(2)]}"
+    from = rng.below(30)
+    until = from + rng.between(1, 6)
+    actual.add("{place},{from}:00,{until}:00\n")
+    written.add("{place},{from}:00,{if rng.chance(0.5) { "" } else { "{until}:00" }}\n")
+    for _ in 0..rng.below(4) { sightings.add("{place},{rng.between(from, until)}:00,1,\n") }
+  }
+
+  (actual, written, sightings)
+}
+
+test "whichever ends are forgotten, no unwatched time is counted, and no sighting is lost" {
+  var rng = random.new(1), left_out = 0, ended = 0
+  for _ in 0..2_000 {
+    (actual, written, sightings) = forgetful_notes(edit rng)
+    (truth, survey) = (survey_of(actual, sightings), survey_of(written, sightings))
+    for stop, watched in survey.coverage {
+      expect watched.spans.all(span => truth.coverage[stop].covers(span))
+    }
+
+    // Only a bus that came just as a watch began can be in none.
+    for sighting in survey.unwatched_sightings() {
+      expect survey.endings.has((sighting.stop, Ending { from: sighting.time, until: none }))
+    }
+
+    expect survey.endings.size == written.count(",\n")
+    left_out += survey.endings.count(((_, ending)) => ending.until is none)
+    ended += survey.endings.count(((_, ending)) => ending.until is not none)
+  }
+
+  expect left_out > 1_000 and ended > 1_000
 }

@@ -26,6 +26,11 @@ def write(path, header, rows):
         file.writelines(",".join(map(str, row)) + "\n" for row in rows)
 
 
+def run(watches_file):
+    command = [os.environ["PROGRAM"], "--by-stop", "feed", watches_file, "sightings.csv"]
+    return subprocess.run(command, check=True, capture_output=True, text=True).stdout
+
+
 lines = [(route, way) for route in range(ROUTES) for way in (0, 1)]
 os.mkdir("feed")
 write("feed/routes.txt", "route_id,route_type", ((route, 3) for route in range(ROUTES)))
@@ -68,8 +73,7 @@ rng.shuffle(sightings)
 write("watches.csv", "date,stop,from,until", watches)
 write("sightings.csv", "date,stop,time,fleet", sightings)
 
-report = subprocess.run([os.environ["PROGRAM"], "--by-stop", "feed", "watches.csv", "sightings.csv"],
-                        check=True, capture_output=True, text=True).stdout
+report = run("watches.csv")
 assert "TO CHECK" not in report, report.split("TO CHECK")[1][:1000]
 
 reported = {}
@@ -89,5 +93,15 @@ expected = [[route, f"{route}-{way}-{STOPS - 1}", stop, due, came[stop], due - c
             for stop in (f"{route}-{way}-{number}" for number in WATCHED_STOPS)]
 counted = [row.split()[:7] for row in table.splitlines()[1:]]
 assert counted == [list(map(str, row)) for row in expected], table[:1000]
+
+# With every end blank, the report is as if each stop's last sighting of the day had been written.
+last = {(date, stop): time for date, stop, time, _ in sorted(sightings)}
+write("blank.csv", "date,stop,from,until", ((*watch[:3], "") for watch in watches))
+write("filled.csv", "date,stop,from,until", ((*watch[:3], last[watch[:2]]) for watch in watches))
+findings, to_check = run("blank.csv").split("\nSIGHTINGS AND WATCHES TO CHECK\n")
+assert findings == run("filled.csv")
+assert to_check.splitlines()[1:] == sorted(
+    f"{date} {start}  the watch at {stop} has no end, and is taken to end at {last[date, stop][:5]}"
+    for date, stop, start, _ in watches), to_check[:1000]
 
 print(f"{len(sightings)} sightings: {dict(collections.Counter(reported.values()))}")
