@@ -260,7 +260,7 @@ fn doubts(observed: Survey, found: Findings, stops: Stops) -> Text {
       "left out"
     }
 
-    notes.push((ending.from, "the watch at {stops.all[stop].name} has no end, and is {fate}"))
+    notes.push((ending.watch.from, "the watch at {stops.all[stop].name} has no end, and is {fate}"))
   }
 
   rows: List<List<Text>> =

@@ -42,7 +42,7 @@ fn ends_of(watches: [Str], times: [Str]) -> List<Text> {
     sightings: times.map(time => "1970-01-01,A,{time},1,").join("\n"),
   )
 
-  in_order = survey.endings.map(((_, ending)) => ending).sorted_by(ending => ending.from)
+  in_order = survey.endings.map(((_, ending)) => ending).sorted_by(ending => ending.watch.from)
   in_order.map(ending => ending.until.map(end => clock.time_text(end)) else "left out")
 }
 
@@ -92,7 +92,9 @@ test "whichever ends are forgotten, no unwatched time is counted, and no sightin
 
     // Only a bus that came just as a watch began can be in none.
     for sighting in survey.unwatched_sightings() {
-      expect survey.endings.has((sighting.stop, Ending { from: sighting.time, until: none }))
+      expect survey.endings.any(((stop, ending)) => {
+        stop == sighting.stop and ending.watch.from == sighting.time and ending.until is none
+      })
     }
 
     expect survey.endings.size == written.count(",\n")
