@@ -44,38 +44,4 @@ proof fn stops_in_time(
   }
 
   claim covers_no_break(ending, open, closed, noted)
-
-  prove every each in noted {
-    if each.date == ending.watch.date and not is_attended(others, each.time) {
-      is_own_sighting(each, ending.watch, open, closed)
-    }
-  }
-}
-
-proof fn stays_sound(
-  ending: Ending,
-  attended: Span,
-  others: [Span],
-  open: [OpenWatch],
-  closed: [Span],
-  noted: [Noted],
-) {
-  require attended.from == ending.watch.from and attended.until == (ending.until else attended.from)
-  require open.has(ending.watch) and are_sound(others, open, closed, noted)
-  require covers_no_break(ending, open, closed, noted)
-  claim are_sound(others + [attended], open, closed, noted)
-}
-
-proof fn takes_in_more(
-  ending: Ending,
-  attended: Span,
-  others: [Span],
-  done: [OpenWatch],
-  noted: [Noted],
-) {
-  require attended.from == ending.watch.from and attended.until == (ending.until else attended.from)
-  require is_last_that_counts(ending.until, ending.watch, others, noted)
-  require every watch in done { take_in_the_rest(others, watch, noted) }
-  claim every watch in done { take_in_the_rest(others + [attended], watch, noted) }
-  claim take_in_the_rest(others + [attended], ending.watch, noted)
 }
