@@ -30,7 +30,7 @@ Starts            Route  Trip     Bus  Verdict      Details
 
 ## What it reads
 1. **The timetable:** the folder of an unzipped GTFS feed.
-2. **The watches:** a CSV file with `date,stop,from,until`, and a row for each spell that somebody watched a stop. Leave breaks out.
+2. **The watches:** a CSV file with `date,stop,from,until`, and a row for each spell that somebody watched a stop. Leave breaks out. If the end wasn't written down, leave `until` blank (see "Slips in the notes").
 3. **The sightings:** a CSV file with `date,stop,time,fleet`, and a row for every bus that passed. Write `?` for a fleet number that couldn't be read. An optional `route` column is worth filling in where routes share a stop, since otherwise the route is inferred from times and stops.
 
 A stop is a `stop_id` from the feed, a date is `2027-01-08`, and a time is `08:05` or `08:05:30`. A watch that runs past midnight ends at, say, `25:00`. Other columns are ignored. Note a bus that waits at a stop once, as it leaves. At a stop where trips start, don't note buses that finish there. At any other last stop, note them as they arrive.
@@ -100,6 +100,15 @@ Experienced and Longest both get `>=` if any of the row's waits was cut off by a
 ## Slips in the notes
 If the notes look doubtful, as when one bus is in two places or a watch has no sightings, the report ends with a list to check.
 
+**A watch with no end.** A watch whose `until` is blank ends at the last sighting at its stop on its date, to the second, and is then an ordinary watch. The sighting can be on any route, and can be unread, a repeat, doubted or in a clash. The date is the one that's written, so `24:20` on the watch's date counts, and `00:20` on the next date doesn't. If no such sighting is later than its `from`, the watch is left out. Either way it's listed to check:
+
+    the watch at Market (B) has no end, and is taken to end at 09:14
+    the watch at Market (B) has no end, and is left out
+
+There's one exception, so that a morning's watch isn't stretched to the evening's buses. A sighting that's in another watch at the stop doesn't count, unless other watches cover all the time from this one's start until then. If several have no end, the latest is ended first.
+
+The end can be wrong either way, so check those that are listed. The time after a volunteer's last bus is lost, along with any bus that never came in it. And a sighting that's in no other watch always counts, even if someone else noted it hours later, just outside their own watch or with none listed. The time between is then taken as watched, and its trips can be called missing.
+
 **A number that may be misread.** After the sightings are paired, one is *doubted* if all of these hold:
 - It fills a trip, and no other row within 12 hours has its number.
 - A bus on another trip should have passed that stop during a watch, at most 5 minutes before or after it, and wasn't noted there on that trip. It should have passed when due, plus its delay at its previous sighting on the trip, or else at its first.
@@ -119,7 +128,13 @@ This can be wrong either way too. At such a stop, or after a wait of over 10 min
 The exit code is 0 for a report, 1 for a mistake in a file, 2 for a wrong option or a file that can't be read, and 3 if the output couldn't be written.
 
 ## What's proved, and what's tested
-The proofs start from the sightings, watches and trips as they were read, and end at the findings and totals that the report is written from. Most of the claims are on `findings.of`, in the terms of src/rules.stet. They cover runs that finish, and don't rule out a crash. They take the pairing as it comes, and don't say that a bus is given the right trip, or any trip. They read the notes as they're judged in the end, with `?` for each doubted number.
+The proofs start from the sightings, watches and trips as they were read, and end at the findings and totals that the report is written from. Most of the claims are on `findings.of`, in the terms of src/rules.stet. They cover runs that finish, and don't rule out a crash. They take the pairing as it comes, and don't say that a bus is given the right trip, or any trip. They read the notes as they're judged in the end, with `?` for each doubted number, and an end that was worked out counts as if it had been written.
+
+**Watches with no end**
+- Given one stop's watches and sightings, each watch with no end is either given one or left out, once. Its end is a sighting on its date, later than its start.
+- It lasts until every such sighting, up to when another watch starts at that stop. So if none starts later, it ends at the last, and is left out only if there's none. Just which sightings count after another has started is only tested.
+- It never covers a break on the strength of another watch's sightings. Each second of it is in a watch that has a written end, or between the start of one that hasn't and a sighting of that watch's own. That's a sighting on its date that's in no watch with a written end, and comes before that date's next watch with no end starts.
+- Passing each stop's rows to this rule, using its ends as ordinary watches and listing them to check are only tested, against the report that comes of writing the ends in.
 
 **Trips and buses**
 - One journey fills at most one trip. A trip is listed at most once, and always if it was due during a watch. It's filled by one bus, which was noted at its stops in order.
