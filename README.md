@@ -128,33 +128,40 @@ This can be wrong either way too. At such a stop, or after a wait of over 10 min
 The exit code is 0 for a report, 1 for a mistake in a file, 2 for a wrong option or a file that can't be read, and 3 if the output couldn't be written.
 
 ## What's proved, and what's tested
-The proofs start from the sightings, watches and trips as they were read, and end at the findings and totals that the report is written from. Most of the claims are on `findings.of`, in the terms of src/rules.stet. They cover runs that finish, and don't rule out a crash. They take the pairing as it comes, and don't say that a bus is given the right trip, or any trip. They read the notes as they're judged in the end, with `?` for each doubted number, and an end that was worked out counts as if it had been written.
+The proofs start from the sightings, watches and trips as they were read, and end at the findings and totals that the report is written from. Most of the claims are on `findings.of`, in the terms of src/rules.stet. These gaps apply throughout:
+- **A verdict can keep every rule below and still be wrong.** Cutting a bus's sightings into journeys, and choosing each journey's trip, are only tested. So one real run can fill two trips, and a trip that ran can be called turned back or missing. REVIEWS.md has examples.
+- "Watched" means that a watch is listed for that time, even one whose end was worked out.
+- A doubted number is read as `?`.
+- Nothing rules out a crash.
 
 **Watches with no end**
-- Given one stop's watches and sightings, each watch with no end is either given one or left out, once. Its end is a sighting on its date, later than its start.
-- It lasts until every such sighting, up to when another watch starts at that stop. So if none starts later, it ends at the last, and is left out only if there's none. Just which sightings count after another has started is only tested.
-- It never covers a break on the strength of another watch's sightings. Each second of it is in a watch that has a written end, or between the start of one that hasn't and a sighting of that watch's own. That's a sighting on its date that's in no watch with a written end, and comes before that date's next watch with no end starts.
-- Passing each stop's rows to this rule, using its ends as ordinary watches and listing them to check are only tested, against the report that comes of writing the ends in.
+- Each is either given one end or left out. The end is the time of a sighting at its stop, on its date and after its start.
+- If no other watch at the stop starts later, it ends at the last such sighting, and is left out only if there's none. If one does start later, it lasts at least until the last sighting before that. Which sightings count from then on is only tested.
+- It isn't stretched over a break by a sighting that's in a watch with a written end, or that comes once a later watch with no end has started on the same date. Any other sighting is taken as its own volunteer's, and can stretch it over hours when nobody was there.
+- These are proved for one stop's rows. Passing the rows in, using the ends as ordinary watches and listing them to check are only tested.
 
 **Trips and buses**
 - One journey fills at most one trip. A trip is listed at most once, and always if it was due during a watch. It's filled by one bus, which was noted at its stops in order.
 - A bus is done with one trip before it's seen on another, so no sighting fills two trips, and no bus is reported in two places at the same time.
-- A bus had time to get from each of its sightings on a trip to the next, allowing 2 minutes for volunteers' clocks. That leaves out two sightings with another between them. The distance between stops is only tested.
+- If two sightings of a bus in a row are both on trips, it had time to get from one to the other, with 2 minutes' grace. The least time between two stops is only tested, and is zero if either has no position.
 
 **Buses that aren't accounted for**
-- Every sighting, or the one that it repeats, is on a trip or counts as a bus that isn't accounted for. Each of those is in a listed clash, or was noted and is on no trip. Just which sightings are too far apart to believe is only tested.
+- No sighting is lost. Each one, or the one that it repeats, is on a trip or counts as a bus that isn't accounted for.
+- A bus counts that way only if its sighting clashes or is on no trip. Which sightings are too far apart to believe is only tested.
 - A sighting that's doubted or clashes fills no trip, and counts as a bus with no number at its stop, just as an unread one does. That the report lists it is only tested.
 - A number is doubted only if no other row within 12 hours has it. The rest of the rule for doubting is only tested, against a model that takes one row at a time.
 - Given one bus's sightings, without repeats, each clashes with the next if that's at the same stop, over 2 and at most 10 minutes later, unless they name different routes or a bus can soon be back there. Finding those stops, and passing them and the sightings to this rule, is only tested.
-- A trip is called missing only if every bus that was noted at its stops in the window is on another trip, or was noted on another route. The same goes for the earlier calls of a bus that started short, and for the later stops of a bus that's called turned back, apart from its own sightings after the two hours.
+- A trip is called missing only if every sighting at its stops in the window was given to some trip, or was noted on another route. The same goes for the earlier calls of a bus that started short, and the later stops of one that turned back. There, the bus's own sightings over two hours after it was due don't count.
 
 **Verdicts**
 - A trip is called missing exactly when no bus fills it, some volunteer was at one of its stops for every second of the window, and no bus that isn't accounted for could have been it.
 - "Never reached" needs a later stop that was watched for every second of its window, stretched by how late or early the bus was, and from no sooner than it was last seen.
-- "On its next trip" needs the same bus on a later trip of the same route, in under half of the timetable's time. A bus that was seen at its trip's end is never called turned back.
-- A bus isn't called turned back if it's next seen farther along, on no trip and within the two hours. Nor is it if a bus that isn't accounted for, and could be on its route, passed a later stop in the window or within 2 minutes of it, unless that's its own sighting after the two hours. With neither excuse, a bus that never came to a fully watched later stop is called turned back. A sighting that clashes counts here as unidentified.
+- "On its next trip" needs the same bus on a later trip of the same route, in under half of the timetable's time. A trip isn't called turned back if it was given a sighting at its end.
+- A bus that never came to a fully watched later stop is called turned back, unless it has one of these two excuses. With either, it's never called turned back.
+  - It's next seen farther along, on no trip and at most two hours after it was due there. A sighting that clashes counts here as unidentified.
+  - A bus that isn't accounted for, and could be on its route, passed a later stop in the window or within 2 minutes of it. Its own sighting after the two hours isn't such a bus.
 - A trip has a short start exactly when an earlier call was watched for every second of its stretched window, and no bus that isn't accounted for could have been it at any earlier call. The call that's named is the last that was so watched. The trip is then called started short, unless it turned back. Which turn it followed is only tested.
-- Any other bus that fills a trip is late, early or on time as the table says. That the options reach these rules is only tested.
+- Any other bus that fills a trip is late, early or on time as the table says, going only by its sightings on that trip. So a bus that's held up for so long that its next sighting fills no trip can be called on time. Passing this verdict on to the findings, and the options to these rules, is only tested.
 
 **Waits**
 - Every wait that's counted, promised or experienced, lies wholly in time that was watched at the stop where its bus was due, and no rider is counted twice.
@@ -166,8 +173,8 @@ The proofs start from the sightings, watches and trips as they were read, and en
 - A call came exactly when its bus was noted there on that trip. Any other never came exactly when it's one of those that the column lists, and was watched for every second of its window. The rule above on buses that aren't accounted for holds at each such call.
 - A route's rows by stop and by hour add up to exactly the same riders, promised waiting time and experienced waiting time. That each rider is in the right row, Toward and the order of the rows are only tested.
 
-The rest is only tested: reading the files, choosing each date's trips, working out directions, where journeys are cut, which trip each gets, bunching, and the report's counts and wording. The matching is compared with trying every possibility. The verdicts and waits are compared with simulated services whose truth is known, where buses set out up to 45 minutes late, numbers go unread and watches have gaps. Where buses are over a headway late, the notes can't show which trip each was on, so the wrong trip can be called missing (see NOTES.md).
+The rest is only tested: reading the files, choosing each date's trips, working out directions, bunching, and the report's counts and wording. The matching is compared with trying every possibility. The verdicts and waits are compared with simulated services whose truth is known, where buses set out up to 45 minutes late, numbers go unread and watches have gaps. Where a bus is nearly a headway late, or more, it can be taken for the next trip, so a trip that ran can be called missing (see NOTES.md).
 
-Routes with short trips, circles or buses that change route are simulated only with punctual buses. Where one bus's two trips look like a single run along a route, the program looks for the place to cut its journey, and can miss it if other trips are due within minutes.
+Routes with short trips, circles, stops that both directions share or buses that change route are simulated only with buses that are exactly on time. Where one bus's two trips look like a single run along a route, the program looks for the place to cut its journey, and can miss it if other trips are due within minutes.
 
 The largest service has a million stop times and 300,000 sightings, and takes about a second with or without `--by-stop`, or two if any number is doubted. The program hasn't been tried on a real operator's feed.
