@@ -1218,3 +1218,79 @@ test "however muddled the notes, blank ends give the report that writing them in
     }
   })
 }
+
+test "a bus that's noted after the evening's watch doesn't stretch the morning's" with scenarios {
+  expect_report_on_routes(
+    timed: [
+      "n0700,r7,0 A07:00 B07:05 C07:15 D07:25",
+      "n0730,r7,0 A07:30 B07:35 C07:45 D07:55",
+      "n1200,r7,0 A12:00 B12:05 C12:15 D12:25",
+      "n1700,r7,0 A17:00 B17:05 C17:15 D17:25",
+      "n1730,r7,0 A17:30 B17:35 C17:45 D17:55",
+      "n1800,r7,0 A18:00 B18:05 C18:15 D18:25",
+    ],
+    watched: ["2027-01-08,B,07:00,", "2027-01-08,B,17:00,18:00"],
+    seen: [
+      "2027-01-08,B,07:05,401,", "2027-01-08,B,07:35,402,", "2027-01-08,B,17:05,403,",
+      "2027-01-08,B,17:35,404,", "2027-01-08,B,18:05,405,",
+    ],
+    printed: """
+      TRIPS BY ROUTE
+      Route  Trips  On time  Early  Late  Turned back  Started short  Missing  Unconfirmed  Unwatched  Also bunched
+      7          5        5      0     0            0              0        0            0          0             0
+
+      AVERAGE WAIT, IN MINUTES
+      Route   Hour  Promised  Experienced  Extra  Minutes counted
+      7      07:00      13.2         13.2    0.0               35
+      7      17:00      13.2         13.2    0.0               35
+
+      SIGHTINGS AND WATCHES TO CHECK
+      When              What
+      2027-01-08 07:00  the watch at Market (B) has no end, and is taken to end at 07:35
+      2027-01-08 18:05  no watch is listed for Market (B) at 18:05 (line 6)
+
+      """,
+  )
+}
+
+test "a watch with no end runs across two hours with no sighting, but not a second more"
+    with scenarios {
+  expect_report_on_routes(
+    timed: [
+      "n0700,r7,0 A07:00 B07:05 C07:15 D07:25",
+      "n0800,r7,0 A08:00 B08:05 C08:15 D08:25",
+      "n0900,r7,0 A09:00 B09:05 C09:15 D09:25",
+      "n1000,r7,0 A10:00 B10:05 C10:15 D10:25",
+      "n1100,r7,0 A11:00 B11:05 C11:15 D11:25",
+      "n1200,r7,0 A12:00 B12:05 C12:15 D12:25",
+    ],
+    watched: ["2027-01-08,B,07:00,", "2027-01-08,B,11:06,12:30"],
+    seen: [
+      "2027-01-08,B,07:05,401,", "2027-01-08,B,09:05,403,", "2027-01-08,B,11:05:01,405,",
+      "2027-01-08,B,12:05,406,",
+    ],
+    printed: """
+      TRIPS BY ROUTE
+      Route  Trips  On time  Early  Late  Turned back  Started short  Missing  Unconfirmed  Unwatched  Also bunched
+      7          5        4      0     0            0              0        1            0          0             0
+
+      AVERAGE WAIT, IN MINUTES
+      Route   Hour  Promised  Experienced  Extra  Minutes counted
+      7      07:00      30.0         85.0   55.0               60
+      7      08:00      30.0         35.0    5.0               60
+      7      09:00       2.5          2.5    0.0                5
+      7      11:00      32.0         32.0    0.0               54
+      7      12:00       2.5          2.5    0.0                5
+
+      TRIPS THAT WENT WRONG
+      Starts            Route  Trip   Bus  Verdict  Details
+      2027-01-08 08:00  7      n0800  -    missing  due at Market (B) at 08:05, watched from 08:00 to 08:35
+
+      SIGHTINGS AND WATCHES TO CHECK
+      When              What
+      2027-01-08 07:00  the watch at Market (B) has no end, and is taken to end at 09:05
+      2027-01-08 11:05  no watch is listed for Market (B) at 11:05 (line 4)
+
+      """,
+  )
+}
