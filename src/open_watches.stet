@@ -73,6 +73,13 @@ spec fn covers_no_break(ending: Ending, open: [OpenWatch], closed: [Span], noted
   }
 }
 
+// At each moment from `from` until `until`, a bus is noted within the next two hours, and by then.
+spec fn has_no_long_gap(from: Int, until: Int, noted: [Noted]) -> Bool {
+  every at in from..until {
+    any each in noted { at < each.time <= until and each.time - at <= 7_200 }
+  }
+}
+
 // `closed` are the stop's other watches. The latest watch is ended first, since the sightings in it
 // may be no evidence for an earlier one.
 pub fn endings(open: [OpenWatch], closed: [Span], noted: [Noted]) -> List<Ending> {
@@ -85,6 +92,11 @@ pub fn endings(open: [OpenWatch], closed: [Span], noted: [Noted]) -> List<Ending
 
   // Another volunteer's sightings never turn a break into time that was watched.
   claim every ending in result { covers_no_break(ending, open, closed, noted) }
+
+  // Whoever noted its buses, it never runs across more than two hours without one.
+  claim every ending in result {
+    if ending.until is some(end) { has_no_long_gap(ending.watch.from, end, noted) }
+  }
 
   latest_first = open.sorted_by(each => each.from).reversed()
   var ended = List<Ending>(), others = copy closed
