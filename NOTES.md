@@ -1,7 +1,7 @@
 # Notes
 
 ## Open questions about the spec
-- **Should a watch with no end run on into a later watch at its stop?** Today it doesn't, though the ticket says that any sighting counts. If the morning's watch has no end and someone else watches in the evening, the day's last sighting is theirs. To end there would call the midday trips missing and add hours of waiting, against rules 3, 5 and 8. So a sighting in another watch doesn't count, unless other watches cover all the time from this one's start until then. The cost is that a volunteer who really stayed until they were relieved loses the time since their last bus.
+None.
 
 ## Rules that must always hold
 1. One observed journey fills at most one scheduled trip, and a trip is filled by at most one journey.
@@ -16,6 +16,7 @@
 10. A route's waits by stop and by hour count exactly the same riders and waiting time.
 11. Every watch with a blank end is listed to check, once.
 12. The verdicts and waits are just those that come of writing in the listed ends, to the second, and deleting the watches that are left out.
+13. A watch with no end never runs across more than two hours without a sighting at its stop.
 
 ## Other rules
 ### Decided by the owner
@@ -31,6 +32,7 @@
 - An unread bus doesn't spare a short start from more than 2 minutes before the window. So a bus that's unread at its first stop, and then loses enough time to be taken for the next trip, is said never to have come to that stop.
 - A bus that was held up doesn't count as "came" at the stop where it's next seen. That call is unknown, since the sighting fills no trip.
 - A bus should be spared a short start if it was noted at the earlier stop, in the window, on its previous trip. That change is for a later ticket, so today it isn't spared, and README.md gives that as a limit.
+- A watch with no end doesn't run on into a later watch at its stop. A sighting in another watch doesn't count, unless other watches cover all the time from this one's start until then.
 
 ### Sightings
 - Times are by the local clock, with no allowance for the night when the clocks change.
@@ -43,7 +45,7 @@
 - An unknown stop or route, or a watch that doesn't end after it starts, stops the run.
 
 ### Watches with no end
-- A watch with a blank `until` ends at the last sighting at its stop on its written date, to the second, apart from those that the open question leaves out. If none is later than its `from`, it's left out.
+- A sighting that doesn't count for a watch doesn't bridge a gap in it either. Where a later watch has no end, it's taken as already cut at its own first gap.
 - Two such watches with the same stop, date and start get the same end, and each is listed.
 - A sighting just as another watch starts or ends is in that watch, even if that one has no end and is left out.
 

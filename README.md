@@ -100,14 +100,14 @@ Experienced and Longest both get `>=` if any of the row's waits was cut off by a
 ## Slips in the notes
 If the notes look doubtful, as when one bus is in two places or a watch has no sightings, the report ends with a list to check.
 
-**A watch with no end.** A watch whose `until` is blank ends at the last sighting at its stop on its date, to the second, and is then an ordinary watch. The sighting can be on any route, and can be unread, a repeat, doubted or in a clash. The date is the one that's written, so `24:20` on the watch's date counts, and `00:20` on the next date doesn't. If no such sighting is later than its `from`, the watch is left out. Either way it's listed to check:
+**A watch with no end.** A watch whose `until` is blank goes from its `from` through the later sightings at its stop on its date, and stops at the first gap of over two hours, to the second. It ends at the last sighting before that gap, and is then an ordinary watch. A sighting can be on any route, and can be unread, a repeat, doubted or in a clash. The date is the one that's written, so `24:20` on the watch's date counts, and `00:20` on the next date doesn't. If there's none before the gap, the watch is left out. Either way it's listed to check:
 
     the watch at Market (B) has no end, and is taken to end at 09:14
     the watch at Market (B) has no end, and is left out
 
 There's one exception, so that a morning's watch isn't stretched to the evening's buses. A sighting that's in another watch at the stop doesn't count, unless other watches cover all the time from this one's start until then. If several have no end, the latest is ended first.
 
-The end can be wrong either way, so check those that are listed. The time after a volunteer's last bus is lost, along with any bus that never came in it. And a sighting that's in no other watch always counts, even if someone else noted it hours later, just outside their own watch or with none listed. The time between is then taken as watched, and its trips can be called missing.
+The end can be wrong either way, so check those that are listed. The time after a volunteer's last bus is lost, along with any bus that never came in it. So is everything from a real gap of over two hours on, and the time until a relief's watch began. And a sighting that's in no other watch counts even if someone else noted it, up to two hours after the volunteer's last. The time between is then taken as watched, and its trips can be called missing.
 
 **A number that may be misread.** After the sightings are paired, one is *doubted* if all of these hold:
 - It fills a trip, and no other row within 12 hours has its number.
@@ -136,8 +136,9 @@ The proofs start from the sightings, watches and trips as they were read, and en
 
 **Watches with no end**
 - Each is either given one end or left out. The end is the time of a sighting at its stop, on its date and after its start.
-- If no other watch at the stop starts later, it ends at the last such sighting, and is left out only if there's none. If one does start later, it lasts at least until the last sighting before that. Which sightings count from then on is only tested.
-- It isn't stretched over a break by a sighting that's in a watch with a written end, or that comes once a later watch with no end has started on the same date. Any other sighting is taken as its own volunteer's, and can stretch it over hours when nobody was there.
+- It never runs across more than two hours without a sighting at its stop.
+- It doesn't stop, and isn't left out, while another such sighting follows within two hours, unless another watch at the stop has started by then. Which sightings count from then on is only tested.
+- It isn't stretched over a break by a sighting that's in a watch with a written end, or that comes once a later watch with no end has started on the same date. Any other sighting is taken as its own volunteer's, and can stretch it by up to two hours when nobody was there.
 - These are proved for one stop's rows. Passing the rows in, using the ends as ordinary watches and listing them to check are only tested.
 
 **Trips and buses**

@@ -5,6 +5,9 @@ import time { Date }
 import ./clock { Span, Time }
 import ./coverage { Coverage, is_attended, is_watched, is_watched_throughout }
 
+// A volunteer who notes no bus for longer than this is taken to have left.
+const longest_gap = 2 * clock.hour
+
 // Each date is the one that was written, so 24:20 and the next date's 00:20 differ in it.
 pub data OpenWatch { date: Date, from: Time }
 pub data Noted { date: Date, time: Time }
@@ -24,7 +27,11 @@ spec fn ends_at_a_sighting(ending: Ending, noted: [Noted]) -> Bool {
   }
 }
 
-spec fn reaches(until: Time?, noted: Noted) -> Bool { until is some(end) and noted.time <= end }
+// The watch lasts until the sighting, or else stops over two hours before it.
+spec fn reaches_unless_far(ending: Ending, noted: Noted) -> Bool {
+  stops = ending.until else ending.watch.from
+  noted.time <= stops or noted.time - stops > 7_200
+}
 
 // No other watch starts after this one does, and by the time of the sighting.
 spec fn is_latest_to_start(
@@ -46,7 +53,7 @@ spec fn lasts_until_another_starts(
   every each in noted {
     if is_later_that_date(each, ending.watch)
         and is_latest_to_start(ending.watch, each, open, closed) {
-      reaches(ending.until, each)
+      reaches_unless_far(ending, each)
     }
   }
 }
@@ -86,7 +93,8 @@ pub fn endings(open: [OpenWatch], closed: [Span], noted: [Noted]) -> List<Ending
   // Each watch is either given an end or left out, once.
   claim is_permutation(result.map(ending => ending.watch), open)
 
-  // It ends at a sighting on its date, and at the last unless another watch has started since.
+  // It ends at a sighting on its date, and goes on to any within two hours of that, unless another
+  // watch has started since.
   claim every ending in result { ends_at_a_sighting(ending, noted) }
   claim every ending in result { lasts_until_another_starts(ending, open, closed, noted) }
 
@@ -102,10 +110,10 @@ pub fn endings(open: [OpenWatch], closed: [Span], noted: [Noted]) -> List<Ending
   var ended = List<Ending>(), others = copy closed
   for done, watch in latest_first {
     invariant ended.map(ending => ending.watch) == latest_first[..done]
-    invariant every i in 0..done { take_in_the_rest(others, latest_first[i], noted) }
+    invariant every i in 0..done { take_in_two_hours(others, latest_first[i], noted) }
 
     prove every other in open {
-      if other.from > watch.from { take_in_the_rest(others, other, noted) }
+      if other.from > watch.from { take_in_two_hours(others, other, noted) }
     }
 
     ending = Ending { watch, until: end_of(watch, Coverage(others), noted) }
@@ -125,24 +133,32 @@ spec fn counts(noted: Noted, watch: OpenWatch, others: [Span]) -> Bool {
     and if is_attended(others, noted.time) { is_watched_throughout(others, watch.from, noted.time) }
 }
 
-spec fn is_last_that_counts(
-  until: Time?,
-  watch: OpenWatch,
-  others: [Span],
-  noted: [Noted],
-) -> Bool {
+spec fn ends_at_first_gap(ending: Ending, others: [Span], noted: [Noted]) -> Bool {
+  watch = ending.watch
   (every each in noted {
-    if counts(each, watch, others) { reaches(until, each) }
+    if counts(each, watch, others) { reaches_unless_far(ending, each) }
   })
-    and if until is some(end) {
-      any each in noted { counts(each, watch, others) and each.time == end }
+    and if ending.until is some(end) {
+      (any each in noted { counts(each, watch, others) and each.time == end })
+        and every at in watch.from..end {
+          any each in noted {
+            counts(each, watch, others) and at < each.time <= end and each.time - at <= 7_200
+          }
+        }
     }
 }
 
 fn end_of(watch: OpenWatch, others: Coverage, noted: [Noted]) -> Time? {
-  claim is_last_that_counts(result, watch, others.shifts, noted)
+  claim ends_at_first_gap(Ending { watch, until: result }, others.shifts, noted)
 
-  noted.filter(each => can_end(watch, each, others)).map(each => each.time).max()
+  times = noted.filter(each => can_end(watch, each, others)).map(each => each.time).sorted()
+  var end: Time? = none
+  for time in times {
+    if time - (end else watch.from) > longest_gap { break }
+    end = time
+  }
+
+  end
 }
 
 // A sighting in another watch doesn't show that this one lasted until then. To end there could turn

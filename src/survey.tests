@@ -65,6 +65,15 @@ test "a watch with no end outlasts another if a later sighting is in no other wa
   expect ends_of(["8:00,", "8:30,9:00"], ["8:10", "8:40", "9:14"]) == ["09:14"]
 }
 
+test "a watch with no end stops at its first gap of over two hours, even the one from its start" {
+  expect ends_of(["8:00,"], ["14:00:01", "10:00", "14:10", "12:00"]) == ["12:00"]
+  expect ends_of(["8:00,"], ["10:00:01", "10:10"]) == ["left out"]
+}
+
+test "a sighting that doesn't count for a watch with no end doesn't bridge a gap in it" {
+  expect ends_of(["8:00,", "9:00,11:00"], ["8:10", "9:30", "10:30", "11:05"]) == ["08:10"]
+}
+
 // Volunteers come and go at two stops over two dates, and note buses only while they're there.
 // Returns their true watches, the same with some ends blank, and their sightings.
 fn forgetful_notes(edit rng: random.Rng) -> (Text, Text, Text) {
@@ -90,10 +99,12 @@ test "whichever ends are forgotten, no unwatched time is counted, and no sightin
       expect watched.spans.all(span => truth.coverage[stop].covers(span))
     }
 
-    // Only a bus that came just as a watch began can be in none.
+    // Only a bus that came just as a watch began, or over two hours after its end, can be in none.
     for sighting in survey.unwatched_sightings() {
       expect survey.endings.any(((stop, ending)) => {
-        stop == sighting.stop and ending.watch.from == sighting.time and ending.until is none
+        is_at_start = ending.watch.from == sighting.time and ending.until is none
+        is_after_gap = sighting.time > (ending.until else ending.watch.from) + 2 * clock.hour
+        stop == sighting.stop and (is_at_start or is_after_gap)
       })
     }
 
