@@ -221,7 +221,10 @@ fn with_timetable_and_watches(timed: [Str], watched: [Str], scene: fn()) {
   }
 
   feed: [(Str, Str)] = [
-    ("stops.txt", "stop_id,stop_name\nA,Station\nB,Market\nC,Hospital\nD,Moor Top\nE,Quarry"),
+    (
+      "stops.txt",
+      "stop_id,stop_name\nA,Station\nB,Market\nC,Hospital\nD,Moor Top\nE,Quarry\nF,Depot",
+    ),
     ("routes.txt", "route_id,route_short_name,route_type\nr7,7,3\nr12,12,3"),
     (
       "calendar.txt",
@@ -1290,6 +1293,58 @@ test "a watch with no end runs across two hours with no sighting, but not a seco
       When              What
       2027-01-08 07:00  the watch at Market (B) has no end, and is taken to end at 09:05
       2027-01-08 11:05  no watch is listed for Market (B) at 11:05 (line 4)
+
+      """,
+  )
+}
+
+test "buses that pass a shared stop together, one each way, aren't called turned back"
+    with scenarios {
+  expect_report_on_routes(
+    timed: [
+      "n0700,r7,0 A07:00 B07:45 C07:50",
+      "s0741,r7,1 C07:41 B07:46 A08:31",
+      "s0800,r7,1 C08:00 B08:05 A08:50",
+    ],
+    watched: ["2027-01-08,B,07:30,09:00"],
+    seen: ["2027-01-08,B,07:46,120,", "2027-01-08,B,07:47,140,", "2027-01-08,B,08:05,140,"],
+    printed: """
+      TRIPS BY ROUTE
+      Route  Trips  On time  Early  Late  Turned back  Started short  Missing  Unconfirmed  Unwatched  Also bunched
+      7          3        3      0     0            0              0        0            0          0             0
+
+      AVERAGE WAIT, IN MINUTES
+      Route   Hour  Promised  Experienced  Extra  Minutes counted
+      7      07:00       9.1          9.7    0.6               45
+      7      08:00       2.5          2.5    0.0                5
+
+      """,
+  )
+}
+
+test "a short trip's bus that's overtaken isn't called turned back" with scenarios {
+  expect_report_on_routes(
+    timed: [
+      "short,r7,0 A08:00 B08:05 C08:10",
+      "long,r7,0 A08:05 B08:10 C08:15 D08:45",
+      "back,r7,1 C08:20 E08:25 F08:30",
+    ],
+    watched: ["2027-01-08,B,07:30,09:30", "2027-01-08,E,07:30,09:30"],
+    seen: ["2027-01-08,B,08:10,402,", "2027-01-08,B,08:11,401,", "2027-01-08,E,08:25,401,"],
+    printed: """
+      TRIPS BY ROUTE
+      Route  Trips  On time  Early  Late  Turned back  Started short  Missing  Unconfirmed  Unwatched  Also bunched
+      7          3        2      0     1            0              0        0            0          0             2
+
+      AVERAGE WAIT, IN MINUTES
+      Route   Hour  Promised  Experienced  Extra  Minutes counted
+      7      07:00      30.0         32.5    2.5               60
+      7      08:00       9.6         10.4    0.8               35
+
+      TRIPS THAT WENT WRONG
+      Starts            Route  Trip   Bus  Verdict  Details
+      2027-01-08 08:00  7      short  401  late     6 min late at Market (B); bunched with 402 at Market (B) at 08:11
+      2027-01-08 08:05  7      long   402  on time  bunched with 401 at Market (B) at 08:10
 
       """,
   )
