@@ -67,6 +67,7 @@ None.
 - A journey is also cut where its parts fit two trips better than the whole fits one, and no other bus needs those trips. The timetable has to let one bus run both, getting from one to the other at 30 km/h in a straight line, and nobody may have been watching where it would have passed in between. If the trips end and start at different stops, both need a position. Wider windows than the usual ones add no trips to cut for.
 - Where a trip passes a stop twice, each sighting goes with the call that fits best.
 - A journey can fill a trip if at least one of its sightings is in the trip's window. The pairing favors small delays at the first sighting, lateness over earliness, and routes whose watched stops the bus was seen at. So a bus that's about one headway late when it's first seen is taken for the next trip, if that one is empty.
+- A swap between buses that passed together can clear a turn on a bus's previous trip, and is never made if it would put one there. One swap is preferred to two, and then the one that fits the timetable best. Numbers are doubted after the swaps.
 - A trip is in the report if a journey fills it, or if it was due at a stop during a watch.
 - A bus that isn't accounted for is an unidentified one, or one whose journey fills no trip. It stops a verdict of missing, turned back or started short if it passed in the window, or within 2 minutes of it. But a bus isn't spared a turn by its own sighting after the two hours, even if the window lasts that long.
 - To show that a bus never reached a stop, the watch has to cover that stop's window, stretched by how late or early the bus was. It needn't cover the time before the bus was last seen.

@@ -1,6 +1,7 @@
 // Takes a survey through every stage, from sightings to a verdict on each trip.
 part proofs/findings
 
+import ./amendments
 import ./bunching { Bunch }
 import ./changeovers
 import ./clock { Time }
@@ -220,11 +221,12 @@ fn trace_buses(
   setting: changeovers.Setting,
 ) -> Traced {
   tracked = tracks.sort_by_bus(notes, setting.stops, quick_returns)
-  (observed, paired) = changeovers.chain_and_pair(tracked.tracks, setting)
+  (observed, cheapest) = changeovers.chain_and_pair(tracked.tracks, setting)
+  paired = amendments.amend(cheapest, observed, tracked.unidentified(), setting)
   Traced { tracked, observed, paired }
 }
 
-fn unpaired_journeys(observed: [Journey], paired: Pairing) -> List<Journey> {
+pub fn unpaired_journeys(observed: [Journey], paired: Pairing) -> List<Journey> {
   proved require paired.trip_of.size == observed.size
   claim are_unpaired(result, observed, paired)
 
@@ -236,7 +238,7 @@ fn unpaired_journeys(observed: [Journey], paired: Pairing) -> List<Journey> {
   unpaired
 }
 
-fn strays_by_stop(
+pub fn strays_by_stop(
   unidentified: [Sighting],
   unpaired: [Journey],
   stop_count: Size,
@@ -346,7 +348,7 @@ spec fn is_running(
   }
 }
 
-fn sequel_of(
+pub fn sequel_of(
   journey: Size,
   trip: Trip,
   observed: [Journey],

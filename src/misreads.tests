@@ -1,4 +1,5 @@
 import random { Rng }
+import ./amendments
 import ./changeovers
 import ./findings { Findings }
 import ./helpers { bus, findings_of, town, trip, watching, written }
@@ -84,9 +85,10 @@ data Filled { trip: Trip, fleet: Text, passes: List<Pass> }
 
 fn paired_as_written(scheduled: [Trip], observed: Survey) -> List<Filled> {
   (stops, coverage) = (town(), observed.coverage)
-  buses = tracks.sort_by_bus(observed.sightings, stops, returns.quick(scheduled)).tracks
+  tracked = tracks.sort_by_bus(observed.sightings, stops, returns.quick(scheduled))
   setting = changeovers.Setting { scheduled, coverage, stops, allowance: Allowance {} }
-  (chained, paired) = changeovers.chain_and_pair(buses, setting)
+  (chained, cheapest) = changeovers.chain_and_pair(tracked.tracks, setting)
+  paired = amendments.amend(cheapest, chained, tracked.unidentified(), setting)
   var filled = List<Filled>()
   for index, trip in scheduled {
     run = paired.runs[index] else continue

@@ -40,6 +40,19 @@ pub fn Pairing.cost_of_filling(self, trip: Size) -> Int {
   @runs[trip]?.cost else panic("the trip is filled")
 }
 
+// Returns none if the journey couldn't fill the trip.
+pub fn Pairing.cost_of_offer(self, journey: Size, trip: Size) -> Int? {
+  @choices[journey].offers.first_where(offer => offer.trip == trip)?.cost
+}
+
+// Whatever the trip or the run's journey was paired with before is left without a partner.
+pub fn Pairing.assign(edit self, trip: Size, take run: Run) {
+  if @trip_of[run.journey] is some(vacated) { @runs[vacated] = none }
+  if @runs[trip] is some(rival) { @trip_of[rival.journey] = none }
+  @trip_of[run.journey] = trip
+  @runs[trip] = run
+}
+
 // The passes are all of the sightings, laid in order along the trip's calls.
 pub spec fn is_laid_along(passes: [Pass], seen: [Sighting], trip: Trip) -> Bool {
   follows_trip(passes, trip)

@@ -334,7 +334,7 @@ pub fn of_seen(
   :on_time
 }
 
-fn turn(trip: Trip, fleet: Str, last: Pass, sequel: Sequel?, evidence: Evidence) -> Turn? {
+pub fn turn(trip: Trip, fleet: Str, last: Pass, sequel: Sequel?, evidence: Evidence) -> Turn? {
   ahead = trip.calls[last.call + 1..]
 
   if sequel is some(next) and ahead.any(call => next.shows_holdup(call)) { return none }

@@ -1,0 +1,148 @@
+// Changes the cheapest pairing where it blames the operator for buses that may well have run. The
+// pairing's costs know only about delays, and not what verdicts would come of them.
+import ./changeovers { Setting }
+import ./clock
+import ./findings
+import ./journeys { Journey }
+import ./pairing { Pairing, Run }
+import ./survey { Sighting }
+import ./trips { Trip }
+import ./verdicts { Evidence }
+
+// Buses that pass a stop within this time of each other may be on each other's trips.
+const longest_gap_together = 5 * clock.minute
+
+// A turn is judged on two journeys, and both may have been given the wrong trip.
+const most_swaps_for_one_trip = 2
+
+// All that a verdict depends on, apart from the pairing.
+data Inquiry { observed: [Journey], scheduled: [Trip], evidence: Evidence }
+
+// Two journeys that could change trips.
+data Swap { journey: Size, other: Size, extra_cost: Int }
+
+pub fn amend(
+  take cheapest: Pairing,
+  observed: [Journey],
+  unidentified: [Sighting],
+  setting: Setting,
+) -> Pairing {
+  proved require journeys.are_listed_by_bus(observed)
+  proved require pairing.is_pairing_of(cheapest, observed, setting.scheduled)
+  claim pairing.is_pairing_of(result, observed, setting.scheduled)
+
+  Setting { scheduled, coverage, allowance, .. } = setting
+  var paired = cheapest
+  unpaired = findings.unpaired_journeys(observed, paired)
+  strays = findings.strays_by_stop(unidentified, unpaired, coverage.size)
+  inquiry = Inquiry { observed, scheduled, evidence: Evidence { coverage, strays, allowance } }
+
+  // Each round leaves fewer trips blamed, so the rounds end.
+  while inquiry.swap_blamed(edit paired) {}
+
+  paired
+}
+
+spec fn Inquiry.has(self, paired: Pairing) -> Bool {
+  journeys.are_listed_by_bus(@observed) and pairing.is_pairing_of(paired, @observed, @scheduled)
+}
+
+// Clears each turn or short start that swaps can, and returns whether there were any. The latest
+// trip goes first, since a verdict depends on the bus's next trip.
+fn Inquiry.swap_blamed(self, edit paired: Pairing) -> Bool {
+  proved require @has(paired)
+  claim @has(paired)
+
+  var has_swapped = false
+  for trip in reverse 0..@scheduled.size {
+    for swaps in 1..=most_swaps_for_one_trip {
+      journey = paired.runs[trip]?.journey else break
+      if not @is_blamed(journey, paired) { break }
+      if @clear([journey], swaps, edit paired) { has_swapped = true }
+    }
+  }
+
+  has_swapped
+}
+
+// Makes up to `swaps_left` swaps, so that none of the `suspects` is blamed, nor any journey that's
+// swapped or that wasn't blamed before. If that can't be done, it changes nothing and returns
+// false.
+fn Inquiry.clear(self, suspects: [Size], swaps_left: Int, edit paired: Pairing) -> Bool {
+  proved require @has(paired)
+  claim @has(paired)
+
+  blamed = suspects.first_where(journey => @is_blamed(journey, paired)) else return true
+  if swaps_left == 0 { return false }
+
+  var swaps = @swaps_of(blamed, paired)
+  if @observed.get(blamed + 1)?.fleet == @observed[blamed].fleet {
+    swaps += @swaps_of(blamed + 1, paired)
+  }
+
+  for swap in swaps.sorted_by(each => each.extra_cost) {
+    // A bus's previous trip may seem cut short once its next is another one.
+    previous = [swap.journey, swap.other]
+      .filter_map(journey => Size.of(journey - 1))
+      .filter(journey => not @is_blamed(journey, paired))
+    @exchange(swap, edit paired)
+    if @clear(suspects + [swap.journey, swap.other] + previous, swaps_left - 1, edit paired) {
+      return true
+    }
+
+    @exchange(swap, edit paired)
+  }
+
+  false
+}
+
+// Whether the journey fills a trip, and turned back on it or started it short.
+fn Inquiry.is_blamed(self, journey: Size, paired: Pairing) -> Bool {
+  proved require @has(paired)
+
+  fleet = @observed[journey].fleet
+  position = paired.trip_of[journey] else return false
+  trip = @scheduled[position]
+  run = paired.runs[position] else panic("a trip that has a journey has a run")
+  sequel = findings.sequel_of(journey, trip, @observed, paired, @scheduled)
+  verdicts.turn(trip, fleet, run.passes[run.passes.size - 1], sequel, @evidence) is not none
+    or verdicts.short_start(trip, run.passes[0], @evidence) is not none
+}
+
+// The swaps with other buses that passed a stop together with this one.
+fn Inquiry.swaps_of(self, journey: Size, paired: Pairing) -> List<Swap> {
+  own = paired.trip_of[journey] else return []
+  paired.choices[journey].offers.filter_map(offer => {
+    other = try paired.runs[offer.trip]?.journey
+    if not passed_together(@observed[journey], @observed[other]) { return none }
+    cost = offer.cost + try paired.cost_of_offer(other, own)
+    extra_cost = cost - paired.cost_of_filling(own) - paired.cost_of_filling(offer.trip)
+    Swap { journey, other, extra_cost }
+  })
+}
+
+fn passed_together(first: Journey, second: Journey) -> Bool {
+  first.fleet != second.fleet and first.sightings.any(a => {
+    second.sightings.any(b => a.stop == b.stop and (a.time - b.time).abs() <= longest_gap_together)
+  })
+}
+
+fn Inquiry.exchange(self, swap: Swap, edit paired: Pairing) {
+  proved require @has(paired)
+  claim @has(paired)
+
+  (some(first), some(second)) = (paired.trip_of[swap.journey], paired.trip_of[swap.other])
+    else panic("only journeys that fill trips are swapped")
+  @give(second, swap.journey, edit paired)
+  @give(first, swap.other, edit paired)
+}
+
+fn Inquiry.give(self, trip: Size, journey: Size, edit paired: Pairing) {
+  proved require @has(paired)
+  claim @has(paired)
+
+  Evidence { coverage, allowance, .. } = @evidence
+  fit = pairing.best_fit(@observed[journey].sightings, @scheduled[trip], coverage, allowance)
+    else panic("only a trip that fits is offered")
+  paired.assign(trip, Run { journey, passes: fit.passes, cost: fit.cost })
+}
