@@ -1349,3 +1349,61 @@ test "a short trip's bus that's overtaken isn't called turned back" with scenari
       """,
   )
 }
+
+test "two late buses aren't a missing trip and an extra bus" with scenarios {
+  expect_report_on_routes(
+    timed: ["n0800,r7,0 A08:00 B08:05 C08:15 D08:25", "n0830,r7,0 A08:30 B08:35 C08:45 D08:55"],
+    watched: ["2027-01-08,B,07:30,10:00"],
+    seen: ["2027-01-08,B,08:30,401,", "2027-01-08,B,08:48,402,"],
+    printed: """
+      TRIPS BY ROUTE
+      Route  Trips  On time  Early  Late  Turned back  Started short  Missing  Unconfirmed  Unwatched  Also bunched
+      7          2        0      0     2            0              0        0            0          0             0
+
+      AVERAGE WAIT, IN MINUTES
+      Route   Hour  Promised  Experienced  Extra  Minutes counted
+      7      07:00      20.0         45.0   25.0               30
+      7      08:00      13.2         15.1    1.9               35
+
+      TRIPS THAT WENT WRONG
+      Starts            Route  Trip   Bus  Verdict  Details
+      2027-01-08 08:00  7      n0800  401  late     25 min late at Market (B)
+      2027-01-08 08:30  7      n0830  402  late     13 min late at Market (B)
+
+      """,
+  )
+}
+
+test "two buses that come together fill both their trips, though a third is missing"
+    with scenarios {
+  expect_report_on_routes(
+    timed: [
+      "n0800,r7,0 A08:00 B08:05 C08:15 D08:25",
+      "n0830,r7,0 A08:30 B08:35 C08:45 D08:55",
+      "n0900,r7,0 A09:00 B09:05 C09:15 D09:25",
+    ],
+    watched: ["2027-01-08,B,07:30,10:00", "2027-01-08,C,07:30,10:00"],
+    seen: [
+      "2027-01-08,B,08:34,401,", "2027-01-08,B,08:38,402,", "2027-01-08,C,08:44,401,",
+      "2027-01-08,C,08:48,402,",
+    ],
+    printed: """
+      TRIPS BY ROUTE
+      Route  Trips  On time  Early  Late  Turned back  Started short  Missing  Unconfirmed  Unwatched  Also bunched
+      7          3        1      0     1            0              0        1            0          0             0
+
+      AVERAGE WAIT, IN MINUTES
+      Route   Hour  Promised  Experienced    Extra  Minutes counted
+      7      07:00      25.0         54.0     29.0               60
+      7      08:00      15.0      >= 32.6  >= 17.6              120
+      7      09:00       6.3      >= 53.8  >= 47.5               20
+      >= means that riders were still waiting when a watch ended.
+
+      TRIPS THAT WENT WRONG
+      Starts            Route  Trip   Bus  Verdict  Details
+      2027-01-08 08:00  7      n0800  401  late     29 min late at Market (B)
+      2027-01-08 09:00  7      n0900  -    missing  due at Market (B) at 09:05, watched from 09:00 to 09:35
+
+      """,
+  )
+}
