@@ -301,6 +301,31 @@ test "no bus is left over while a trip whose window it was in is empty" {
   expect left_over >= 50
 }
 
+fn is_in_window(stop: StopId, time: clock.Time, trip: Trip) -> Bool {
+  -5 * minute <= time - trip.calls[stop].due <= 30 * minute
+}
+
+test "no trip is missing that the next trip's bus could fill, if a spare bus could fill the next" {
+  var rng = random.new(7), near_misses = 0
+  for _ in 0..1_000 {
+    service = one_line(10, headway: rng.between(10, 35), edit rng)
+    found = service.findings()
+    for finding in found.trips {
+      if finding.verdict is not :missing(_) { continue }
+      next = found.trips.first_where(each => each.position == finding.position + 1) else continue
+      could_move_up = next.passes.any(pass => is_in_window(pass.stop, pass.time, finding.trip))
+      has_spare = found.unpaired.any(journey => {
+        journey.sightings.any(seen => is_in_window(seen.stop, seen.time, next.trip))
+      })
+
+      expect not (could_move_up and has_spare)
+      if could_move_up or has_spare { near_misses += 1 }
+    }
+  }
+
+  expect near_misses >= 100
+}
+
 // Two routes share a stop, and one has a second direction. They run in the same hours on two dates.
 fn three_lines(edit rng: Rng) -> Service {
   lines: List<(Line, List<StopId>)> = [
