@@ -23,7 +23,7 @@ None.
 - A watch at a terminus can't show a turn, since an arrival isn't expected where trips start.
 - Skipped middle stops aren't a turn or a short start. Only the stops before a bus's first sighting on the trip and after its last are judged.
 - Sightings of one bus at one stop within 2 minutes are a repeat, whatever the timetable says, unless they name different routes. They count once, at the first time. So a bus that's really back that soon can be called turned back, or its return trip missing.
-- A run of buses that are all a headway late is a cancellation and an extra bus, since the notes are the same.
+- A run of buses that are all a headway late is a cancellation and an extra bus, since the notes are the same. The rule on two late buses outranks this.
 - The speed limit looks only at the last sighting that's still believed. So a stop with no position, or several short hops, can hide an impossible run.
 - The two hours don't cut a journey. A sighting that's chained into the trip's own journey counts however late it is.
 - "Came back too soon" needs no watch, and applies even if the bus's next trip is in the same direction.
@@ -40,6 +40,7 @@ None.
 - Two sightings of one bus clash if they're at the same time, or if it would have had to beat 126 km/h in a straight line even with 2 more minutes. Neither is believed, and both count as unidentified buses. So volunteers at stops that are under a minute apart should note seconds.
 - A bus that's noted twice at a stop clashes even if one of the two has clashed already, so three notes of one wait are two clashes. A bus's sightings at the same time are taken in the order of stops.txt, to say which is its next.
 - For a quick return, every bus trip in the feed counts, on any route, even one whose service has no dates.
+- Numbers are doubted once the rules on buses that pass together and on two late buses have been applied.
 - For doubting a number, every other row counts, even a repeat or one in a clash. Exactly 12 hours is within 12 hours. A bus isn't expected at an arrival where trips start.
 - A sighting outside any watch still shows that a trip ran, but doesn't count toward waits.
 - An unknown stop or route, or a watch that doesn't end after it starts, stops the run.
@@ -67,7 +68,8 @@ None.
 - A journey is also cut where its parts fit two trips better than the whole fits one, and no other bus needs those trips. The timetable has to let one bus run both, getting from one to the other at 30 km/h in a straight line, and nobody may have been watching where it would have passed in between. If the trips end and start at different stops, both need a position. Wider windows than the usual ones add no trips to cut for.
 - Where a trip passes a stop twice, each sighting goes with the call that fits best.
 - A journey can fill a trip if at least one of its sightings is in the trip's window. The pairing favors small delays at the first sighting, lateness over earliness, and routes whose watched stops the bus was seen at. So a bus that's about one headway late when it's first seen is taken for the next trip, if that one is empty.
-- A swap between buses that passed together can clear a turn on a bus's previous trip, and is never made if it would put one there. One swap is preferred to two, and then the one that fits the timetable best. Numbers are doubted after the swaps.
+- A swap between buses that passed together can clear a turn on a bus's previous trip, and is never made if it would put one there. One swap is preferred to two, and then the one that fits the timetable best.
+- For two late buses, the next trip is the next to start, of those that call at a stop in the survey. A bus fills no trip if that journey of it doesn't, and of several, the one that fits best is taken. A trip that's unwatched or unconfirmed stays so.
 - A trip is in the report if a journey fills it, or if it was due at a stop during a watch.
 - A bus that isn't accounted for is an unidentified one, or one whose journey fills no trip. It stops a verdict of missing, turned back or started short if it passed in the window, or within 2 minutes of it. But a bus isn't spared a turn by its own sighting after the two hours, even if the window lasts that long.
 - To show that a bus never reached a stop, the watch has to cover that stop's window, stretched by how late or early the bus was. It needn't cover the time before the bus was last seen.

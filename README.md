@@ -67,6 +67,8 @@ A bus isn't yet spared a short start by its own sighting at the earlier stop on 
 
 **Buses that pass together.** Two buses change trips if they passed a stop at most 5 minutes apart, each could fill the other's trip, and that clears a turn or a short start and leaves neither with one on its new trip. So a real turn or short start is missed if the bus beside it offers an innocent reading, and one of the two may then be called late or early. A false one remains if they passed farther apart, or if it would take more than two such swaps to clear.
 
+**Two late buses.** A trip isn't called missing if the bus on the next trip of its route and direction could fill it, and a bus that fills no trip could fill that next one. They're paired that way. So a real cancellation is missed if an extra bus, or one that was held up, follows the next trip's. The rule looks only one trip ahead, so a longer run of buses that are all a headway late can still be a missing trip and an extra bus.
+
 A bus is also *bunched* if it came within 2 minutes (`--bunched-within`) of another on its route and in its direction, when they were due more than twice that far apart.
 
 Waits are averages for riders who turn up at an even rate while a stop is watched. Both figures are for the same riders: those whose bus was due before the watch ended. "Minutes counted" is how long they were arriving for, summed over stops and dates.

@@ -6,7 +6,7 @@ import ./findings
 import ./journeys { Journey }
 import ./pairing { Pairing, Run }
 import ./survey { Sighting }
-import ./trips { Trip }
+import ./trips { Line, Trip }
 import ./verdicts { Evidence }
 
 // Buses that pass a stop within this time of each other may be on each other's trips.
@@ -17,6 +17,9 @@ const most_swaps_for_one_trip = 2
 
 // All that a verdict depends on, apart from the pairing.
 data Inquiry { observed: [Journey], scheduled: [Trip], evidence: Evidence }
+
+// A journey that fills no trip, and what it would cost on one that it could fill.
+data Spare { journey: Size, cost: Int }
 
 // Two journeys that could change trips.
 data Swap { journey: Size, other: Size, extra_cost: Int }
@@ -33,18 +36,70 @@ pub fn amend(
 
   Setting { scheduled, coverage, allowance, .. } = setting
   var paired = cheapest
-  unpaired = findings.unpaired_journeys(observed, paired)
-  strays = findings.strays_by_stop(unidentified, unpaired, coverage.size)
-  inquiry = Inquiry { observed, scheduled, evidence: Evidence { coverage, strays, allowance } }
 
-  // Each round leaves fewer trips blamed, so the rounds end.
-  while inquiry.swap_blamed(edit paired) {}
-
-  paired
+  // Each round fills more trips, or else leaves fewer blamed, so the rounds end.
+  loop {
+    unpaired = findings.unpaired_journeys(observed, paired)
+    strays = findings.strays_by_stop(unidentified, unpaired, coverage.size)
+    evidence = Evidence { coverage: copy coverage, strays, allowance }
+    inquiry = Inquiry { observed, scheduled, evidence }
+    if not inquiry.fill_missing(edit paired) and not inquiry.swap_blamed(edit paired) {
+      return paired
+    }
+  }
 }
 
 spec fn Inquiry.has(self, paired: Pairing) -> Bool {
   journeys.are_listed_by_bus(@observed) and pairing.is_pairing_of(paired, @observed, @scheduled)
+}
+
+// Gives a missing trip the next trip's bus, if a spare one can take its place. Returns whether any
+// trip was filled.
+fn Inquiry.fill_missing(self, edit paired: Pairing) -> Bool {
+  proved require @has(paired)
+  claim @has(paired)
+
+  spares = spares_by_trip(paired)
+  if spares.is_empty() { return false }
+
+  var has_filled = false
+  for (trip, next) in consecutive_trips(@scheduled) {
+    if paired.runs[trip] is not none { continue }
+    journey = paired.runs[next]?.journey else continue
+    if paired.cost_of_offer(journey, trip) is none { continue }
+    if verdicts.of_unseen(@scheduled[trip], @evidence) is not :missing(_) { continue }
+    offered = spares.get(next) else continue
+    spare = offered.filter(each => paired.trip_of[each.journey] is none).min_by(each => each.cost)
+      else continue
+    @give(trip, journey, edit paired)
+    @give(next, spare.journey, edit paired)
+    has_filled = true
+  }
+
+  has_filled
+}
+
+fn spares_by_trip(paired: Pairing) -> Map<Size, List<Spare>> {
+  var spares = Map<Size, List<Spare>>()
+  for journey, choices in paired.choices {
+    if paired.trip_of[journey] is not none { continue }
+    for offer in choices.offers {
+      spares.get_or_insert(offer.trip, []).push(Spare { journey, cost: offer.cost })
+    }
+  }
+
+  spares
+}
+
+// Each trip, with the next to start on its route and in its direction.
+fn consecutive_trips(scheduled: [Trip]) -> List<(Size, Size)> {
+  var pairs = List<(Size, Size)>(), latest = Map<Line, Size>()
+  for next in List.filled_by(scheduled.size, at => at).sorted_by(at => scheduled[at].starts) {
+    if latest.get(scheduled[next].line) is some(trip) { pairs.push((trip, next)) }
+    latest[scheduled[next].line] = next
+  }
+
+  pairs
 }
 
 // Clears each turn or short start that swaps can, and returns whether there were any. The latest

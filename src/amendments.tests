@@ -59,3 +59,46 @@ test "buses don't change trips if that only moves a turn to the trip before" {
   expect judged(both_ways(), "", bus("1", "B20 B47 B65") + bus("2", "B46"))
     == ["1", "2", "1 turned", "1"]
 }
+
+fn half_hourly() -> List<Trip> { [trip("B10 C20"), trip("B40 C50")] }
+
+test "a missing trip takes the next trip's bus only if both buses are then in their windows" {
+  expect judged(half_hourly(), "B0 B99", bus("1", "B40") + bus("2", "B70")) == ["1", "2"]
+  expect judged(half_hourly(), "B0 B99", bus("1", "B41") + bus("2", "B70")) == ["- missing", "1"]
+  expect judged(half_hourly(), "B0 B99", bus("1", "B40") + bus("2", "B71")) == ["- missing", "1"]
+  expect judged(half_hourly(), "B0 B99", bus("1", "B40") + bus(none, "B70")) == ["- missing", "1"]
+}
+
+test "a trip that's unwatched or unconfirmed doesn't take the next trip's bus" {
+  sightings = bus("1", "B40") + bus("2", "B70")
+  expect judged(half_hourly(), "B6 B99", sightings) == ["-", "1"]
+  expect judged(half_hourly(), "B0 B99", sightings + bus(none, "B10")) == ["-", "1"]
+}
+
+test "the next trip is the next on the missing one's route, and in its direction" {
+  sightings = bus("1", "B40") + bus("2", "B70")
+  other = each(trip("B40 C50", route: "9"), trip("B40 A50", direction: "back"))
+  expect judged([trip("B10 C20"), other], "B0 B99", sightings) == ["- missing", "1"]
+  expect judged(
+    [trip("B10 C20"), trip("D20 E30", route: "9"), trip("B40 C50")],
+    "B0 B99",
+    sightings,
+  ) == ["1", "2"]
+}
+
+test "of two spare buses, the one that fits better takes the next trip" {
+  expect judged(half_hourly(), "B0 B99", bus("1", "B40") + bus("2", "B70") + bus("3", "B60"))
+    == ["1", "3"]
+}
+
+test "a spare bus saves only one trip" {
+  scheduled = half_hourly() + [trip("B11 D21", route: "9"), trip("B41 D51", route: "9")]
+  sightings = bus("1", "B40", route: "7") + bus("2", "B41", route: "9") + bus("3", "B70")
+  expect judged(scheduled, "B0 B99", sightings) == ["1", "3", "- missing", "2"]
+}
+
+test "a misread number isn't the spare bus, to turn its own bus back" {
+  scheduled = [trip("A0 B10 C20"), trip("A30 B40 C50")]
+  expect judged(scheduled, "B0 B99 C0 C99", bus("1", "A30 B40") + bus("7", "C53"))
+    == ["- missing", "1"]
+}
