@@ -1407,3 +1407,31 @@ test "two buses that come together fill both their trips, though a third is miss
       """,
   )
 }
+
+test "a bus that's noted at two stops the wrong way round clashes, and fills no trip"
+    with scenarios {
+  expect_report_on_routes(
+    timed: ["n0800,r7,0 A08:00 B08:05 C08:06 D08:25", "n0815,r7,0 A08:15 B08:20 C08:21 D08:40"],
+    watched: ["2027-01-08,B,08:10,09:30", "2027-01-08,C,08:10,09:30"],
+    seen: ["2027-01-08,B,08:21,401,", "2027-01-08,C,08:19,401,"],
+    printed: """
+      TRIPS BY ROUTE
+      Route  Trips  On time  Early  Late  Turned back  Started short  Missing  Unconfirmed  Unwatched  Also bunched
+      7          1        0      0     0            0              0        0            1          0             0
+
+      AVERAGE WAIT, IN MINUTES
+      Route   Hour  Promised  Experienced   Extra  Minutes counted
+      7      08:00       5.3      >= 11.5  >= 6.2               21
+      >= means that riders were still waiting when a watch ended.
+
+      TRIPS THAT WENT WRONG
+      Starts            Route  Trip   Bus  Verdict      Details
+      2027-01-08 08:15  7      n0815  -    unconfirmed  not seen, unless it was the bus at Market (B) at 08:21 (line 2)
+
+      SIGHTINGS AND WATCHES TO CHECK
+      When              What
+      2027-01-08 08:19  bus 401 can't have been at both Hospital (C) at 08:19 (line 3) and Market (B) at 08:21 (line 2)
+
+      """,
+  )
+}
