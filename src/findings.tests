@@ -247,6 +247,34 @@ test "a bus that's noted twice as it waits fills one trip, and isn't called turn
   expect waited >= 1_000
 }
 
+// Buses are due every 15 minutes, and any may be canceled. The others all finish. B and C are close
+// together, and any volunteer's clock may be up to 2 minutes slow.
+test "however the clocks differ, a run fills at most one trip, and no bus is blamed for it" {
+  var rng = random.new(7), set_aside = 0
+  for _ in 0..1_000 {
+    var scheduled = List<Trip>(), sightings = List<Sighting>()
+    (hop, slow_by) = (rng.between(1, 5), List.filled_by(4, _ => rng.between(0, 120)))
+    for due in 20..110 by 15 {
+      scheduled.push(trip("A{due} B{due + 10} C{due + 10 + hop} D{due + 25}"))
+      if rng.chance(0.3) { continue }
+      at = due + rng.below(3)
+      at_c = at + 10 + rng.between(1, hop)
+      for seen in bus("{due}", "A{at} B{at + 10} C{at_c} D{at + 25}") {
+        sightings.push(Sighting { ..seen, time: seen.time - slow_by[seen.stop] })
+      }
+    }
+
+    observed = Survey { coverage: watching("A0 A200 B0 B200 C0 C200 D0 D200"), sightings }
+    found = findings_of(observed, scheduled)
+    expect not found.trips.any(finding => finding.verdict is :turned_back(_) | :started_short)
+    fleets = found.trips.filter_map(finding => finding.fleet)
+    expect Set.of(fleets).size == fleets.size
+    set_aside += found.clashes.size
+  }
+
+  expect set_aside >= 200
+}
+
 // The route wanders among four stops, and each has volunteers who come and go.
 test "a punctual bus is on time at each stop, whatever its route and whenever it's watched" {
   var rng = random.new(4), seen_trips = 0
