@@ -39,8 +39,9 @@ None.
 - Fleet numbers are compared without case or leading zeros. One that's blank or has a `?` in it is unread.
 - Two sightings of one bus clash if they're at the same time, or if it would have had to beat 126 km/h in a straight line even with 2 more minutes. Neither is believed, and both count as unidentified buses. So volunteers at stops that are under a minute apart should note seconds.
 - A bus that's noted twice at a stop clashes even if one of the two has clashed already, so three notes of one wait are two clashes. A bus's sightings at the same time are taken in the order of stops.txt, to say which is its next.
-- For a quick return, every bus trip in the feed counts, on any route, even one whose service has no dates.
+- For a quick return, every bus trip in the feed counts, on any route, even one whose service has no dates. So it does for a slow clock, and there a trip's last stop counts even where trips start. The routes that the two sightings name make no difference.
 - Numbers are doubted once the rules on buses that pass together and on two late buses have been applied.
+- Two sightings that clash for several reasons are listed once.
 - For doubting a number, every other row counts, even a repeat or one in a clash. Exactly 12 hours is within 12 hours. A bus isn't expected at an arrival where trips start.
 - A sighting outside any watch still shows that a trip ran, but doesn't count toward waits.
 - An unknown stop or route, or a watch that doesn't end after it starts, stops the run.

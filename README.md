@@ -128,6 +128,12 @@ The rule can be wrong either way. A real turn is spared if a bus that's noted on
 
 This can be wrong either way too. At such a stop, or after a wait of over 10 minutes, a bus that's noted twice can still fill a canceled trip and be called turned back. Elsewhere, a bus that really turned and was back within 10 minutes is spared.
 
+**A slow clock.** Repeats aside, a bus's sighting also clashes with its next if that's at another stop, at most 2 minutes later, and both of these hold of the feed's bus trips, on any date:
+- Some trip is due at the two stops in the opposite order, at most 5 minutes apart.
+- No trip calls at them in the order noted.
+
+So a clock that's further out, or one at stops that buses pass in both orders, can still make one run fill two trips. And a bus that really turned between two such stops is spared.
+
 ## Exit codes
 The exit code is 0 for a report, 1 for a mistake in a file, 2 for a wrong option or a file that can't be read, and 3 if the output couldn't be written.
 
@@ -155,7 +161,7 @@ The proofs start from the sightings, watches and trips as they were read, and en
 - A bus counts that way only if its sighting clashes or is on no trip. Which sightings are too far apart to believe is only tested.
 - A sighting that's doubted or clashes fills no trip, and counts as a bus with no number at its stop, just as an unread one does. That the report lists it is only tested.
 - A number is doubted only if no other row within 12 hours has it. The rest of the rule for doubting is only tested, against a model that takes one row at a time.
-- Given one bus's sightings, without repeats, each clashes with the next if that's at the same stop, over 2 and at most 10 minutes later, unless they name different routes or a bus can soon be back there. Finding those stops, and passing them and the sightings to this rule, is only tested.
+- Given one bus's sightings, without repeats, each clashes with the next if that's at the same stop, over 2 and at most 10 minutes later, unless they name different routes or a bus can soon be back there. It also clashes with a next that's at most 2 minutes later, at a stop that's the wrong way round. Finding both kinds of stop, and passing them and the sightings to this rule, is only tested.
 - A trip is called missing only if every sighting at its stops in the window was given to some trip, or was noted on another route. The same goes for the earlier calls of a bus that started short, and the later stops of one that turned back. There, the bus's own sightings over two hours after it was due don't count.
 
 **Verdicts**

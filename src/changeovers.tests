@@ -1,9 +1,8 @@
 import ./helpers { bus, town, trip, watching, written }
-import ./returns
 
 fn chained(scheduled: [Trip], shifts: Str, sightings: List<Sighting>) -> List<Text> {
   (stops, coverage) = (town(), watching(shifts))
-  buses = tracks.sort_by_bus(sightings, stops, returns.quick(scheduled)).tracks
+  buses = tracks.sort_by_bus(sightings, stops, helpers.roads_of(scheduled)).tracks
   (observed, _) =
     chain_and_pair(buses, Setting { scheduled, coverage, stops, allowance: Allowance {} })
   observed.map(journey => written(journey.sightings))

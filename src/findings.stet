@@ -8,8 +8,9 @@ import ./clock { Time }
 import ./journeys { Journey }
 import ./misreads
 import ./pairing { Pairing, Pass, Run }
+import ./roads { Roads }
 import ./rules { as_judged }
-import ./stops { StopId, Stops }
+import ./stops { Stops }
 import ./survey { Sighting, Survey }
 import ./tracks { Clash }
 import ./trips { Allowance, Call, Minutes, Trip }
@@ -48,7 +49,7 @@ pub fn of(
   survey: Survey,
   scheduled: [Trip],
   stops: Stops,
-  quick_returns: Set<StopId>,
+  roads: Roads,
   standards: Standards,
 ) -> Findings {
   // A trip is listed at most once, and always if it was due during a watch.
@@ -177,12 +178,12 @@ pub fn of(
 
   allowance = standards.allowance
   setting = changeovers.Setting { scheduled, coverage: survey.coverage, stops, allowance }
-  as_written = trace_buses(survey.sightings, quick_returns, setting)
+  as_written = trace_buses(survey.sightings, roads, setting)
   doubted = misreads.find(survey, scheduled, as_written.observed, as_written.paired)
   Traced { tracked, observed, paired } = if doubted.is_empty() {
     as_written
   } else {
-    trace_buses(misreads.as_unread(survey.sightings, doubted), quick_returns, setting)
+    trace_buses(misreads.as_unread(survey.sightings, doubted), roads, setting)
   }
 
   spec notes = as_judged(survey, doubted)
@@ -215,12 +216,8 @@ pub fn of(
 data Traced { tracked: tracks.Tracked, observed: List<Journey>, paired: Pairing }
 
 // Sorts the notes by bus, chains them into journeys and pairs those with trips.
-fn trace_buses(
-  notes: [Sighting],
-  quick_returns: Set<StopId>,
-  setting: changeovers.Setting,
-) -> Traced {
-  tracked = tracks.sort_by_bus(notes, setting.stops, quick_returns)
+fn trace_buses(notes: [Sighting], roads: Roads, setting: changeovers.Setting) -> Traced {
+  tracked = tracks.sort_by_bus(notes, setting.stops, roads)
   (observed, cheapest) = changeovers.chain_and_pair(tracked.tracks, setting)
   paired = amendments.amend(cheapest, observed, tracked.unidentified(), setting)
   Traced { tracked, observed, paired }

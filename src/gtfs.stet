@@ -4,6 +4,7 @@ import ./calendar { Calendar }
 import ./clock { Seconds }
 import ./directions
 import ./returns
+import ./roads { Roads }
 import ./sheet { Sheet }
 import ./stops { StopId, Stops }
 import ./trips { Allowance, Call, Line, Trip }
@@ -21,7 +22,7 @@ pub data Files {
 pub type Feed {
   pub readonly stops: Stops,
   pub readonly bus_routes: Set<Text>,
-  pub readonly quick_returns: Set<StopId>,  // the stops that a bus can soon be back at
+  pub readonly roads: Roads,
   calendar: Calendar,
   by_service: Map<Text, List<Trip>>,  // Times count from midnight on the day of service.
 }
@@ -54,6 +55,7 @@ pub fn parse(files: Files) -> Feed {
   }
 
   directions.infer(edit timed)
+  backward_hops = roads.find_backward_hops(timed)
   drop_arrivals_at_termini(edit timed)
   quick_returns = returns.quick(timed)
 
@@ -71,7 +73,7 @@ pub fn parse(files: Files) -> Feed {
   Feed {
     stops: all_stops,
     bus_routes: Set.of(routes.values().filter(route => route.is_bus).map(route => route.name)),
-    quick_returns,
+    roads: Roads { quick_returns, backward_hops },
     calendar: calendar.parse(files.calendar, files.calendar_dates),
     by_service,
   }

@@ -3,6 +3,7 @@ import ./clock { Span }
 import ./coverage { Coverage }
 import ./findings { Findings, Standards }
 import ./returns
+import ./roads { Roads }
 import ./sheet { Sheet }
 import ./stops { StopId, Stops }
 import ./survey { Sighting, Survey }
@@ -53,11 +54,18 @@ pub fn watching(shifts: Str) -> List<Coverage> {
   })
 }
 
+pub fn roads_of(scheduled: [Trip]) -> Roads {
+  Roads {
+    quick_returns: returns.quick(scheduled),
+    backward_hops: roads.find_backward_hops(scheduled),
+  }
+}
+
 // Judges a survey of the town, whose whole timetable is `scheduled`.
 pub fn findings_of(
   observed: Survey,
   scheduled: [Trip],
   standards: Standards = Standards {},
 ) -> Findings {
-  findings.of(observed, scheduled, town(), returns.quick(scheduled), standards)
+  findings.of(observed, scheduled, town(), roads_of(scheduled), standards)
 }

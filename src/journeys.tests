@@ -1,4 +1,5 @@
 import ./helpers { bus, town, trip, written }
+import ./roads
 
 fn chained(sightings: [Sighting]) -> List<Text> {
   courses = Courses([
@@ -7,7 +8,7 @@ fn chained(sightings: [Sighting]) -> List<Text> {
     trip("B0 G10 B20 H30", route: "9"),
   ])
 
-  track = tracks.sort_by_bus(sightings, town(), Set()).tracks[0]
+  track = tracks.sort_by_bus(sightings, town(), roads.Roads {}).tracks[0]
   chain(track, courses, Set(), Allowance {}).map(journey => written(journey.sightings))
 }
 

@@ -4,7 +4,6 @@ import ./changeovers
 import ./findings { Findings }
 import ./helpers { bus, findings_of, town, trip, watching, written }
 import ./pairing { Pass }
-import ./returns
 import ./tracks
 import ./trips { Allowance }
 
@@ -85,7 +84,7 @@ data Filled { trip: Trip, fleet: Text, passes: List<Pass> }
 
 fn paired_as_written(scheduled: [Trip], observed: Survey) -> List<Filled> {
   (stops, coverage) = (town(), observed.coverage)
-  tracked = tracks.sort_by_bus(observed.sightings, stops, returns.quick(scheduled))
+  tracked = tracks.sort_by_bus(observed.sightings, stops, helpers.roads_of(scheduled))
   setting = changeovers.Setting { scheduled, coverage, stops, allowance: Allowance {} }
   (chained, cheapest) = changeovers.chain_and_pair(tracked.tracks, setting)
   paired = amendments.amend(cheapest, chained, tracked.unidentified(), setting)

@@ -5,7 +5,6 @@ import ./clock { Span, minute }
 import ./coverage { Coverage }
 import ./findings { Findings, Standards }
 import ./helpers { trip }
-import ./returns
 import ./sheet { Sheet }
 import ./stops { Stops }
 import ./survey { Sighting, Survey }
@@ -80,7 +79,7 @@ fn punctual_findings(workings: [Working], coverage: List<Coverage>) -> Findings 
     Survey { coverage, sightings },
     scheduled,
     district(),
-    returns.quick(scheduled),
+    helpers.roads_of(scheduled),
     Standards {},
   )
 }

@@ -1,7 +1,8 @@
-// Sorts the sightings by bus, and sets aside those that would put a bus in two places at once, or
-// back at a stop too soon.
+// Sorts the sightings by bus, and sets aside those that would put a bus in two places at once, back
+// at a stop too soon, or at two stops the wrong way round.
 import ./clock
-import ./stops { StopId, Stops }
+import ./roads { Roads }
+import ./stops { Stops }
 import ./survey { Sighting }
 
 // Two volunteers' clocks may differ by this much, and most note only the minute.
@@ -74,11 +75,16 @@ spec fn is_in_a_clash(sighting: Sighting, clashes: [Clash]) -> Bool {
 
 // The bus was noted again at the same stop, over 2 and at most 10 minutes later, and neither the
 // routes nor the timetable allow for two visits.
-spec fn is_one_wait(first: Sighting, next: Sighting, quick_returns: Set<StopId>) -> Bool {
+spec fn is_one_wait(first: Sighting, next: Sighting, roads: Roads) -> Bool {
   are_different_routes = first.route is some(a) and next.route is some(b) and a != b
   next.stop == first.stop
     and 120 < next.time - first.time <= 600
-    and not (are_different_routes or quick_returns.has(next.stop))
+    and not (are_different_routes or roads.quick_returns.has(next.stop))
+}
+
+// The bus was next noted at most 2 minutes later, at a stop that buses only pass before this one.
+spec fn is_wrong_way_round(first: Sighting, next: Sighting, roads: Roads) -> Bool {
+  next.time - first.time <= 120 and roads.backward_hops.has((first.stop, next.stop))
 }
 
 // The track has nothing at the time of either sighting, if they're of its bus.
@@ -129,7 +135,7 @@ pub spec fn accounts_for(tracked: Tracked, notes: [Sighting]) -> Bool {
   }
 }
 
-pub fn sort_by_bus(sightings: [Sighting], stops: Stops, quick_returns: Set<StopId>) -> Tracked {
+pub fn sort_by_bus(sightings: [Sighting], stops: Stops, roads: Roads) -> Tracked {
   claim every track in result.tracks { has_time_to_travel(track.sightings, stops) }
 
   // Each bus has one track, which has only that bus's sightings.
@@ -176,7 +182,7 @@ pub fn sort_by_bus(sightings: [Sighting], stops: Stops, quick_returns: Set<StopI
     if number is some(fleet) {
       spec earlier = clashes
       distinct = without_repeats(seen)
-      track = track_of(fleet, distinct, stops, quick_returns, edit clashes)
+      track = track_of(fleet, distinct, stops, roads, edit clashes)
       prove every each in distinct { each.fleet == fleet }
       prove every clash in clashes[earlier.size..] {
         clash.first.fleet == fleet and clash.second.fleet == fleet and leaves_out(track, clash)
@@ -276,7 +282,7 @@ fn track_of(
   fleet: Str,
   seen: [Sighting],
   stops: Stops,
-  quick_returns: Set<StopId>,
+  roads: Roads,
   edit clashes: List<Clash>,
 ) -> Track {
   claim result.fleet == fleet and has_time_to_travel(result.sightings, stops)
@@ -298,9 +304,9 @@ fn track_of(
     }
   }
 
-  // A bus that's noted twice as it waits always clashes.
+  // A bus that's noted twice as it waits, or at two stops the wrong way round, always clashes.
   claim every i in 1..seen.size {
-    if is_one_wait(seen[i - 1], seen[i], quick_returns) {
+    if is_one_wait(seen[i - 1], seen[i], roads) or is_wrong_way_round(seen[i - 1], seen[i], roads) {
       clashes.has(Clash { first: seen[i - 1], second: seen[i] })
     }
   }
@@ -315,7 +321,11 @@ fn track_of(
   // If nothing clashes, all are believed.
   spec has_no_clash = is_in_strict_order(seen)
     and has_time_to_travel(seen, stops)
-    and every i in 1..seen.size { not is_one_wait(seen[i - 1], seen[i], quick_returns) }
+    and every i in 1..seen.size {
+      not is_one_wait(seen[i - 1], seen[i], roads)
+        and not is_wrong_way_round(seen[i - 1], seen[i], roads)
+    }
+
   claim if has_no_clash { result.sightings == seen }
 
   var kept = List<Sighting>()
@@ -343,18 +353,24 @@ fn track_of(
 
     invariant if has_no_clash { kept == seen[..at] }
 
-    is_second_note = at > 0 and is_noted_twice(seen[at - 1], sighting, quick_returns)
-    if is_second_note {
+    is_slip = at > 0
+      and (is_noted_twice(seen[at - 1], sighting, roads)
+        or is_backward(seen[at - 1], sighting, roads))
+    if is_slip {
       clashes.push(Clash { first: seen[at - 1], second: sighting })
     }
 
+    // Two sightings that clash for several reasons are listed once.
     if kept.last() is some(previous) and not can_follow(previous, sighting, stops) {
-      clashes.push(Clash { first: previous, second: sighting })
+      if not (is_slip and previous == seen[at - 1]) {
+        clashes.push(Clash { first: previous, second: sighting })
+      }
+
       _ = kept.pop()
-    } else if at > 0 and seen[at - 1].time == sighting.time {
+    } else if not is_slip and at > 0 and seen[at - 1].time == sighting.time {
       // The one before has been set aside already, but that doesn't make this one right.
       clashes.push(Clash { first: seen[at - 1], second: sighting })
-    } else if not is_second_note {
+    } else if not is_slip {
       kept.push(sighting)
     } else if kept.last() == seen[at - 1] {
       _ = kept.pop()
@@ -370,11 +386,16 @@ fn can_follow(first: Sighting, second: Sighting, stops: Stops) -> Bool {
 }
 
 // The two are too far apart to be a repeat, and too close to be two visits.
-fn is_noted_twice(first: Sighting, next: Sighting, quick_returns: Set<StopId>) -> Bool {
+fn is_noted_twice(first: Sighting, next: Sighting, roads: Roads) -> Bool {
   first.stop == next.stop
     and clock_slack < next.time - first.time <= longest_wait
     and routes_agree(first, next)
-    and not quick_returns.has(first.stop)
+    and not roads.quick_returns.has(first.stop)
+}
+
+// One of the two volunteers' clocks must be wrong.
+fn is_backward(first: Sighting, next: Sighting, roads: Roads) -> Bool {
+  next.time - first.time <= clock_slack and roads.backward_hops.has((first.stop, next.stop))
 }
 
 spec fn is_without_number(stray: Sighting, sighting: Sighting) -> Bool {

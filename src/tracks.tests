@@ -1,9 +1,10 @@
 import ./helpers { bus, town, written }
 
 // Returns each bus's track, and then the unidentified sightings. A bus can soon be back at A, and
-// nowhere else.
+// nowhere else. Buses pass F just before G, and A just before H, and never the other way round.
 fn tracked(sightings: [Sighting]) -> List<Text> {
-  sorted = sort_by_bus(sightings, town(), quick_returns: Set.of([0]))
+  roads = Roads { quick_returns: Set.of([0]), backward_hops: Set.of([(6, 5), (7, 0)]) }
+  sorted = sort_by_bus(sightings, town(), roads)
   sorted.tracks.map(track => written(track.sightings)) + [written(sorted.unidentified())]
 }
 
@@ -15,7 +16,7 @@ test "sightings are sorted by bus and time" {
 test "a bus that two volunteers noted counts once, with the route that either gave" {
   sightings = bus("1", "A5 B6") + bus("1", "A7 A40", route: "7")
   expect tracked(sightings) == ["A5 B6 A40", ""]
-  expect sort_by_bus(sightings, town(), Set()).tracks[0].sightings[0].route == "7"
+  expect sort_by_bus(sightings, town(), Roads {}).tracks[0].sightings[0].route == "7"
 }
 
 test "a bus can't be on two routes at once either" {
@@ -71,4 +72,23 @@ test "a bus did come back if it was noted elsewhere or on another route, or the 
 test "a note that has clashed already still clashes with its next, which keeps its other clashes" {
   expect tracked(bus("1", "A0 H1 H5")) == ["", "A0 H1 H1 H5"]
   expect tracked(bus("1", "A0 B1 H1 H5")) == ["", "B1 H1 H1 H5 A0 H5"]
+}
+
+test "a bus clashes with its next sighting the wrong way round, up to 2 minutes later" {
+  var sightings = bus("1", "B0 G10 F12 C20")
+  expect tracked(sightings) == ["B0 C20", "G10 F12"]
+  sightings[2].time += 1
+  expect tracked(sightings) == ["B0 G10 F12 C20", ""]
+  expect tracked(bus("1", "F10 G11")) == ["F10 G11", ""]
+  expect tracked(bus("1", "G10 C11 F12")) == ["G10 C11 F12", ""]
+}
+
+test "the wrong way round is measured from the first of two repeats, whatever the routes" {
+  expect tracked(bus("1", "G10 G11 F12")) == ["", "G10 F12"]
+  expect tracked(bus("1", "G10 G12 F13")) == ["G10 F13", ""]
+  expect tracked(bus("1", "G10", route: "7") + bus("1", "F11", route: "9")) == ["", "G10 F11"]
+}
+
+test "two sightings that are the wrong way round and too far apart are one clash" {
+  expect tracked(bus("1", "H0 A1")) == ["", "H0 A1"]
 }
