@@ -1435,3 +1435,31 @@ test "a bus that's noted at two stops the wrong way round clashes, and fills no 
       """,
   )
 }
+
+test "a perfect service is on time on a route that goes out and back" with scenarios {
+  expect_report_on_routes(
+    timed: [
+      "n0700,r7,0 A07:00 B07:10 C07:35 B08:00 A08:10",
+      "n0720,r7,0 A07:20 B07:30 C07:55 B08:20 A08:30",
+      "n0740,r7,0 A07:40 B07:50 C08:15 B08:40 A08:50",
+      "n0800,r7,0 A08:00 B08:10 C08:35 B09:00 A09:10",
+      "n0820,r7,0 A08:20 B08:30 C08:55 B09:20 A09:30",
+    ],
+    watched: ["2027-01-08,B,07:45,08:45"],
+    seen: [
+      "2027-01-08,B,07:50,403,", "2027-01-08,B,08:00,401,", "2027-01-08,B,08:10,404,",
+      "2027-01-08,B,08:20,402,", "2027-01-08,B,08:30,401,", "2027-01-08,B,08:40,403,",
+    ],
+    printed: """
+      TRIPS BY ROUTE
+      Route  Trips  On time  Early  Late  Turned back  Started short  Missing  Unconfirmed  Unwatched  Also bunched
+      7          5        5      0     0            0              0        0            0          0             0
+
+      AVERAGE WAIT, IN MINUTES
+      Route   Hour  Promised  Experienced  Extra  Minutes counted
+      7      07:00       4.2          4.2    0.0               15
+      7      08:00       5.0          5.0    0.0               40
+
+      """,
+  )
+}
