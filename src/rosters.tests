@@ -10,7 +10,7 @@ import ./stops { Stops }
 import ./survey { Sighting, Survey }
 import ./trips { Trip }
 
-type Network = short_trips | circular | one_stop_for_both_ways | through_running
+type Network = short_trips | circular | one_stop_for_both_ways | through_running | out_and_back
 
 // Each is what one bus runs over and over, such as route 7 from A to D and then back.
 fn rosters(network: Network) -> List<Text> {
@@ -19,6 +19,7 @@ fn rosters(network: Network) -> List<Text> {
     :circular => ["7:ABCDA"]
     :one_stop_for_both_ways => ["7:ABCD 7:DCBA"]
     :through_running => ["7:ABC 9:CDE 9:EFC 7:CGA", "5:ABDE 5:EFGA"]
+    :out_and_back => ["7:ABCDCBA", "7:ABCBA 9:AEFA"]
   }
 }
 
@@ -64,7 +65,7 @@ fn watches(edit rng: Rng) -> List<Coverage> {
   })
 }
 
-fn punctual_findings(workings: [Working], coverage: List<Coverage>) -> Findings {
+fn punctual_findings(scheduled: [Trip], workings: [Working], coverage: List<Coverage>) -> Findings {
   var sightings = List<Sighting>()
   for Working { fleet, trip: run } in workings {
     for call in run.calls {
@@ -74,7 +75,6 @@ fn punctual_findings(workings: [Working], coverage: List<Coverage>) -> Findings 
     }
   }
 
-  scheduled = workings.map(working => working.trip)
   findings.of(
     Survey { coverage, sightings },
     scheduled,
@@ -88,7 +88,8 @@ test "a perfect service is reported as perfect, wherever and whenever it's watch
   network = each(Network.all)
   var rng = random.new(1), reported = 0
   for _ in 0..500 {
-    found = punctual_findings(timetable(network, edit rng), watches(edit rng))
+    workings = timetable(network, edit rng)
+    found = punctual_findings(workings.map(working => working.trip), workings, watches(edit rng))
     expect found.unpaired == []
     for finding in found.trips {
       expect finding.verdict == :on_time and finding.passes.all(pass => pass.delay == 0)
@@ -98,4 +99,44 @@ test "a perfect service is reported as perfect, wherever and whenever it's watch
   }
 
   expect reported >= 3_000
+}
+
+// The route passes a stop going out and coming back, and its buses take the trips in turn. On a
+// timetable in steps of 5 minutes, they're often at a stop together. Some trips may be canceled.
+fn in_turn(edit rng: Rng) -> (List<Trip>, List<Working>) {
+  route = ["ABCBA", "ABCDCBA", "ABCDBA", "ABCBD"][rng.below(4)]
+  step = [1, 5][rng.below(2)]
+  hops = List.filled_by(route.size - 1, _ => rng.between(3, 25).round_up(step))
+  headway = rng.between(5, 40).round_up(step)
+  buses = hops.sum().ceil_div(headway) + rng.below(2)
+  share_canceled = [0.0, 0.1][rng.below(2)]
+
+  var scheduled = List<Trip>(), workings = List<Working>()
+  for count in 0..400 / headway {
+    calls =
+      List.filled_by(route.size, at => "{route[at..at + 1]}{count * headway + hops[..at].sum()}")
+    var timed = trip(calls.join(" "))
+    if timed.destination == timed.origin { _ = timed.calls.pop() }
+    scheduled.push(timed)
+    if not rng.chance(share_canceled) {
+      workings.push(Working { fleet: "{count % buses}", trip: timed })
+    }
+  }
+
+  (scheduled, workings)
+}
+
+test "on a route that goes out and back, each trip that's seen is on time if every bus is" {
+  var rng = random.new(2), seen = 0
+  for _ in 0..1_000 {
+    (scheduled, workings) = in_turn(edit rng)
+    found = punctual_findings(scheduled, workings, watches(edit rng))
+    expect found.unpaired == []
+    for finding in found.trips.filter(each => each.fleet is not none) {
+      expect finding.verdict == :on_time and finding.passes.all(pass => pass.delay == 0)
+      seen += 1
+    }
+  }
+
+  expect seen >= 10_000
 }
