@@ -1,7 +1,7 @@
 # Notes
 
 ## Open questions about the spec
-None.
+- **On a route that goes out and back, should buses that are a few minutes off be cut again too?** Today only exact ones are, since the ticket asks for no more and other surveys are to keep their reports. Real notes are seldom exact. Of 6,677 simulated surveys of such routes where every trip ran, 0 to 3 minutes behind, about 7% still had a false verdict.
 
 ## Rules that must always hold
 1. One observed journey fills at most one scheduled trip, and a trip is filled by at most one journey.
@@ -67,6 +67,7 @@ None.
 - One of a trip's stops being watched throughout its window is enough, and volunteers who relieve each other with no gap count as one watch. Two stops that were each watched for half of the window don't.
 - A journey ends when the bus is next seen somewhere that isn't farther along a route, or has lost more than a window's width since its last sighting.
 - A journey is also cut where its parts fit two trips better than the whole fits one, and no other bus needs those trips. The timetable has to let one bus run both, getting from one to the other at 30 km/h in a straight line, and nobody may have been watching where it would have passed in between. If the trips end and start at different stops, both need a position. Wider windows than the usual ones add no trips to cut for.
+- A bus that's noted at a stop of a route that passes some stop twice is cut again if it kept exactly to the timetable. That takes in its sightings up to a gap that's longer than any trip. It has to have been noted at every call that was watched, and each of its trips has to end by the time that the next starts.
 - Where a trip passes a stop twice, each sighting goes with the call that fits best.
 - A journey can fill a trip if at least one of its sightings is in the trip's window. The pairing favors small delays at the first sighting, lateness over earliness, and routes whose watched stops the bus was seen at. So a bus that's about one headway late when it's first seen is taken for the next trip, if that one is empty.
 - A swap between buses that passed together can clear a turn on a bus's previous trip, and is never made if it would put one there. One swap is preferred to two, and then the one that fits the timetable best.

@@ -69,6 +69,8 @@ A bus isn't yet spared a short start by its own sighting at the earlier stop on 
 
 **Two late buses.** A trip isn't called missing if the bus on the next trip of its route and direction could fill it, and a bus that fills no trip could fill that next one. They're paired that way. So a real cancellation is missed if an extra bus, or one that was held up, follows the next trip's. The rule looks only one trip ahead, so a longer run of buses that are all a headway late can still be a missing trip and an extra bus.
 
+**Routes that go out and back.** Where a trip passes a stop twice, a bus's way back and its next way out can look like one trip. A bus whose sightings for the day all fit trips to the second is taken to have run those trips, unless a bus that isn't so exact has one of them. So a perfect service is on time. But one whose buses are even a minute off can still be read out of step, and called late, turned back or missing.
+
 A bus is also *bunched* if it came within 2 minutes (`--bunched-within`) of another on its route and in its direction, when they were due more than twice that far apart.
 
 Waits are averages for riders who turn up at an even rate while a stop is watched. Both figures are for the same riders: those whose bus was due before the watch ended. "Minutes counted" is how long they were arriving for, summed over stops and dates.
@@ -139,7 +141,7 @@ The exit code is 0 for a report, 1 for a mistake in a file, 2 for a wrong option
 
 ## What's proved, and what's tested
 The proofs start from the sightings, watches and trips as they were read, and end at the findings and totals that the report is written from. Most of the claims are on `findings.of`, in the terms of src/rules.stet. These gaps apply throughout:
-- **A verdict can keep every rule below and still be wrong.** Cutting a bus's sightings into journeys, and choosing each journey's trip, are only tested. So one real run can fill two trips, and a trip that ran can be called turned back or missing. REVIEWS.md has examples.
+- **A verdict can keep every rule below and still be wrong.** Cutting a bus's sightings into journeys, and choosing each journey's trip, are only tested. That includes the rules on buses that pass together, two late buses and routes that go out and back. So one real run can fill two trips, and a trip that ran can be called turned back or missing. REVIEWS.md has examples.
 - "Watched" means that a watch is listed for that time, even one whose end was worked out.
 - A doubted number is read as `?`.
 - Nothing rules out a crash.
@@ -186,6 +188,6 @@ The proofs start from the sightings, watches and trips as they were read, and en
 
 The rest is only tested: reading the files, choosing each date's trips, working out directions, bunching, and the report's counts and wording. The matching is compared with trying every possibility. The verdicts and waits are compared with simulated services whose truth is known, where buses set out up to 45 minutes late, numbers go unread and watches have gaps. Where a bus is nearly a headway late, or more, it can be taken for the next trip, so a trip that ran can be called missing (see NOTES.md).
 
-Routes with short trips, circles, stops that both directions share or buses that change route are simulated only with buses that are exactly on time. Where one bus's two trips look like a single run along a route, the program looks for the place to cut its journey, and can miss it if other trips are due within minutes.
+Routes that go out and back, circles and buses that change route are simulated only with buses that are exactly on time. Short trips and stops that both directions share are also simulated with buses that are a few minutes behind, on days when every trip ran. Where one bus's two trips look like a single run along a route, the program looks for the place to cut its journey, and can miss it if other trips are due within minutes.
 
 The largest service has a million stop times and 300,000 sightings, and takes about a second with or without `--by-stop`, or two if any number is doubted. The program hasn't been tried on a real operator's feed.

@@ -7,6 +7,8 @@ import ./clock { Seconds }
 import ./coverage { Coverage }
 import ./journeys { Courses, Journey }
 import ./pairing { Pairing, Pass }
+import ./punctual
+import ./roads { Roads }
 import ./stops { Stops }
 import ./survey { Sighting }
 import ./tracks { Track }
@@ -19,6 +21,7 @@ pub data Setting {
   scheduled: [Trip],
   coverage: [Coverage],
   stops: read Stops,
+  roads: read Roads,
   allowance: Allowance,
 }
 
@@ -36,8 +39,6 @@ data Swap { freed: Size, extra_cost: Int }
 // which this journey's last part would join.
 data Opening { trip: Size, rest: List<Sighting> = [], extra_cost: Int = 0 }
 
-// Chains and pairs the sightings again after each round of cuts. The rounds end, since a cut is
-// made at most once and undone at most once.
 pub fn chain_and_pair(buses: [Track], setting: Setting) -> (List<Journey>, Pairing) {
   proved require tracks.are_different_buses(buses)
   claim journeys.are_chained_from(result.0, buses)
@@ -45,6 +46,20 @@ pub fn chain_and_pair(buses: [Track], setting: Setting) -> (List<Journey>, Pairi
 
   Setting { scheduled, coverage, allowance, .. } = setting
   courses = Courses(scheduled)
+  (observed, paired) = cut_in_rounds(buses, courses, setting)
+  recut = punctual.recut(observed, paired, setting) else return (observed, paired)
+  again = journeys.chain_all(buses, courses, recut.firsts, allowance)
+  (again, pairing.pair(again, scheduled, coverage, allowance, favored: recut.trips))
+}
+
+// Chains and pairs the sightings again after each round of cuts. The rounds end, since a cut is
+// made at most once and undone at most once.
+fn cut_in_rounds(buses: [Track], courses: Courses, setting: Setting) -> (List<Journey>, Pairing) {
+  proved require tracks.are_different_buses(buses)
+  claim journeys.are_chained_from(result.0, buses)
+  claim pairing.is_pairing_of(result.1, result.0, setting.scheduled)
+
+  Setting { scheduled, coverage, allowance, .. } = setting
   var cuts = Set<Sighting>(), undone = Set<Sighting>()
   loop {
     observed = journeys.chain_all(buses, courses, cuts, allowance)

@@ -1,10 +1,10 @@
 import ./helpers { bus, town, trip, watching, written }
 
 fn chained(scheduled: [Trip], shifts: Str, sightings: List<Sighting>) -> List<Text> {
-  (stops, coverage) = (town(), watching(shifts))
-  buses = tracks.sort_by_bus(sightings, stops, helpers.roads_of(scheduled)).tracks
+  (stops, roads, coverage) = (town(), helpers.roads_of(scheduled), watching(shifts))
+  buses = tracks.sort_by_bus(sightings, stops, roads).tracks
   (observed, _) =
-    chain_and_pair(buses, Setting { scheduled, coverage, stops, allowance: Allowance {} })
+    chain_and_pair(buses, Setting { scheduled, coverage, stops, roads, allowance: Allowance {} })
   observed.map(journey => written(journey.sightings))
 }
 

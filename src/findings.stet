@@ -177,13 +177,13 @@ pub fn of(
   }
 
   allowance = standards.allowance
-  setting = changeovers.Setting { scheduled, coverage: survey.coverage, stops, allowance }
-  as_written = trace_buses(survey.sightings, roads, setting)
+  setting = changeovers.Setting { scheduled, coverage: survey.coverage, stops, roads, allowance }
+  as_written = trace_buses(survey.sightings, setting)
   doubted = misreads.find(survey, scheduled, as_written.observed, as_written.paired)
   Traced { tracked, observed, paired } = if doubted.is_empty() {
     as_written
   } else {
-    trace_buses(misreads.as_unread(survey.sightings, doubted), roads, setting)
+    trace_buses(misreads.as_unread(survey.sightings, doubted), setting)
   }
 
   spec notes = as_judged(survey, doubted)
@@ -216,8 +216,8 @@ pub fn of(
 data Traced { tracked: tracks.Tracked, observed: List<Journey>, paired: Pairing }
 
 // Sorts the notes by bus, chains them into journeys and pairs those with trips.
-fn trace_buses(notes: [Sighting], roads: Roads, setting: changeovers.Setting) -> Traced {
-  tracked = tracks.sort_by_bus(notes, setting.stops, roads)
+fn trace_buses(notes: [Sighting], setting: changeovers.Setting) -> Traced {
+  tracked = tracks.sort_by_bus(notes, setting.stops, setting.roads)
   (observed, cheapest) = changeovers.chain_and_pair(tracked.tracks, setting)
   paired = amendments.amend(cheapest, observed, tracked.unidentified(), setting)
   Traced { tracked, observed, paired }

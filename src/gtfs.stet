@@ -58,6 +58,7 @@ pub fn parse(files: Files) -> Feed {
   backward_hops = roads.find_backward_hops(timed)
   drop_arrivals_at_termini(edit timed)
   quick_returns = returns.quick(timed)
+  out_and_back = roads.find_out_and_back(timed)
 
   var by_service = Map<Text, List<Trip>>()
   for trip in take timed {
@@ -73,7 +74,7 @@ pub fn parse(files: Files) -> Feed {
   Feed {
     stops: all_stops,
     bus_routes: Set.of(routes.values().filter(route => route.is_bus).map(route => route.name)),
-    roads: Roads { quick_returns, backward_hops },
+    roads: Roads { quick_returns, backward_hops, out_and_back },
     calendar: calendar.parse(files.calendar, files.calendar_dates),
     by_service,
   }

@@ -58,6 +58,7 @@ pub fn roads_of(scheduled: [Trip]) -> Roads {
   Roads {
     quick_returns: returns.quick(scheduled),
     backward_hops: roads.find_backward_hops(scheduled),
+    out_and_back: roads.find_out_and_back(scheduled),
   }
 }
 

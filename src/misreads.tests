@@ -83,9 +83,9 @@ fn muddled_survey(edit rng: Rng) -> Survey {
 data Filled { trip: Trip, fleet: Text, passes: List<Pass> }
 
 fn paired_as_written(scheduled: [Trip], observed: Survey) -> List<Filled> {
-  (stops, coverage) = (town(), observed.coverage)
-  tracked = tracks.sort_by_bus(observed.sightings, stops, helpers.roads_of(scheduled))
-  setting = changeovers.Setting { scheduled, coverage, stops, allowance: Allowance {} }
+  (stops, roads, coverage) = (town(), helpers.roads_of(scheduled), observed.coverage)
+  tracked = tracks.sort_by_bus(observed.sightings, stops, roads)
+  setting = changeovers.Setting { scheduled, coverage, stops, roads, allowance: Allowance {} }
   (chained, cheapest) = changeovers.chain_and_pair(tracked.tracks, setting)
   paired = amendments.amend(cheapest, chained, tracked.unidentified(), setting)
   var filled = List<Filled>()

@@ -82,11 +82,14 @@ pub spec fn is_pairing_of(paired: Pairing, all_journeys: [Journey], trips: [Trip
 pub data Fit { passes: List<Pass>, cost: Int }
 data Due { time: Time, trip: Size }
 
+// A journey whose first sighting is in `favored` gets that trip in preference to any that's as
+// good.
 pub fn pair(
   all_journeys: [Journey],
   trips: [Trip],
   coverage: [Coverage],
   allowance: Allowance,
+  favored: Map<Sighting, Size> = Map(),
 ) -> Pairing {
   claim is_pairing_of(result, all_journeys, trips)
 
@@ -94,9 +97,10 @@ pub fn pair(
   in_window = all_journeys.map(journey => candidates(journey, due_at, allowance).keys())
   choices = List.filled_by(all_journeys.size, index => {
     journey = all_journeys[index]
+    favorite = favored.get(journey.sightings[0])
     offers = in_window[index].filter_map(trip => {
       fit = try best_fit(journey.sightings, trips[trip], coverage, allowance)
-      Offer { trip, cost: fit.cost }
+      Offer { trip, cost: if favorite == trip { fit.cost - 1 } else { fit.cost } }
     })
 
     Choices { offers, cost_of_none: cost_of_none(journey, offers, allowance) }

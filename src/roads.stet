@@ -9,6 +9,19 @@ const longest_hop = 5 * clock.minute
 pub data Roads {
   quick_returns: Set<StopId> = Set(),  // the stops that a bus can soon be back at
   backward_hops: Set<(StopId, StopId)> = Set(),
+  out_and_back: Set<Text> = Set(),  // the routes with a trip that passes some stop twice
+}
+
+// The trips need all of their calls where a bus is expected to be seen, and no others.
+pub fn find_out_and_back(all_trips: [Trip]) -> Set<Text> {
+  var routes = Set<Text>()
+  for trip in all_trips {
+    if Set.of(trip.calls.map(call => call.stop)).size < trip.calls.size {
+      routes.add(trip.line.route)
+    }
+  }
+
+  routes
 }
 
 // The pairs of stops that some trip is due at in the opposite order, a short hop apart, and that no

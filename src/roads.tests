@@ -13,6 +13,11 @@ test "it isn't if any trip calls at them in that order, however far apart" {
   expect find_backward_hops([trip("A0 B10 C11 D30 B50")]) == Set()
 }
 
+test "a route goes out and back if any of its trips passes a stop twice" {
+  timed = [trip("A0 B10"), trip("A0 B10 C20 B30"), trip("A0 B10", "9"), trip("B20 A30", "9")]
+  expect find_out_and_back(timed) == Set.of(["7"])
+}
+
 test "the backward hops are just those that some two calls give, and no two rule out" {
   var rng = random.new(1), found = 0
   for _ in 0..500 {

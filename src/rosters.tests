@@ -108,7 +108,8 @@ fn in_turn(edit rng: Rng) -> (List<Trip>, List<Working>) {
   step = [1, 5][rng.below(2)]
   hops = List.filled_by(route.size - 1, _ => rng.between(3, 25).round_up(step))
   headway = rng.between(5, 40).round_up(step)
-  buses = hops.sum().ceil_div(headway) + rng.below(2)
+  to_start_again = if route.ends_with("A") { 0 } else { 1 }  // No bus is in two places at once.
+  buses = (hops.sum() + to_start_again).ceil_div(headway) + rng.below(2)
   share_canceled = [0.0, 0.1][rng.below(2)]
 
   var scheduled = List<Trip>(), workings = List<Working>()
