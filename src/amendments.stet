@@ -21,6 +21,9 @@ data Inquiry { observed: [Journey], scheduled: [Trip], evidence: Evidence }
 // A journey that fills no trip, and what it would cost on one that it could fill.
 data Spare { journey: Size, cost: Int }
 
+// Which of a bus's trips a turn or a short start rests on.
+type Blame = own_trip | next_trip_too
+
 // Two journeys that could change trips.
 data Swap { journey: Size, other: Size, extra_cost: Int }
 
@@ -112,7 +115,7 @@ fn Inquiry.swap_blamed(self, edit paired: Pairing) -> Bool {
   for trip in reverse 0..@scheduled.size {
     for swaps in 1..=most_swaps_for_one_trip {
       journey = paired.runs[trip]?.journey else break
-      if not @is_blamed(journey, paired) { break }
+      if @blame(journey, paired) is none { break }
       if @clear([journey], swaps, edit paired) { has_swapped = true }
     }
   }
@@ -127,19 +130,21 @@ fn Inquiry.clear(self, suspects: [Size], swaps_left: Int, edit paired: Pairing) 
   proved require @has(paired)
   claim @has(paired)
 
-  blamed = suspects.first_where(journey => @is_blamed(journey, paired)) else return true
+  blamed = suspects.first_where(journey => @blame(journey, paired) is not none) else return true
   if swaps_left == 0 { return false }
 
+  // A journey isn't moved again to mend what its new trip alone gets it blamed for.
+  rests_on_next = @blame(blamed, paired) == :next_trip_too
+  if suspects.size > 1 and not rests_on_next { return false }
+
   var swaps = @swaps_of(blamed, paired)
-  if @observed.get(blamed + 1)?.fleet == @observed[blamed].fleet {
-    swaps += @swaps_of(blamed + 1, paired)
-  }
+  if rests_on_next { swaps += @swaps_of(blamed + 1, paired) }
 
   for swap in swaps.sorted_by(each => each.extra_cost) {
     // A bus's previous trip may seem cut short once its next is another one.
     previous = [swap.journey, swap.other]
       .filter_map(journey => Size.of(journey - 1))
-      .filter(journey => not @is_blamed(journey, paired))
+      .filter(journey => @blame(journey, paired) is none)
     @exchange(swap, edit paired)
     if @clear(suspects + [swap.journey, swap.other] + previous, swaps_left - 1, edit paired) {
       return true
@@ -151,17 +156,19 @@ fn Inquiry.clear(self, suspects: [Size], swaps_left: Int, edit paired: Pairing) 
   false
 }
 
-// Whether the journey fills a trip, and turned back on it or started it short.
-fn Inquiry.is_blamed(self, journey: Size, paired: Pairing) -> Bool {
+// Returns none unless the journey fills a trip, and turned back on it or started it short.
+fn Inquiry.blame(self, journey: Size, paired: Pairing) -> Blame? {
   proved require @has(paired)
 
-  fleet = @observed[journey].fleet
-  position = paired.trip_of[journey] else return false
-  trip = @scheduled[position]
+  position = try paired.trip_of[journey]
+  (fleet, trip) = (@observed[journey].fleet, @scheduled[position])
   run = paired.runs[position] else panic("a trip that has a journey has a run")
+  if verdicts.short_start(trip, run.passes[0], @evidence) is not none { return Blame.own_trip }
   sequel = findings.sequel_of(journey, trip, @observed, paired, @scheduled)
-  verdicts.turn(trip, fleet, run.passes[run.passes.size - 1], sequel, @evidence) is not none
-    or verdicts.short_start(trip, run.passes[0], @evidence) is not none
+  match try verdicts.turn(trip, fleet, run.passes[run.passes.size - 1], sequel, @evidence) {
+    :never_reached(_) => Blame.own_trip
+    :came_back(_) => Blame.next_trip_too
+  }
 }
 
 // The swaps with other buses that passed a stop together with this one.
