@@ -31,8 +31,9 @@
 - A stop that's visited twice counts twice toward a trip's "most stops", so A-B-C-B-A sets its route's directions ahead of A-B-C-D.
 - An unread bus doesn't spare a short start from more than 2 minutes before the window. So a bus that's unread at its first stop, and then loses enough time to be taken for the next trip, is said never to have come to that stop.
 - A bus that was held up doesn't count as "came" at the stop where it's next seen. That call is unknown, since the sighting fills no trip.
-- A bus should be spared a short start if it was noted at the earlier stop, in the window, on its previous trip. That change is for a later ticket, so today it isn't spared, and README.md gives that as a limit.
+- A bus isn't spared a short start by its own sighting at the earlier stop on its previous trip.
 - A watch with no end doesn't run on into a later watch at its stop. A sighting in another watch doesn't count, unless other watches cover all the time from this one's start until then.
+- The findings in REVIEWS.md that it doesn't mark as mended stay as built. README.md gives them as limits.
 
 ### Sightings
 - Times are by the local clock, with no allowance for the night when the clocks change.

@@ -63,11 +63,11 @@ A trip's *earlier calls* are those before its first sighting, at other stops tha
 
 An overlooked bus can look like a short start: if the volunteer at a trip's first watched stop misses it, the notes are just the same. So can a bus whose sighting there is given to another trip, as when a misread number is believed. And so can one that passed unread or unwatched, and then lost so much time that it's taken for a later trip.
 
-A bus isn't yet spared a short start by its own sighting at the earlier stop on its previous trip. So where both directions share a `stop_id`, a bus that turns at a watched stop can be said never to have come to it on the way back.
+A bus isn't spared a short start by its own sighting at the earlier stop on its previous trip. So where both directions share a `stop_id`, a bus that turns at a watched stop can be said never to have come to it on the way back.
 
 **Buses that pass together.** Two buses change trips if they passed a stop at most 5 minutes apart, each could fill the other's trip, and that clears a turn or a short start and leaves neither with one on its new trip. So a real turn or short start is missed if the bus beside it offers an innocent reading, and one of the two may then be called late or early. A false one remains if they passed farther apart, or if it would take more than two such swaps to clear.
 
-**Two late buses.** A trip isn't called missing if the bus on the next trip of its route and direction could fill it, and a bus that fills no trip could fill that next one. They're paired that way. So a real cancellation is missed if an extra bus, or one that was held up, follows the next trip's. The rule looks only one trip ahead, so a longer run of buses that are all a headway late can still be a missing trip and an extra bus.
+**Two late buses.** A trip isn't called missing if the bus on the next trip of its route and direction could fill it, and a bus that fills no trip could fill that next one. They're paired that way. So a real cancellation is missed if an extra bus, or one that was held up, follows the next trip's. The held-up bus can then be called turned back. The rule looks only one trip ahead, so a longer run of buses that are all a headway late can still be a missing trip and an extra bus.
 
 **Routes that go out and back.** Where a trip passes a stop twice, a bus's way back and its next way out can look like one trip. A bus whose sightings for the day all fit trips to the second is taken to have run those trips, unless a bus that isn't so exact has one of them. So a perfect service is on time. But one whose buses are even a minute off can still be read out of step, and called late, turned back or missing.
 
@@ -136,12 +136,39 @@ This can be wrong either way too. At such a stop, or after a wait of over 10 min
 
 So a clock that's further out, or one at stops that buses pass in both orders, can still make one run fill two trips. And a bus that really turned between two such stops is spared.
 
+## Other limits
+The owner has decided that these stay as they are. Each can mislead, often with nothing listed to check.
+
+**In the notes**
+- Only a blank or a `?` marks an unread number. Buses that are all written as `-` count as one bus.
+- Two ditto marks (`"`) in a column make one cell of the rows between them, and those sightings are lost.
+
+**False or hidden turns**
+- A bus that's held up for over 35 minutes between stops can be called on time. If the next trip was canceled, it can be called turned back, and started short on that one.
+- A bus that's noted on a diversion, off its route, can be called turned back, and fill a canceled trip.
+- A bus that doesn't go on to a stop that's served only on request can be called turned back.
+- On a route that goes out and back, a turn can be reported as a late trip and then a short start. A bus that cuts out the far end can be called on time.
+- A last stop shows no turns or late arrivals if any trip starts there, even another route's on another day.
+- If other trips in the survey are given more running time, even on another day, a turn and the bus's next trip can both become unconfirmed.
+
+**False missing or late trips**
+- A bus that's more than 5 minutes early can leave its trip missing, even at its last stop, or at one whose time was estimated.
+- A watch's first bus, if it's early, can be called late for the trip before, and its own trip missing.
+- A late short trip can be taken for a canceled long one, and reported as a missing trip and a turn.
+- A service that promises only a headway is judged as if it had exact times, so it can be called late.
+- On the night when the clocks go forward, a trip can be missing in the hour that didn't exist.
+- A frequencies.txt that's a link to nowhere is taken as no file, and its buses fill no trip.
+
+**Directions**
+- On a route that goes out and back, buses that go opposite ways can be called bunched, and their riders' waits are pooled.
+- With no `direction_id`, both sides of a street can be shown as going toward the same end.
+
 ## Exit codes
 The exit code is 0 for a report, 1 for a mistake in a file, 2 for a wrong option or a file that can't be read, and 3 if the output couldn't be written.
 
 ## What's proved, and what's tested
 The proofs start from the sightings, watches and trips as they were read, and end at the findings and totals that the report is written from. Most of the claims are on `findings.of`, in the terms of src/rules.stet. These gaps apply throughout:
-- **A verdict can keep every rule below and still be wrong.** Cutting a bus's sightings into journeys, and choosing each journey's trip, are only tested. That includes the rules on buses that pass together, two late buses and routes that go out and back. So one real run can fill two trips, and a trip that ran can be called turned back or missing. REVIEWS.md has examples.
+- **A verdict can keep every rule below and still be wrong.** Cutting a bus's sightings into journeys, and choosing each journey's trip, are only tested. That includes the rules on buses that pass together, two late buses and routes that go out and back. So one real run can fill two trips, and a trip that ran can be called turned back or missing. The limits above say when.
 - "Watched" means that a watch is listed for that time, even one whose end was worked out.
 - A doubted number is read as `?`.
 - Nothing rules out a crash.
@@ -190,4 +217,4 @@ The rest is only tested: reading the files, choosing each date's trips, working 
 
 Routes that go out and back, circles and buses that change route are simulated only with buses that are exactly on time. Short trips and stops that both directions share are also simulated with buses that are a few minutes behind, on days when every trip ran. Where one bus's two trips look like a single run along a route, the program looks for the place to cut its journey, and can miss it if other trips are due within minutes.
 
-The largest service has a million stop times and 300,000 sightings, and takes about a second with or without `--by-stop`, or two if any number is doubted. The program hasn't been tried on a real operator's feed.
+The largest service has a million stop times and 300,000 sightings, and takes about a second with or without `--by-stop`, or two if any number is doubted. As many sightings on routes that go out and back take two to four seconds. The program hasn't been tried on a real operator's feed.

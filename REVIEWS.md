@@ -1,5 +1,7 @@
 # Reviews
 
+Since these reviews, the first one's three bugs and its question 1 have been mended, and so have the second one's bugs 1 and 3. The owner has decided that the rest stay as built.
+
 ## 2027-01-09, of a67f40e
 All of this was run on the built program.
 
