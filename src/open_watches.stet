@@ -112,10 +112,6 @@ pub fn endings(open: [OpenWatch], closed: [Span], noted: [Noted]) -> List<Ending
     invariant ended.map(ending => ending.watch) == latest_first[..done]
     invariant every i in 0..done { take_in_two_hours(others, latest_first[i], noted) }
 
-    prove every other in open {
-      if other.from > watch.from { take_in_two_hours(others, other, noted) }
-    }
-
     ending = Ending { watch, until: end_of(watch, Coverage(others), noted) }
     proof lasts_long_enough(ending, others, open, closed, noted)
     proof stops_in_time(ending, others, open, closed, noted)

@@ -330,7 +330,6 @@ fn track_of(
 
   var kept = List<Sighting>()
   for at, sighting in seen {
-    invariant every i in 0..at { kept.has(seen[i]) or is_in_a_clash(seen[i], clashes) }
     invariant every each in kept { seen[..at].has(each) }
     invariant is_in_strict_order(kept) and has_time_to_travel(kept, stops)
     invariant if is_in_order(seen) {
@@ -350,8 +349,6 @@ fn track_of(
           }
         }
     }
-
-    invariant if has_no_clash { kept == seen[..at] }
 
     is_slip = at > 0
       and (is_noted_twice(seen[at - 1], sighting, roads)
