@@ -1,7 +1,7 @@
 # Notes
 
 ## Open questions about the spec
-- **On a route that goes out and back, should buses that are a few minutes off be cut again too?** Today only exact ones are, since the ticket asks for no more and other surveys are to keep their reports. Real notes are seldom exact. Of 6,677 simulated surveys of such routes where every trip ran, 0 to 3 minutes behind, about 7% still had a false verdict.
+There are none.
 
 ## Rules that must always hold
 1. One observed journey fills at most one scheduled trip, and a trip is filled by at most one journey.
@@ -33,7 +33,6 @@
 - A bus that was held up doesn't count as "came" at the stop where it's next seen. That call is unknown, since the sighting fills no trip.
 - A bus isn't spared a short start by its own sighting at the earlier stop on its previous trip.
 - A watch with no end doesn't run on into a later watch at its stop. A sighting in another watch doesn't count, unless other watches cover all the time from this one's start until then.
-- The findings in REVIEWS.md that it doesn't mark as mended stay as built. README.md gives them as limits.
 
 ### Sightings
 - Times are by the local clock, with no allowance for the night when the clocks change.

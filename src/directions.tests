@@ -20,7 +20,6 @@ test "the trip with the most stops sets the direction, and the first of them on 
   expect opposite_among("ABC CBA") == [1] and opposite_among("CBA ABC") == [1]
 }
 
-// NOTES.md asks about this.
 test "a stop counts toward the most each time that it's visited" {
   expect opposite_among("DCBA ABCBD") == [0]
 }

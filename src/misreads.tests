@@ -40,7 +40,6 @@ test "a bus is expected with its delay at its previous sighting, and not its fir
   expect doubts(scheduled, "C0 C99", sightings + bus("7", each("C31", "C43"))) == ""
 }
 
-// NOTES.md asks about this.
 test "a bus that was noted at one of its two calls at a stop casts no doubt at the other" {
   scheduled = [trip("A0 B10 C20 B30"), trip("A10 B20 C30 B40")]
   expect doubts(scheduled, "B0 B99", bus("1", "A10 C30") + bus("7", "B40")) == "B40"
