@@ -184,71 +184,56 @@ test "a reader that goes away ends the tool with 141" with scenarios {
   })
 }
 
-// Route 7 runs the `timed` trips on each weekday, and each is an id and its calls. The notes are
-// given as rows, without their headings.
-fn expect_report(timed: [Str], watched: [Str], seen: [Str], printed: Str) {
-  trip_rows = timed.map(trip => "r7,w,{trip.cut(' ').0}")
-  with_timetable_and_watches(timed, watched, () => {
-    write_file("feed/trips.txt", "route_id,service_id,trip_id\n{trip_rows.join("\n")}")
-    write_file("sightings.csv", "date,stop,time,fleet\n{seen.join("\n")}")
-    expect run_command(inputs) == CommandResult { stdout: printed }
-  })
-}
+// Runs the command on a small feed, whose trips run on weekdays, and expects the whole report.
+// - A trip is `trip_id,route_id,direction_id` and then its calls, as in "first,r7,0 A08:00 B08:10".
+// - A watch is `date,stop,from,until`, and a sighting is `date,stop,time,fleet,route`.
+// If no row has a direction_id or a route, the file has no such column.
+fn expect_report(timed: [Str], watched: [Str], seen: [Str], printed: Str, options: Str = "") {
+  trip_rows = timed.map(trip => "w,{trip.cut(' ').0}")
+  files: [(Str, Str)] = [
+    ("feed/stops.txt", stops),
+    ("feed/routes.txt", "route_id,route_short_name,route_type\nr7,7,3\nr12,12,3"),
+    ("feed/calendar.txt", weekdays),
+    ("feed/trips.txt", csv_text("service_id,trip_id,route_id,direction_id", trip_rows.join("\n"))),
+    ("feed/stop_times.txt", stop_times(timed)),
+    ("watches.csv", csv_text("date,stop,from,until", watched.join("\n"))),
+    ("sightings.csv", csv_text("date,stop,time,fleet,route", seen.join("\n"))),
+  ]
 
-// Here a trip's id is followed by its route_id and direction_id, and a sighting has a route.
-fn expect_report_on_routes(
-  timed: [Str],
-  watched: [Str],
-  seen: [Str],
-  printed: Str,
-  options: Str = "",
-) {
-  trip_rows = timed.map(trip => "w,{trip.cut(' ').0}").join("\n")
-  with_timetable_and_watches(timed, watched, () => {
-    write_file("feed/trips.txt", "service_id,trip_id,route_id,direction_id\n{trip_rows}")
-    write_file("sightings.csv", "date,stop,time,fleet,route\n{seen.join("\n")}")
+  with_files(files.map(((name, text)) => (name, copy text.bytes)), () => {
     expect run_command("{options} {inputs}") == CommandResult { stdout: printed }
   })
 }
 
-fn with_timetable_and_watches(timed: [Str], watched: [Str], scene: fn()) {
-  var stop_times = "trip_id,departure_time,stop_id,stop_sequence"
+const stops = "stop_id,stop_name\nA,Station\nB,Market\nC,Hospital\nD,Moor Top\nE,Quarry\nF,Depot"
+const weekdays = """
+  service_id,monday,tuesday,wednesday,thursday,friday,saturday,sunday,start_date,end_date
+  w,1,1,1,1,1,0,0,20270101,20271231
+  """
+
+// The file has as many of the headings as its longest row has cells.
+fn csv_text(headings: Str, rows: Str) -> Text {
+  width = rows.lines().map(row => row.count(",") + 1).max() else panic("there's a row")
+  "{headings.split(',').list()[..width].join(",")}\n{rows}"
+}
+
+fn stop_times(timed: [Str]) -> Text {
+  var text = "trip_id,departure_time,stop_id,stop_sequence"
   for trip in timed {
     words = trip.words().list()
     for at, call in words[1..] {
-      stop_times.add("\n{words[0].cut(',').0},{call[1..]}:00,{call[..1]},{at + 1}")
+      text.add("\n{words[0].cut(',').0},{call[1..]}:00,{call[..1]},{at + 1}")
     }
   }
 
-  feed: [(Str, Str)] = [
-    (
-      "stops.txt",
-      "stop_id,stop_name\nA,Station\nB,Market\nC,Hospital\nD,Moor Top\nE,Quarry\nF,Depot",
-    ),
-    ("routes.txt", "route_id,route_short_name,route_type\nr7,7,3\nr12,12,3"),
-    (
-      "calendar.txt",
-      """
-        service_id,monday,tuesday,wednesday,thursday,friday,saturday,sunday,start_date,end_date
-        w,1,1,1,1,1,0,0,20270101,20271231
-        """,
-    ),
-    ("stop_times.txt", stop_times),
-  ]
-
-  with_files(feed.map(((name, text)) => ("feed/{name}", copy text.bytes)), () => {
-    write_file("watches.csv", "date,stop,from,until\n{watched.join("\n")}")
-    scene()
-  })
+  text
 }
 
-fn expect_report_on_two_trips(watched: [Str], seen: [Str], printed: Str) {
-  timed = ["first A08:00 B08:10 C08:20 D08:30", "second A09:30 B09:40 C09:50 D10:00"]
-  expect_report(timed, watched, seen, printed)
-}
+const two_trips = ["first,r7 A08:00 B08:10 C08:20 D08:30", "second,r7 A09:30 B09:40 C09:50 D10:00"]
 
 test "a turned bus isn't cleared by its trip on the next day" with scenarios {
-  expect_report_on_two_trips(
+  expect_report(
+    timed: two_trips,
     watched: ["2027-01-04,B,08:00,09:00", "2027-01-04,C,08:00,09:00", "2027-01-05,C,08:00,09:00"],
     seen: ["2027-01-04,B,08:10,401", "2027-01-05,C,08:20,401"],
     printed: """
@@ -274,7 +259,8 @@ test "a turned bus isn't cleared by its trip on the next day" with scenarios {
 }
 
 test "a turned bus isn't cleared by its later trip on the same day" with scenarios {
-  expect_report_on_two_trips(
+  expect_report(
+    timed: two_trips,
     watched: ["2027-01-04,B,08:00,09:00", "2027-01-04,C,08:00,10:00"],
     seen: ["2027-01-04,B,08:10,401", "2027-01-04,C,09:50,401"],
     printed: """
@@ -296,7 +282,8 @@ test "a turned bus isn't cleared by its later trip on the same day" with scenari
 }
 
 test "a turned bus isn't cleared by a sighting on the next day that fills no trip" with scenarios {
-  expect_report_on_two_trips(
+  expect_report(
+    timed: two_trips,
     watched: ["2027-01-04,B,08:00,09:00", "2027-01-04,C,08:00,09:00", "2027-01-05,C,14:00,15:00"],
     seen: ["2027-01-04,B,08:10,401", "2027-01-05,C,14:20,401"],
     printed: """
@@ -324,7 +311,8 @@ test "a turned bus isn't cleared by a sighting on the next day that fills no tri
 
 test "a bus that's on no other trip, exactly two hours after it was due, was held up"
     with scenarios {
-  expect_report_on_two_trips(
+  expect_report(
+    timed: two_trips,
     watched: ["2027-01-04,B,08:00,09:00", "2027-01-04,C,08:00,10:30"],
     seen: ["2027-01-04,B,08:16,401", "2027-01-04,C,09:50,402", "2027-01-04,C,10:20,401"],
     printed: """
@@ -350,7 +338,8 @@ test "a bus that's on no other trip, exactly two hours after it was due, was hel
 }
 
 test "a bus that's seen a minute past the two hours turned back" with scenarios {
-  expect_report_on_two_trips(
+  expect_report(
+    timed: two_trips,
     watched: ["2027-01-04,B,08:00,09:00", "2027-01-04,C,08:00,10:30"],
     seen: ["2027-01-04,B,08:16,401", "2027-01-04,C,09:50,402", "2027-01-04,C,10:21,401"],
     printed: """
@@ -377,7 +366,8 @@ test "a bus that's seen a minute past the two hours turned back" with scenarios 
 
 test "an unidentified bus in the window spares a bus that's next seen on another trip"
     with scenarios {
-  expect_report_on_two_trips(
+  expect_report(
+    timed: two_trips,
     watched: ["2027-01-04,B,08:00,09:00", "2027-01-04,C,08:00,09:00", "2027-01-05,C,08:00,09:00"],
     seen: ["2027-01-04,B,08:10,401", "2027-01-04,C,08:22,?", "2027-01-05,C,08:20,401"],
     printed: """
@@ -394,7 +384,8 @@ test "an unidentified bus in the window spares a bus that's next seen on another
 }
 
 test "a watch that's too short spares a bus that's next seen on another trip" with scenarios {
-  expect_report_on_two_trips(
+  expect_report(
+    timed: two_trips,
     watched: ["2027-01-04,B,08:00,09:00", "2027-01-04,C,08:00,08:49", "2027-01-05,C,08:00,09:00"],
     seen: ["2027-01-04,B,08:10,401", "2027-01-05,C,08:20,401"],
     printed: """
@@ -417,7 +408,7 @@ test "a watch that's too short spares a bus that's next seen on another trip" wi
 
 test "a misread number doesn't fill a canceled trip, or turn its own bus back" with scenarios {
   expect_report(
-    timed: ["first A08:00 B08:10 C08:20 D08:30", "second A08:10 B08:20 C08:30 D08:40"],
+    timed: ["first,r7 A08:00 B08:10 C08:20 D08:30", "second,r7 A08:10 B08:20 C08:30 D08:40"],
     watched: ["2027-01-04,A,07:50,09:10", "2027-01-04,B,07:50,09:10", "2027-01-04,C,07:50,09:10"],
     seen: ["2027-01-04,A,08:10,401", "2027-01-04,B,08:20,401", "2027-01-04,C,08:30,407"],
     printed: """
@@ -444,7 +435,7 @@ test "a misread number doesn't fill a canceled trip, or turn its own bus back" w
 
 test "a number is doubted 5 minutes from when another bus should have passed" with scenarios {
   expect_report(
-    timed: ["first A08:00 B08:10 C08:20 D08:30", "second A08:20 B08:30 C08:40 D08:50"],
+    timed: ["first,r7 A08:00 B08:10 C08:20 D08:30", "second,r7 A08:20 B08:30 C08:40 D08:50"],
     watched: ["2027-01-04,A,07:50,09:20", "2027-01-04,B,07:50,09:20", "2027-01-04,C,07:50,09:20"],
     seen: ["2027-01-04,A,08:18,407", "2027-01-04,B,08:33,401", "2027-01-04,C,08:44,401"],
     printed: """
@@ -472,7 +463,7 @@ test "a number is doubted 5 minutes from when another bus should have passed" wi
 
 test "a number is believed 6 minutes from when another bus should have passed" with scenarios {
   expect_report(
-    timed: ["first A08:00 B08:10 C08:20 D08:30", "second A08:20 B08:30 C08:40 D08:50"],
+    timed: ["first,r7 A08:00 B08:10 C08:20 D08:30", "second,r7 A08:20 B08:30 C08:40 D08:50"],
     watched: ["2027-01-04,A,07:50,09:20", "2027-01-04,B,07:50,09:20", "2027-01-04,C,07:50,09:20"],
     seen: ["2027-01-04,A,08:17,407", "2027-01-04,B,08:33,401", "2027-01-04,C,08:44,401"],
     printed: """
@@ -497,7 +488,7 @@ test "a number is believed 6 minutes from when another bus should have passed" w
 
 test "a waiting bus that's noted twice doesn't fill a canceled trip" with scenarios {
   expect_report(
-    timed: ["first A08:00 B08:10 C08:20 D08:30", "second A08:10 B08:20 C08:30 D08:40"],
+    timed: ["first,r7 A08:00 B08:10 C08:20 D08:30", "second,r7 A08:10 B08:20 C08:30 D08:40"],
     watched: ["2027-01-04,A,07:50,09:10", "2027-01-04,B,07:50,09:10", "2027-01-04,C,07:50,09:10"],
     seen: [
       "2027-01-04,A,08:10,401", "2027-01-04,B,08:18,401", "2027-01-04,B,08:21,401",
@@ -527,7 +518,7 @@ test "a waiting bus that's noted twice doesn't fill a canceled trip" with scenar
 
 test "a bus that's noted twice at its first stop, 10 minutes apart, clashes" with scenarios {
   expect_report(
-    timed: ["first A08:00 B08:10 C08:20 D08:30", "second A08:10 B08:20 C08:30 D08:40"],
+    timed: ["first,r7 A08:00 B08:10 C08:20 D08:30", "second,r7 A08:10 B08:20 C08:30 D08:40"],
     watched: ["2027-01-04,A,07:50,09:10", "2027-01-04,B,07:50,09:10", "2027-01-04,C,07:50,09:10"],
     seen: [
       "2027-01-04,A,08:00,401", "2027-01-04,A,08:10,401", "2027-01-04,B,08:20,401",
@@ -557,7 +548,7 @@ test "a bus that's noted twice at its first stop, 10 minutes apart, clashes" wit
 
 test "a bus that's back at a stop after a short spur doesn't clash" with scenarios {
   expect_report(
-    timed: ["spur A08:00 B08:10 C08:13 B08:16 D08:26"],
+    timed: ["spur,r7 A08:00 B08:10 C08:13 B08:16 D08:26"],
     watched: ["2027-01-04,B,08:00,09:00"],
     seen: ["2027-01-04,B,08:10,401", "2027-01-04,B,08:16,401"],
     printed: """
@@ -576,10 +567,10 @@ test "a bus that's back at a stop after a short spur doesn't clash" with scenari
 test "buses that pass each other aren't bunched, in a feed with no direction_id" with scenarios {
   expect_report(
     timed: [
-      "out1 A08:00 B08:10 C08:20 D08:30",
-      "out2 A08:30 B08:40 C08:50 D09:00",
-      "back1 D08:05 C08:15 B08:25 A08:35",
-      "back2 D08:35 C08:45 B08:55 A09:05",
+      "out1,r7 A08:00 B08:10 C08:20 D08:30",
+      "out2,r7 A08:30 B08:40 C08:50 D09:00",
+      "back1,r7 D08:05 C08:15 B08:25 A08:35",
+      "back2,r7 D08:35 C08:45 B08:55 A09:05",
     ],
     watched: ["2027-01-04,B,08:00,09:00"],
     seen: [
@@ -607,9 +598,9 @@ test "a short trip with no direction_id is bunched with a long one that goes its
     with scenarios {
   expect_report(
     timed: [
-      "short A08:00 B08:10 C08:20",
-      "long A08:10 B08:20 C08:30 D08:40",
-      "back C08:20 B08:30 A08:40",
+      "short,r7 A08:00 B08:10 C08:20",
+      "long,r7 A08:10 B08:20 C08:30 D08:40",
+      "back,r7 C08:20 B08:30 A08:40",
     ],
     watched: ["2027-01-04,A,07:55,08:20", "2027-01-04,B,08:00,09:00"],
     seen: [
@@ -637,7 +628,7 @@ test "a short trip with no direction_id is bunched with a long one that goes its
 
 test "a bus that's first seen on its second visit to a stop didn't start short there"
     with scenarios {
-  expect_report_on_routes(
+  expect_report(
     timed: ["spur,r7,0 A08:00 B08:10 C08:20 B08:30 D08:40"],
     watched: ["2027-01-04,B,08:00,09:10"],
     seen: ["2027-01-04,B,08:30,401,7"],
@@ -655,7 +646,7 @@ test "a bus that's first seen on its second visit to a stop didn't start short t
 }
 
 test "a bus that turns back starts its return trip short" with scenarios {
-  expect_report_on_routes(
+  expect_report(
     timed: [
       "out1,r7,0 A08:00 B08:10 C08:20 D08:30",
       "out2,r7,0 A08:20 B08:30 C08:40 D08:50",
@@ -686,7 +677,7 @@ test "a bus that turns back starts its return trip short" with scenarios {
 }
 
 test "a short start follows a turn for exactly two hours" with scenarios {
-  expect_report_on_routes(
+  expect_report(
     timed: [
       "out1,r7,0 A08:00 B08:10 C08:20 D08:30",
       "out2,r7,0 A08:40 B08:50 C09:00 D09:10",
@@ -726,7 +717,7 @@ test "a short start follows a turn for exactly two hours" with scenarios {
 }
 
 test "the table by stop shows where buses turned, started short or were missing" with scenarios {
-  expect_report_on_routes(
+  expect_report(
     timed: [
       "out1,r7,0 A08:00 B08:10 C08:20 D08:30",
       "out2,r7,0 A08:20 B08:30 C08:40 D08:50",
@@ -769,7 +760,7 @@ test "the table by stop shows where buses turned, started short or were missing"
 }
 
 test "a short start needs a watch that's stretched for a late or an early bus" with scenarios {
-  expect_report_on_routes(
+  expect_report(
     timed: [
       "first,r7,0 A08:00 B08:10 C08:20 D08:30",
       "second,r7,0 A09:00 B09:10 C09:20 D09:30",
@@ -823,7 +814,7 @@ test "a short start needs a watch that's stretched for a late or an early bus" w
 
 test "an unread bus spares a short start if it's near enough, and could be on the route"
     with scenarios {
-  expect_report_on_routes(
+  expect_report(
     timed: [
       "first,r7,0 A08:00 B08:10 C08:20 D08:30",
       "second,r7,0 A09:00 B09:10 C09:20 D09:30",
@@ -869,7 +860,7 @@ test "an unread bus spares a short start if it's near enough, and could be on th
 }
 
 test "a bus that starts short, turns and is bunched has all three in its details" with scenarios {
-  expect_report_on_routes(
+  expect_report(
     timed: [
       "first,r7,0 A08:00 B08:10 C08:20 D08:30 E08:40",
       "second,r7,0 A08:06 B08:16 C08:26 D08:36 E08:46",
@@ -910,7 +901,7 @@ test "a bus that starts short, turns and is bunched has all three in its details
 }
 
 test "a skipped middle stop is unknown, and a stop with no riders has no waits" with scenarios {
-  expect_report_on_routes(
+  expect_report(
     timed: [
       "long1,r7,0 A08:00 B08:10 C08:20 D08:30 E08:40",
       "short,r7,0 A08:40 B08:50 C09:00 D09:10",
@@ -943,7 +934,7 @@ test "a skipped middle stop is unknown, and a stop with no riders has no waits" 
 }
 
 test "a watch with no end lasts until its stop's last sighting" with scenarios {
-  expect_report_on_routes(
+  expect_report(
     timed: [
       "out1,r7,0 A08:00 B08:10 C08:20 D08:30",
       "out2,r7,0 A08:20 B08:30 C08:40 D08:50",
@@ -977,7 +968,7 @@ test "a watch with no end lasts until its stop's last sighting" with scenarios {
 
 test "an unread bus on another route ends a watch, to the second, wherever it is in the file"
     with scenarios {
-  expect_report_on_routes(
+  expect_report(
     timed: [
       "out1,r7,0 A08:00 B08:10 C08:20 D08:30",
       "out2,r7,0 A08:20 B08:30 C08:40 D08:50",
@@ -1022,7 +1013,7 @@ test "an unread bus on another route ends a watch, to the second, wherever it is
 }
 
 test "a repeat ends a watch, and each date has its own end" with scenarios {
-  expect_report_on_routes(
+  expect_report(
     timed: [
       "out1,r7,0 A08:00 B08:10 C08:20 D08:30",
       "out2,r7,0 A08:20 B08:30 C08:40 D08:50",
@@ -1053,7 +1044,7 @@ test "a repeat ends a watch, and each date has its own end" with scenarios {
 }
 
 test "a watch with no end goes by the date that's written, past midnight" with scenarios {
-  expect_report_on_routes(
+  expect_report(
     timed: [
       "out1,r7,0 A23:30 B23:40 C23:50 D24:00",
       "out2,r7,0 A24:10 B24:20 C24:30 D24:40",
@@ -1081,7 +1072,7 @@ test "a watch with no end goes by the date that's written, past midnight" with s
 }
 
 test "a watch with no end is left out if no sighting is later than its start" with scenarios {
-  expect_report_on_routes(
+  expect_report(
     timed: ["out1,r7,0 A08:00 B08:10 C08:20 D08:30", "out2,r7,0 A08:20 B08:30 C08:40 D08:50"],
     watched: ["2027-01-04,A,07:50,", "2027-01-04,B,08:00,09:00", "2027-01-04,C,08:20,"],
     seen: ["2027-01-04,B,08:10,401,7", "2027-01-04,C,08:20,401,7", "2027-01-04,B,08:30,402,7"],
@@ -1105,7 +1096,7 @@ test "a watch with no end is left out if no sighting is later than its start" wi
 }
 
 test "a watch with no end joins the one that it relieves" with scenarios {
-  expect_report_on_routes(
+  expect_report(
     timed: [
       "out1,r7,0 A08:00 B08:10 C08:20 D08:30",
       "out2,r7,0 A08:20 B08:30 C08:40 D08:50",
@@ -1151,9 +1142,9 @@ test "nothing is missing, and nobody waits, between a watch with no end and a la
     with scenarios {
   expect_report(
     timed: [
-      "morning A08:00 B08:10 C08:20",
-      "noon A12:00 B12:10 C12:20",
-      "evening A17:00 B17:10 C17:20",
+      "morning,r7 A08:00 B08:10 C08:20",
+      "noon,r7 A12:00 B12:10 C12:20",
+      "evening,r7 A17:00 B17:10 C17:20",
     ],
     watched: ["2027-01-04,B,08:00,", "2027-01-04,B,17:00,18:00"],
     seen: ["2027-01-04,B,08:10,401", "2027-01-04,B,17:10,403"],
@@ -1223,7 +1214,7 @@ test "however muddled the notes, blank ends give the report that writing them in
 }
 
 test "a bus that's noted after the evening's watch doesn't stretch the morning's" with scenarios {
-  expect_report_on_routes(
+  expect_report(
     timed: [
       "n0700,r7,0 A07:00 B07:05 C07:15 D07:25",
       "n0730,r7,0 A07:30 B07:35 C07:45 D07:55",
@@ -1258,7 +1249,7 @@ test "a bus that's noted after the evening's watch doesn't stretch the morning's
 
 test "a watch with no end runs across two hours with no sighting, but not a second more"
     with scenarios {
-  expect_report_on_routes(
+  expect_report(
     timed: [
       "n0700,r7,0 A07:00 B07:05 C07:15 D07:25",
       "n0800,r7,0 A08:00 B08:05 C08:15 D08:25",
@@ -1300,7 +1291,7 @@ test "a watch with no end runs across two hours with no sighting, but not a seco
 
 test "buses that pass a shared stop together, one each way, aren't called turned back"
     with scenarios {
-  expect_report_on_routes(
+  expect_report(
     timed: [
       "n0700,r7,0 A07:00 B07:45 C07:50",
       "s0741,r7,1 C07:41 B07:46 A08:31",
@@ -1323,7 +1314,7 @@ test "buses that pass a shared stop together, one each way, aren't called turned
 }
 
 test "a short trip's bus that's overtaken isn't called turned back" with scenarios {
-  expect_report_on_routes(
+  expect_report(
     timed: [
       "short,r7,0 A08:00 B08:05 C08:10",
       "long,r7,0 A08:05 B08:10 C08:15 D08:45",
@@ -1351,7 +1342,7 @@ test "a short trip's bus that's overtaken isn't called turned back" with scenari
 }
 
 test "two late buses aren't a missing trip and an extra bus" with scenarios {
-  expect_report_on_routes(
+  expect_report(
     timed: ["n0800,r7,0 A08:00 B08:05 C08:15 D08:25", "n0830,r7,0 A08:30 B08:35 C08:45 D08:55"],
     watched: ["2027-01-08,B,07:30,10:00"],
     seen: ["2027-01-08,B,08:30,401,", "2027-01-08,B,08:48,402,"],
@@ -1376,7 +1367,7 @@ test "two late buses aren't a missing trip and an extra bus" with scenarios {
 
 test "two buses that come together fill both their trips, though a third is missing"
     with scenarios {
-  expect_report_on_routes(
+  expect_report(
     timed: [
       "n0800,r7,0 A08:00 B08:05 C08:15 D08:25",
       "n0830,r7,0 A08:30 B08:35 C08:45 D08:55",
@@ -1410,7 +1401,7 @@ test "two buses that come together fill both their trips, though a third is miss
 
 test "a bus that's noted at two stops the wrong way round clashes, and fills no trip"
     with scenarios {
-  expect_report_on_routes(
+  expect_report(
     timed: ["n0800,r7,0 A08:00 B08:05 C08:06 D08:25", "n0815,r7,0 A08:15 B08:20 C08:21 D08:40"],
     watched: ["2027-01-08,B,08:10,09:30", "2027-01-08,C,08:10,09:30"],
     seen: ["2027-01-08,B,08:21,401,", "2027-01-08,C,08:19,401,"],
@@ -1437,7 +1428,7 @@ test "a bus that's noted at two stops the wrong way round clashes, and fills no 
 }
 
 test "a perfect service is on time on a route that goes out and back" with scenarios {
-  expect_report_on_routes(
+  expect_report(
     timed: [
       "n0700,r7,0 A07:00 B07:10 C07:35 B08:00 A08:10",
       "n0720,r7,0 A07:20 B07:30 C07:55 B08:20 A08:30",
