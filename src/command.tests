@@ -1,5 +1,5 @@
 // Runs the real main on a simulated machine, for main.tests and the tests in reports/.
-import server/scenarios { CommandResult, run_command }
+import server/scenarios { CommandResult, run_command, write_file }
 import ./main
 
 const timetable: [(Str, [u8])] = embed "../example/timetable/"
@@ -23,9 +23,18 @@ pub fn with_example(scene: fn()) { with_files(example_files(), scene) }
 
 // Runs the command on a small feed, whose trips run on weekdays, and expects the whole report.
 // - A trip is `trip_id,route_id,direction_id` and then its calls, as in "first,r7,0 A08:00 B08:10".
+//   A call may have no time.
 // - A watch is `date,stop,from,until`, and a sighting is `date,stop,time,fleet,route`.
-// If no row has a direction_id or a route, the file has no such column.
-pub fn expect_report(timed: [Str], watched: [Str], seen: [Str], printed: Str, options: Str = "") {
+// If no row has a direction_id or a route, the file has no such column. `feed` has any files to
+// add to the feed, or to put in place of its own.
+pub fn expect_report(
+  timed: [Str],
+  watched: [Str],
+  seen: [Str],
+  printed: Str,
+  options: Str = "",
+  feed: [(Str, Str)] = [],
+) {
   trip_rows = timed.map(trip => "w,{trip.cut(' ').0}")
   files: [(Str, Str)] = [
     ("feed/stops.txt", stops),
@@ -38,6 +47,7 @@ pub fn expect_report(timed: [Str], watched: [Str], seen: [Str], printed: Str, op
   ]
 
   with_files(files.map(((name, text)) => (name, copy text.bytes)), () => {
+    for (name, text) in feed { write_file("feed/{name}", text) }
     expect run_command("{options} {inputs}") == CommandResult { stdout: printed }
   })
 }
@@ -59,7 +69,8 @@ fn stop_times(timed: [Str]) -> Text {
   for trip in timed {
     words = trip.words().list()
     for at, call in words[1..] {
-      text.add("\n{words[0].cut(',').0},{call[1..]}:00,{call[..1]},{at + 1}")
+      time: Text = if call.size > 1 { "{call[1..]}:00" } else { "" }
+      text.add("\n{words[0].cut(',').0},{time},{call[..1]},{at + 1}")
     }
   }
 

@@ -1,7 +1,7 @@
 // The command's own behavior: its options, messages and exit codes. Each rule's reports are tested
 // in reports/.
 import server/scenarios { CommandResult, run_command, start_command, write_file }
-import ./command { example_files, inputs, with_example, with_files }
+import ./command { example_files, expect_report, inputs, with_example, with_files }
 
 const example_report: [u8] = embed "../example/report.txt"
 
@@ -27,13 +27,44 @@ test "the options change the window and what counts as late or bunched" with sce
   })
 }
 
+test "the four options in minutes all apply together" with scenarios {
+  expect_report(
+    timed: [
+      "n0800,r7,0 A08:00 B08:05 C08:15 D08:25",
+      "n0810,r7,0 A08:10 B08:15 C08:25 D08:35",
+      "n0830,r7,0 A08:30 B08:35 C08:45 D08:55",
+    ],
+    watched: ["2027-01-08,B,08:00,08:50"],
+    seen: ["2027-01-08,B,08:14,401", "2027-01-08,B,08:18,402"],
+    printed: """
+      TRIPS BY ROUTE
+      Route  Trips  On time  Early  Late  Turned back  Started short  Missing  Unconfirmed  Unwatched  Also bunched
+      7          3        0      0     2            0              0        1            0          0             2
+
+      AVERAGE WAIT, IN MINUTES
+      Route   Hour  Promised  Experienced   Extra  Minutes counted
+      7      08:00       7.5      >= 14.4  >= 6.9               35
+      >= means that riders were still waiting when a watch ended.
+
+      TRIPS THAT WENT WRONG
+      Starts            Route  Trip   Bus  Verdict  Details
+      2027-01-08 08:00  7      n0800  401  late     9 min late at Market (B); bunched with 402 at Market (B) at 08:14
+      2027-01-08 08:10  7      n0810  402  late     3 min late at Market (B); bunched with 401 at Market (B) at 08:18
+      2027-01-08 08:30  7      n0830  -    missing  due at Market (B) at 08:35, watched from 08:33 to 08:45
+
+      """,
+    options: "--max-early 2 --max-late 10 --late-after 2 --bunched-within 4",
+  )
+}
+
 test "a mistake in a file exits with 1, and a file that can't be read with 2" with scenarios {
   with_example(() => {
     expect run_command("feed sightings.csv watches.csv")
       == refusal(1, "sightings.csv: there's no column called from")
     expect run_command("watches.csv watches.csv sightings.csv")
       == refusal(1, "watches.csv: unzip the feed, and name its folder")
-    expect run_command("feed watches.csv x") == refusal(2, `"x": no such file or folder`)
+    expect run_command("feed watches.csv absent.csv")
+      == refusal(2, `"absent.csv": no such file or folder`)
   })
 }
 

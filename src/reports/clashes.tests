@@ -140,3 +140,68 @@ test "a bus that's noted at two stops the wrong way round clashes, and fills no 
       """,
   )
 }
+
+test "a bus clashes if it's noted at two stops too far apart for any bus" with scenarios {
+  expect_report(
+    timed: ["far,r7,0 A08:00 B08:05 C08:35 D08:45"],
+    watched: ["2027-01-08,B,08:00,08:40", "2027-01-08,C,08:00,09:10"],
+    seen: ["2027-01-08,B,08:05,0401", "2027-01-08,C,08:10,401"],
+    printed: """
+      TRIPS BY ROUTE
+      Route  Trips  On time  Early  Late  Turned back  Started short  Missing  Unconfirmed  Unwatched  Also bunched
+      7          1        0      0     0            0              0        0            1          0             0
+
+      AVERAGE WAIT, IN MINUTES
+      Route   Hour  Promised  Experienced    Extra  Minutes counted
+      7      08:00      15.6      >= 31.3  >= 15.7               40
+      >= means that riders were still waiting when a watch ended.
+
+      TRIPS THAT WENT WRONG
+      Starts            Route  Trip  Bus  Verdict      Details
+      2027-01-08 08:00  7      far   -    unconfirmed  not seen, unless it was the bus at Market (B) at 08:05 (line 2)
+
+      SIGHTINGS AND WATCHES TO CHECK
+      When              What
+      2027-01-08 08:05  bus 401 can't have been at both Market (B) at 08:05 (line 2) and Hospital (C) at 08:10 (line 3)
+
+      """,
+    feed: [
+      (
+        "stops.txt",
+        """
+          stop_id,stop_name,stop_lat,stop_lon
+          A,Station,49.99,0
+          B,Market,50,0
+          C,Hospital,50.2,0
+          D,Moor Top,50.22,0
+          """,
+      ),
+    ],
+  )
+}
+
+test "three notes of one wait are two clashes" with scenarios {
+  expect_report(
+    timed: ["slow,r7,0 A07:45 B08:05 C08:25 D08:45"],
+    watched: ["2027-01-08,B,08:00,08:40", "2027-01-08,C,08:15,09:00"],
+    seen: [
+      "2027-01-08,B,08:01,401", "2027-01-08,B,08:05,401", "2027-01-08,B,08:09,401",
+      "2027-01-08,C,08:29,401",
+    ],
+    printed: """
+      TRIPS BY ROUTE
+      Route  Trips  On time  Early  Late  Turned back  Started short  Missing  Unconfirmed  Unwatched  Also bunched
+      7          1        1      0     0            0              0        0            0          0             0
+
+      AVERAGE WAIT, IN MINUTES
+      Route   Hour  Promised  Experienced  Extra  Minutes counted
+      7      08:00       4.2          6.6    2.4               15
+
+      SIGHTINGS AND WATCHES TO CHECK
+      When              What
+      2027-01-08 08:01  bus 401 can't have been at both Market (B) at 08:01 (line 2) and Market (B) at 08:05 (line 3)
+      2027-01-08 08:05  bus 401 can't have been at both Market (B) at 08:05 (line 3) and Market (B) at 08:09 (line 4)
+
+      """,
+  )
+}

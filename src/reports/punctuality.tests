@@ -73,3 +73,26 @@ test "a short trip with no direction_id is bunched with a long one that goes its
       """,
   )
 }
+
+test "an early bus is one bus, whatever the case of its number" with scenarios {
+  expect_report(
+    timed: ["n0800,r7,0 A08:00 B08:05 C08:15 D08:25"],
+    watched: ["2027-01-08,B,08:00,08:30", "2027-01-08,C,08:00,08:30"],
+    seen: ["2027-01-08,B,08:04,e12", "2027-01-08,C,08:12:30,E12"],
+    printed: """
+      TRIPS BY ROUTE
+      Route  Trips  On time  Early  Late  Turned back  Started short  Missing  Unconfirmed  Unwatched  Also bunched
+      7          1        0      1     0            0              0        0            0          0             0
+
+      AVERAGE WAIT, IN MINUTES
+      Route   Hour  Promised  Experienced   Extra  Minutes counted
+      7      08:00       6.3       >= 7.6  >= 1.3               20
+      >= means that riders were still waiting when a watch ended.
+
+      TRIPS THAT WENT WRONG
+      Starts            Route  Trip   Bus  Verdict  Details
+      2027-01-08 08:00  7      n0800  E12  early    2 min 30 s early at Hospital (C)
+
+      """,
+  )
+}

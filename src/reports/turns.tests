@@ -193,3 +193,25 @@ test "a bus that's seen coming back too soon is reported as turned" with scenari
       .contains("last seen at Market (101) at 07:05, on its next trip at Library (202) at 07:20")
   })
 }
+
+test "a bus that's back too soon turned, though no later stop was watched" with scenarios {
+  expect_report(
+    timed: ["out,r7,0 A08:00 B08:10 C08:40", "back,r7,1 D08:01 E08:30 F08:40"],
+    watched: ["2027-01-08,B,08:00,08:20", "2027-01-08,E,08:25,08:35"],
+    seen: ["2027-01-08,B,08:10,401", "2027-01-08,E,08:30,401"],
+    printed: """
+      TRIPS BY ROUTE
+      Route  Trips  On time  Early  Late  Turned back  Started short  Missing  Unconfirmed  Unwatched  Also bunched
+      7          2        1      0     0            1              0        0            0          0             0
+
+      AVERAGE WAIT, IN MINUTES
+      Route   Hour  Promised  Experienced  Extra  Minutes counted
+      7      08:00       4.2          4.2    0.0               15
+
+      TRIPS THAT WENT WRONG
+      Starts            Route  Trip  Bus  Verdict      Details
+      2027-01-08 08:00  7      out   401  turned back  last seen at Market (B) at 08:10, on its next trip at Quarry (E) at 08:30
+
+      """,
+  )
+}
