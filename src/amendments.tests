@@ -1,9 +1,8 @@
-import ./helpers { bus, findings_of, trip, watching }
-import ./survey { Survey }
+import ./helpers { bus, findings_of, surveyed, trip }
 
 // Each trip's bus, or "-", and any blame that it gets.
 fn judged(scheduled: [Trip], shifts: Str, sightings: List<Sighting>) -> List<Text> {
-  findings_of(Survey { coverage: watching(shifts), sightings }, scheduled).trips.map(finding => {
+  findings_of(surveyed(shifts, sightings), scheduled).trips.map(finding => {
     blame = match finding.verdict {
       :turned_back(_) => " turned"
       :started_short => " short"

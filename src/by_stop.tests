@@ -1,8 +1,8 @@
-import ./helpers { bus, findings_of, town, trip, watching }
-import ./survey { Sighting, Survey }
+import ./helpers { bus, findings_of, surveyed, town, trip }
+import ./survey { Sighting }
 
 fn rows_of(scheduled: [Trip], shifts: Str, sightings: List<Sighting> = []) -> List<Row> {
-  rows(scheduled, findings_of(Survey { coverage: watching(shifts), sightings }, scheduled))
+  rows(scheduled, findings_of(surveyed(shifts, sightings), scheduled))
 }
 
 fn name(stop: StopId) -> Text { town().all[stop].name }

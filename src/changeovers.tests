@@ -1,4 +1,4 @@
-import ./helpers { bus, town, trip, watching, written }
+import ./helpers { bus, town, trip, trip_to_terminus, watching, written }
 
 fn chained(scheduled: [Trip], shifts: Str, sightings: List<Sighting>) -> List<Text> {
   (stops, roads, coverage) = (town(), helpers.roads_of(scheduled), watching(shifts))
@@ -36,9 +36,7 @@ test "a bus has to be able to get from one trip's end to the next one's start" {
 }
 
 fn short_and_long() -> List<Trip> {
-  var scheduled = [trip("A0 B10 C40"), trip("C40 F50", direction: "back"), trip("A8 B18 C48 D58")]
-  _ = scheduled[0].calls.pop()  // An arrival isn't expected where trips start.
-  scheduled
+  [trip_to_terminus("A0 B10 C40"), trip("C40 F50", direction: "back"), trip("A8 B18 C48 D58")]
 }
 
 test "a cut never leaves a bus too little time to finish its trip" {

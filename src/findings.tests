@@ -1,6 +1,6 @@
 import random
 import ./clock
-import ./helpers { bus, findings_of, trip, watching }
+import ./helpers { bus, findings_of, surveyed, trip, trip_to_terminus, watching }
 
 fn verdicts_on(
   scheduled: [Trip],
@@ -8,7 +8,7 @@ fn verdicts_on(
   sightings: List<Sighting>,
   allowance: Allowance = Allowance {},
 ) -> List<Verdict> {
-  observed = Survey { coverage: watching(shifts), sightings }
+  observed = surveyed(shifts, sightings)
   findings_of(observed, scheduled, Standards { allowance }).trips.map(finding => finding.verdict)
 }
 
@@ -78,8 +78,11 @@ test "a bus that passes a stop twice is on time if only its second visit was wat
 }
 
 test "a short trip and its return aren't taken for a trip along the whole route" {
-  var scheduled = [trip("A0 B10 C20"), trip("A10 B20 C30 D40"), trip("C25 F35", direction: "back")]
-  _ = scheduled[0].calls.pop()  // An arrival isn't expected where trips start.
+  scheduled = [
+    trip_to_terminus("A0 B10 C20"),
+    trip("A10 B20 C30 D40"),
+    trip("C25 F35", direction: "back"),
+  ]
   expect verdicts_on(scheduled, "B0 B99 C0 C99", bus("1", "B10 C25") + bus("2", "B20 C30"))
     == [:on_time, :on_time, :on_time]
 }
@@ -115,7 +118,7 @@ test "an unread, misread or clashing number anywhere in a wide window spares a b
 test "when every bus is over a headway late, the first trip is missing and the last bus is left over" {
   scheduled = [trip("A10"), trip("A20"), trip("A30"), trip("A40")]
   sightings = bus("1", "A22") + bus("2", "A32") + bus("3", "A42") + bus("4", "A52")
-  found = findings_of(Survey { coverage: watching("A0 A99"), sightings }, scheduled)
+  found = findings_of(surveyed("A0 A99", sightings), scheduled)
   expect found.trips.map(finding => finding.verdict) is [:missing(_), :on_time, :on_time, :on_time]
   expect found.unpaired.map(journey => journey.fleet) == ["4"]
 }
@@ -134,7 +137,7 @@ test "a short start isn't spared by the bus's own sighting on its previous trip"
 
 // Each is the minute when the turned trip starts. B and C are watched throughout.
 fn turns_before(scheduled: [Trip], sightings: List<Sighting>) -> List<Int?> {
-  found = findings_of(Survey { coverage: watching("B0 B999 C0 C999"), sightings }, scheduled)
+  found = findings_of(surveyed("B0 B999 C0 C999", sightings), scheduled)
   found.turns_before.map(turn => turn.map(starts => starts / clock.minute))
 }
 
@@ -208,7 +211,7 @@ test "a misread number never fills a trip or turns a bus back, whichever trips a
     if sightings.is_empty() { continue }
     slip = rng.below(sightings.size)
     sightings[slip].fleet = "407"
-    observed = Survey { coverage: watching("A0 A200 B0 B200 C0 C200"), sightings }
+    observed = surveyed("A0 A200 B0 B200 C0 C200", sightings)
     judged = findings_of(observed, scheduled).trips
     expect not judged.any(finding => finding.verdict is :turned_back(_))
     expect Set.of(judged.filter_map(finding => finding.fleet))
@@ -238,7 +241,7 @@ test "a bus that's noted twice as it waits fills one trip, and isn't called turn
       sightings.push(Sighting { ..halt, time: halt.time - (3 + rng.below(8)) * clock.minute })
     }
 
-    observed = Survey { coverage: watching("A0 A200 B0 B200 C0 C200"), sightings }
+    observed = surveyed("A0 A200 B0 B200 C0 C200", sightings)
     judged = findings_of(observed, scheduled).trips
     expect not judged.any(finding => finding.verdict is :turned_back(_))
     expect judged.filter_map(finding => finding.fleet) == fleets
@@ -264,7 +267,7 @@ test "however the clocks differ, a run fills at most one trip, and no bus is bla
       }
     }
 
-    observed = Survey { coverage: watching("A0 A200 B0 B200 C0 C200 D0 D200"), sightings }
+    observed = surveyed("A0 A200 B0 B200 C0 C200 D0 D200", sightings)
     found = findings_of(observed, scheduled)
     expect not found.trips.any(finding => finding.verdict is :turned_back(_) | :started_short)
     fleets = found.trips.filter_map(finding => finding.fleet)
@@ -360,7 +363,7 @@ fn muddled_survey(edit rng: random.Rng) -> Survey {
     sightings += bus(fleet, "{stop_names[rng.below(5)]}{rng.below(100)}", route)
   }
 
-  Survey { coverage: watching(shifts), sightings }
+  surveyed(shifts, sightings)
 }
 
 fn two_routes() -> List<Trip> {

@@ -1,8 +1,8 @@
 // Simulates days when every trip ran, though not to the minute, and buses passed stops together.
 import random { Rng }
 import ./clock
-import ./helpers { findings_of, trip, watching }
-import ./survey { Sighting, Survey }
+import ./helpers { findings_of, surveyed, trip, trip_to_terminus }
+import ./survey { Sighting }
 import ./trips { Trip }
 
 // A day's trips, all of which ran, and the sightings at B and E. Times are in minutes.
@@ -10,8 +10,7 @@ data Day { scheduled: List<Trip> = [], sightings: List<Sighting> = [] }
 
 // Every trip ends where others start, so no arrival is expected.
 fn Day.run(edit self, fleet: Str, calls: Str, direction: Str, delay: Int) {
-  var timed = trip(calls, direction: direction)
-  _ = timed.calls.pop()
+  timed = trip_to_terminus(calls, direction: direction)
   for call in timed.calls.filter(each => each.stop is 1 | 4) {
     time = call.due + delay * clock.minute
     @sightings.push(Sighting { row: 0, stop: call.stop, time, fleet })
@@ -56,7 +55,7 @@ test "on a day when every trip ran, no bus is blamed for a turn or a short start
   is_shared = each(false, true)
   for _ in 0..300 {
     day = if is_shared { shuttles(edit rng) } else { short_and_long(edit rng) }
-    observed = Survey { coverage: watching("B0 B999 E0 E999"), sightings: day.sightings }
+    observed = surveyed("B0 B999 E0 E999", day.sightings)
     found = findings_of(observed, day.scheduled).trips
     expect found.count(finding => finding.fleet is not none) == day.scheduled.size
     expect found.count(finding => finding.verdict is :turned_back(_) | :started_short) == 0

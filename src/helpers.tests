@@ -45,6 +45,13 @@ pub fn trip(calls: Str, route: Str = "7", direction: Str = "out") -> Trip {
   }
 }
 
+// A trip that ends where others start, so that its arrival isn't expected.
+pub fn trip_to_terminus(calls: Str, route: Str = "7", direction: Str = "out") -> Trip {
+  var timed = trip(calls, route, direction)
+  _ = timed.calls.pop()
+  timed
+}
+
 // Reads shifts such as "A0 A60 B10 B30", where each two visits are a start and an end.
 pub fn watching(shifts: Str) -> List<Coverage> {
   ends =
@@ -52,6 +59,10 @@ pub fn watching(shifts: Str) -> List<Coverage> {
   List.filled_by(town().all.size, stop => {
     Coverage(ends.filter(((at, _)) => at == stop).map(((_, shift)) => shift))
   })
+}
+
+pub fn surveyed(shifts: Str, sightings: List<Sighting>) -> Survey {
+  Survey { coverage: watching(shifts), sightings }
 }
 
 pub fn roads_of(scheduled: [Trip]) -> Roads {

@@ -2,13 +2,13 @@ import random { Rng }
 import ./amendments
 import ./changeovers
 import ./findings { Findings }
-import ./helpers { bus, findings_of, town, trip, watching, written }
+import ./helpers { bus, findings_of, surveyed, town, trip, written }
 import ./pairing { Pass }
 import ./tracks
 import ./trips { Allowance }
 
 fn doubts(scheduled: [Trip], shifts: Str, sightings: List<Sighting>) -> Text {
-  written(findings_of(Survey { coverage: watching(shifts), sightings }, scheduled).doubted.keys())
+  written(findings_of(surveyed(shifts, sightings), scheduled).doubted.keys())
 }
 
 fn two_trips() -> List<Trip> { [trip("A800 B810 C820"), trip("A810 B820 C830")] }
@@ -49,7 +49,7 @@ test "a bus that was noted at one of its two calls at a stop casts no doubt at t
 test "a number that fills a trip only when the survey is judged again isn't doubted" {
   sightings = bus("1", "A810") + bus("1", "D840") + bus("7", "B819") + bus("8", "C830")
   scheduled = [trip("A800 B810 C820 D830"), trip("A810 B820 C830 D840")]
-  found = findings_of(Survey { coverage: watching("B0 B999 C0 C999"), sightings }, scheduled)
+  found = findings_of(surveyed("B0 B999 C0 C999", sightings), scheduled)
   expect written(found.doubted.keys()) == "B819"
   expect found.trips.map(finding => finding.fleet) == ["8", "1"]
 }
@@ -76,7 +76,7 @@ fn muddled_survey(edit rng: Rng) -> Survey {
     shifts.push("{stop}{at - rng.below(8)} {stop}{at + 1 + rng.below(8)}")
   }
 
-  Survey { coverage: watching(shifts.join(" ")), sightings }
+  surveyed(shifts.join(" "), sightings)
 }
 
 data Filled { trip: Trip, fleet: Text, passes: List<Pass> }

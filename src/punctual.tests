@@ -1,10 +1,9 @@
 import ./clock
-import ./helpers { bus, findings_of, trip, watching }
-import ./survey { Survey }
+import ./helpers { bus, findings_of, surveyed, trip }
 
 // The bus on each trip that was seen, with its delay in minutes wherever it had one.
 fn judged(scheduled: [Trip], shifts: Str, sightings: List<Sighting>) -> List<Text> {
-  found = findings_of(Survey { coverage: watching(shifts), sightings }, scheduled)
+  found = findings_of(surveyed(shifts, sightings), scheduled)
   found.trips.filter_map(finding => {
     off = finding.passes.filter(pass => pass.delay != 0).map(pass => " {pass.delay / clock.minute}")
     "{try finding.fleet}{off.join("")}"

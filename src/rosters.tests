@@ -4,7 +4,7 @@ import random { Rng }
 import ./clock { Span, minute }
 import ./coverage { Coverage }
 import ./findings { Findings, Standards }
-import ./helpers { trip }
+import ./helpers { trip, trip_to_terminus }
 import ./sheet { Sheet }
 import ./stops { Stops }
 import ./survey { Sighting, Survey }
@@ -32,6 +32,7 @@ fn district() -> Stops {
 
 data Working { fleet: Text, trip: Trip }
 
+// Every trip ends where another starts, so no arrival is expected or noted.
 fn timetable(network: Network, edit rng: Rng) -> List<Working> {
   hop = 3 + rng.below(10)
   var workings = List<Working>()
@@ -43,14 +44,13 @@ fn timetable(network: Network, edit rng: Rng) -> List<Working> {
       for count in 0..8 {
         leg = legs[count % legs.size]
         calls = List.filled_by(leg.size - 2, at => "{leg[at + 2..at + 3]}{starts + at * hop}")
-        workings.push(Working { fleet, trip: trip(calls.join(" "), leg[..1], direction: leg) })
+        timed = trip_to_terminus(calls.join(" "), leg[..1], direction: leg)
+        workings.push(Working { fleet, trip: timed })
         starts += (calls.size - 1) * hop + rng.below(9)
       }
     }
   }
 
-  // Every trip ends where another starts, so no arrival is expected or noted.
-  for edit working in workings { _ = working.trip.calls.pop() }
   workings
 }
 
@@ -114,10 +114,10 @@ fn in_turn(edit rng: Rng) -> (List<Trip>, List<Working>) {
 
   var scheduled = List<Trip>(), workings = List<Working>()
   for count in 0..400 / headway {
-    calls =
-      List.filled_by(route.size, at => "{route[at..at + 1]}{count * headway + hops[..at].sum()}")
-    var timed = trip(calls.join(" "))
-    if timed.destination == timed.origin { _ = timed.calls.pop() }
+    calls = List
+      .filled_by(route.size, at => "{route[at..at + 1]}{count * headway + hops[..at].sum()}")
+      .join(" ")
+    timed = if route.ends_with("A") { trip_to_terminus(calls) } else { trip(calls) }
     scheduled.push(timed)
     if not rng.chance(share_canceled) {
       workings.push(Working { fleet: "{count % buses}", trip: timed })

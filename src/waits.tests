@@ -1,9 +1,9 @@
-import ./helpers { bus, findings_of, trip, watching }
-import ./survey { Sighting, Survey }
+import ./helpers { bus, findings_of, surveyed, trip }
+import ./survey { Sighting }
 
 // Each row has the route, the hour, and the promised and experienced waits.
 fn waited(scheduled: [Trip], shifts: Str, sightings: List<Sighting>) -> List<Text> {
-  observed = Survey { coverage: watching(shifts), sightings }
+  observed = surveyed(shifts, sightings)
   found = findings_of(observed, scheduled)
   by_route_and_hour(scheduled, found).map(row => {
     mark = if row.totals.is_lower_bound { "+" } else { "" }
@@ -48,7 +48,7 @@ test "nobody waits where they can't board" {
 }
 
 fn longest_at_first_stop(scheduled: [Trip], shifts: Str, sightings: List<Sighting>) -> Text {
-  found = findings_of(Survey { coverage: watching(shifts), sightings }, scheduled)
+  found = findings_of(surveyed(shifts, sightings), scheduled)
   "{by_line_and_stop(scheduled, found)[0].totals.longest()}"
 }
 
