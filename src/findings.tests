@@ -159,17 +159,17 @@ test "the two hours after a turn run to the second, from the last sighting to th
   expect turns_before(scheduled, sightings) == [none, none]
 }
 
-type Fate = runs | crawls | turns | canceled
+type History = runs | crawls | turns | canceled
 
 // Buses are due every ten minutes, and each sets out up to three minutes late. One that crawls
 // loses 24 minutes on the way, so it's overtaken twice.
-test "what really happened is recovered from a full watch" (fates: List<Fate>, seed: u32) {
+test "what really happened is recovered from a full watch" (histories: List<History>, seed: u32) {
   var rng = random.new(seed), scheduled = List<Trip>(), sightings = List<Sighting>()
-  for index, fate in fates {
+  for index, history in histories {
     due = 10 + index * 10
     scheduled.push(trip("A{due} B{due + 10} C{due + 20}"))
     start = due + rng.below(4)
-    seen: Text = match fate {
+    seen: Text = match history {
       :runs => "A{start} B{start + 10} C{start + 20}"
       :crawls => "A{start} B{start + 22} C{start + 44}"
       :turns => "A{start} B{start + 10}"
@@ -180,14 +180,14 @@ test "what really happened is recovered from a full watch" (fates: List<Fate>, s
   }
 
   rng.shuffle(edit sightings)
-  judged = verdicts_on(scheduled, "A0 A99999 B0 B99999 C0 C99999", sightings)
-  expect judged.size == fates.size
-  for index, fate in fates {
-    expect match fate {
-      :runs => judged[index] is :on_time
-      :crawls => judged[index] is :late
-      :turns => judged[index] is :turned_back(_)
-      :canceled => judged[index] is :missing(_)
+  given = verdicts_on(scheduled, "A0 A99999 B0 B99999 C0 C99999", sightings)
+  expect given.size == histories.size
+  for index, history in histories {
+    expect match history {
+      :runs => given[index] is :on_time
+      :crawls => given[index] is :late
+      :turns => given[index] is :turned_back(_)
+      :canceled => given[index] is :missing(_)
     }
   }
 }
@@ -212,11 +212,11 @@ test "a misread number never fills a trip or turns a bus back, whichever trips a
     slip = rng.below(sightings.size)
     sightings[slip].fleet = "407"
     observed = surveyed("A0 A200 B0 B200 C0 C200", sightings)
-    judged = findings_of(observed, scheduled).trips
-    expect not judged.any(finding => finding.verdict is :turned_back(_))
-    expect Set.of(judged.filter_map(finding => finding.fleet))
+    found = findings_of(observed, scheduled).trips
+    expect not found.any(finding => finding.verdict is :turned_back(_))
+    expect Set.of(found.filter_map(finding => finding.fleet))
       == Set.of(fleets.filter_map(fleet => fleet))
-    unconfirmed += judged.count(finding => finding.verdict is :unconfirmed(_))
+    unconfirmed += found.count(finding => finding.verdict is :unconfirmed(_))
   }
 
   expect unconfirmed >= 200
@@ -242,9 +242,9 @@ test "a bus that's noted twice as it waits fills one trip, and isn't called turn
     }
 
     observed = surveyed("A0 A200 B0 B200 C0 C200", sightings)
-    judged = findings_of(observed, scheduled).trips
-    expect not judged.any(finding => finding.verdict is :turned_back(_))
-    expect judged.filter_map(finding => finding.fleet) == fleets
+    found = findings_of(observed, scheduled).trips
+    expect not found.any(finding => finding.verdict is :turned_back(_))
+    expect found.filter_map(finding => finding.fleet) == fleets
   }
 
   expect waited >= 1_000
@@ -331,13 +331,13 @@ test "what really happened is recovered when the same buses come round again" (
   }
 
   rng.shuffle(edit sightings)
-  judged = verdicts_on(scheduled, "A0 A9999999 B0 B9999999 C0 C9999999", sightings)
-  expect judged.size == duties.size
+  given = verdicts_on(scheduled, "A0 A9999999 B0 B9999999 C0 C9999999", sightings)
+  expect given.size == duties.size
   for index, duty in duties {
     expect match duty {
-      :turns | :turns_and_retires => judged[index] is :turned_back(:never_reached(_))
-      :joins_at_end => judged[index] is :started_short
-      :runs | :is_held_up | :ends_unread => judged[index] is :on_time
+      :turns | :turns_and_retires => given[index] is :turned_back(:never_reached(_))
+      :joins_at_end => given[index] is :started_short
+      :runs | :is_held_up | :ends_unread => given[index] is :on_time
     }
   }
 }
@@ -354,7 +354,7 @@ fn some_shifts(edit rng: random.Rng) -> Text {
 }
 
 // A few buses are noted anywhere at any time, by volunteers who come and go.
-fn muddled_survey(edit rng: random.Rng) -> Survey {
+fn few_buses_anywhere(edit rng: random.Rng) -> Survey {
   shifts = some_shifts(edit rng)
   var sightings = List<Sighting>()
   for _ in 0..rng.below(25) {
@@ -366,7 +366,7 @@ fn muddled_survey(edit rng: random.Rng) -> Survey {
   surveyed(shifts, sightings)
 }
 
-fn two_routes() -> List<Trip> {
+fn both_ways_and_a_loop() -> List<Trip> {
   var scheduled = List<Trip>()
   for due in 0..90 by 15 {
     scheduled.push(trip("A{due} B{due + 8} C{due + 16}"))
@@ -380,8 +380,9 @@ fn two_routes() -> List<Trip> {
 test "however muddled the notes, no bus is on two trips at once" {
   var rng = random.new(1)
   for _ in 0..500 {
-    observed = muddled_survey(edit rng)
-    filled = findings_of(observed, two_routes()).trips.filter(each => each.fleet is not none)
+    observed = few_buses_anywhere(edit rng)
+    filled =
+      findings_of(observed, both_ways_and_a_loop()).trips.filter(each => each.fleet is not none)
     for index, finding in filled {
       expect every pass in finding.passes {
         observed.sightings.any(
@@ -401,9 +402,9 @@ test "however muddled the notes, no bus is on two trips at once" {
 test "however muddled the notes, each bus in a missing trip's window is on another trip" {
   var rng = random.new(2), missing = 0
   for _ in 0..500 {
-    observed = muddled_survey(edit rng)
-    judged = findings_of(observed, two_routes()).trips
-    for finding in judged {
+    observed = few_buses_anywhere(edit rng)
+    found = findings_of(observed, both_ways_and_a_loop()).trips
+    for finding in found {
       if finding.verdict is not :missing(_) { continue }
       missing += 1
       for seen in observed.sightings {
@@ -423,7 +424,7 @@ test "however muddled the notes, each bus in a missing trip's window is on anoth
         if is_noted_on_another_route { continue }
 
         // A repeat of a sighting is up to two minutes after it.
-        expect judged.any(
+        expect found.any(
           other => other.fleet == seen.fleet and other.passes.any(pass => {
             pass.stop == seen.stop and 0 <= seen.time - pass.time <= 2 * clock.minute
           })
@@ -438,9 +439,9 @@ test "however muddled the notes, each bus in a missing trip's window is on anoth
 test "the order of the rows doesn't matter" {
   var rng = random.new(3)
   for _ in 0..500 {
-    var observed = muddled_survey(edit rng)
-    before = findings_of(observed, two_routes()).trips
+    var observed = few_buses_anywhere(edit rng)
+    before = findings_of(observed, both_ways_and_a_loop()).trips
     rng.shuffle(edit observed.sightings)
-    expect findings_of(observed, two_routes()).trips == before
+    expect findings_of(observed, both_ways_and_a_loop()).trips == before
   }
 }

@@ -36,7 +36,7 @@ fn shuttles(edit rng: Rng) -> Day {
 
 // Each half hour, a short trip turns at C and comes back by E. Its bus passes B within 5 minutes of
 // a long trip's, and either may be ahead.
-fn short_and_long(edit rng: Rng) -> Day {
+fn short_and_long_trips(edit rng: Rng) -> Day {
   (gap, to_end) = (rng.between(0, 8), rng.between(20, 50))
   var day = Day {}
   for at in 0..600 by 30 {
@@ -54,7 +54,7 @@ test "on a day when every trip ran, no bus is blamed for a turn or a short start
   var rng = random.new(1)
   is_shared = each(false, true)
   for _ in 0..300 {
-    day = if is_shared { shuttles(edit rng) } else { short_and_long(edit rng) }
+    day = if is_shared { shuttles(edit rng) } else { short_and_long_trips(edit rng) }
     observed = surveyed("B0 B999 E0 E999", day.sightings)
     found = findings_of(observed, day.scheduled).trips
     expect found.count(finding => finding.fleet is not none) == day.scheduled.size

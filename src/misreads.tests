@@ -11,13 +11,14 @@ fn doubts(scheduled: [Trip], shifts: Str, sightings: List<Sighting>) -> Text {
   written(findings_of(surveyed(shifts, sightings), scheduled).doubted.keys())
 }
 
-fn two_trips() -> List<Trip> { [trip("A800 B810 C820"), trip("A810 B820 C830")] }
+fn ten_minutes_apart() -> List<Trip> { [trip("A800 B810 C820"), trip("A810 B820 C830")] }
 
 test "a number is believed if another row within 12 hours has it, even a repeat or a clash" {
   sightings = bus("1", "A810 B820") + bus("7", "C830")
-  expect doubts(two_trips(), "C0 C999", sightings + bus("7", each("", "G109", "G1551"))) == "C830"
+  expect doubts(ten_minutes_apart(), "C0 C999", sightings + bus("7", each("", "G109", "G1551")))
+    == "C830"
   expect doubts(
-    two_trips(),
+    ten_minutes_apart(),
     "C0 C999",
     sightings + bus("7", each("G110", "G1550", "C830", "F9 F200 G200")),
   ) == ""
@@ -25,8 +26,9 @@ test "a number is believed if another row within 12 hours has it, even a repeat 
 
 test "the other bus has to have been expected during a watch, and on the route that was named" {
   sightings = bus("1", "A810 B820")
-  expect doubts(two_trips(), "C830 C999", sightings + bus("7", "C832", each(none, "7"))) == "C832"
-  expect doubts(two_trips(), "C831 C999", sightings + bus("7", "C832")) == ""
+  expect doubts(ten_minutes_apart(), "C830 C999", sightings + bus("7", "C832", each(none, "7")))
+    == "C832"
+  expect doubts(ten_minutes_apart(), "C831 C999", sightings + bus("7", "C832")) == ""
 
   scheduled = [trip("D810 C830", route: "9"), trip("A810 B820 C830")]
   expect doubts(scheduled, "C0 C999", sightings + bus("7", "C830")) == "C830"
@@ -55,7 +57,7 @@ test "a number that fills a trip only when the survey is judged again isn't doub
 }
 
 // Two routes share two stops, and one of them loops. They run on two days, 12 hours apart.
-fn two_routes() -> List<Trip> {
+fn half_a_day_apart() -> List<Trip> {
   var scheduled = List<Trip>()
   for due in [0, 15, 30, 720, 735, 750] {
     scheduled.push(trip("A{due} B{due + 8} C{due + 16} D{due + 24}"))
@@ -66,7 +68,7 @@ fn two_routes() -> List<Trip> {
 }
 
 // There are enough numbers that many are noted only once.
-fn muddled_survey(edit rng: Rng) -> Survey {
+fn many_numbers(edit rng: Rng) -> Survey {
   var shifts = List<Text>(), sightings = List<Sighting>()
   for row in 0..rng.below(25) {
     (stop, at) = (["A", "B", "C", "D"][rng.below(4)], 720 * rng.below(2) + rng.below(60))
@@ -134,16 +136,16 @@ fn is_doubtful(noted: Sighting, observed: Survey, filled: [Filled]) -> Bool {
 test "however muddled the notes, the rule's sightings are doubted, and judged as if unread" {
   var rng = random.new(1), doubted = 0, compared = 0
   for _ in 0..1_500 {
-    var observed = muddled_survey(edit rng)
-    found = findings_of(observed, two_routes())
-    filled = paired_as_written(two_routes(), observed)
+    var observed = many_numbers(edit rng)
+    found = findings_of(observed, half_a_day_apart())
+    filled = paired_as_written(half_a_day_apart(), observed)
     doubtful = observed.sightings.filter(noted => is_doubtful(noted, observed, filled))
     expect found.doubted == Set.of(doubtful)
     doubted += doubtful.size
 
     // The rewritten notes get their own round of doubts, which the first must not have had.
     for noted in doubtful { observed.sightings[noted.row].fleet = none }
-    rewritten = findings_of(observed, two_routes())
+    rewritten = findings_of(observed, half_a_day_apart())
     if doubtful.is_empty() or not rewritten.doubted.is_empty() { continue }
     expect Findings { ..found, doubted: Set() } == rewritten
     compared += 1

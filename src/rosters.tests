@@ -30,32 +30,32 @@ fn district() -> Stops {
   stops.parse(Sheet { name: "stops.txt", text }) catch e { panic("{e.message()}") }
 }
 
-data Working { fleet: Text, trip: Trip }
+data Assignment { fleet: Text, trip: Trip }
 
 // Every trip ends where another starts, so no arrival is expected or noted.
-fn timetable(network: Network, edit rng: Rng) -> List<Working> {
+fn assignments_on(network: Network, edit rng: Rng) -> List<Assignment> {
   hop = 3 + rng.below(10)
-  var workings = List<Working>()
+  var assignments = List<Assignment>()
   for roster in rosters(network) {
     legs = roster.words().list()
     for _ in 0..1 + rng.below(3) {
-      fleet = "{workings.size}"
+      fleet = "{assignments.size}"
       var starts = rng.below(60)
       for count in 0..8 {
         leg = legs[count % legs.size]
         calls = List.filled_by(leg.size - 2, at => "{leg[at + 2..at + 3]}{starts + at * hop}")
         timed = trip_to_terminus(calls.join(" "), leg[..1], direction: leg)
-        workings.push(Working { fleet, trip: timed })
+        assignments.push(Assignment { fleet, trip: timed })
         starts += (calls.size - 1) * hop + rng.below(9)
       }
     }
   }
 
-  workings
+  assignments
 }
 
 // A stop may be watched throughout, now and then, or never.
-fn watches(edit rng: Rng) -> List<Coverage> {
+fn some_watches(edit rng: Rng) -> List<Coverage> {
   List.filled_by(district().all.size, _ => {
     if rng.chance(0.2) { return Coverage([Span { from: 0, until: 600 * minute }]) }
     Coverage(List.filled_by(rng.below(5), _ => {
@@ -65,9 +65,13 @@ fn watches(edit rng: Rng) -> List<Coverage> {
   })
 }
 
-fn punctual_findings(scheduled: [Trip], workings: [Working], coverage: List<Coverage>) -> Findings {
+fn punctual_findings(
+  scheduled: [Trip],
+  assignments: [Assignment],
+  coverage: List<Coverage>,
+) -> Findings {
   var sightings = List<Sighting>()
-  for Working { fleet, trip: run } in workings {
+  for Assignment { fleet, trip: run } in assignments {
     for call in run.calls {
       if coverage[call.stop].has(call.due) {
         sightings.push(Sighting { row: 0, stop: call.stop, time: call.due, fleet })
@@ -88,8 +92,12 @@ test "a perfect service is reported as perfect, wherever and whenever it's watch
   network = each(Network.all)
   var rng = random.new(1), reported = 0
   for _ in 0..500 {
-    workings = timetable(network, edit rng)
-    found = punctual_findings(workings.map(working => working.trip), workings, watches(edit rng))
+    assignments = assignments_on(network, edit rng)
+    found = punctual_findings(
+      assignments.map(assignment => assignment.trip),
+      assignments,
+      some_watches(edit rng),
+    )
     expect found.unpaired == []
     for finding in found.trips {
       expect finding.verdict == :on_time and finding.passes.all(pass => pass.delay == 0)
@@ -103,7 +111,7 @@ test "a perfect service is reported as perfect, wherever and whenever it's watch
 
 // The route passes a stop going out and coming back, and its buses take the trips in turn. On a
 // timetable in steps of 5 minutes, they're often at a stop together. Some trips may be canceled.
-fn in_turn(edit rng: Rng) -> (List<Trip>, List<Working>) {
+fn in_turn(edit rng: Rng) -> (List<Trip>, List<Assignment>) {
   route = ["ABCBA", "ABCDCBA", "ABCDBA", "ABCBD"][rng.below(4)]
   step = [1, 5][rng.below(2)]
   hops = List.filled_by(route.size - 1, _ => rng.between(3, 25).round_up(step))
@@ -112,7 +120,7 @@ fn in_turn(edit rng: Rng) -> (List<Trip>, List<Working>) {
   buses = (hops.sum() + to_start_again).ceil_div(headway) + rng.below(2)
   share_canceled = [0.0, 0.1][rng.below(2)]
 
-  var scheduled = List<Trip>(), workings = List<Working>()
+  var scheduled = List<Trip>(), assignments = List<Assignment>()
   for count in 0..400 / headway {
     calls = List
       .filled_by(route.size, at => "{route[at..at + 1]}{count * headway + hops[..at].sum()}")
@@ -120,18 +128,18 @@ fn in_turn(edit rng: Rng) -> (List<Trip>, List<Working>) {
     timed = if route.ends_with("A") { trip_to_terminus(calls) } else { trip(calls) }
     scheduled.push(timed)
     if not rng.chance(share_canceled) {
-      workings.push(Working { fleet: "{count % buses}", trip: timed })
+      assignments.push(Assignment { fleet: "{count % buses}", trip: timed })
     }
   }
 
-  (scheduled, workings)
+  (scheduled, assignments)
 }
 
 test "on a route that goes out and back, each trip that's seen is on time if every bus is" {
   var rng = random.new(2), seen = 0
   for _ in 0..1_000 {
-    (scheduled, workings) = in_turn(edit rng)
-    found = punctual_findings(scheduled, workings, watches(edit rng))
+    (scheduled, assignments) = in_turn(edit rng)
+    found = punctual_findings(scheduled, assignments, some_watches(edit rng))
     expect found.unpaired == []
     for finding in found.trips.filter(each => each.fleet is not none) {
       expect finding.verdict == :on_time and finding.passes.all(pass => pass.delay == 0)

@@ -203,9 +203,9 @@ test "on a sparse service, each trip gets the verdict that its own bus and the w
     found = service.findings().trips
     for position, each in service.workings {
       finding = found.first_where(listed => listed.position == position)
-      judged = if finding is some(listed) { outcome(listed.verdict) } else { Outcome.left_out }
-      expect judged == service.fair_outcome(each.visits)
-      counts.increment(judged)
+      given = if finding is some(listed) { outcome(listed.verdict) } else { Outcome.left_out }
+      expect given == service.fair_outcome(each.visits)
+      counts.increment(given)
     }
   }
 

@@ -67,12 +67,12 @@ test "the longest wait is rounded to a tenth of a minute, and a half goes up" {
   expect longest_at_first_stop([trip("A10 B20")], "A0 A99", sightings) == shown
 }
 
-type Tick = Int where 3_580 <= it <= 3_620  // The hour changes in the middle.
+type NearTheHour = Int where 3_580 <= it <= 3_620  // The hour changes in the middle.
 
 test "the totals match a count of each rider" (
-  shifts: List<(Tick, Tick)>,
-  due: List<Tick>,
-  seen: List<Tick>,
+  shifts: List<(NearTheHour, NearTheHour)>,
+  due: List<NearTheHour>,
+  seen: List<NearTheHour>,
 ) {
   spans =
     shifts.filter(((from, until)) => from < until).map(((from, until)) => Span { from, until })
