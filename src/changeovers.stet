@@ -6,9 +6,9 @@
 import ./clock { Seconds }
 import ./coverage { Coverage }
 import ./journeys { Courses, Journey }
+import ./movements { Movements }
 import ./pairing { Pairing, Pass }
 import ./punctual
-import ./roads { Roads }
 import ./stops { Stops }
 import ./survey { Sighting }
 import ./tracks { Track }
@@ -21,7 +21,7 @@ pub data Setting {
   scheduled: [Trip],
   coverage: [Coverage],
   stops: read Stops,
-  roads: read Roads,
+  movements: read Movements,
   allowance: Allowance,
 }
 

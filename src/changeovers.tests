@@ -1,10 +1,16 @@
 import ./helpers { bus, town, trip, trip_to_terminus, watching, written }
 
 fn after_cuts(scheduled: [Trip], shifts: Str, sightings: List<Sighting>) -> List<Text> {
-  (stops, roads, coverage) = (town(), helpers.roads_of(scheduled), watching(shifts))
-  buses = tracks.sort_by_bus(sightings, stops, roads).tracks
-  (observed, _) =
-    chain_and_pair(buses, Setting { scheduled, coverage, stops, roads, allowance: Allowance {} })
+  (stops, movements, coverage) = (town(), Movements(scheduled, termini: Set()), watching(shifts))
+  buses = tracks.sort_by_bus(sightings, stops, movements).tracks
+  (observed, _) = chain_and_pair(buses, Setting {
+    scheduled,
+    coverage,
+    stops,
+    movements,
+    allowance: Allowance {},
+  })
+
   observed.map(journey => written(journey.sightings))
 }
 

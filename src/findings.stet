@@ -7,8 +7,8 @@ import ./changeovers
 import ./clock { Time }
 import ./journeys { Journey }
 import ./misreads
+import ./movements { Movements }
 import ./pairing { Pairing, Pass, Run }
-import ./roads { Roads }
 import ./rules { as_judged }
 import ./stops { Stops }
 import ./survey { Sighting, Survey }
@@ -49,7 +49,7 @@ pub fn of(
   survey: Survey,
   scheduled: [Trip],
   stops: Stops,
-  roads: Roads,
+  movements: Movements,
   standards: Standards,
 ) -> Findings {
   // A trip is listed at most once, and always if it was due during a watch.
@@ -177,7 +177,14 @@ pub fn of(
   }
 
   allowance = standards.allowance
-  setting = changeovers.Setting { scheduled, coverage: survey.coverage, stops, roads, allowance }
+  setting = changeovers.Setting {
+    scheduled,
+    coverage: survey.coverage,
+    stops,
+    movements,
+    allowance,
+  }
+
   as_written = trace_buses(survey.sightings, setting)
   doubted = misreads.find(survey, scheduled, as_written.observed, as_written.paired)
   Traced { tracked, observed, paired } = if doubted.is_empty() {
@@ -217,7 +224,7 @@ data Traced { tracked: tracks.Tracked, observed: List<Journey>, paired: Pairing 
 
 // Sorts the notes by bus, chains them into journeys and pairs those with trips.
 fn trace_buses(notes: [Sighting], setting: changeovers.Setting) -> Traced {
-  tracked = tracks.sort_by_bus(notes, setting.stops, setting.roads)
+  tracked = tracks.sort_by_bus(notes, setting.stops, setting.movements)
   (observed, cheapest) = changeovers.chain_and_pair(tracked.tracks, setting)
   paired = amendments.amend(cheapest, observed, tracked.unidentified(), setting)
   Traced { tracked, observed, paired }

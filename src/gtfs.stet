@@ -3,8 +3,7 @@ import time
 import ./calendar { Calendar }
 import ./clock { Seconds }
 import ./directions
-import ./returns
-import ./roads { Roads }
+import ./movements { Movements }
 import ./sheet { Sheet }
 import ./stops { StopId, Stops }
 import ./trips { Allowance, Call, Line, Trip }
@@ -22,7 +21,7 @@ pub data Files {
 pub type Feed {
   pub readonly stops: Stops,
   pub readonly bus_routes: Set<Text>,
-  pub readonly roads: Roads,
+  pub readonly movements: Movements,
   calendar: Calendar,
   by_service: Map<Text, List<Trip>>,  // Times count from midnight on the day of service.
 }
@@ -47,36 +46,15 @@ pub fn parse(files: Files) -> Feed {
   add_stop_times(edit listings, files.stop_times, all_stops)
   if files.frequencies is some(file) { add_frequencies(edit listings, file) }
 
-  var timed = List<Trip>()
-  for id, listing in listings {
-    // A trip with no times at all is booked on demand, and promises nothing.
-    if not listing.route.is_bus or listing.stop_times.all(row => row.leaves is none) { continue }
-    timed.push(timed_trip(id, listing, files.stop_times))
-  }
-
+  var timed = timed_trips(listings, files.stop_times)
   directions.infer(edit timed)
-  backward_hops = roads.find_backward_hops(timed)
-  drop_arrivals_at_termini(edit timed)
-  quick_returns = returns.quick(timed)
-  out_and_back = roads.find_out_and_back(timed)
-
-  var by_service = Map<Text, List<Trip>>()
-  for trip in take timed {
-    listing = listings.get(trip.id) else panic("each trip was made from a listing")
-    edit service = by_service.get_or_insert(listing.service, [])
-    for Period { from, until, headway } in listing.periods {
-      for start in from..until by headway { service.push(trip.shifted(start - trip.starts)) }
-    }
-
-    if listing.periods.is_empty() { service.push(trip) }
-  }
-
+  termini = Set.of(timed.map(trip => trip.origin))
   Feed {
     stops: all_stops,
     bus_routes: Set.of(routes.values().filter(route => route.is_bus).map(route => route.name)),
-    roads: Roads { quick_returns, backward_hops, out_and_back },
+    movements: Movements(timed, termini),
     calendar: calendar.parse(files.calendar, files.calendar_dates),
-    by_service,
+    by_service: trips_by_service(timed, listings, termini),
   }
 }
 
@@ -144,6 +122,18 @@ fn add_frequencies(edit listings: Map<Text, Listing>, file: Sheet) {
   })
 }
 
+// The bus trips, in the order of trips.txt and with all of their calls.
+fn timed_trips(listings: Map<Text, Listing>, file: Sheet) -> List<Trip> {
+  var timed = List<Trip>()
+  for id, listing in listings {
+    // A trip with no times at all is booked on demand, and promises nothing.
+    if not listing.route.is_bus or listing.stop_times.all(row => row.leaves is none) { continue }
+    timed.push(timed_trip(id, listing, file))
+  }
+
+  timed
+}
+
 // A feed may give times only at the main stops. The stops between them are spaced evenly, from
 // leaving one to arriving at the next.
 fn timed_trip(id: Str, listing: Listing, file: Sheet) -> Trip {
@@ -196,13 +186,32 @@ fn one_row_for_each_call(rows: [StopTime]) -> List<StopTime> {
   joined
 }
 
-// A bus that ends one trip and starts its next at the same stop is noted once, as it leaves. If the
-// arrival were expected too, the first trip would seem never to have got there.
-fn drop_arrivals_at_termini(edit timed: List<Trip>) {
-  first_stops = Set.of(timed.map(trip => trip.origin))
-  for edit trip in timed {
-    if first_stops.has(trip.destination) { _ = trip.calls.pop() }
+// What each service promises: its trips, with just the calls where a bus is expected to be seen.
+fn trips_by_service(
+  take timed: List<Trip>,
+  listings: Map<Text, Listing>,
+  termini: Set<StopId>,
+) -> Map<Text, List<Trip>> {
+  var by_service = Map<Text, List<Trip>>()
+  for edit trip in timed { trip.calls.truncate(trip.expected_calls(termini).size) }
+  for trip in take timed {
+    listing = listings.get(trip.id) else panic("each trip was made from a listing")
+    by_service.get_or_insert(listing.service, []).append(departures(trip, listing.periods))
   }
+
+  by_service
+}
+
+// A trip leaves on each headway of its periods, or just once if it has none.
+fn departures(take trip: Trip, periods: [Period]) -> List<Trip> {
+  if periods.is_empty() { return [trip] }
+
+  var repeated = List<Trip>()
+  for Period { from, until, headway } in periods {
+    for start in from..until by headway { repeated.push(trip.shifted(start - trip.starts)) }
+  }
+
+  repeated
 }
 
 // Returns the trips that are allowed to pass one of the `surveyed` stops on one of the `days`, with

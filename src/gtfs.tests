@@ -53,22 +53,22 @@ test "a tour that starts and ends at its only stop is due there when it leaves" 
 }
 
 test "a backward hop goes by arrivals too, even where trips start, but not by trams" {
-  expect parse(files_with("tram,1,A,8:00,\ntram,2,B,8:01,")).roads.backward_hops == Set()
+  expect parse(files_with("tram,1,A,8:00,\ntram,2,B,8:01,")).movements.backward_hops == Set()
 
   one_way = "t,1,A,8:00,\nt,2,B,8:01,\nu,1,B,9:00,\nu,2,"
-  expect parse(files_with("{one_way}C,9:30,")).roads.backward_hops == Set.of([(1, 0)])
-  expect parse(files_with("{one_way}A,9:30,")).roads.backward_hops == Set()
+  expect parse(files_with("{one_way}C,9:30,")).movements.backward_hops == Set.of([(1, 0)])
+  expect parse(files_with("{one_way}A,9:30,")).movements.backward_hops == Set()
 }
 
 test "a quick return counts on any date, but not by tram or to an arrival that isn't expected" {
-  expect parse(files_with("tram,1,A,8:00,\ntram,2,B,8:05,")).roads.quick_returns == Set()
+  expect parse(files_with("tram,1,A,8:00,\ntram,2,B,8:05,")).movements.quick_returns == Set()
   out_and_back = "t,1,A,8:00,\nt,2,B,8:20,\nt,3,C,8:30,\nu,1,C,9:00,\nu,2,B,9:10,\nu,3,A,9:30,"
   files = Files { ..files_with(out_and_back), calendar_dates: none }
-  expect parse(files).roads.quick_returns == Set.of([1])
+  expect parse(files).movements.quick_returns == Set.of([1])
 
   // One trip ends at B and the other starts there, so a bus is noted there only once.
   end_to_end = "t,1,A,8:00,\nt,2,B,8:30,\nu,1,B,8:30,\nu,2,C,9:00,"
-  expect parse(files_with(end_to_end)).roads.quick_returns == Set()
+  expect parse(files_with(end_to_end)).movements.quick_returns == Set()
 }
 
 test "frequencies repeat a trip" {

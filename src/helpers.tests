@@ -2,8 +2,7 @@
 import ./clock { Span }
 import ./coverage { Coverage }
 import ./findings { Findings, Standards }
-import ./returns
-import ./roads { Roads }
+import ./movements { Movements }
 import ./sheet { Sheet }
 import ./stops { StopId, Stops }
 import ./survey { Sighting, Survey }
@@ -65,19 +64,11 @@ pub fn surveyed(shifts: Str, sightings: List<Sighting>) -> Survey {
   Survey { coverage: watching(shifts), sightings }
 }
 
-pub fn roads_of(scheduled: [Trip]) -> Roads {
-  Roads {
-    quick_returns: returns.quick(scheduled),
-    backward_hops: roads.find_backward_hops(scheduled),
-    out_and_back: roads.find_out_and_back(scheduled),
-  }
-}
-
 // Judges a survey of the town, whose whole timetable is `scheduled`.
 pub fn findings_of(
   observed: Survey,
   scheduled: [Trip],
   standards: Standards = Standards {},
 ) -> Findings {
-  findings.of(observed, scheduled, town(), roads_of(scheduled), standards)
+  findings.of(observed, scheduled, town(), Movements(scheduled, termini: Set()), standards)
 }

@@ -1,5 +1,5 @@
 import ./helpers { bus, town, trip, written }
-import ./roads
+import ./movements { Movements }
 
 fn chained(sightings: [Sighting]) -> List<Text> {
   courses = Courses([
@@ -8,7 +8,7 @@ fn chained(sightings: [Sighting]) -> List<Text> {
     trip("B0 G10 B20 H30", route: "9"),
   ])
 
-  track = tracks.sort_by_bus(sightings, town(), roads.Roads {}).tracks[0]
+  track = tracks.sort_by_bus(sightings, town(), Movements {}).tracks[0]
   chain(track, courses, Set(), Allowance {}).map(journey => written(journey.sightings))
 }
 

@@ -90,7 +90,7 @@ fn run(options: Options) -> Text {
   }
 
   scheduled = feed.trips_on(observed.days(), observed.stops(), allowance)
-  found = findings.of(observed, scheduled, feed.stops, feed.roads, standards)
+  found = findings.of(observed, scheduled, feed.stops, feed.movements, standards)
   stop_rows: List<by_stop.Row> = if options.shows_stops {
     by_stop.rows(scheduled, found)
   } else {

@@ -3,6 +3,7 @@ import ./amendments
 import ./changeovers
 import ./findings { Findings }
 import ./helpers { bus, findings_of, surveyed, town, trip, written }
+import ./movements { Movements }
 import ./pairing { Pass }
 import ./tracks
 import ./trips { Allowance }
@@ -84,9 +85,9 @@ fn many_numbers(edit rng: Rng) -> Survey {
 data Filled { trip: Trip, fleet: Text, passes: List<Pass> }
 
 fn paired_as_written(scheduled: [Trip], observed: Survey) -> List<Filled> {
-  (stops, roads, coverage) = (town(), helpers.roads_of(scheduled), observed.coverage)
-  tracked = tracks.sort_by_bus(observed.sightings, stops, roads)
-  setting = changeovers.Setting { scheduled, coverage, stops, roads, allowance: Allowance {} }
+  (stops, movements, coverage) = (town(), Movements(scheduled, termini: Set()), observed.coverage)
+  tracked = tracks.sort_by_bus(observed.sightings, stops, movements)
+  setting = changeovers.Setting { scheduled, coverage, stops, movements, allowance: Allowance {} }
   (chained, cheapest) = changeovers.chain_and_pair(tracked.tracks, setting)
   paired = amendments.amend(cheapest, chained, tracked.unidentified(), setting)
   var filled = List<Filled>()

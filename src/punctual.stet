@@ -62,7 +62,7 @@ fn outings_near_out_and_back(
   var served = Set<StopId>(), longest = 0
   for trip in setting.scheduled {
     longest = max(longest, trip.ends - trip.starts)
-    if not setting.roads.out_and_back.has(trip.line.route) { continue }
+    if not setting.movements.out_and_back.has(trip.line.route) { continue }
     for call in trip.calls { served.add(call.stop) }
   }
 

@@ -5,6 +5,7 @@ import ./clock { Span, minute }
 import ./coverage { Coverage }
 import ./findings { Findings, Standards }
 import ./helpers { trip, trip_to_terminus }
+import ./movements { Movements }
 import ./sheet { Sheet }
 import ./stops { Stops }
 import ./survey { Sighting, Survey }
@@ -83,7 +84,7 @@ fn punctual_findings(
     Survey { coverage, sightings },
     scheduled,
     district(),
-    helpers.roads_of(scheduled),
+    Movements(scheduled, termini: Set()),
     Standards {},
   )
 }

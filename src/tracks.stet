@@ -1,7 +1,7 @@
 // Sorts the sightings by bus, and sets aside those that would put a bus in two places at once, back
 // at a stop too soon, or at two stops the wrong way round.
 import ./clock
-import ./roads { Roads }
+import ./movements { Movements }
 import ./stops { Stops }
 import ./survey { Sighting }
 
@@ -75,16 +75,16 @@ spec fn is_in_a_clash(sighting: Sighting, clashes: [Clash]) -> Bool {
 
 // The bus was noted again at the same stop, over 2 and at most 10 minutes later, and neither the
 // routes nor the timetable allow for two visits.
-spec fn is_one_wait(first: Sighting, next: Sighting, roads: Roads) -> Bool {
+spec fn is_one_wait(first: Sighting, next: Sighting, movements: Movements) -> Bool {
   are_different_routes = first.route is some(a) and next.route is some(b) and a != b
   next.stop == first.stop
     and 120 < next.time - first.time <= 600
-    and not (are_different_routes or roads.quick_returns.has(next.stop))
+    and not (are_different_routes or movements.quick_returns.has(next.stop))
 }
 
 // The bus was next noted at most 2 minutes later, at a stop that buses only pass before this one.
-spec fn is_wrong_way_round(first: Sighting, next: Sighting, roads: Roads) -> Bool {
-  next.time - first.time <= 120 and roads.backward_hops.has((first.stop, next.stop))
+spec fn is_wrong_way_round(first: Sighting, next: Sighting, movements: Movements) -> Bool {
+  next.time - first.time <= 120 and movements.backward_hops.has((first.stop, next.stop))
 }
 
 // The track has nothing at the time of either sighting, if they're of its bus.
@@ -135,7 +135,7 @@ pub spec fn accounts_for(tracked: Tracked, notes: [Sighting]) -> Bool {
   }
 }
 
-pub fn sort_by_bus(sightings: [Sighting], stops: Stops, roads: Roads) -> Tracked {
+pub fn sort_by_bus(sightings: [Sighting], stops: Stops, movements: Movements) -> Tracked {
   claim every track in result.tracks { has_time_to_travel(track.sightings, stops) }
 
   // Each bus has one track, which has only that bus's sightings.
@@ -182,7 +182,7 @@ pub fn sort_by_bus(sightings: [Sighting], stops: Stops, roads: Roads) -> Tracked
     if number is some(fleet) {
       spec earlier = clashes
       distinct = without_repeats(seen)
-      track = track_of(fleet, distinct, stops, roads, edit clashes)
+      track = track_of(fleet, distinct, stops, movements, edit clashes)
       prove every each in distinct { each.fleet == fleet }
       prove every clash in clashes[earlier.size..] {
         clash.first.fleet == fleet and clash.second.fleet == fleet and leaves_out(track, clash)
@@ -282,7 +282,7 @@ fn track_of(
   fleet: Str,
   seen: [Sighting],
   stops: Stops,
-  roads: Roads,
+  movements: Movements,
   edit clashes: List<Clash>,
 ) -> Track {
   claim result.fleet == fleet and has_time_to_travel(result.sightings, stops)
@@ -306,7 +306,8 @@ fn track_of(
 
   // A bus that's noted twice as it waits, or at two stops the wrong way round, always clashes.
   claim every i in 1..seen.size {
-    if is_one_wait(seen[i - 1], seen[i], roads) or is_wrong_way_round(seen[i - 1], seen[i], roads) {
+    if is_one_wait(seen[i - 1], seen[i], movements)
+        or is_wrong_way_round(seen[i - 1], seen[i], movements) {
       clashes.has(Clash { first: seen[i - 1], second: seen[i] })
     }
   }
@@ -322,8 +323,8 @@ fn track_of(
   spec has_no_clash = is_in_strict_order(seen)
     and has_time_to_travel(seen, stops)
     and every i in 1..seen.size {
-      not is_one_wait(seen[i - 1], seen[i], roads)
-        and not is_wrong_way_round(seen[i - 1], seen[i], roads)
+      not is_one_wait(seen[i - 1], seen[i], movements)
+        and not is_wrong_way_round(seen[i - 1], seen[i], movements)
     }
 
   claim if has_no_clash { result.sightings == seen }
@@ -351,8 +352,8 @@ fn track_of(
     }
 
     is_slip = at > 0
-      and (is_noted_twice(seen[at - 1], sighting, roads)
-        or is_backward(seen[at - 1], sighting, roads))
+      and (is_noted_twice(seen[at - 1], sighting, movements)
+        or is_backward(seen[at - 1], sighting, movements))
     if is_slip {
       clashes.push(Clash { first: seen[at - 1], second: sighting })
     }
@@ -383,16 +384,16 @@ fn can_follow(first: Sighting, second: Sighting, stops: Stops) -> Bool {
 }
 
 // The two are too far apart to be a repeat, and too close to be two visits.
-fn is_noted_twice(first: Sighting, next: Sighting, roads: Roads) -> Bool {
+fn is_noted_twice(first: Sighting, next: Sighting, movements: Movements) -> Bool {
   first.stop == next.stop
     and clock_slack < next.time - first.time <= longest_wait
     and routes_agree(first, next)
-    and not roads.quick_returns.has(first.stop)
+    and not movements.quick_returns.has(first.stop)
 }
 
 // One of the two volunteers' clocks must be wrong.
-fn is_backward(first: Sighting, next: Sighting, roads: Roads) -> Bool {
-  next.time - first.time <= clock_slack and roads.backward_hops.has((first.stop, next.stop))
+fn is_backward(first: Sighting, next: Sighting, movements: Movements) -> Bool {
+  next.time - first.time <= clock_slack and movements.backward_hops.has((first.stop, next.stop))
 }
 
 spec fn is_without_number(stray: Sighting, sighting: Sighting) -> Bool {

@@ -3,8 +3,8 @@ import ./helpers { bus, town, written }
 // Returns each bus's track, and then the unidentified sightings. A bus can soon be back at A, and
 // nowhere else. Buses pass F just before G, and A just before H, and never the other way round.
 fn tracked(sightings: [Sighting]) -> List<Text> {
-  roads = Roads { quick_returns: Set.of([0]), backward_hops: Set.of([(6, 5), (7, 0)]) }
-  sorted = sort_by_bus(sightings, town(), roads)
+  movements = Movements { quick_returns: Set.of([0]), backward_hops: Set.of([(6, 5), (7, 0)]) }
+  sorted = sort_by_bus(sightings, town(), movements)
   sorted.tracks.map(track => written(track.sightings)) + [written(sorted.unidentified())]
 }
 
@@ -16,7 +16,7 @@ test "sightings are sorted by bus and time" {
 test "a bus that two volunteers noted counts once, with the route that either gave" {
   sightings = bus("1", "A5 B6") + bus("1", "A7 A40", route: "7")
   expect tracked(sightings) == ["A5 B6 A40", ""]
-  expect sort_by_bus(sightings, town(), Roads {}).tracks[0].sightings[0].route == "7"
+  expect sort_by_bus(sightings, town(), Movements {}).tracks[0].sightings[0].route == "7"
 }
 
 test "a bus can't be on two routes at once either" {

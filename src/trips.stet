@@ -30,6 +30,13 @@ pub fn Trip.shifted(self, shift: Seconds) -> Trip {
   Trip { ..self, starts: @starts + shift, ends: @ends + shift, calls }
 }
 
+// `termini` are the stops where trips start. A bus that ends one trip and starts its next at the
+// same stop is noted once, as it leaves. If the arrival were expected too, the first trip would
+// seem never to have got there.
+pub fn Trip.expected_calls(self, termini: Set<StopId>) -> [Call] {
+  if termini.has(@destination) { @calls[..@calls.size - 1] } else { @calls }
+}
+
 // Past half a day, a window would reach the same trip on another date.
 pub type Minutes = Int where 0 <= it <= 720
 
