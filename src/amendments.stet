@@ -1,10 +1,10 @@
 // Changes the cheapest pairing where it blames the operator for buses that may well have run. The
 // pairing's costs know only about delays, and not what verdicts would come of them.
-import ./changeovers { Setting }
 import ./clock
 import ./findings
 import ./journeys { Journey }
 import ./pairing { Pairing, Run }
+import ./setting { Setting }
 import ./survey { Sighting }
 import ./trips { Line, Trip }
 import ./verdicts { Evidence }

@@ -4,26 +4,15 @@
 // ones pass. Only the pairing shows that: the journey fits badly or not at all, while trips that
 // its parts would fit are free. Journeys are tried one at a time, so the best cuts can be missed.
 import ./clock { Seconds }
-import ./coverage { Coverage }
 import ./journeys { Courses, Journey }
-import ./movements { Movements }
 import ./pairing { Pairing, Pass }
-import ./punctual
-import ./stops { Stops }
+import ./setting { Setting }
 import ./survey { Sighting }
 import ./tracks { Track }
 import ./trips { Allowance, Call, Trip }
 import ./verdicts
 
 const meters_per_second_between_trips = 8  // about 30 km/h, in a straight line
-
-pub data Setting {
-  scheduled: [Trip],
-  coverage: [Coverage],
-  stops: read Stops,
-  movements: read Movements,
-  allowance: Allowance,
-}
 
 // One way to explain a journey's sightings, or the first few of them, as trips in turn. `cuts` has
 // the first sighting on each trip but the first, and `last` is on the last trip.
@@ -39,22 +28,13 @@ data Swap { freed: Size, extra_cost: Int }
 // which this journey's last part would join.
 data Opening { trip: Size, rest: List<Sighting> = [], extra_cost: Int = 0 }
 
-pub fn chain_and_pair(buses: [Track], setting: Setting) -> (List<Journey>, Pairing) {
-  proved require tracks.are_different_buses(buses)
-  claim journeys.are_chained_from(result.0, buses)
-  claim pairing.is_pairing_of(result.1, result.0, setting.scheduled)
-
-  Setting { scheduled, coverage, allowance, .. } = setting
-  courses = Courses(scheduled)
-  (observed, paired) = cut_in_rounds(buses, courses, setting)
-  recut = punctual.recut(observed, paired, setting) else return (observed, paired)
-  again = journeys.chain_all(buses, courses, recut.firsts, allowance)
-  (again, pairing.pair(again, scheduled, coverage, allowance, favored: recut.trips))
-}
-
 // Chains and pairs the sightings again after each round of cuts. The rounds end, since a cut is
 // made at most once and undone at most once.
-fn cut_in_rounds(buses: [Track], courses: Courses, setting: Setting) -> (List<Journey>, Pairing) {
+pub fn cut_in_rounds(
+  buses: [Track],
+  courses: Courses,
+  setting: Setting,
+) -> (List<Journey>, Pairing) {
   proved require tracks.are_different_buses(buses)
   claim journeys.are_chained_from(result.0, buses)
   claim pairing.is_pairing_of(result.1, result.0, setting.scheduled)
@@ -118,7 +98,7 @@ fn harmful_cuts(
     if not cuts.has(next) { continue }
     last = run.passes[run.passes.size - 1]
     there = setting.scheduled[trip].calls[last.call + 1..].filter(call => call.stop == next.stop)
-    if setting.would_be_seen(there, last.delay) { harmful.push(next) }
+    if would_be_seen(there, last.delay, setting) { harmful.push(next) }
   }
 
   harmful
@@ -153,13 +133,13 @@ fn better_reading(
   seen = observed[journey].sightings
   near = paired.in_window[journey].filter(trip => is_near(seen, setting.scheduled[trip]))
   var open = openings(journey, near, observed, paired, swaps)
-  own = paired.trip_of[journey] else return setting.best_reading(seen, open)
+  own = paired.trip_of[journey] else return best_reading(seen, open, setting)
 
   var best: Reading? = none, cost_to_beat = paired.cost_of_filling(own)
   for swap in swaps[own] {
     if swap.freed != own and not near.has(swap.freed) { continue }
     open.push(Opening { trip: swap.freed })
-    if setting.best_reading(seen, open) is some(reading)
+    if best_reading(seen, open, setting) is some(reading)
         and reading.cost + swap.extra_cost < cost_to_beat {
       cost_to_beat = reading.cost + swap.extra_cost
       best = Reading { ..reading, cost: cost_to_beat }
@@ -200,8 +180,8 @@ fn openings(
 }
 
 // Returns none unless the best reading has a cut.
-fn Setting.best_reading(self, seen: [Sighting], open: [Opening]) -> Reading? {
-  if not open.any(first => open.any(second => @can_run_in_turn(first.trip, second.trip))) {
+fn best_reading(seen: [Sighting], open: [Opening], setting: Setting) -> Reading? {
+  if not open.any(first => open.any(second => can_run_in_turn(first.trip, second.trip, setting))) {
     return none
   }
 
@@ -210,11 +190,14 @@ fn Setting.best_reading(self, seen: [Sighting], open: [Opening]) -> Reading? {
   var readings: List<List<Reading>> = [[]]
   for end in 1..=seen.size {
     here = open.filter_map(opening => {
-      if end == seen.size { return @reading_that_ends_on(opening, seen, readings) }
+      if end == seen.size {
+        return reading_that_ends_on(opening, seen, readings, setting)
+      }
+
       if not opening.rest.is_empty() { return none }
-      reading = try @reading_that_ends_on(opening, seen[..end], readings)
-      ahead = @scheduled[opening.trip].calls[reading.last.call + 1..]
-      if @would_be_seen(ahead, reading.last.delay) { none } else { reading }
+      reading = try reading_that_ends_on(opening, seen[..end], readings, setting)
+      ahead = setting.scheduled[opening.trip].calls[reading.last.call + 1..]
+      if would_be_seen(ahead, reading.last.delay, setting) { none } else { reading }
     })
 
     readings.push(here)
@@ -225,26 +208,26 @@ fn Setting.best_reading(self, seen: [Sighting], open: [Opening]) -> Reading? {
 }
 
 // `shorter` has the readings of each smaller number of the sightings.
-fn Setting.reading_that_ends_on(
-  self,
+fn reading_that_ends_on(
   opening: Opening,
   seen: [Sighting],
   shorter: [List<Reading>],
+  setting: Setting,
 ) -> Reading? {
+  Setting { scheduled, coverage, allowance, .. } = setting
   (trip, with_rest) = (opening.trip, seen + opening.rest)
   var options = List<Reading>()
   for start in 0..seen.size {
-    before = shorter[start].filter(each => @can_run_in_turn(each.last_trip(), trip))
+    before = shorter[start].filter(each => can_run_in_turn(each.last_trip(), trip, setting))
     if start > 0 and before.is_empty() { continue }
-    fit = pairing.best_fit(with_rest[start..], @scheduled[trip], @coverage, @allowance)
-      else continue
+    fit = pairing.best_fit(with_rest[start..], scheduled[trip], coverage, allowance) else continue
     (last, cost) = (fit.passes[fit.passes.size - 1], fit.cost + opening.extra_cost)
     if start == 0 {
       options.push(Reading { trips: [trip], cuts: [], last, cost })
     }
 
     for so_far in before {
-      if not @can_join_unseen(so_far, trip, fit.passes[0]) { continue }
+      if not can_join_unseen(so_far, trip, fit.passes[0], setting) { continue }
       options.push(Reading {
         trips: so_far.trips + [trip],
         cuts: so_far.cuts + [seen[start]],
@@ -258,22 +241,22 @@ fn Setting.reading_that_ends_on(
 }
 
 // Whether the timetable lets one bus run both trips.
-fn Setting.can_run_in_turn(self, first: Size, second: Size) -> Bool {
-  (earlier, later) = (@scheduled[first], @scheduled[second])
+fn can_run_in_turn(first: Size, second: Size, setting: Setting) -> Bool {
+  (earlier, later) = (setting.scheduled[first], setting.scheduled[second])
   if first == second or later.starts < earlier.ends { return false }
-  meters = @stops.meters_between(earlier.destination, later.origin) else return false
+  meters = setting.stops.meters_between(earlier.destination, later.origin) else return false
   later.starts - earlier.ends + tracks.clock_slack >= meters / meters_per_second_between_trips
 }
 
 // Whether the bus had time to finish its last trip and reach `first` on the next, and nobody would
 // have seen it sooner on that one.
-fn Setting.can_join_unseen(self, so_far: Reading, next: Size, first: Pass) -> Bool {
-  (earlier, last, later) = (@scheduled[so_far.last_trip()], so_far.last, @scheduled[next])
+fn can_join_unseen(so_far: Reading, next: Size, first: Pass, setting: Setting) -> Bool {
+  (earlier, later) = (setting.scheduled[so_far.last_trip()], setting.scheduled[next])
   into_trip = later.calls[first.call].due - later.starts
-  not verdicts.is_back_too_soon(first.time, into_trip, earlier, last)
-    and not @would_be_seen(later.calls[..first.call], first.delay)
+  not verdicts.is_back_too_soon(first.time, into_trip, earlier, so_far.last)
+    and not would_be_seen(later.calls[..first.call], first.delay, setting)
 }
 
-fn Setting.would_be_seen(self, calls: [Call], delay: Seconds) -> Bool {
-  calls.any(call => @coverage[call.stop].has(call.due + delay))
+fn would_be_seen(calls: [Call], delay: Seconds, setting: Setting) -> Bool {
+  calls.any(call => setting.coverage[call.stop].has(call.due + delay))
 }

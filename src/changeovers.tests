@@ -1,17 +1,11 @@
 import ./helpers { bus, town, trip, trip_to_terminus, watching, written }
+import ./movements { Movements }
+import ./tracing
 
 fn after_cuts(scheduled: [Trip], shifts: Str, sightings: List<Sighting>) -> List<Text> {
   (stops, movements, coverage) = (town(), Movements(scheduled, termini: Set()), watching(shifts))
-  buses = tracks.sort_by_bus(sightings, stops, movements).tracks
-  (observed, _) = chain_and_pair(buses, Setting {
-    scheduled,
-    coverage,
-    stops,
-    movements,
-    allowance: Allowance {},
-  })
-
-  observed.map(journey => written(journey.sightings))
+  setting = Setting { scheduled, coverage, stops, movements, allowance: Allowance {} }
+  tracing.trace_buses(sightings, setting).observed.map(journey => written(journey.sightings))
 }
 
 fn two_laps() -> List<Trip> { [trip("A0 B10 C20 A30"), trip("A30 B40 C50 A60")] }

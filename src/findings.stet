@@ -1,17 +1,17 @@
 // Takes a survey through every stage, from sightings to a verdict on each trip.
 part proofs/findings
 
-import ./amendments
 import ./bunching { Bunch }
-import ./changeovers
 import ./clock { Time }
 import ./journeys { Journey }
 import ./misreads
 import ./movements { Movements }
 import ./pairing { Pairing, Pass, Run }
 import ./rules { as_judged }
+import ./setting { Setting }
 import ./stops { Stops }
 import ./survey { Sighting, Survey }
+import ./tracing { Traced }
 import ./tracks { Clash }
 import ./trips { Allowance, Call, Minutes, Trip }
 import ./verdicts { Evidence, Running, Sequel, Verdict, was_watched }
@@ -177,21 +177,8 @@ pub fn of(
   }
 
   allowance = standards.allowance
-  setting = changeovers.Setting {
-    scheduled,
-    coverage: survey.coverage,
-    stops,
-    movements,
-    allowance,
-  }
-
-  as_written = trace_buses(survey.sightings, setting)
-  doubted = misreads.find(survey, scheduled, as_written.observed, as_written.paired)
-  Traced { tracked, observed, paired } = if doubted.is_empty() {
-    as_written
-  } else {
-    trace_buses(misreads.as_unread(survey.sightings, doubted), setting)
-  }
+  setting = Setting { scheduled, coverage: survey.coverage, stops, movements, allowance }
+  (Traced { tracked, observed, paired }, doubted) = tracing.of(survey, setting)
 
   spec notes = as_judged(survey, doubted)
   unpaired = unpaired_journeys(observed, paired)
@@ -218,16 +205,6 @@ pub fn of(
   turns_before = find_turns_before(found, observed, paired)
   clashes = tracked.clashes
   Findings { trips: found, bunches, turns_before, unpaired, clashes, doubted, evidence }
-}
-
-data Traced { tracked: tracks.Tracked, observed: List<Journey>, paired: Pairing }
-
-// Sorts the notes by bus, chains them into journeys and pairs those with trips.
-fn trace_buses(notes: [Sighting], setting: changeovers.Setting) -> Traced {
-  tracked = tracks.sort_by_bus(notes, setting.stops, setting.movements)
-  (observed, cheapest) = changeovers.chain_and_pair(tracked.tracks, setting)
-  paired = amendments.amend(cheapest, observed, tracked.unidentified(), setting)
-  Traced { tracked, observed, paired }
 }
 
 pub fn unpaired_journeys(observed: [Journey], paired: Pairing) -> List<Journey> {

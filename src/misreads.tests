@@ -1,11 +1,10 @@
 import random { Rng }
-import ./amendments
-import ./changeovers
 import ./findings { Findings }
 import ./helpers { bus, findings_of, surveyed, town, trip, written }
 import ./movements { Movements }
 import ./pairing { Pass }
-import ./tracks
+import ./setting { Setting }
+import ./tracing { Traced }
 import ./trips { Allowance }
 
 fn doubts(scheduled: [Trip], shifts: Str, sightings: List<Sighting>) -> Text {
@@ -86,10 +85,8 @@ data Filled { trip: Trip, fleet: Text, passes: List<Pass> }
 
 fn paired_as_written(scheduled: [Trip], observed: Survey) -> List<Filled> {
   (stops, movements, coverage) = (town(), Movements(scheduled, termini: Set()), observed.coverage)
-  tracked = tracks.sort_by_bus(observed.sightings, stops, movements)
-  setting = changeovers.Setting { scheduled, coverage, stops, movements, allowance: Allowance {} }
-  (chained, cheapest) = changeovers.chain_and_pair(tracked.tracks, setting)
-  paired = amendments.amend(cheapest, chained, tracked.unidentified(), setting)
+  setting = Setting { scheduled, coverage, stops, movements, allowance: Allowance {} }
+  Traced { observed: chained, paired, .. } = tracing.trace_buses(observed.sightings, setting)
   var filled = List<Filled>()
   for index, trip in scheduled {
     run = paired.runs[index] else continue

@@ -3,10 +3,10 @@
 // Where a route passes a stop twice, a bus's way back and its next way out look like one journey.
 // Once one is chained so, the rest of its day is out of step, and those journeys hold the trips
 // that other buses ran. No single cut helps then, so these buses are all cut again together.
-import ./changeovers { Setting }
 import ./clock { Time }
 import ./journeys { Journey }
 import ./pairing { Pairing }
+import ./setting { Setting }
 import ./stops { StopId }
 import ./survey { Sighting }
 import ./trips { Trip }
