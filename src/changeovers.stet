@@ -20,9 +20,9 @@ data Reading { trips: List<Size>, cuts: List<Sighting>, last: Pass, cost: Int }
 
 fn Reading.last_trip(self) -> Size { @trips[@trips.size - 1] }
 
-// A journey that should be cut may have taken another bus's trip. A swap gives it to that bus, and
-// frees the trip that the bus had.
-data Swap { freed: Size, extra_cost: Int }
+// A journey that should be cut may have taken another bus's trip. A handover gives it to that bus,
+// and frees the trip that the bus had.
+data Handover { freed: Size, extra_cost: Int }
 
 // A trip that part of a journey may fill. If it's for the bus's next journey, that's the `rest`,
 // which this journey's last part would join.
@@ -61,10 +61,10 @@ fn find_cuts(
   undone: Set<Sighting>,
   setting: Setting,
 ) -> List<Sighting> {
-  swaps = swaps_by_trip(paired)
+  handovers = handovers_by_trip(paired)
   var readings = List<(Size, Reading)>()
   for journey in 0..observed.size {
-    reading = better_reading(journey, observed, paired, swaps, setting) else continue
+    reading = better_reading(journey, observed, paired, handovers, setting) else continue
     if not reading.cuts.any(cut => undone.has(cut)) { readings.push((journey, reading)) }
   }
 
@@ -104,22 +104,22 @@ fn harmful_cuts(
   harmful
 }
 
-// For each trip that's filled, the swaps that cost no more than its own journey does. One of them
-// is to leave things as they are.
-fn swaps_by_trip(paired: Pairing) -> List<List<Swap>> {
-  var swaps = List.filled(paired.runs.size, List<Swap>())
+// For each trip that's filled, the handovers that cost no more than its own journey does. One of
+// them is to leave things as they are.
+fn handovers_by_trip(paired: Pairing) -> List<List<Handover>> {
+  var handovers = List.filled(paired.runs.size, List<Handover>())
   for freed, filled in paired.runs {
     run = filled else continue
     for offer in paired.choices[run.journey].offers {
       // A gain isn't counted, since it may be that the other bus is the one to cut.
       extra_cost = max(offer.cost - run.cost, 0)
       if paired.runs[offer.trip] is some(other) and extra_cost <= other.cost {
-        swaps[offer.trip].push(Swap { freed, extra_cost })
+        handovers[offer.trip].push(Handover { freed, extra_cost })
       }
     }
   }
 
-  swaps
+  handovers
 }
 
 // Returns the best way to cut a journey, if it beats the pairing that the journey has.
@@ -127,21 +127,21 @@ fn better_reading(
   journey: Size,
   observed: [Journey],
   paired: Pairing,
-  swaps: [List<Swap>],
+  handovers: [List<Handover>],
   setting: Setting,
 ) -> Reading? {
   seen = observed[journey].sightings
   near = paired.in_window[journey].filter(trip => is_near(seen, setting.scheduled[trip]))
-  var open = openings(journey, near, observed, paired, swaps)
+  var open = openings(journey, near, observed, paired, handovers)
   own = paired.trip_of[journey] else return best_reading(seen, open, setting)
 
   var best: Reading? = none, cost_to_beat = paired.cost_of_filling(own)
-  for swap in swaps[own] {
-    if swap.freed != own and not near.has(swap.freed) { continue }
-    open.push(Opening { trip: swap.freed })
+  for handover in handovers[own] {
+    if handover.freed != own and not near.has(handover.freed) { continue }
+    open.push(Opening { trip: handover.freed })
     if best_reading(seen, open, setting) is some(reading)
-        and reading.cost + swap.extra_cost < cost_to_beat {
-      cost_to_beat = reading.cost + swap.extra_cost
+        and reading.cost + handover.extra_cost < cost_to_beat {
+      cost_to_beat = reading.cost + handover.extra_cost
       best = Reading { ..reading, cost: cost_to_beat }
     }
 
@@ -159,24 +159,25 @@ fn is_near(seen: [Sighting], trip: Trip) -> Bool {
   })
 }
 
-// The trips that are empty, and those that the bus's next journey has or could swap for.
+// The trips that are empty, and those that the bus's next journey has or could get by a handover.
 fn openings(
   journey: Size,
   near: [Size],
   observed: [Journey],
   paired: Pairing,
-  swaps: [List<Swap>],
+  handovers: [List<Handover>],
 ) -> List<Opening> {
   empty = near.filter(trip => paired.runs[trip] is none).map(trip => Opening { trip })
 
   next = observed.get(journey + 1) else return empty
   if next.fleet != observed[journey].fleet { return empty }
   next_trip = paired.trip_of[journey + 1] else return empty
-  empty + swaps[next_trip].filter(swap => near.has(swap.freed)).map(swap => Opening {
-    trip: swap.freed,
-    rest: next.sightings,
-    extra_cost: swap.extra_cost - paired.cost_of_filling(next_trip),
-  })
+  empty
+    + handovers[next_trip].filter(handover => near.has(handover.freed)).map(handover => Opening {
+      trip: handover.freed,
+      rest: next.sightings,
+      extra_cost: handover.extra_cost - paired.cost_of_filling(next_trip),
+    })
 }
 
 // Returns none unless the best reading has a cut.

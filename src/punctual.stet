@@ -25,7 +25,7 @@ data Leg { trip: Size, start: Size, end: Size, is_new: Bool }
 
 // `options` has the legs that could begin at each sighting. `legs` are the chosen ones, which take
 // in every sighting, or else there are none.
-data Reading { outing: Outing, options: List<List<Leg>>, legs: List<Leg> = [] }
+data Itinerary { outing: Outing, options: List<List<Leg>>, legs: List<Leg> = [] }
 
 // The cheapest way on from a leg to the outing's end. `next` is a position in the ways from there.
 // It costs the demand for its trips, and then how many of them the bus didn't have.
@@ -39,10 +39,10 @@ pub fn recut(observed: [Journey], paired: Pairing, setting: Setting) -> Recut? {
   outings = outings_near_out_and_back(observed, paired, setting)
   if outings.is_empty() { return none }
 
-  readings = whole_readings(outings, paired, setting)
-  had = Map.of_pairs(readings.flat_map(reading => reading.outing.had))
-  trips = Map.of_pairs(readings.flat_map(reading => {
-    reading.legs.map(leg => (reading.outing.sightings[leg.start], leg.trip))
+  itineraries = whole_itineraries(outings, paired, setting)
+  had = Map.of_pairs(itineraries.flat_map(itinerary => itinerary.outing.had))
+  trips = Map.of_pairs(itineraries.flat_map(itinerary => {
+    itinerary.legs.map(leg => (itinerary.outing.sightings[leg.start], leg.trip))
   }))
 
   if had.size == trips.size and trips.all((first, trip) => had.get(first) == some(some(trip))) {
@@ -83,8 +83,12 @@ fn outings_near_out_and_back(
   outings.filter(outing => outing.sightings.any(seen => served.has(seen.stop)))
 }
 
-// Reads as many of the outings as it can, without taking a trip from any other journey.
-fn whole_readings(take outings: List<Outing>, paired: Pairing, setting: Setting) -> List<Reading> {
+// Finds legs for as many of the outings as it can, without taking a trip from any other journey.
+fn whole_itineraries(
+  take outings: List<Outing>,
+  paired: Pairing,
+  setting: Setting,
+) -> List<Itinerary> {
   var due_at = Map<(StopId, Time), List<Size>>()
   for position, trip in setting.scheduled {
     for call in trip.calls {
@@ -92,19 +96,19 @@ fn whole_readings(take outings: List<Outing>, paired: Pairing, setting: Setting)
     }
   }
 
-  // An outing that can't be read keeps the trips that it has, which may rule out others.
+  // An outing that gets no legs keeps the trips that it has, which may rule out others.
   var left = outings
   loop {
     var is_free = paired.runs.map(filled => filled is none)
     for trip in left.flat_map(outing => outing.trips()) { is_free[trip] = true }
-    var readings = left.map(outing => {
-      Reading { outing, options: possible_legs(outing, due_at, is_free, setting) }
+    var itineraries = left.map(outing => {
+      Itinerary { outing, options: possible_legs(outing, due_at, is_free, setting) }
     })
 
-    choose_legs(edit readings, setting.scheduled)
-    read_whole = readings.filter(reading => not reading.legs.is_empty())
-    if read_whole.size == left.size { return read_whole }
-    left = read_whole.map(reading => reading.outing)
+    choose_legs(edit itineraries, setting.scheduled)
+    whole = itineraries.filter(itinerary => not itinerary.legs.is_empty())
+    if whole.size == left.size { return whole }
+    left = whole.map(itinerary => itinerary.outing)
   }
 }
 
@@ -145,25 +149,26 @@ fn exact_passes(seen: [Sighting], trip: Trip, setting: Setting) -> Size? {
 // Buses that are at a stop in the same second can want the same trip, and which should have it may
 // only show hours later. So each in turn takes the legs that are least in demand, and a trip gets
 // dearer each time that it's fought over, until no trip is shared.
-fn choose_legs(edit readings: List<Reading>, scheduled: [Trip]) {
+fn choose_legs(edit itineraries: List<Itinerary>, scheduled: [Trip]) {
   var takers = List.filled(scheduled.size, 0), fights = List.filled(scheduled.size, 0)
   for round in 0..most_rounds {
-    for edit reading in readings {
-      if round > 0 and reading.legs.all(leg => takers[leg.trip] == 1) { continue }
-      for leg in reading.legs {
+    for edit itinerary in itineraries {
+      if round > 0 and itinerary.legs.all(leg => takers[leg.trip] == 1) { continue }
+      for leg in itinerary.legs {
         if takers[leg.trip] > 1 { fights[leg.trip] += 1 }
         takers[leg.trip] -= 1
       }
 
-      reading.legs = cheapest_legs(reading.options, scheduled, trip => takers[trip] + fights[trip])
-      for leg in reading.legs { takers[leg.trip] += 1 }
+      itinerary.legs =
+        cheapest_legs(itinerary.options, scheduled, trip => takers[trip] + fights[trip])
+      for leg in itinerary.legs { takers[leg.trip] += 1 }
     }
 
     if takers.all(count => count <= 1) { return }
   }
 
-  for edit reading in readings {
-    if reading.legs.any(leg => takers[leg.trip] > 1) { reading.legs = [] }
+  for edit itinerary in itineraries {
+    if itinerary.legs.any(leg => takers[leg.trip] > 1) { itinerary.legs = [] }
   }
 }
 
