@@ -1,7 +1,7 @@
 // Changes the cheapest pairing where it blames the operator for buses that may well have run. The
 // pairing's costs know only about delays, and not what verdicts would come of them.
 import ./clock
-import ./findings
+import ./inquiry { Inquiry }
 import ./journeys { Journey }
 import ./pairing { Pairing, Run }
 import ./setting { Setting }
@@ -14,9 +14,6 @@ const longest_gap_together = 5 * clock.minute
 
 // A turn is judged on two journeys, and both may have been given the wrong trip.
 const most_swaps_for_one_trip = 2
-
-// All that a verdict depends on, apart from the pairing.
-data Inquiry { observed: [Journey], scheduled: [Trip], evidence: Evidence }
 
 // A journey that fills no trip, and what it would cost on one that it could fill.
 data Spare { journey: Size, cost: Int }
@@ -37,45 +34,37 @@ pub fn amend(
   proved require pairing.is_pairing_of(cheapest, observed, setting.scheduled)
   claim pairing.is_pairing_of(result, observed, setting.scheduled)
 
-  Setting { scheduled, coverage, allowance, .. } = setting
   var paired = cheapest
 
   // Each round fills more trips, or else leaves fewer blamed, so the rounds end.
   loop {
-    unpaired = findings.unpaired_journeys(observed, paired)
-    strays = findings.strays_by_stop(unidentified, unpaired, coverage.size)
-    evidence = Evidence { coverage: copy coverage, strays, allowance }
-    inquiry = Inquiry { observed, scheduled, evidence }
-    if not inquiry.fill_missing(edit paired) and not inquiry.swap_blamed(edit paired) {
+    inquiry = Inquiry(observed, paired, unidentified, setting)
+    if not fill_missing(inquiry, edit paired) and not swap_blamed(inquiry, edit paired) {
       return paired
     }
   }
 }
 
-spec fn Inquiry.has(self, paired: Pairing) -> Bool {
-  journeys.are_listed_by_bus(@observed) and pairing.is_pairing_of(paired, @observed, @scheduled)
-}
-
 // Gives a missing trip the next trip's bus, if a spare one can take its place. Returns whether any
 // trip was filled.
-fn Inquiry.fill_missing(self, edit paired: Pairing) -> Bool {
-  proved require @has(paired)
-  claim @has(paired)
+fn fill_missing(inquiry: Inquiry, edit paired: Pairing) -> Bool {
+  proved require inquiry.has(paired)
+  claim inquiry.has(paired)
 
   spares = spares_by_trip(paired)
   if spares.is_empty() { return false }
 
   var has_filled = false
-  for (trip, next) in consecutive_trips(@scheduled) {
+  for (trip, next) in consecutive_trips(inquiry.scheduled) {
     if paired.runs[trip] is not none { continue }
     journey = paired.runs[next]?.journey else continue
     if paired.cost_of_offer(journey, trip) is none { continue }
-    if verdicts.of_unseen(@scheduled[trip], @evidence) is not :missing(_) { continue }
+    if verdicts.of_unseen(inquiry.scheduled[trip], inquiry.evidence) is not :missing(_) { continue }
     offered = spares.get(next) else continue
     spare = offered.filter(each => paired.trip_of[each.journey] is none).min_by(each => each.cost)
       else continue
-    @give(trip, journey, edit paired)
-    @give(next, spare.journey, edit paired)
+    give(inquiry, trip, journey, edit paired)
+    give(inquiry, next, spare.journey, edit paired)
     has_filled = true
   }
 
@@ -107,16 +96,16 @@ fn consecutive_trips(scheduled: [Trip]) -> List<(Size, Size)> {
 
 // Clears each turn or short start that swaps can, and returns whether there were any. The latest
 // trip goes first, since a verdict depends on the bus's next trip.
-fn Inquiry.swap_blamed(self, edit paired: Pairing) -> Bool {
-  proved require @has(paired)
-  claim @has(paired)
+fn swap_blamed(inquiry: Inquiry, edit paired: Pairing) -> Bool {
+  proved require inquiry.has(paired)
+  claim inquiry.has(paired)
 
   var has_swapped = false
-  for trip in reverse 0..@scheduled.size {
+  for trip in reverse 0..inquiry.scheduled.size {
     for swaps in 1..=most_swaps_for_one_trip {
       journey = paired.runs[trip]?.journey else break
-      if @blame(journey, paired) is none { break }
-      if @clear([journey], swaps, edit paired) { has_swapped = true }
+      if blame(inquiry, journey, paired) is none { break }
+      if clear(inquiry, [journey], swaps, edit paired) { has_swapped = true }
     }
   }
 
@@ -126,57 +115,60 @@ fn Inquiry.swap_blamed(self, edit paired: Pairing) -> Bool {
 // Makes up to `swaps_left` swaps, so that none of the `suspects` is blamed, nor any journey that's
 // swapped or that wasn't blamed before. If that can't be done, it changes nothing and returns
 // false.
-fn Inquiry.clear(self, suspects: [Size], swaps_left: Int, edit paired: Pairing) -> Bool {
-  proved require @has(paired)
-  claim @has(paired)
+fn clear(inquiry: Inquiry, suspects: [Size], swaps_left: Int, edit paired: Pairing) -> Bool {
+  proved require inquiry.has(paired)
+  claim inquiry.has(paired)
 
-  blamed = suspects.first_where(journey => @blame(journey, paired) is not none) else return true
+  blamed =
+    suspects.first_where(journey => blame(inquiry, journey, paired) is not none) else return true
   if swaps_left == 0 { return false }
 
   // A journey isn't moved again to mend what its new trip alone gets it blamed for.
-  rests_on_next = @blame(blamed, paired) == :next_trip_too
+  rests_on_next = blame(inquiry, blamed, paired) == :next_trip_too
   if suspects.size > 1 and not rests_on_next { return false }
 
-  var swaps = @swaps_of(blamed, paired)
-  if rests_on_next { swaps += @swaps_of(blamed + 1, paired) }
+  var swaps = swaps_of(inquiry, blamed, paired)
+  if rests_on_next { swaps += swaps_of(inquiry, blamed + 1, paired) }
 
   for swap in swaps.sorted_by(each => each.extra_cost) {
     // A bus's previous trip may seem cut short once its next is another one.
     previous = [swap.journey, swap.other]
       .filter_map(journey => Size.of(journey - 1))
-      .filter(journey => @blame(journey, paired) is none)
-    @exchange(swap, edit paired)
-    if @clear(suspects + [swap.journey, swap.other] + previous, swaps_left - 1, edit paired) {
+      .filter(journey => blame(inquiry, journey, paired) is none)
+    exchange(inquiry, swap, edit paired)
+    if clear(
+      inquiry,
+      suspects + [swap.journey, swap.other] + previous,
+      swaps_left - 1,
+      edit paired,
+    ) {
       return true
     }
 
-    @exchange(swap, edit paired)
+    exchange(inquiry, swap, edit paired)
   }
 
   false
 }
 
 // Returns none unless the journey fills a trip, and turned back on it or started it short.
-fn Inquiry.blame(self, journey: Size, paired: Pairing) -> Blame? {
-  proved require @has(paired)
+fn blame(inquiry: Inquiry, journey: Size, paired: Pairing) -> Blame? {
+  proved require inquiry.has(paired)
 
-  position = try paired.trip_of[journey]
-  (fleet, trip) = (@observed[journey].fleet, @scheduled[position])
-  run = paired.runs[position] else panic("a trip that has a journey has a run")
-  if verdicts.short_start(trip, run.passes[0], @evidence) is not none { return Blame.own_trip }
-  sequel = findings.sequel_of(journey, trip, @observed, paired, @scheduled)
-  match try verdicts.turn(trip, fleet, run.passes[run.passes.size - 1], sequel, @evidence) {
+  shortfall = inquiry.shortfall(try paired.trip_of[journey], paired)
+  if shortfall.short_start is not none { return Blame.own_trip }
+  match try shortfall.turn {
     :never_reached(_) => Blame.own_trip
     :came_back(_) => Blame.next_trip_too
   }
 }
 
 // The swaps with other buses that passed a stop together with this one.
-fn Inquiry.swaps_of(self, journey: Size, paired: Pairing) -> List<Swap> {
+fn swaps_of(inquiry: Inquiry, journey: Size, paired: Pairing) -> List<Swap> {
   own = paired.trip_of[journey] else return []
   paired.choices[journey].offers.filter_map(offer => {
     other = try paired.runs[offer.trip]?.journey
-    if not passed_together(@observed[journey], @observed[other]) { return none }
+    if not passed_together(inquiry.observed[journey], inquiry.observed[other]) { return none }
     cost = offer.cost + try paired.cost_of_offer(other, own)
     extra_cost = cost - paired.cost_of_filling(own) - paired.cost_of_filling(offer.trip)
     Swap { journey, other, extra_cost }
@@ -189,22 +181,26 @@ fn passed_together(first: Journey, second: Journey) -> Bool {
   })
 }
 
-fn Inquiry.exchange(self, swap: Swap, edit paired: Pairing) {
-  proved require @has(paired)
-  claim @has(paired)
+fn exchange(inquiry: Inquiry, swap: Swap, edit paired: Pairing) {
+  proved require inquiry.has(paired)
+  claim inquiry.has(paired)
 
   (some(first), some(second)) = (paired.trip_of[swap.journey], paired.trip_of[swap.other])
     else panic("only journeys that fill trips are swapped")
-  @give(second, swap.journey, edit paired)
-  @give(first, swap.other, edit paired)
+  give(inquiry, second, swap.journey, edit paired)
+  give(inquiry, first, swap.other, edit paired)
 }
 
-fn Inquiry.give(self, trip: Size, journey: Size, edit paired: Pairing) {
-  proved require @has(paired)
-  claim @has(paired)
+fn give(inquiry: Inquiry, trip: Size, journey: Size, edit paired: Pairing) {
+  proved require inquiry.has(paired)
+  claim inquiry.has(paired)
 
-  Evidence { coverage, allowance, .. } = @evidence
-  fit = pairing.best_fit(@observed[journey].sightings, @scheduled[trip], coverage, allowance)
-    else panic("only a trip that fits is offered")
+  Evidence { coverage, allowance, .. } = inquiry.evidence
+  fit = pairing.best_fit(
+    inquiry.observed[journey].sightings,
+    inquiry.scheduled[trip],
+    coverage,
+    allowance,
+  ) else panic("only a trip that fits is offered")
   paired.assign(trip, Run { journey, passes: fit.passes, cost: fit.cost })
 }

@@ -3,6 +3,7 @@ part proofs/findings
 
 import ./bunching { Bunch }
 import ./clock { Time }
+import ./inquiry { Inquiry, are_strays, are_unpaired, begins, is_filed }
 import ./journeys { Journey }
 import ./misreads
 import ./movements { Movements }
@@ -14,7 +15,7 @@ import ./survey { Sighting, Survey }
 import ./tracing { Traced }
 import ./tracks { Clash }
 import ./trips { Allowance, Call, Minutes, Trip }
-import ./verdicts { Evidence, Running, Sequel, Verdict, was_watched }
+import ./verdicts { Evidence, Verdict, was_watched }
 
 // A short start is put down to a turn only if the bus was out of sight for no longer than this.
 const longest_gap_after_turn = 2 * clock.hour
@@ -181,11 +182,10 @@ pub fn of(
   (Traced { tracked, observed, paired }, doubted) = tracing.of(survey, setting)
 
   spec notes = as_judged(survey, doubted)
-  unpaired = unpaired_journeys(observed, paired)
   unidentified = tracked.unidentified()
-  strays = strays_by_stop(unidentified, unpaired, stops.all.size)
-  evidence = Evidence { coverage: survey.coverage, strays, allowance }
-  found = judge_all(scheduled, observed, paired, evidence, standards.late_after)
+  inquiry = Inquiry(observed, paired, unidentified, setting)
+  found = judge_all(inquiry, paired, standards.late_after)
+  Inquiry { unpaired, evidence, .. } = take inquiry
   proof trips_are_as_noted(found, scheduled, observed, paired, tracked.tracks, notes)
   proof trips_are_apart(found, scheduled, observed, paired)
   proof trips_leave_time(found, tracked.tracks, notes, stops)
@@ -207,54 +207,17 @@ pub fn of(
   Findings { trips: found, bunches, turns_before, unpaired, clashes, doubted, evidence }
 }
 
-pub fn unpaired_journeys(observed: [Journey], paired: Pairing) -> List<Journey> {
-  proved require paired.trip_of.size == observed.size
-  claim are_unpaired(result, observed, paired)
-
-  var unpaired = List<Journey>()
-  for index, journey in observed {
-    if paired.trip_of[index] is none { unpaired.push(journey) }
-  }
-
-  unpaired
-}
-
-pub fn strays_by_stop(
-  unidentified: [Sighting],
-  unpaired: [Journey],
-  stop_count: Size,
-) -> List<List<Sighting>> {
-  claim are_strays(result, unidentified, unpaired)
-
-  all_strays = unidentified + unpaired.flat_map(journey => journey.sightings)
-  var strays = List.filled(stop_count, List<Sighting>())
-  for at, stray in all_strays {
-    invariant every i in 0..at { is_filed(all_strays[i], strays) }
-    invariant every stop, at_stop in strays {
-      every each in at_stop { each.stop == stop and all_strays.has(each) }
+fn judge_all(inquiry: Inquiry, paired: Pairing, late_after: Minutes) -> List<Finding> {
+  proved require inquiry.has(paired)
+  claim lists_pairing(result, inquiry.scheduled, inquiry.observed, paired)
+  claim every finding in result { is_judged(finding, inquiry, paired) }
+  claim every position, trip in inquiry.scheduled {
+    if rules.was_due_in_a_watch(trip, inquiry.evidence.coverage) {
+      rules.is_listed(position, result)
     }
-
-    strays[stray.stop].push(stray)
   }
 
-  strays
-}
-
-fn judge_all(
-  scheduled: [Trip],
-  observed: [Journey],
-  paired: Pairing,
-  evidence: Evidence,
-  late_after: Minutes,
-) -> List<Finding> {
-  proved require journeys.are_listed_by_bus(observed)
-    and pairing.is_pairing_of(paired, observed, scheduled)
-  claim lists_pairing(result, scheduled, observed, paired)
-  claim every finding in result { is_judged(finding, scheduled, observed, paired, evidence) }
-  claim every position, trip in scheduled {
-    if rules.was_due_in_a_watch(trip, evidence.coverage) { rules.is_listed(position, result) }
-  }
-
+  Inquiry { observed, scheduled, evidence, .. } = inquiry
   var found = List<Finding>()
   for position, trip in scheduled {
     invariant every finding in found {
@@ -262,7 +225,7 @@ fn judge_all(
     }
 
     if paired.runs[position] is some(run) {
-      found.push(judge_run(position, run, scheduled, observed, paired, evidence, late_after))
+      found.push(judge_run(position, run, inquiry, paired, late_after))
     } else if trip.calls.any(call => evidence.coverage[call.stop].has(call.due)) {
       found.push(Finding { position, trip, verdict: verdicts.of_unseen(trip, evidence) })
     }
@@ -274,93 +237,25 @@ fn judge_all(
 fn judge_run(
   position: Size,
   run: Run,
-  scheduled: [Trip],
-  observed: [Journey],
+  inquiry: Inquiry,
   paired: Pairing,
-  evidence: Evidence,
   late_after: Minutes,
 ) -> Finding {
-  proved require journeys.are_listed_by_bus(observed)
-  proved require pairing.is_pairing_of(paired, observed, scheduled)
-  proved require position < scheduled.size and paired.runs[position] == run
-  claim result.position == position and result.trip == scheduled[position]
-  claim is_filled_from(result, observed, paired)
-  claim is_judged(result, scheduled, observed, paired, evidence)
+  proved require inquiry.has(paired)
+  proved require position < inquiry.scheduled.size and paired.runs[position] == run
+  claim result.position == position and result.trip == inquiry.scheduled[position]
+  claim is_filled_from(result, inquiry.observed, paired)
+  claim is_judged(result, inquiry, paired)
 
-  trip = scheduled[position]
-  sequel = sequel_of(run.journey, trip, observed, paired, scheduled)
-  fleet = observed[run.journey].fleet
-  short_start = verdicts.short_start(trip, run.passes[0], evidence)
-  has_short_start = short_start is not none
-  verdict = verdicts.of_seen(trip, fleet, run.passes, has_short_start, sequel, evidence, late_after)
-  Finding { position, trip, verdict, fleet, passes: run.passes, short_start }
-}
-
-spec fn begins(journey: Journey) -> Int { journey.sightings.first()?.time else 0 }
-spec fn ends(journey: Journey) -> Int { journey.sightings.last()?.time else 0 }
-
-spec fn is_later_journey(later: Journey, journey: Journey) -> Bool {
-  later.fleet == journey.fleet and ends(journey) < begins(later)
-}
-
-// `running` says which trip, if any, is filled by the journey at position `next`.
-spec fn is_running(
-  running: Running,
-  next: Int,
-  route: Str,
-  paired: Pairing,
-  scheduled: [Trip],
-) -> Bool {
-  if running is :no_trip {
-    return every filled in paired.runs { not (filled is some(run) and run.journey == next) }
+  shortfall = inquiry.shortfall(position, paired)
+  Finding {
+    position,
+    trip: inquiry.scheduled[position],
+    verdict: verdicts.of_seen(run.passes, shortfall, late_after),
+    fleet: inquiry.observed[run.journey].fleet,
+    passes: run.passes,
+    short_start: shortfall.short_start,
   }
-
-  any position, trip in scheduled {
-    position < paired.runs.size
-      and paired.runs[position] is some(run)
-      and run.journey == next
-      and match running {
-        :same_route(into_trip) => trip.line.route == route
-          and run.passes.first() is some(first)
-          and first.call < trip.calls.size
-          and into_trip == trip.calls[first.call].due - trip.starts
-        else => trip.line.route != route
-      }
-  }
-}
-
-pub fn sequel_of(
-  journey: Size,
-  trip: Trip,
-  observed: [Journey],
-  paired: Pairing,
-  scheduled: [Trip],
-) -> Sequel? {
-  proved require journey < observed.size and journeys.are_listed_by_bus(observed)
-  proved require pairing.is_pairing_of(paired, observed, scheduled)
-
-  // There's a sequel if the bus was seen again, and it's the very next sighting of that bus.
-  claim every later in observed {
-    if is_later_journey(later, observed[journey]) {
-      result is some(sequel) and sequel.sighting.time <= begins(later)
-    }
-  }
-
-  claim if result is some(sequel) {
-    is_later_journey(observed[journey + 1], observed[journey])
-      and sequel.sighting == observed[journey + 1].sightings[0]
-      and is_running(sequel.running, journey + 1, trip.line.route, paired, scheduled)
-  }
-
-  next = try observed.get(journey + 1)
-  if next.fleet != observed[journey].fleet { return none }
-  sighting = next.sightings[0]
-  index = paired.trip_of[journey + 1] else return Sequel { sighting, running: :no_trip }
-  next_trip = scheduled[index]
-  if next_trip.line.route != trip.line.route { return Sequel { sighting, running: :other_route } }
-  run = paired.runs[index] else panic("a trip that has a journey has a run")
-  into_trip = next_trip.calls[run.passes[0].call].due - next_trip.starts
-  Sequel { sighting, running: :same_route(into_trip) }
 }
 
 // This needs every verdict, since a bus's previous trip may start later in the timetable.

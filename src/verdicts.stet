@@ -275,46 +275,16 @@ pub fn short_start(trip: Trip, first: Pass, evidence: Evidence) -> Call? {
   watched
 }
 
-// Judges a trip that's filled by a journey of the bus `fleet`.
-pub fn of_seen(
-  trip: Trip,
-  fleet: Str,
-  passes: [Pass],
-  has_short_start: Bool,
-  sequel: Sequel?,
-  evidence: Evidence,
-  late_after: Minutes,
-) -> Verdict {
-  spec last = passes[passes.size - 1]
-  spec ahead = calls_after(last, trip)
+// The parts of its trip that a bus left out, at either end.
+pub data Shortfall { short_start: Call?, turn: Turn? }
 
+// Judges a trip that a journey fills.
+pub fn of_seen(passes: [Pass], shortfall: Shortfall, late_after: Minutes) -> Verdict {
   claim result is :on_time | :early | :late | :turned_back(_) | :started_short
-
-  // A bus is called turned back only on evidence, which the verdict names.
-  claim if result is :turned_back(:never_reached(call)) {
-    ahead.has(call) and was_awaited(call, last, evidence)
-  }
-
-  claim if result is :turned_back(:came_back(sighting)) {
-    came_back(trip, last, sequel) and sequel?.sighting == sighting
-  }
-
-  // A bus that was seen to finish its trip didn't turn back.
-  claim if last.call == trip.calls.size - 1 and trip.calls[last.call].due == trip.ends {
-    result is not :turned_back(_)
-  }
-
-  // The operator isn't blamed when the bus was held up, or one that passed could have been it.
-  spec is_excused = was_held_up(sequel, ahead) or may_have_passed(trip, fleet, last, evidence)
-  claim if is_excused { result is not :turned_back(_) }
-
-  // Nothing else excuses it.
-  claim if (would_be_seen(trip, last, evidence) or came_back(trip, last, sequel))
-      and not is_excused {
-    result is :turned_back(_)
-  }
+  claim if result is :turned_back(how) { shortfall.turn == how } else { shortfall.turn is none }
 
   // Only a turn outranks a short start.
+  spec has_short_start = shortfall.short_start is not none
   claim (result is :started_short) == (has_short_start and result is not :turned_back(_))
 
   // Any other bus is judged by its worst stop, and lateness comes first.
@@ -324,17 +294,40 @@ pub fn of_seen(
     (result is :late) == was_late and (result is :early) == (was_early and not was_late)
   }
 
-  if turn(trip, fleet, passes[passes.size - 1], sequel, evidence) is some(how) {
-    return :turned_back(how)
-  }
-
-  if has_short_start { return :started_short }
+  if shortfall.turn is some(how) { return :turned_back(how) }
+  if shortfall.short_start is not none { return :started_short }
   if passes.any(pass => pass.delay > late_after * clock.minute) { return :late }
   if passes.any(pass => pass.delay < -early_after) { return :early }
   :on_time
 }
 
+// If the bus `fleet` turned back after its `last` pass on the trip, returns what shows that.
 pub fn turn(trip: Trip, fleet: Str, last: Pass, sequel: Sequel?, evidence: Evidence) -> Turn? {
+  // A bus is called turned back only on evidence, which the result names.
+  claim if result is some(:never_reached(call)) {
+    calls_after(last, trip).has(call) and was_awaited(call, last, evidence)
+  }
+
+  claim if result is some(:came_back(sighting)) {
+    came_back(trip, last, sequel) and sequel?.sighting == sighting
+  }
+
+  // A bus that was seen to finish its trip didn't turn back.
+  claim if last.call == trip.calls.size - 1 and trip.calls[last.call].due == trip.ends {
+    result is none
+  }
+
+  // The operator isn't blamed when the bus was held up, or one that passed could have been it.
+  spec is_excused =
+    was_held_up(sequel, calls_after(last, trip)) or may_have_passed(trip, fleet, last, evidence)
+  claim if is_excused { result is none }
+
+  // Nothing else excuses it.
+  claim if (would_be_seen(trip, last, evidence) or came_back(trip, last, sequel))
+      and not is_excused {
+    result is not none
+  }
+
   ahead = trip.calls[last.call + 1..]
 
   if sequel is some(next) and ahead.any(call => next.shows_holdup(call)) { return none }

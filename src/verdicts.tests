@@ -21,8 +21,12 @@ fn seen(at: Str, shifts: Str = "", strays: [Sighting] = [], sequel: Sequel? = no
   })
 
   evidence = evidence_of(shifts, strays)
-  has_short_start = short_start(scheduled(), passes[0], evidence) is not none
-  of_seen(scheduled(), "1", passes, has_short_start, sequel, evidence, late_after: 5)
+  shortfall = Shortfall {
+    short_start: short_start(scheduled(), passes[0], evidence),
+    turn: turn(scheduled(), "1", passes[passes.size - 1], sequel, evidence),
+  }
+
+  of_seen(passes, shortfall, late_after: 5)
 }
 
 fn next_seen(at: Str, running: Running = :no_trip) -> Sequel {

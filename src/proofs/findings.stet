@@ -95,34 +95,6 @@ proof fn trips_leave_time(
   }
 }
 
-spec fn are_unpaired(unpaired: [Journey], observed: [Journey], paired: Pairing) -> Bool {
-  paired.trip_of.size == observed.size
-    and (every i, journey in observed { paired.trip_of[i] is not none or unpaired.has(journey) })
-    and every journey in unpaired {
-      any i in 0..observed.size { observed[i] == journey and paired.trip_of[i] is none }
-    }
-}
-
-spec fn is_filed(stray: Sighting, strays: [List<Sighting>]) -> Bool {
-  stray.stop < strays.size and strays[stray.stop].has(stray)
-}
-
-spec fn are_strays(
-  strays: [List<Sighting>],
-  unidentified: [Sighting],
-  unpaired: [Journey],
-) -> Bool {
-  (every stray in unidentified { is_filed(stray, strays) })
-    and (every journey in unpaired {
-      every stray in journey.sightings { is_filed(stray, strays) }
-    })
-    and every stop, at_stop in strays {
-      every stray in at_stop {
-        stray.stop == stop and (unidentified.has(stray) or journeys.is_in_one_of(unpaired, stray))
-      }
-    }
-}
-
 proof fn no_note_is_lost(
   found: [Finding],
   scheduled: [Trip],
@@ -245,13 +217,8 @@ spec fn heeds_sequel(
   }
 }
 
-spec fn is_judged(
-  finding: Finding,
-  scheduled: [Trip],
-  observed: [Journey],
-  paired: Pairing,
-  evidence: Evidence,
-) -> Bool {
+spec fn is_judged(finding: Finding, inquiry: Inquiry, paired: Pairing) -> Bool {
+  Inquiry { observed, scheduled, evidence, .. } = inquiry
   heeds_strays(finding, evidence)
     and heeds_sequel(finding, scheduled, observed, paired, evidence)
     and rules.is_missing_unless_excused(finding, evidence)
