@@ -4,21 +4,22 @@ import ./pairing { Pass }
 import ./stops { StopId }
 import ./trips { Line, Minutes }
 
-// A trip as it was seen. One that no journey fills has no passes.
-pub data Bus { line: read Line, passes: [Pass] }
+// A trip as it was seen.
+pub data Bus { fleet: Str, line: read Line, passes: [Pass] }
 
-// `other` is a position in the list of buses.
-pub data Bunch { other: Size, stop: StopId, time: Time }
+// `other` is the other bus's fleet number.
+pub data Bunch { other: Text, stop: StopId, time: Time }
 
-data Passing { bus: Size, time: Time, due: Time }
+data Passing { trip: Size, fleet: Str, time: Time, due: Time }
 
-// Returns, for each bus, where it was first seen within `gap` of another on its line that was due
-// more than twice that far from it.
-pub fn find(buses: [Bus], gap: Minutes) -> List<Bunch?> {
+// `buses` has each trip's bus, if any. Returns, for each, where it was first seen within `gap` of
+// another on its line that was due more than twice that far from it.
+pub fn find(buses: [Bus?], gap: Minutes) -> List<Bunch?> {
   var by_stop = Map<(Line, StopId), List<Passing>>()
-  for index, bus in buses {
+  for trip, filled in buses {
+    bus = filled else continue
     for pass in bus.passes {
-      passing = Passing { bus: index, time: pass.time, due: pass.time - pass.delay }
+      passing = Passing { trip, fleet: bus.fleet, time: pass.time, due: pass.time - pass.delay }
       by_stop.get_or_insert((bus.line, pass.stop), []).push(passing)
     }
   }
@@ -30,10 +31,18 @@ pub fn find(buses: [Bus], gap: Minutes) -> List<Bunch?> {
     for index, leader in passings {
       for follower in passings[index + 1..] {
         if follower.time - leader.time > close { break }
-        if follower.bus == leader.bus or (follower.due - leader.due).abs() <= 2 * close { continue }
-        keep_first(edit bunches[leader.bus], Bunch { other: follower.bus, stop, time: leader.time })
-        keep_first(edit bunches[follower.bus], Bunch {
-          other: leader.bus,
+        if follower.trip == leader.trip or (follower.due - leader.due).abs() <= 2 * close {
+          continue
+        }
+
+        keep_first(edit bunches[leader.trip], Bunch {
+          other: follower.fleet,
+          stop,
+          time: leader.time,
+        })
+
+        keep_first(edit bunches[follower.trip], Bunch {
+          other: leader.fleet,
           stop,
           time: follower.time,
         })

@@ -1,7 +1,7 @@
 // Takes a survey through every stage, from sightings to a verdict on each trip.
 part proofs/findings
 
-import ./bunching { Bunch }
+import ./bunching { Bunch, Bus }
 import ./clock { Time }
 import ./inquiry { Inquiry, are_strays, are_unpaired, begins, is_filed }
 import ./journeys { Journey }
@@ -34,12 +34,12 @@ pub data Finding {
   fleet: Text? = none,
   passes: List<Pass> = [],
   short_start: Call? = none,  // an earlier call that the bus never came to, even if it also turned
+  turn_before: Time? = none,  // with a short start, the start of a trip that it had just turned on
+  bunch: Bunch? = none,
 }
 
 pub data Findings {
   trips: List<Finding>,
-  bunches: List<Bunch?>,      // one for each of `trips`
-  turns_before: List<Time?>,  // for each too, the start of a trip that its bus had just turned on
   unpaired: List<Journey>,
   clashes: List<Clash>,
   doubted: Set<Sighting>,  // as they were written, with the numbers that may be misread
@@ -184,7 +184,7 @@ pub fn of(
   spec notes = as_judged(survey, doubted)
   unidentified = tracked.unidentified()
   inquiry = Inquiry(observed, paired, unidentified, setting)
-  found = judge_all(inquiry, paired, standards.late_after)
+  found = judge_all(inquiry, paired, standards)
   Inquiry { unpaired, evidence, .. } = take inquiry
   proof trips_are_as_noted(found, scheduled, observed, paired, tracked.tracks, notes)
   proof trips_are_apart(found, scheduled, observed, paired)
@@ -200,14 +200,10 @@ pub fn of(
     found, scheduled, observed, paired, tracked.tracks, unpaired, evidence, notes,
   )
 
-  buses = found.map(finding => bunching.Bus { line: finding.trip.line, passes: finding.passes })
-  bunches = bunching.find(buses, standards.bunched_within)
-  turns_before = find_turns_before(found, observed, paired)
-  clashes = tracked.clashes
-  Findings { trips: found, bunches, turns_before, unpaired, clashes, doubted, evidence }
+  Findings { trips: found, unpaired, clashes: tracked.clashes, doubted, evidence }
 }
 
-fn judge_all(inquiry: Inquiry, paired: Pairing, late_after: Minutes) -> List<Finding> {
+fn judge_all(inquiry: Inquiry, paired: Pairing, standards: Standards) -> List<Finding> {
   proved require inquiry.has(paired)
   claim lists_pairing(result, inquiry.scheduled, inquiry.observed, paired)
   claim every finding in result { is_judged(finding, inquiry, paired) }
@@ -218,6 +214,7 @@ fn judge_all(inquiry: Inquiry, paired: Pairing, late_after: Minutes) -> List<Fin
   }
 
   Inquiry { observed, scheduled, evidence, .. } = inquiry
+  bunches = find_bunches(inquiry, paired, standards.bunched_within)
   var found = List<Finding>()
   for position, trip in scheduled {
     invariant every finding in found {
@@ -225,7 +222,7 @@ fn judge_all(inquiry: Inquiry, paired: Pairing, late_after: Minutes) -> List<Fin
     }
 
     if paired.runs[position] is some(run) {
-      found.push(judge_run(position, run, inquiry, paired, late_after))
+      found.push(judge_run(position, run, bunches[position], inquiry, paired, standards.late_after))
     } else if trip.calls.any(call => evidence.coverage[call.stop].has(call.due)) {
       found.push(Finding { position, trip, verdict: verdicts.of_unseen(trip, evidence) })
     }
@@ -237,6 +234,7 @@ fn judge_all(inquiry: Inquiry, paired: Pairing, late_after: Minutes) -> List<Fin
 fn judge_run(
   position: Size,
   run: Run,
+  bunch: Bunch?,
   inquiry: Inquiry,
   paired: Pairing,
   late_after: Minutes,
@@ -248,6 +246,12 @@ fn judge_run(
   claim is_judged(result, inquiry, paired)
 
   shortfall = inquiry.shortfall(position, paired)
+  turn_before: Time? = if shortfall.short_start is none {
+    none
+  } else {
+    find_turn_before(position, run, inquiry, paired)
+  }
+
   Finding {
     position,
     trip: inquiry.scheduled[position],
@@ -255,23 +259,33 @@ fn judge_run(
     fleet: inquiry.observed[run.journey].fleet,
     passes: run.passes,
     short_start: shortfall.short_start,
+    turn_before,
+    bunch,
   }
 }
 
-// This needs every verdict, since a bus's previous trip may start later in the timetable.
-fn find_turns_before(found: [Finding], observed: [Journey], paired: Pairing) -> List<Time?> {
-  found.map(finding => {
-    journey = try paired.runs[finding.position]?.journey
-    if observed.get(journey - 1)?.fleet != finding.fleet { return none }
-    position = try paired.trip_of[journey - 1]
-    previous = found[found.partition_point(each => each.position < position)]
-    if follows_turn(finding, previous) { previous.trip.starts } else { none }
-  })
+// If the run's bus had just turned back on another trip of its route, returns when that one starts.
+fn find_turn_before(position: Size, run: Run, inquiry: Inquiry, paired: Pairing) -> Time? {
+  proved require inquiry.has(paired)
+
+  Inquiry { observed, scheduled, .. } = inquiry
+  previous = try observed.get(run.journey - 1)
+  if previous.fleet != observed[run.journey].fleet { return none }
+  earlier = try paired.trip_of[run.journey - 1]
+  last_seen = previous.sightings[previous.sightings.size - 1].time
+  follows_turn = inquiry.shortfall(earlier, paired).turn is not none
+    and scheduled[earlier].line.route == scheduled[position].line.route
+    and run.passes[0].time - last_seen <= longest_gap_after_turn
+  if follows_turn { scheduled[earlier].starts } else { none }
 }
 
-fn follows_turn(finding: Finding, previous: Finding) -> Bool {
-  last_seen = previous.passes[previous.passes.size - 1].time
-  previous.verdict is :turned_back(_)
-    and previous.trip.line.route == finding.trip.line.route
-    and finding.passes[0].time - last_seen <= longest_gap_after_turn
+// For each scheduled trip, where its bus was first bunched.
+fn find_bunches(inquiry: Inquiry, paired: Pairing, gap: Minutes) -> List<Bunch?> {
+  buses: List<Bus?> = List.filled_by(inquiry.scheduled.size, position => {
+    run = try paired.runs[position]
+    fleet = inquiry.observed[run.journey].fleet
+    Bus { fleet, line: inquiry.scheduled[position].line, passes: run.passes }
+  })
+
+  bunching.find(buses, gap)
 }

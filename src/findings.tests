@@ -138,7 +138,7 @@ test "a short start isn't spared by the bus's own sighting on its previous trip"
 // Each is the minute when the turned trip starts. B and C are watched throughout.
 fn turns_before(scheduled: [Trip], sightings: List<Sighting>) -> List<Int?> {
   found = findings_of(surveyed("B0 B999 C0 C999", sightings), scheduled)
-  found.turns_before.map(turn => turn.map(starts => starts / clock.minute))
+  found.trips.map(finding => finding.turn_before.map(starts => starts / clock.minute))
 }
 
 test "a short start follows a turn by the same bus, on the same route, on its last journey" {

@@ -7,7 +7,7 @@ import ./pairing { Pass }
 import ./stops { StopId, Stops }
 import ./survey { Sighting, Survey }
 import ./tracks { Clash }
-import ./trips
+import ./trips { Allowance }
 import ./verdicts { Verdict }
 import ./waits { RouteHour, Totals }
 
@@ -86,16 +86,18 @@ fn summary(found: Findings) -> Text {
   for kind in Outcome.all { headings.push(kind.heading) }
   headings.push("Also bunched")
 
-  by_route = List
-    .filled_by(found.trips.size, index => index)
-    .group_by(index => found.trips[index].trip.line.route)
-  rows = by_route.map((route, indexes) => {
-    var row: List<Text> = [route, "{indexes.size}"]
+  var by_route = Map<Text, List<read Finding>>()
+  for finding in found.trips {
+    by_route.get_or_insert(finding.trip.line.route, []).push(finding)
+  }
+
+  rows = by_route.map((route, listed) => {
+    var row: List<Text> = [route, "{listed.size}"]
     for kind in Outcome.all {
-      row.push("{indexes.count(index => outcome(found.trips[index].verdict) == kind)}")
+      row.push("{listed.count(finding => outcome(finding.verdict) == kind)}")
     }
 
-    row.push("{indexes.count(index => found.bunches[index] is not none)}")
+    row.push("{listed.count(finding => finding.bunch is not none)}")
     row
   })
 
@@ -154,46 +156,45 @@ fn wait_cells(totals: Totals) -> List<Text> {
 
 fn problems(found: Findings, stops: Stops) -> Text {
   var rows = List<List<Text>>()
-  for index, finding in found.trips {
-    if finding.verdict is :on_time | :unwatched and found.bunches[index] is none { continue }
+  for finding in found.trips {
+    if finding.verdict is :on_time | :unwatched and finding.bunch is none { continue }
     rows.push([
       clock.date_and_time_text(finding.trip.starts),
       finding.trip.line.route,
       finding.trip.id,
       finding.fleet else "-",
       outcome(finding.verdict).heading.lower_ascii(),
-      details(found, index, stops),
+      details(finding, found.evidence.allowance, stops),
     ])
   }
 
   section("TRIPS THAT WENT WRONG", ["Starts", "Route", "Trip", "Bus", "Verdict", "Details"], rows)
 }
 
-fn details(found: Findings, index: Size, stops: Stops) -> Text {
+fn details(finding: Finding, allowance: Allowance, stops: Stops) -> Text {
   parts: List<Text> = [
-    short_start_text(found, index, stops),
-    reason(found.trips[index], found.evidence.allowance, stops),
-    bunch_text(found, index, stops),
+    short_start_text(finding, stops),
+    reason(finding, allowance, stops),
+    bunch_text(finding, stops),
   ]
   parts.filter(part => not part.is_empty()).join("; ")
 }
 
-fn short_start_text(found: Findings, index: Size, stops: Stops) -> Text {
-  missed = found.trips[index].short_start else return ""
-  first = found.trips[index].passes[0]
+fn short_start_text(finding: Finding, stops: Stops) -> Text {
+  missed = finding.short_start else return ""
+  first = finding.passes[0]
   joined = place(first.stop, first.time, stops)
   shown = "first seen at {joined}, never came to {stops.all[missed.stop].name}"
-  turned_trip_starts = found.turns_before[index] else return shown
+  turned_trip_starts = finding.turn_before else return shown
   "{shown}, after turning back on the {clock.time_text(turned_trip_starts)}"
 }
 
-fn bunch_text(found: Findings, index: Size, stops: Stops) -> Text {
-  bunch = found.bunches[index] else return ""
-  other = found.trips[bunch.other].fleet else panic("only a bus that was seen is bunched")
-  "bunched with {other} at {place(bunch.stop, bunch.time, stops)}"
+fn bunch_text(finding: Finding, stops: Stops) -> Text {
+  bunch = finding.bunch else return ""
+  "bunched with {bunch.other} at {place(bunch.stop, bunch.time, stops)}"
 }
 
-fn reason(finding: Finding, allowance: trips.Allowance, stops: Stops) -> Text {
+fn reason(finding: Finding, allowance: Allowance, stops: Stops) -> Text {
   match finding.verdict {
     :on_time => ""
     :started_short => ""  // It's worded separately, since a bus that turned can start short too.
