@@ -45,7 +45,7 @@ pub fn text(
     waiting_times(hours),
     stop_table(stop_rows, stops),
     problems(found, stops),
-    doubts(observed, found, stops),
+    things_to_check(observed, found, stops),
   ]
   sections.filter(section => not section.is_empty()).join("\n")
 }
@@ -226,7 +226,14 @@ fn reason(finding: Finding, allowance: Allowance, stops: Stops) -> Text {
 }
 
 // A slip in the volunteers' notes can look like a missing bus, so the signs of one are listed.
-fn doubts(observed: Survey, found: Findings, stops: Stops) -> Text {
+fn things_to_check(observed: Survey, found: Findings, stops: Stops) -> Text {
+  notes = sightings_to_check(observed, found, stops) + watches_to_check(observed, stops)
+  rows: List<List<Text>> =
+    notes.sorted().map(((time, note)) => [clock.date_and_time_text(time), note])
+  section("SIGHTINGS AND WATCHES TO CHECK", ["When", "What"], rows)
+}
+
+fn sightings_to_check(observed: Survey, found: Findings, stops: Stops) -> List<(Time, Text)> {
   var notes = List<(Time, Text)>()
   for Clash { first, second } in found.clashes {
     places = "{sighting_text(first, stops)} and {sighting_text(second, stops)}"
@@ -249,6 +256,11 @@ fn doubts(observed: Survey, found: Findings, stops: Stops) -> Text {
     notes.push((sighting.time, "no watch is listed for {sighting_text(sighting, stops)}"))
   }
 
+  notes
+}
+
+fn watches_to_check(observed: Survey, stops: Stops) -> List<(Time, Text)> {
+  var notes = List<(Time, Text)>()
   for (stop, shift) in observed.empty_shifts() {
     times = "from {clock.time_text(shift.from)} to {clock.time_text(shift.until)}"
     notes.push((shift.from, "no bus was noted at {stops.all[stop].name} {times}"))
@@ -264,9 +276,7 @@ fn doubts(observed: Survey, found: Findings, stops: Stops) -> Text {
     notes.push((ending.watch.from, "the watch at {stops.all[stop].name} has no end, and is {fate}"))
   }
 
-  rows: List<List<Text>> =
-    notes.sorted().map(((time, note)) => [clock.date_and_time_text(time), note])
-  section("SIGHTINGS AND WATCHES TO CHECK", ["When", "What"], rows)
+  notes
 }
 
 fn sighting_text(sighting: Sighting, stops: Stops) -> Text {
