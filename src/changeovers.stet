@@ -246,7 +246,7 @@ fn can_run_in_turn(first: Size, second: Size, setting: Setting) -> Bool {
   (earlier, later) = (setting.scheduled[first], setting.scheduled[second])
   if first == second or later.starts < earlier.ends { return false }
   meters = setting.stops.meters_between(earlier.destination, later.origin) else return false
-  later.starts - earlier.ends + tracks.clock_slack >= meters / meters_per_second_between_trips
+  later.starts - earlier.ends + clock.slack >= meters / meters_per_second_between_trips
 }
 
 // Whether the bus had time to finish its last trip and reach `first` on the next, and nobody would

@@ -9,6 +9,9 @@ pub const minute = 60
 pub const hour = 3_600
 pub const day = 86_400
 
+// Two volunteers' clocks may differ by this much, and most note only the minute.
+pub const slack = 2 * minute
+
 pub data Span { from: Time, until: Time }
 
 pub fn Span.has(self, at: Time) -> Bool { @from <= at <= @until }

@@ -5,8 +5,8 @@ import ./movements { Movements }
 import ./stops { Stops }
 import ./survey { Sighting }
 
-// Two volunteers' clocks may differ by this much, and most note only the minute.
-pub const clock_slack = 2 * clock.minute
+// Sightings of a bus at one stop within this time are of one visit, and count once.
+pub const longest_repeat = 2 * clock.minute
 
 // A bus that's noted again at a stop within this time may never have left it.
 const longest_wait = 10 * clock.minute
@@ -30,7 +30,7 @@ spec fn is_in_order(sightings: [Sighting]) -> Bool {
 
 pub spec fn has_time_to_travel(sightings: [Sighting], stops: Stops) -> Bool {
   every i in 1..sightings.size {
-    sightings[i].time - sightings[i - 1].time + clock_slack
+    sightings[i].time - sightings[i - 1].time + clock.slack
       >= stops.least_travel_time(sightings[i - 1].stop, sightings[i].stop)
   }
 }
@@ -75,7 +75,7 @@ spec fn is_in_a_clash(sighting: Sighting, clashes: [Clash]) -> Bool {
 
 // The bus was noted again at the same stop, over 2 and at most 10 minutes later, and neither the
 // routes nor the timetable allow for two visits.
-spec fn is_one_wait(first: Sighting, next: Sighting, movements: Movements) -> Bool {
+spec fn is_noted_twice_spec(first: Sighting, next: Sighting, movements: Movements) -> Bool {
   are_different_routes = first.route is some(a) and next.route is some(b) and a != b
   next.stop == first.stop
     and 120 < next.time - first.time <= 600
@@ -83,7 +83,7 @@ spec fn is_one_wait(first: Sighting, next: Sighting, movements: Movements) -> Bo
 }
 
 // The bus was next noted at most 2 minutes later, at a stop that buses only pass before this one.
-spec fn is_wrong_way_round(first: Sighting, next: Sighting, movements: Movements) -> Bool {
+spec fn is_wrong_way_round_spec(first: Sighting, next: Sighting, movements: Movements) -> Bool {
   next.time - first.time <= 120 and movements.backward_hops.has((first.stop, next.stop))
 }
 
@@ -266,7 +266,7 @@ fn find_repeated(sighting: Sighting, kept: [Sighting]) -> Size? {
   }
 
   for index, earlier in reverse kept {
-    if sighting.time - earlier.time > clock_slack { break }
+    if sighting.time - earlier.time > longest_repeat { break }
     if earlier.stop == sighting.stop and routes_agree(earlier, sighting) { return index }
   }
 
@@ -306,8 +306,8 @@ fn track_of(
 
   // A bus that's noted twice as it waits, or at two stops the wrong way round, always clashes.
   claim every i in 1..seen.size {
-    if is_one_wait(seen[i - 1], seen[i], movements)
-        or is_wrong_way_round(seen[i - 1], seen[i], movements) {
+    if is_noted_twice_spec(seen[i - 1], seen[i], movements)
+        or is_wrong_way_round_spec(seen[i - 1], seen[i], movements) {
       clashes.has(Clash { first: seen[i - 1], second: seen[i] })
     }
   }
@@ -323,8 +323,8 @@ fn track_of(
   spec has_no_clash = is_in_strict_order(seen)
     and has_time_to_travel(seen, stops)
     and every i in 1..seen.size {
-      not is_one_wait(seen[i - 1], seen[i], movements)
-        and not is_wrong_way_round(seen[i - 1], seen[i], movements)
+      not is_noted_twice_spec(seen[i - 1], seen[i], movements)
+        and not is_wrong_way_round_spec(seen[i - 1], seen[i], movements)
     }
 
   claim if has_no_clash { result.sightings == seen }
@@ -353,7 +353,7 @@ fn track_of(
 
     is_slip = at > 0
       and (is_noted_twice(seen[at - 1], sighting, movements)
-        or is_backward(seen[at - 1], sighting, movements))
+        or is_wrong_way_round(seen[at - 1], sighting, movements))
     if is_slip {
       clashes.push(Clash { first: seen[at - 1], second: sighting })
     }
@@ -380,20 +380,24 @@ fn track_of(
 
 fn can_follow(first: Sighting, second: Sighting, stops: Stops) -> Bool {
   elapsed = second.time - first.time
-  elapsed > 0 and elapsed + clock_slack >= stops.least_travel_time(first.stop, second.stop)
+  elapsed > 0 and elapsed + clock.slack >= stops.least_travel_time(first.stop, second.stop)
 }
 
 // The two are too far apart to be a repeat, and too close to be two visits.
 fn is_noted_twice(first: Sighting, next: Sighting, movements: Movements) -> Bool {
+  claim result == is_noted_twice_spec(first, next, movements)
+
   first.stop == next.stop
-    and clock_slack < next.time - first.time <= longest_wait
+    and longest_repeat < next.time - first.time <= longest_wait
     and routes_agree(first, next)
     and not movements.quick_returns.has(first.stop)
 }
 
 // One of the two volunteers' clocks must be wrong.
-fn is_backward(first: Sighting, next: Sighting, movements: Movements) -> Bool {
-  next.time - first.time <= clock_slack and movements.backward_hops.has((first.stop, next.stop))
+fn is_wrong_way_round(first: Sighting, next: Sighting, movements: Movements) -> Bool {
+  claim result == is_wrong_way_round_spec(first, next, movements)
+
+  next.time - first.time <= clock.slack and movements.backward_hops.has((first.stop, next.stop))
 }
 
 spec fn is_without_number(stray: Sighting, sighting: Sighting) -> Bool {

@@ -4,7 +4,7 @@ import ./clock { Seconds, Span, Time }
 import ./coverage { Coverage, is_watched_window }
 import ./pairing { Pass }
 import ./survey { Sighting }
-import ./tracks
+import ./tracks { longest_repeat }
 import ./trips { Allowance, Call, Minutes, Trip }
 
 const early_after = clock.minute
@@ -101,9 +101,9 @@ pub fn of_unseen(trip: Trip, evidence: Evidence) -> Verdict {
 }
 
 // A stray just outside the window counts too, since another volunteer may have noted it just
-// inside.
+// inside, and that repeat wasn't kept.
 fn Evidence.strays_in(self, window: Span, call: Call, trip: Trip) -> List<Sighting> {
-  near = Span { from: window.from - tracks.clock_slack, until: window.until + tracks.clock_slack }
+  near = Span { from: window.from - longest_repeat, until: window.until + longest_repeat }
   @strays[call.stop].filter(stray => near.has(stray.time) and stray.could_be_on(trip.line.route))
 }
 
@@ -354,7 +354,7 @@ pub fn turn(trip: Trip, fleet: Str, last: Pass, sequel: Sequel?, evidence: Evide
 pub fn is_back_too_soon(time: Time, into_trip: Seconds, trip: Trip, last: Pass) -> Bool {
   to_finish = trip.ends - trip.calls[last.call].due
   if to_finish <= 0 { return false }  // It finished this trip, whatever it skipped of the next.
-  elapsed = time - last.time + tracks.clock_slack
+  elapsed = time - last.time + clock.slack
 
   // An empty bus may beat the timetable, but it won't go twice as fast.
   2 * elapsed < to_finish + into_trip
