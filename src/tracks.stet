@@ -351,31 +351,46 @@ fn track_of(
         }
     }
 
-    is_slip = at > 0
-      and (is_noted_twice(seen[at - 1], sighting, movements)
-        or is_wrong_way_round(seen[at - 1], sighting, movements))
-    if is_slip {
-      clashes.push(Clash { first: seen[at - 1], second: sighting })
-    }
+    rivals = rivals_of(sighting, seen[..at], kept, stops, movements)
+    clashes.append(rivals.map(rival => Clash { first: rival, second: sighting }))
 
-    // Two sightings that clash for several reasons are listed once.
-    if kept.last() is some(previous) and not can_follow(previous, sighting, stops) {
-      if not (is_slip and previous == seen[at - 1]) {
-        clashes.push(Clash { first: previous, second: sighting })
-      }
-
-      _ = kept.pop()
-    } else if not is_slip and at > 0 and seen[at - 1].time == sighting.time {
-      // The one before has been set aside already, but that doesn't make this one right.
-      clashes.push(Clash { first: seen[at - 1], second: sighting })
-    } else if not is_slip {
+    // Both sightings of a clash are set aside. A rival that isn't the last kept has been already.
+    if rivals.is_empty() {
       kept.push(sighting)
-    } else if kept.last() == seen[at - 1] {
+    } else if kept.last() is some(believed) and rivals.has(believed) {
       _ = kept.pop()
     }
   }
 
   Track { fleet, sightings: kept }
+}
+
+// The earlier sightings of a bus that this one clashes with. `kept` are those that are still
+// believed. Two sightings that clash for several reasons are one clash.
+fn rivals_of(
+  sighting: Sighting,
+  earlier: [Sighting],
+  kept: [Sighting],
+  stops: Stops,
+  movements: Movements,
+) -> List<Sighting> {
+  previous = earlier.last() else return []
+  var rivals = List<Sighting>()
+
+  // A slip in the notes is a clash with the previous sighting, whether or not that's believed.
+  if is_noted_twice(previous, sighting, movements)
+      or is_wrong_way_round(previous, sighting, movements) {
+    rivals.push(previous)
+  }
+
+  // An impossible run is a clash with the last sighting that's believed.
+  if kept.last() is some(believed) and not can_follow(believed, sighting, stops) {
+    rivals.push_unique(believed)
+  }
+
+  // A bus can't be in two places at once, even if the other sighting has been set aside already.
+  if rivals.is_empty() and previous.time == sighting.time { rivals.push(previous) }
+  rivals
 }
 
 fn can_follow(first: Sighting, second: Sighting, stops: Stops) -> Bool {
