@@ -1,5 +1,7 @@
 // Compares promised and experienced waits, for riders who turn up at an even rate while a stop is
 // watched. Both figures are for the same riders: those whose bus was due before the watch ended.
+part proofs/waits
+
 import ./clock { Seconds, Span, Time }
 import ./coverage { Coverage, is_attended, is_watched_throughout }
 import ./findings { Findings }
@@ -9,20 +11,6 @@ import ./trips { Line, Trip }
 // Riders who arrive in the same hour, and wait for the same bus. If the watch ended before a bus
 // came, `waited_until` is when it ended.
 data Riders { arrive: Span, promised: Time, waited_until: Time, is_cut_short: Bool }
-
-spec fn waits_within(riders: Riders, watch: Span) -> Bool {
-  watch.from <= riders.arrive.from < riders.arrive.until
-    and riders.arrive.until <= riders.promised <= watch.until
-    and riders.arrive.until <= riders.waited_until <= watch.until
-}
-
-// Each group arrives within one hour of the clock, and after the groups before it.
-spec fn arrive_in_turn(groups: [Riders]) -> Bool {
-  every j, riders in groups {
-    riders.arrive.from.floor_div(3_600) == (riders.arrive.until - 1).floor_div(3_600)
-      and every i in 0..j { groups[i].arrive.until <= riders.arrive.from }
-  }
-}
 
 // `due` and `seen` are sorted.
 fn riders_during(watch: Span, due: [Time], seen: [Time]) -> List<Riders> {
@@ -54,11 +42,6 @@ fn riders_during(watch: Span, due: [Time], seen: [Time]) -> List<Riders> {
 fn next_after(now: Time, watch: Span, times: [Time]) -> Time? {
   next = try times.get(times.partition_point(time => time <= now))
   if next <= watch.until { next } else { none }
-}
-
-spec fn were_watched(riders: Riders, coverage: Coverage) -> Bool {
-  is_watched_throughout(coverage.shifts, riders.arrive.from, riders.waited_until)
-    and is_watched_throughout(coverage.shifts, riders.arrive.from, riders.promised)
 }
 
 fn riders_at(coverage: Coverage, due: [Time], seen: [Time]) -> List<Riders> {
@@ -115,78 +98,6 @@ data Times { due: List<Time> = [], seen: List<Time> = [] }
 
 // Everybody who waited for one line at one stop.
 data Queue { line: Line, stop: StopId, groups: List<Riders> }
-
-pub spec type Figure = riders | doubled_promised | doubled_experienced
-
-// The first rider's wait and the last's add up to twice the average.
-spec fn share_of(riders: Riders, figure: Figure) -> Int {
-  Span { from, until } = riders.arrive
-  match figure {
-    :riders => until - from
-    :doubled_promised => (until - from) * ((riders.promised - from) + (riders.promised - until))
-    :doubled_experienced =>
-      (until - from) * ((riders.waited_until - from) + (riders.waited_until - until))
-  }
-}
-
-pub spec fn figure_of(totals: Totals?, figure: Figure) -> Int {
-  sums = totals else return 0
-  match figure {
-    :riders => sums.riders
-    :doubled_promised => sums.doubled_promised
-    :doubled_experienced => sums.doubled_experienced
-  }
-}
-
-spec fn sum_in_hour(groups: [Riders], hour: Int, figure: Figure) -> Int {
-  groups.sum(riders => if riders.arrive.from.floor_mod(86_400) / 3_600 == hour {
-    share_of(riders, figure)
-  } else {
-    0
-  })
-}
-
-spec fn sum_for(queues: [Queue], route: Str, hour: Int, figure: Figure) -> Int {
-  queues.sum(queue => if queue.line.route == route {
-    sum_in_hour(queue.groups, hour, figure)
-  } else {
-    0
-  })
-}
-
-// Each row has the waits of its own route and hour, and no others. No rider is left without a row.
-spec fn are_sums_of(rows: [RouteHour], queues: [Queue]) -> Bool {
-  (every row in rows {
-    every figure: Figure {
-      figure_of(row.totals, figure) == sum_for(queues, row.route, row.hour, figure)
-    }
-  })
-    and every key: (Text, Int) {
-      sum_for(queues, key.0, key.1, :riders) == 0
-        or any row in rows { row.route == key.0 and row.hour == key.1 }
-    }
-}
-
-spec fn sum_of(groups: [Riders], figure: Figure) -> Int {
-  groups.sum(riders => share_of(riders, figure))
-}
-
-spec fn sum_on_route(queues: [Queue], route: Str, figure: Figure) -> Int {
-  queues.sum(queue => if queue.line.route == route { sum_of(queue.groups, figure) } else { 0 })
-}
-
-pub spec fn sum_over_hours(rows: [RouteHour], route: Str, figure: Figure) -> Int {
-  rows.sum(row => if row.route == route { figure_of(row.totals, figure) } else { 0 })
-}
-
-pub spec fn sum_over_stops(rows: [LineStop], route: Str, figure: Figure) -> Int {
-  rows.sum(row => if row.line.route == route { figure_of(row.totals, figure) } else { 0 })
-}
-
-spec fn sum_so_far(totals: Map<(Text, Int), Totals>, route: Str, figure: Figure) -> Int {
-  totals.entry_list()
-    .sum(each => if each.key.0 == route { figure_of(each.value, figure) } else { 0 })
-}
 
 // Adds up both directions, every watched stop and every date.
 pub fn by_route_and_hour(scheduled: [Trip], found: Findings) -> List<RouteHour> {
@@ -272,19 +183,6 @@ fn add_queue(edit totals: Map<(Text, Int), Totals>, queue: Queue) {
   }
 }
 
-pub spec fn was_due_in_a_watch(
-  line: Line,
-  stop: Int,
-  scheduled: [Trip],
-  coverage: [Coverage],
-) -> Bool {
-  coverage.get(stop) is some(watched) and any trip in scheduled {
-    trip.line == line and any call in trip.calls {
-      call.stop == stop and call.can_board and is_attended(watched.shifts, call.due)
-    }
-  }
-}
-
 // Adds up every hour and date, wherever a line can be boarded. There may have been no riders.
 pub fn by_line_and_stop(scheduled: [Trip], found: Findings) -> List<LineStop> {
   // These are the same riders and waiting time as by the hour.
@@ -327,13 +225,6 @@ fn total_of(groups: [Riders]) -> Totals {
   for riders in groups { totals.add(riders) }
 
   totals
-}
-
-spec fn is_promised(due: Int, line: Line, stop: Int, scheduled: [Trip]) -> Bool {
-  any trip in scheduled {
-    trip.line == line
-      and any call in trip.calls { call.stop == stop and call.due == due and call.can_board }
-  }
 }
 
 fn queues_at_stops(scheduled: [Trip], found: Findings) -> List<Queue> {
