@@ -112,36 +112,6 @@ pub fn of(
 
   // The operator is blamed only if no bus that was noted in the window could have been this one.
   claim every finding in result.trips {
-    match finding.verdict {
-      :missing(_) => rules.none_could_have_run(
-        finding.trip,
-        result.trips,
-        as_judged(survey, result.doubted),
-        standards.allowance,
-      )
-      :turned_back(_) => rules.none_could_have_finished(
-        finding,
-        result.trips,
-        as_judged(survey, result.doubted),
-        standards.allowance,
-      )
-      else => true
-    }
-  }
-
-  claim every finding in result.trips {
-    if finding.short_start is not none {
-      rules.none_could_have_started(
-        finding,
-        result.trips,
-        as_judged(survey, result.doubted),
-        standards.allowance,
-      )
-    }
-  }
-
-  // So it is at each call that the table by stop can count as one that never came.
-  claim every finding in result.trips {
     rules.none_could_have_called(
       finding,
       result.trips,

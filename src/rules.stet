@@ -141,54 +141,6 @@ spec fn is_ruled_out(
   noted.stop != call.stop or is_on_a_trip(noted, found) or is_on_another_route(noted, trip, notes)
 }
 
-pub spec fn none_could_have_run(
-  trip: Trip,
-  found: [Finding],
-  notes: [Sighting],
-  allowance: Allowance,
-) -> Bool {
-  every call in trip.calls {
-    every noted in notes {
-      if -60 * allowance.early <= noted.time - call.due <= 60 * allowance.late {
-        is_ruled_out(noted, call, trip, found, notes)
-      }
-    }
-  }
-}
-
-pub spec fn none_could_have_finished(
-  finding: Finding,
-  found: [Finding],
-  notes: [Sighting],
-  allowance: Allowance,
-) -> Bool {
-  finding.passes.last() is some(last) and every call in calls_after(last, finding.trip) {
-    every noted in notes {
-      if opens(call, last, allowance) <= noted.time <= closes(call, last, allowance) {
-        is_ruled_out(noted, call, finding.trip, found, notes)
-          or (noted.fleet == finding.fleet and is_over_two_hours_late(noted, call))
-      }
-    }
-  }
-}
-
-pub spec fn none_could_have_started(
-  finding: Finding,
-  found: [Finding],
-  notes: [Sighting],
-  allowance: Allowance,
-) -> Bool {
-  finding.passes.first() is some(first) and every index, call in finding.trip.calls {
-    from = verdicts.opens_before(call, first, allowance)
-    until = verdicts.closes_before(call, first, allowance)
-    every noted in notes {
-      if verdicts.is_earlier(index, first, finding.trip) and from <= noted.time <= until {
-        is_ruled_out(noted, call, finding.trip, found, notes)
-      }
-    }
-  }
-}
-
 // The call is a missing trip's, a turned trip's later one, or an earlier one of a short start.
 pub spec fn is_left_out(index: Int, finding: Finding) -> Bool {
   first = finding.passes.first() else return finding.verdict is :missing(_)
@@ -214,6 +166,8 @@ pub spec fn window_of(
   (verdicts.opens_before(call, first, allowance), verdicts.closes_before(call, first, allowance))
 }
 
+// No bus that was noted in the window of a call that's left out could have been the trip's. After a
+// turn, that leaves aside the bus's own sightings over two hours late.
 pub spec fn none_could_have_called(
   finding: Finding,
   found: [Finding],
@@ -225,7 +179,8 @@ pub spec fn none_could_have_called(
     every noted in notes {
       if is_left_out(index, finding) and from <= noted.time <= until {
         is_ruled_out(noted, call, finding.trip, found, notes)
-          or (finding.verdict is :turned_back(_)
+          or (finding.passes.last() is some(last)
+            and index > last.call
             and noted.fleet == finding.fleet
             and is_over_two_hours_late(noted, call))
       }

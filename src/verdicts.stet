@@ -40,8 +40,9 @@ pub fn of_unseen(trip: Trip, evidence: Evidence) -> Verdict {
     trip.calls.has(call) and was_watched(call, evidence.coverage, evidence.allowance)
   }
 
+  // The evidence has the strays of each of its stops, so `may_have_run` passes over none.
   claim if result is :missing(_) {
-    every call in trip.calls { is_clear(call, trip, evidence) }
+    every call in trip.calls { call.stop < evidence.strays.size }
   }
 
   // Only a gap in the watch, or a stray that could have been it, spares a trip.

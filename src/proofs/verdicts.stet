@@ -11,15 +11,6 @@ pub spec fn was_watched(call: Call, coverage: [Coverage], allowance: Allowance) 
     )
 }
 
-// No stray bus that could be on the trip's route passed in the call's allowed window.
-spec fn is_clear(call: Call, trip: Trip, evidence: Evidence) -> Bool {
-  call.stop < evidence.strays.size and every stray in evidence.strays[call.stop] {
-    (stray.route is some(route) and route != trip.line.route)
-      or stray.time < call.due - 60 * evidence.allowance.early
-      or stray.time > call.due + 60 * evidence.allowance.late
-  }
-}
-
 // The sighting could be on the trip's route, and is in the window or within two minutes of it.
 spec fn is_near(sighting: Sighting, trip: Trip, from: Int, until: Int) -> Bool {
   not (sighting.route is some(route) and route != trip.line.route)
