@@ -53,109 +53,26 @@ pub fn of(
   movements: Movements,
   standards: Standards,
 ) -> Findings {
-  // A trip is listed at most once, and always if it was due during a watch.
-  claim rules.lists_once(result.trips, scheduled)
-  claim every position, trip in scheduled {
-    if rules.was_due_in_a_watch(trip, survey.coverage) { rules.is_listed(position, result.trips) }
-  }
+  claim rules.lists_each_due_trip_once(result, scheduled, survey)
+  claim rules.keeps_each_bus_in_one_place(result, survey, stops)
+  claim rules.accounts_for_every_note(result, survey)
+  claim rules.sets_aside_clashes_and_doubts(result, survey)
+  claim rules.blames_only_on_evidence(result, survey, standards.allowance)
+  claim rules.blames_unless_excused(result)
 
-  // A trip is filled by one bus, which was noted at its stops one after another.
-  claim every finding in result.trips {
-    rules.is_as_noted(finding, as_judged(survey, result.doubted))
-      and rules.moves_forward(finding.passes)
-  }
-
-  // A bus is done with one trip before it's seen on another. So no sighting fills two trips, and
-  // no bus is in two places at once.
-  claim every j, a in result.trips {
-    every b in result.trips[..j] {
-      if a.fleet == b.fleet { rules.is_over_before(a, b) or rules.is_over_before(b, a) }
-    }
-  }
-
-  // Nor does it get from one sighting to its next faster than a bus can.
-  claim every a in result.trips {
-    every b in result.trips {
-      if a.fleet == b.fleet {
-        rules.leaves_time(a, b, as_judged(survey, result.doubted), stops)
-      }
-    }
-  }
-
-  // A trip is called missing only if someone watched throughout its allowed window.
-  claim every finding in result.trips {
-    if finding.verdict is :missing(call) {
-      finding.trip.calls.has(call) and was_watched(call, survey.coverage, standards.allowance)
-    }
-  }
-
-  // The strays are just the unread, clashing and unpaired sightings.
-  claim rules.loses_no_note(result.trips, result.evidence.strays, as_judged(survey, result.doubted))
-  claim rules.makes_up_no_stray(
-    result.trips,
-    result.evidence.strays,
-    result.clashes,
-    as_judged(survey, result.doubted),
-  )
-
-  // A sighting that clashes fills no trip, and is a stray with no number.
-  claim every clash in result.clashes {
-    rules.is_set_aside(clash.first, result.trips, result.evidence.strays)
-      and rules.is_set_aside(clash.second, result.trips, result.evidence.strays)
-  }
-
-  // So is one that's doubted, and that's only ever a number that was noted once.
-  claim every noted in result.doubted {
-    misreads.is_the_only_row(noted, survey.sightings)
-      and rules.is_set_aside(noted, result.trips, result.evidence.strays)
-  }
-
-  // The operator is blamed only if no bus that was noted in the window could have been this one.
-  claim every finding in result.trips {
-    rules.none_could_have_called(
-      finding,
-      result.trips,
-      as_judged(survey, result.doubted),
-      standards.allowance,
-    )
-  }
-
-  // The rest speak of the evidence, which has the survey's own watches.
+  // Some of those speak of the evidence, which has the survey's own watches.
   claim result.evidence.coverage == survey.coverage
     and result.evidence.allowance == standards.allowance
-  claim every finding in result.trips { rules.is_missing_unless_excused(finding, result.evidence) }
-
-  // A trip started short just if an earlier call was watched throughout, and no stray spares it.
-  claim every finding in result.trips { rules.is_short_unless_excused(finding, result.evidence) }
-
-  // A turn needs a later stop that was watched throughout, or the bus's next trip on its route.
-  claim every finding in result.trips {
-    rules.has_grounds_for_turn(finding, result.trips, result.evidence)
-  }
-
-  // A bus's later sighting clears it only if it's on no trip, and within two hours.
-  claim every finding in result.trips {
-    rules.is_turned_unless_excused(finding, result.trips, result.unpaired, result.evidence)
-  }
-
-  // If its next sighting is such a one, it does.
-  claim every finding in result.trips {
-    every journey in result.unpaired {
-      if rules.shows_holdup(journey, finding, as_judged(survey, result.doubted)) {
-        finding.verdict is not :turned_back(_)
-      }
-    }
-  }
 
   allowance = standards.allowance
   setting = Setting { scheduled, coverage: survey.coverage, stops, movements, allowance }
   (Traced { tracked, observed, paired }, doubted) = tracing.of(survey, setting)
-
-  spec notes = as_judged(survey, doubted)
   unidentified = tracked.unidentified()
   inquiry = Inquiry(observed, paired, unidentified, setting)
   found = judge_all(inquiry, paired, standards)
   Inquiry { unpaired, evidence, .. } = take inquiry
+
+  spec notes = as_judged(survey, doubted)
   proof trips_are_as_noted(found, scheduled, observed, paired, tracked.tracks, notes)
   proof trips_are_apart(found, scheduled, observed, paired)
   proof trips_leave_time(found, tracked.tracks, notes, stops)
@@ -165,7 +82,8 @@ pub fn of(
   proof no_stray_is_made_up(
     found, scheduled, observed, paired, tracked, unidentified, unpaired, evidence.strays, notes,
   )
-  proof doubted_are_set_aside(found, survey, doubted, evidence.strays)
+  proof clashes_are_set_aside(found, tracked, unidentified, evidence.strays)
+  proof doubted_are_set_aside(found, survey, doubted, tracked.unread, evidence.strays)
   proof turns_are_fair(
     found, scheduled, observed, paired, tracked.tracks, unpaired, evidence, notes,
   )

@@ -1,14 +1,108 @@
-// The terms in which `findings.of` states the rules in NOTES.md. They speak of the volunteers'
-// notes and the trips in the report, and never of how one becomes the other.
+// The rules that `findings.of` claims to keep, and then the terms that they're stated in. They
+// speak of the volunteers' notes and the trips in the report, and never of how one becomes the
+// other.
 import ./coverage { Coverage, is_attended }
-import ./findings { Finding }
+import ./findings { Finding, Findings }
 import ./journeys { Journey }
+import ./misreads
 import ./pairing { Pass }
 import ./stops { Stops }
 import ./survey { Sighting, Survey }
 import ./tracks { Clash, has_note }
 import ./trips { Allowance, Call, Trip }
 import ./verdicts { Evidence, calls_after, closes, is_over_two_hours_late, opens }
+
+// A trip is listed at most once, and always if it was due during a watch.
+pub spec fn lists_each_due_trip_once(found: Findings, scheduled: [Trip], survey: Survey) -> Bool {
+  lists_once(found.trips, scheduled) and every position, trip in scheduled {
+    if was_due_in_a_watch(trip, survey.coverage) { is_listed(position, found.trips) }
+  }
+}
+
+pub spec fn keeps_each_bus_in_one_place(found: Findings, survey: Survey, stops: Stops) -> Bool {
+  notes = as_judged(survey, found.doubted)
+
+  // A trip is filled by one bus, which was noted at its stops one after another.
+  are_as_noted = every finding in found.trips {
+    is_as_noted(finding, notes) and moves_forward(finding.passes)
+  }
+
+  // A bus is done with one trip before it's seen on another, so no sighting fills two trips.
+  are_apart = every j, a in found.trips {
+    every b in found.trips[..j] {
+      if a.fleet == b.fleet { is_over_before(a, b) or is_over_before(b, a) }
+    }
+  }
+
+  // Nor does it get from one sighting to its next faster than a bus can.
+  have_time = every a in found.trips {
+    every b in found.trips {
+      if a.fleet == b.fleet { leaves_time(a, b, notes, stops) }
+    }
+  }
+
+  are_as_noted and are_apart and have_time
+}
+
+// The strays are just the unread, clashing and unpaired sightings.
+pub spec fn accounts_for_every_note(found: Findings, survey: Survey) -> Bool {
+  notes = as_judged(survey, found.doubted)
+  loses_no_note(found.trips, found.evidence.strays, notes)
+    and makes_up_no_stray(found.trips, found.evidence.strays, found.clashes, notes)
+}
+
+// A sighting that clashes fills no trip, and is a stray with no number. So is one that's doubted,
+// and that's only ever a number that was noted once.
+pub spec fn sets_aside_clashes_and_doubts(found: Findings, survey: Survey) -> Bool {
+  (every clash in found.clashes {
+    is_set_aside(clash.first, found.trips, found.evidence.strays)
+      and is_set_aside(clash.second, found.trips, found.evidence.strays)
+  })
+    and every noted in found.doubted {
+      misreads.is_the_only_row(noted, survey.sightings)
+        and is_set_aside(noted, found.trips, found.evidence.strays)
+    }
+}
+
+pub spec fn blames_only_on_evidence(found: Findings, survey: Survey, allowance: Allowance) -> Bool {
+  notes = as_judged(survey, found.doubted)
+
+  // A trip is called missing only if someone watched throughout its allowed window.
+  were_watched = every finding in found.trips {
+    if finding.verdict is :missing(call) {
+      finding.trip.calls.has(call) and verdicts.was_watched(call, survey.coverage, allowance)
+    }
+  }
+
+  // A turn needs a later stop that was watched throughout, or the bus's next trip on its route.
+  have_grounds = every finding in found.trips {
+    has_grounds_for_turn(finding, found.trips, found.evidence)
+  }
+
+  // The operator is blamed only if no bus that was noted in the window could have been this one.
+  // That holds at each call that the table by stop can count as one that never came.
+  were_not_noted = every finding in found.trips {
+    none_could_have_called(finding, found.trips, notes, allowance)
+  }
+
+  // A bus didn't turn if it's next seen farther along, on no trip and within two hours.
+  were_not_held_up = every finding in found.trips {
+    every journey in found.unpaired {
+      if shows_holdup(journey, finding, notes) { finding.verdict is not :turned_back(_) }
+    }
+  }
+
+  were_watched and have_grounds and were_not_noted and were_not_held_up
+}
+
+// Where a call was watched throughout and its bus never came, only a stray or a holdup spares it.
+pub spec fn blames_unless_excused(found: Findings) -> Bool {
+  every finding in found.trips {
+    is_missing_unless_excused(finding, found.evidence)
+      and is_short_unless_excused(finding, found.evidence)
+      and is_turned_unless_excused(finding, found.trips, found.unpaired, found.evidence)
+  }
+}
 
 // The notes as they're judged, with `?` in place of each doubted number.
 pub spec fn as_judged(survey: Survey, doubted: Set<Sighting>) -> [Sighting] {

@@ -156,10 +156,30 @@ proof fn no_stray_is_made_up(
   }
 }
 
+proof fn clashes_are_set_aside(
+  found: [Finding],
+  tracked: tracks.Tracked,
+  unidentified: [Sighting],
+  strays: [List<Sighting>],
+) {
+  require tracks.believes_no_clash(tracked.tracks, tracked.clashes)
+  require tracks.are_unidentified(unidentified, tracked)
+  require every stray in unidentified { is_filed(stray, strays) }
+  require every finding in found {
+    finding.passes.size == 0 or any track in tracked.tracks { lies_on(finding, track) }
+  }
+
+  claim every clash in tracked.clashes {
+    rules.is_set_aside(clash.first, found, strays)
+      and rules.is_set_aside(clash.second, found, strays)
+  }
+}
+
 proof fn doubted_are_set_aside(
   found: [Finding],
   survey: Survey,
   doubted: Set<Sighting>,
+  unread: [Sighting],
   strays: [List<Sighting>],
 ) {
   spec notes = as_judged(survey, doubted)
@@ -167,8 +187,10 @@ proof fn doubted_are_set_aside(
   require every noted in doubted { misreads.is_the_only_row(noted, survey.sightings) }
   require every finding in found { rules.is_as_noted(finding, notes) }
   require every noted in notes {
-    if noted.fleet is none { is_filed(noted, strays) }
+    if noted.fleet is none { unread.has(noted) }
   }
+
+  require every noted in unread { is_filed(noted, strays) }
 
   claim every noted in doubted { rules.is_set_aside(noted, found, strays) }
 }
