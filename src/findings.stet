@@ -104,6 +104,7 @@ fn judge_all(inquiry: Inquiry, paired: Pairing, standards: Standards) -> List<Fi
   Inquiry { observed, scheduled, evidence, .. } = inquiry
   bunches = find_bunches(inquiry, paired, standards.bunched_within)
   var found = List<Finding>()
+  found.reserve(scheduled.size)
   for position, trip in scheduled {
     invariant every finding in found {
       finding.position < position and is_filled_from(finding, observed, paired)
