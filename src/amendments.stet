@@ -136,14 +136,8 @@ fn clear(inquiry: Inquiry, suspects: [Size], swaps_left: Int, edit paired: Pairi
       .filter_map(journey => Size.of(journey - 1))
       .filter(journey => blame(inquiry, journey, paired) is none)
     exchange(inquiry, swap, edit paired)
-    if clear(
-      inquiry,
-      suspects + [swap.journey, swap.other] + previous,
-      swaps_left - 1,
-      edit paired,
-    ) {
-      return true
-    }
+    involved = suspects + [swap.journey, swap.other] + previous
+    if clear(inquiry, involved, swaps_left - 1, edit paired) { return true }
 
     exchange(inquiry, swap, edit paired)
   }

@@ -1,4 +1,4 @@
-// Takes a survey through every stage, from sightings to a verdict on each trip.
+// Says what became of each trip, once tracing.stet has paired the sightings with the timetable.
 part proofs/findings
 
 import ./bunching { Bunch, Bus }

@@ -9,7 +9,8 @@ import ./survey { Sighting }
 import ./trips { Trip }
 import ./verdicts { Evidence, Running, Sequel, Shortfall }
 
-// All that a verdict depends on, apart from which journey fills which trip.
+// All that a verdict depends on, apart from which journey fills which trip. It has to be made again
+// once other journeys are left unpaired, but not when buses only swap trips.
 pub data Inquiry {
   observed: [Journey],
   scheduled: [Trip],
